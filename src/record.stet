@@ -1,0 +1,76 @@
+// A person's record: an id, and a row that holds one value for each field.
+import time
+
+pub type Id = Int where it >= 1
+
+// The values in the order of `Field`, with tabs between them. This is how a record is stored and
+// printed, so a scan never has to decode one.
+pub type Row = List<u8>
+
+pub table Field | is_date: Bool {
+  name          | false
+  national_id   | false
+  born          | true
+  address       | false
+  moved_in      | true
+}
+
+// A request that the registry turns down, with the reason in the user's words.
+pub data Refused { reason: Text }
+
+pub fn refused(take reason: Text) -> Refused { Refused { reason } }
+
+pub fn parse_id(text: Str) -> Id {
+  number = text.parse_digits(10) else fail refused("\"{text}\" isn't an id")
+  Id.of(number) else fail refused("\"{text}\" isn't an id")
+}
+
+pub fn parse_field(name: Str) -> Field {
+  Field.from_name(name) else {
+    names = Field.all.map(field => "{field.name}").join(", ")
+    fail refused("there's no field \"{name}\": the fields are {names}")
+  }
+}
+
+// Rows and index keys use control characters as separators, so no value may have one. A date has
+// one spelling, which sorts in the order of time.
+pub fn Field.check(self, value: Str) {
+  if value.bytes.any(byte => byte < ' ') { fail refused("{@name} can't hold a control character") }
+  if @is_date and time.Date.parse(value) is none {
+    fail refused("{@name} has to be a date such as 1990-12-31, and not \"{value}\"")
+  }
+}
+
+pub fn parse_row(values: [Str]) -> Row {
+  if values.size != Field.all.size {
+    fail refused("a record has {Field.all.size} values, and not {values.size}")
+  }
+
+  var row = Row()
+  for at, field in Field.all {
+    field.check(values[at])
+    if at > 0 { row.push('\t') }
+    row.extend(values[at])
+  }
+
+  row
+}
+
+pub fn Field.value_in(self, row: [u8]) -> [u8] {
+  from row
+
+  row.split('\t').get(Int(self)) else panic("a row has a value for each field")
+}
+
+pub fn Field.replace_in(self, row: [u8], value: Str) -> Row {
+  Field.all
+    .map(field => copy if field == self { value.bytes } else { field.value_in(row) })
+    .join("\t")
+}
+
+// Adds the record to `out`, as the line that commands print.
+pub fn add_line(edit out: List<u8>, id: Id, row: [u8]) {
+  out.extend("{id}\t")
+  out.extend(row)
+  out.push('\n')
+}
