@@ -1,0 +1,138 @@
+// A copy-on-write B+tree that maps bytes to bytes. An edit writes new nodes up to a new root, so
+// whoever holds the old root still sees the old tree.
+import ./node { Draft, Node }
+import ./pages { Block, Pages }
+
+pub data Tree { root: Block? = none }
+
+// Stores the value under the key, or removes the key if there's no value.
+pub data Edit { key: List<u8>, value: List<u8>? }
+
+// Makes the edits, which are in the order of their keys with no key twice. Each node that they
+// touch is written once, however many of them fall in it.
+pub fn Tree.apply(edit self, edit pages: Pages, edits: [Edit]) {
+  require every at in 1..edits.size { edits[at - 1].key < edits[at].key }
+
+  if edits.is_empty() { return }
+  var level = Draft()
+  if @root is some(root) {
+    rewrite(edit pages, root, edits, edit level)
+  } else {
+    var entries = Draft()
+    for each in edits { add_edit(edit entries, each) }
+    entries.write(edit pages, :leaf, edit level)
+  }
+
+  while level.count() > 1 {
+    children = replace(edit level, Draft())
+    children.write(edit pages, :branch, edit level)
+  }
+
+  @root = level.first_child()
+}
+
+// Adds to `parent` the nodes that replace this one. There may be none, or many.
+fn rewrite(edit pages: Pages, block: Block, edits: [Edit], edit parent: Draft) {
+  node = Node.read(pages, block)
+  pages.retire(block)
+  entries = match node.kind {
+    :leaf => edited_leaf(node, edits)
+    :branch => edited_branch(edit pages, node, edits)
+  }
+
+  entries.write(edit pages, node.kind, edit parent)
+}
+
+fn edited_leaf(leaf: Node, edits: [Edit]) -> Draft {
+  var entries = Draft(), at = 0
+  for each in edits {
+    while at < leaf.count() and leaf.key(at) <= each.key[..] {
+      if leaf.key(at) != each.key { entries.add(leaf.key(at), leaf.value(at)) }
+      at += 1
+    }
+
+    add_edit(edit entries, each)
+  }
+
+  for rest in at..leaf.count() { entries.add(leaf.key(rest), leaf.value(rest)) }
+  entries
+}
+
+fn edited_branch(edit pages: Pages, branch: Node, edits: [Edit]) -> Draft {
+  var entries = Draft(), done = 0
+  for at in 0..branch.count() {
+    first = done
+    is_last = at + 1 == branch.count()
+    while done < edits.size and (is_last or edits[done].key[..] < branch.key(at + 1)) { done += 1 }
+    if first == done {
+      entries.add(branch.key(at), branch.value(at))
+    } else {
+      rewrite(edit pages, branch.child(at), edits[first..done], edit entries)
+    }
+  }
+
+  entries
+}
+
+fn add_edit(edit entries: Draft, each: Edit) {
+  if each.value is some(value) { entries.add(each.key, value) }
+}
+
+// Reads a tree in the order of its keys. It keeps the nodes above its entry, so seeking to a key
+// nearby reads little or nothing.
+pub type Cursor { tree: Tree, path: List<Level> = [] }
+
+data Level { block: Block, node: Node, at: Size }
+
+// Returns a cursor at the first entry whose key is at least `key`.
+pub fn Tree.cursor(self, pages: Pages, key: [u8] = []) -> Cursor {
+  var cursor = Cursor { tree: self }
+  cursor.seek(pages, key)
+  cursor
+}
+
+pub fn Cursor.has_entry(self) -> Bool { @path.last() is some(leaf) and leaf.at < leaf.node.count() }
+pub fn Cursor.key(self) -> [u8] { @leaf().node.key(@leaf().at) }
+pub fn Cursor.value(self) -> [u8] { @leaf().node.value(@leaf().at) }
+
+fn Cursor.leaf(self) -> read Level { @path[@path.size - 1] }
+
+pub fn Cursor.seek(edit self, pages: Pages, key: [u8]) {
+  root = @tree.root else return
+  @descend(pages, 0, root, key)
+  if not @has_entry() { @enter_next_leaf(pages) }
+}
+
+// Seeks to `key`, and returns whether the tree has it.
+pub fn Cursor.find(edit self, pages: Pages, key: [u8]) -> Bool {
+  @seek(pages, key)
+  @has_entry() and @key() == key
+}
+
+pub fn Cursor.advance(edit self, pages: Pages) {
+  @path[@path.size - 1].at += 1
+  if not @has_entry() { @enter_next_leaf(pages) }
+}
+
+fn Cursor.enter_next_leaf(edit self, pages: Pages) {
+  depth = @path.find_last_where(level => level.at + 1 < level.node.count()) else return
+  @path[depth].at += 1
+  @descend(pages, depth + 1, @path[depth].node.child(@path[depth].at), [])
+}
+
+fn Cursor.descend(edit self, pages: Pages, depth: Size, block: Block, key: [u8]) {
+  if @path.get(depth)?.block != block {
+    @path.truncate(depth)
+    @path.push(Level { block, node: Node.read(pages, block), at: 0 })
+  }
+
+  edit level = @path[depth]
+  match level.node.kind {
+    :leaf => level.at = level.node.first_from(key)
+    :branch => {
+      level.at = level.node.child_for(key)
+      child = level.node.child(level.at)
+      @descend(pages, depth + 1, child, key)
+    }
+  }
+}
