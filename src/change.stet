@@ -32,7 +32,7 @@ fn parse_assignment(text: Str) -> Assignment {
 }
 
 // Returns the record's row after the change. None stands for no record.
-pub fn Change.row_after(self, before: Row?) -> Row? {
+pub fn Change.row_after(self, take before: Row?) -> Row? {
   match @action {
     :put(row) => row
     :delete => none

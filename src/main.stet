@@ -1,19 +1,58 @@
 // The command line, and the exit code for each way that a command can end.
 import cli
 import io
+import system
+import ./change { Change }
 import ./made_up
-import ./record { Id }
+import ./pages { Damaged }
+import ./record { Id, Refused, refused }
+import ./store
+import ./update
 
 // Keeps a population registry, and builds indexes while it stays open.
+data Options {
+  store: cli.File?,  // the registry's folder, if it isn't ./registry.db
+  command: Command,
+}
+
 type Command =
-  | generate(last_id: Id, Generate)  // print made-up records with the ids from 1 up, for apply
+  | init                                  // make an empty registry
+  | put(id: Id, values: List<Text>)       // save NAME NATIONAL_ID BORN ADDRESS MOVED_IN as a record
+  | set(id: Id, assignments: List<Text>)  // change a record, by FIELD=VALUE
+  | delete(id: Id)                        // remove a record
+  | get(id: Id)                           // print a record
+  | generate(last_id: Id, Generate)       // print made-up records with the ids from 1 up, for apply
 
 data Generate {
   changes: Size?,  // print N random changes to those records instead
   seed: Int = 1,   // the same seed gives the same lines
 }
 
-Command is cli.Cli
+Options is cli.Cli { store as "-s --store DIR", command as "COMMAND" }
+
+fn run(folder: Path, command: Command) {
+  match command {
+    :init => store.create(folder)
+    :put(id, values) => change_one(folder, id, "put", values)
+    :set(id, assignments) => change_one(folder, id, "set", assignments)
+    :delete(id) => change_one(folder, id, "delete", [])
+    :get(id) => print_record(folder, id)
+    :generate(last_id, options) => generate(last_id, options)
+  }
+}
+
+fn change_one(folder: Path, id: Id, verb: Str, values: [Text]) {
+  action = change.parse_action(verb, values.map(value => value[..]))
+  if update.apply(folder, [Change { id, action }]).refusal is some(refusal) { fail refusal }
+}
+
+fn print_record(folder: Path, id: Id) {
+  view = store.snapshot(folder)
+  var cursor = view.catalog.records.cursor(view.pages), line = List<u8>()
+  if not cursor.find(view.pages, record.key_of(id)) { fail refused("there's no record {id}") }
+  record.add_line(edit line, id, cursor.value())
+  io.with_stdout(add => add(line))
+}
 
 fn generate(last_id: Id, options: Generate) {
   var generator = made_up.Generator(options.seed)
@@ -24,8 +63,20 @@ fn generate(last_id: Id, options: Generate) {
   })
 }
 
+fn report(exit_code: u8, message: Str) -> u8 {
+  io.report(exit_code, "registry: {system.unquoted_line(message)}")
+}
+
 fn main() -> u8 {
-  :generate(last_id, options) = cli.read<Command>("registry") catch e { return cli.report(e) }
-  generate(last_id, options) catch e { return io.report(4, "registry: {e}") }
+  system.private_file_modes()
+  options = cli.read<Options>("registry") catch e { return cli.report(e) }
+  run(options.store?.path() else "registry.db", options.command) catch failure {
+    return match failure {
+      Refused(refusal) => report(1, refusal.reason)
+      io.Error(error) => report(4, "{error}")
+      Damaged(damage) => report(4, "the registry is damaged: {damage.what}")
+    }
+  }
+
   0
 }

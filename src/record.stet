@@ -74,3 +74,9 @@ pub fn add_line(edit out: List<u8>, id: Id, row: [u8]) {
   out.extend(row)
   out.push('\n')
 }
+
+// The key that a record is stored under. Keys sort as their ids do.
+pub fn key_of(id: Id) -> List<u8> { copy u64(id).be_bytes()[..] }
+
+// Returns the id at the end of a record's key or an index's entry.
+pub fn id_in(key: [u8]) -> Id { Id(key.load_be64(key.size - 8)) }

@@ -1,0 +1,142 @@
+// The registry's folder, and how processes share it.
+//
+// `pages` holds the trees, and `state` says where their roots are. A commit writes new pages, syncs
+// them and then replaces `state` by a rename, so a kill leaves all of it or none. Writers take
+// turns. A reader takes a snapshot, which waits for nobody and holds nobody up.
+import bytes { Bytes }
+import crc
+import io
+import system { Disk }
+import ./pages { Damaged, PageSize, Pages }
+import ./record { refused }
+import ./space { Space }
+import ./tree { Tree }
+
+pub data Catalog { records: Tree = Tree {}, record_count: Size = 0 }
+
+data State { generation: Size, page_size: PageSize, space: Space, catalog: Catalog }
+State is Bytes { is_saved = true }
+
+// The registry as one commit left it.
+pub type Snapshot { pub readonly catalog: Catalog, pub readonly pages: Pages }
+
+// The right to change the registry, until this is dropped. Nothing is saved before `commit`.
+pub type Turn { pub readonly folder: Path, pub catalog: Catalog, pub pages: Pages, lock: io.Lock }
+
+// A reader locks the bytes of `pages` from its generation up to here. They only stand for
+// generations, and the kernel unlocks them when the reader ends, however that happens.
+const generation_limit = 1 << 61
+
+// Does nothing if the registry is there already.
+pub fn create(folder: Path, page_size: PageSize = 4096) {
+  io.make_folders(folder)
+  _lock = wait_for_turn(folder)
+  if io.exists("{folder}/state") { return io.sync(folder) }
+  if io.open_to_write("{folder}/pages").size() > 0 {
+    fail Damaged { what: "it has a file of pages but no state" }
+  }
+
+  save_state(folder, State { generation: 0, page_size, space: Space {}, catalog: Catalog {} })
+}
+
+pub fn snapshot(folder: Path) -> Snapshot {
+  expect_registry(folder)
+  file = io.open("{folder}/pages")
+
+  // Lock every generation until ours is known, or a writer could reuse its pages in between.
+  lock_generations(file, generation_limit, :shared)
+  state = load_state(folder)
+  if state.generation > 0 { lock_generations(file, state.generation, :unlock) }
+  Snapshot { catalog: state.catalog, pages: pages_of(file, state) }
+}
+
+pub fn begin(folder: Path) -> Turn {
+  expect_registry(folder)
+  lock = wait_for_turn(folder)
+
+  // The last writer may have been killed just after its rename. Until that's durable, a power cut
+  // can bring back the state before it, whose pages this turn is about to reuse.
+  io.sync(folder)
+  state = load_state(folder)
+  file = open_committed("{folder}/pages", state.space.page_count * state.page_size)
+  var pages = pages_of(file, state)
+  pages.space.reclaim(oldest_snapshot(pages.file, state))
+  Turn { folder, catalog: state.catalog, pages, lock }
+}
+
+pub fn Turn.commit(edit self) {
+  @pages.file.sync()
+  save_state(@folder, State {
+    generation: @pages.next_generation,
+    page_size: @pages.page_size,
+    space: @pages.space,
+    catalog: @catalog,
+  })
+
+  @pages.next_generation += 1
+}
+
+// Opens a file to write, and cuts off what an unfinished commit left after its first `size` bytes.
+// Writing over that isn't enough: if its sync failed, no later sync would save that space.
+pub fn open_committed(path: Path, size: Size) -> io.File {
+  file = io.open_to_write(path, create: false)
+  if file.size() < size { fail Damaged { what: "{file.name} is cut short" } }
+  if file.size() == size { return file }
+
+  name = copy file.name
+  match Disk.truncate_and_reopen(file.into_handle(), size) {
+    :ok(handle) => io.File.of(handle, name)
+    :failed(reason) => fail io.error(path, reason)
+  }
+}
+
+fn expect_registry(folder: Path) {
+  if not io.exists("{folder}/state") { fail refused("there's no registry there: run init first") }
+}
+
+// A lock has no queue, so a build that asked again as soon as it had finished a step would always
+// win. Here whoever is next holds `queue` while it waits, and the build has to get that first.
+fn wait_for_turn(folder: Path) -> io.Lock {
+  _place = io.lock("{folder}/queue")
+  io.lock("{folder}/")
+}
+
+fn lock_generations(file: io.File, below: Int, mode: system.Lock) {
+  if Disk.lock(file.handle, 0, below, mode) is :failed(reason) { fail file.error(reason) }
+}
+
+// Returns a generation that no reader's snapshot is older than.
+fn oldest_snapshot(file: io.File, state: State) -> Size {
+  for group in state.space.retired {
+    match Disk.is_locked(file.handle, group.generation - 1, 1) {
+      :unlocked => {}
+      :locked => return group.generation - 1
+      :failed(reason) => fail file.error(reason)
+    }
+  }
+
+  state.generation
+}
+
+fn pages_of(take file: io.File, state: State) -> Pages {
+  Pages {
+    file,
+    page_size: state.page_size,
+    space: state.space,
+    next_generation: state.generation + 1,
+  }
+}
+
+fn save_state(folder: Path, state: State) {
+  body = bytes.encode(state)
+  io.save("{folder}/state", concat([crc.crc32c(0, body).le_bytes(), body]))
+}
+
+fn load_state(folder: Path) -> State {
+  saved = io.read("{folder}/state")
+  if saved.size < 4 or saved.le32(0) != crc.crc32c(0, saved[4..]) {
+    fail Damaged { what: "the state has the wrong checksum" }
+  }
+
+  bytes.try_decode<State>(saved[4..]) else fail Damaged { what: "the state has an unknown format" }
+}
