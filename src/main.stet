@@ -3,6 +3,7 @@ import cli
 import io
 import system
 import ./change { Change }
+import ./feed
 import ./made_up
 import ./pages { Damaged }
 import ./record { Id, Refused, refused }
@@ -20,8 +21,13 @@ type Command =
   | put(id: Id, values: List<Text>)       // save NAME NATIONAL_ID BORN ADDRESS MOVED_IN as a record
   | set(id: Id, assignments: List<Text>)  // change a record, by FIELD=VALUE
   | delete(id: Id)                        // remove a record
+  | apply(Apply)                          // save the put, set and delete lines on standard input
   | get(id: Id)                           // print a record
   | generate(last_id: Id, Generate)       // print made-up records with the ids from 1 up, for apply
+
+data Apply {
+  batch: feed.BatchSize = 10_000,  // the most lines that one commit takes
+}
 
 data Generate {
   changes: Size?,  // print N random changes to those records instead
@@ -36,6 +42,7 @@ fn run(folder: Path, command: Command) {
     :put(id, values) => change_one(folder, id, "put", values)
     :set(id, assignments) => change_one(folder, id, "set", assignments)
     :delete(id) => change_one(folder, id, "delete", [])
+    :apply(options) => feed.apply_input(folder, options.batch)
     :get(id) => print_record(folder, id)
     :generate(last_id, options) => generate(last_id, options)
   }

@@ -1,5 +1,7 @@
 // These tests run the real main on a simulated machine.
-import server/scenarios { CommandResult, check_all_or_nothing, run_command }
+import server/scenarios {
+  CommandResult, becomes_true, check_all_or_nothing, run_command, start_command,
+}
 import ./change
 
 const ada = "Ada\tN1\t1990-12-31\t1 Elm St\t2020-02-29"
@@ -50,5 +52,33 @@ test "generate prints lines that can be read as changes" with scenarios {
     changes = run_command("generate 3 --changes 30").stdout
     expect changes.lines().count(line => change.parse_line(line).id <= 3) == 30
     expect changes != run_command("generate 3 --changes 30 --seed 2").stdout
+  })
+}
+
+test "apply saves the lines before one that's refused, and none after it" with scenarios {
+  with_registry(() => {
+    good = "put\t2\t{ada}\nset\t2\tname=Bo\r\ndelete\t1\n"
+    (bad, reason) = each(
+      ("set\t1\tname=Cy\ndelete\t2\n", "there's no record 1"),
+      ("delete\tx\ndelete\t2\n", "\"x\" isn't an id"),
+      ("delete\t2", "it has no newline, so it may have been cut off"),
+    )
+
+    expect run_command("apply --batch 2", input: good + bad)
+      == CommandResult { ..refusal("line 4: {reason}"), stdout: "saved 2\nsaved 3\n" }
+    expect output_of("get 2").starts_with("2\tBo\t")
+  })
+}
+
+test "apply saves what has arrived, and holds nobody up while it waits for more" with scenarios {
+  with_registry(() => {
+    feeder = start_command("apply")
+    feeder.type_text("set\t1\tname=Bo\nset\t1\tna")
+    expect becomes_true(1s, () => feeder.stdout() == "saved 1\n")
+    _ = output_of("set 1 national_id=N2")
+    feeder.type_text("me=Cy\n")
+    feeder.close_input()
+    expect feeder.wait_for_exit(1s) == 0 and feeder.stdout() == "saved 1\nsaved 2\n"
+    expect output_of("get 1").starts_with("1\tCy\tN2\t")
   })
 }
