@@ -6,7 +6,9 @@ import ./change { Change }
 import ./feed
 import ./made_up
 import ./pages { Damaged }
+import ./query
 import ./record { Id, Refused, refused }
+import ./search
 import ./store
 import ./update
 
@@ -23,6 +25,7 @@ type Command =
   | delete(id: Id)                        // remove a record
   | apply(Apply)                          // save the put, set and delete lines on standard input
   | get(id: Id)                           // print a record
+  | search(conditions: List<Text>)        // print the records with FIELD=VALUE or DATE=FROM..TO
   | generate(last_id: Id, Generate)       // print made-up records with the ids from 1 up, for apply
 
 data Apply {
@@ -44,6 +47,7 @@ fn run(folder: Path, command: Command) {
     :delete(id) => change_one(folder, id, "delete", [])
     :apply(options) => feed.apply_input(folder, options.batch)
     :get(id) => print_record(folder, id)
+    :search(conditions) => print_matches(folder, conditions)
     :generate(last_id, options) => generate(last_id, options)
   }
 }
@@ -55,10 +59,15 @@ fn change_one(folder: Path, id: Id, verb: Str, values: [Text]) {
 
 fn print_record(folder: Path, id: Id) {
   view = store.snapshot(folder)
-  var cursor = view.catalog.records.cursor(view.pages), line = List<u8>()
+  var cursor = view.catalog.records.cursor(view.pages)
   if not cursor.find(view.pages, record.key_of(id)) { fail refused("there's no record {id}") }
-  record.add_line(edit line, id, cursor.value())
-  io.with_stdout(add => add(line))
+  io.with_stdout(add => add(record.line(id, cursor.value())))
+}
+
+fn print_matches(folder: Path, texts: [Text]) {
+  conditions = texts.map(text => query.parse_condition(text))
+  view = store.snapshot(folder)
+  io.with_stdout(add => search.full_scan(view, conditions, (id, row) => add(record.line(id, row))))
 }
 
 fn generate(last_id: Id, options: Generate) {

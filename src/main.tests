@@ -82,3 +82,13 @@ test "apply saves what has arrived, and holds nobody up while it waits for more"
     expect output_of("get 1").starts_with("1\tCy\tN2\t")
   })
 }
+
+test "a search prints the records that meet every condition, by id" with scenarios {
+  with_registry(() => {
+    bo = "Bo\tN2\t2001-01-01\t1 Elm St\t2024-06-01"
+    _ = output_of("apply", "put\t300\t{ada}\nput\t20\t{bo}\n")
+    expect output_of("search") == "1\t{ada}\n20\t{bo}\n300\t{ada}\n"
+    expect output_of("search 'address=1 Elm St' moved_in=2024-01-01..") == "20\t{bo}\n"
+    expect output_of("search name=Bo name=Ada") == ""
+  })
+}

@@ -68,12 +68,8 @@ pub fn Field.replace_in(self, row: [u8], value: Str) -> Row {
     .join("\t")
 }
 
-// Adds the record to `out`, as the line that commands print.
-pub fn add_line(edit out: List<u8>, id: Id, row: [u8]) {
-  out.extend("{id}\t")
-  out.extend(row)
-  out.push('\n')
-}
+// The record as commands print it.
+pub fn line(id: Id, row: [u8]) -> List<u8> { concat(["{id}\t", row, "\n"]) }
 
 // The key that a record is stored under. Keys sort as their ids do.
 pub fn key_of(id: Id) -> List<u8> { copy u64(id).be_bytes()[..] }
