@@ -1,0 +1,85 @@
+// A build's catch-up file: the entries to add and remove for records that the scan won't meet.
+//
+// It's only ever added to. The store's state says how much of it counts, so its entries are
+// committed together with the updates that they come from, and are merged exactly once.
+import crc
+import io
+import ./pages { Damaged }
+import ./store
+import ./tree { Edit }
+
+const prefix = "catch-up-"
+
+// A frame has the size of its body and the body's checksum. The body is a sign and an entry.
+const header_size = 12
+
+// The entries in the bytes from `start` to `end` are waiting to be merged.
+pub data Backlog {
+  file_number: Size,
+  start: Size = 0,
+  end: Size = 0,
+  added: Size = 0,
+  merged: Size = 0,
+}
+
+pub fn Backlog.create(folder: Path, file_number: Size) -> Backlog {
+  backlog = Backlog { file_number }
+  io.save("{folder}/{backlog.file_name()}", [])
+  backlog
+}
+
+pub fn Backlog.waiting(self) -> Int { @added - @merged }
+
+fn Backlog.file_name(self) -> Text { "{prefix}{@file_number}" }
+
+pub fn Backlog.append(edit self, folder: Path, edits: [Edit]) {
+  if edits.is_empty() { return }
+  var frames = List<u8>()
+  for each in edits {
+    body = concat([if each.value is none { "-" } else { "+" }, each.key])
+    frames.put_le64(u64(body.size))
+    frames.put_le32(crc.crc32c(0, body))
+    frames.extend(body)
+  }
+
+  file = store.open_committed("{folder}/{@file_name()}", @end)
+  file.write_at(@end, frames)
+  file.sync()
+  @end += frames.size
+  @added += edits.size
+}
+
+// Returns the oldest entries that are waiting, up to `limit` of them, and counts them as merged.
+pub fn Backlog.take_oldest(edit self, folder: Path, limit: Size) -> List<Edit> {
+  var reader = io.open("{folder}/{@file_name()}").into_reader(at: @start, max_bytes: @end - @start)
+  var edits = List<Edit>()
+  while edits.size < limit and @waiting() > 0 {
+    body = read_frame(edit reader)
+      else fail Damaged { what: "{@file_name()} has a bad entry at byte {@start}" }
+
+    edits.push(Edit { key: body[1..], value: if body[0] == '-' { none } else { List<u8>() } })
+    @start += header_size + body.size
+    @merged += 1
+  }
+
+  edits
+}
+
+fn read_frame(edit reader: io.Reader) -> List<u8>? {
+  if reader.fill(header_size) < header_size { return none }
+  size = try Size.of(reader.buffered().load_le64(0))
+  checksum = reader.buffered().load_le32(8)
+  reader.skip(header_size)
+  if size == 0 or reader.fill(size) < size { return none }
+  body = copy reader.buffered()[..size]
+  reader.skip(size)
+  if crc.crc32c(0, body) == checksum { body } else { none }
+}
+
+// Removes the files of builds that have ended, including any that a kill left behind.
+pub fn remove_all_but(folder: Path, kept: [Backlog]) {
+  for name in io.list_names(folder) {
+    is_ours = name.strip_prefix(prefix) is some(number) and number.parse_digits(10) is not none
+    if is_ours and not kept.any(each => each.file_name() == name) { io.remove("{folder}/{name}") }
+  }
+}
