@@ -1,5 +1,5 @@
-// A node of a B+tree, as it's laid out in a block: a byte for its kind, and then each entry's key
-// and value, with their lengths. In a branch, an entry has a child's lowest key and its block.
+// A node of a B+tree, as it's laid out in a block: each entry's key and value, with their lengths.
+// In a branch, an entry has a child's lowest key and a link to it.
 import leb128
 import ./pages { Block, Pages }
 
@@ -8,20 +8,23 @@ pub table Kind | min_entries: Size {
   branch       | 2  // Otherwise a tree of very long keys would never narrow to one root.
 }
 
+// The link says what kind a node is, so that a tree can be freed without reading its leaves.
+pub data Link { kind: Kind, block: Block }
+
 data Span { start: Size, end: Size }
 
-pub type Node { pub readonly kind: Kind, bytes: List<u8>, entries: List<(Span, Span)> }
+pub type Node { bytes: List<u8>, entries: List<(Span, Span)> }
 
 // The block has passed its checksum, so only a bug could make it malformed.
 pub fn Node.read(pages: Pages, block: Block) -> Node {
   bytes = pages.read(block)
-  var entries = List<(Span, Span)>(), at = 1
+  var entries = List<(Span, Span)>(), at = 0
   while at < bytes.size {
     key = read_span(bytes, edit at)
     entries.push((key, read_span(bytes, edit at)))
   }
 
-  Node { kind: Kind.all[bytes[0]], bytes, entries }
+  Node { bytes, entries }
 }
 
 fn read_span(bytes: [u8], edit at: Int) -> Span {
@@ -37,7 +40,7 @@ fn read_number(bytes: [u8], edit at: Int) -> Size {
 pub fn Node.count(self) -> Size { @entries.size }
 pub fn Node.key(self, at: Int) -> [u8] { @slice(@entries[at].0) }
 pub fn Node.value(self, at: Int) -> [u8] { @slice(@entries[at].1) }
-pub fn Node.child(self, at: Int) -> Block { decode_block(@value(at)) }
+pub fn Node.child(self, at: Int) -> Link { decode_link(@value(at)) }
 
 fn Node.slice(self, span: Span) -> [u8] { @bytes[span.start..span.end] }
 
@@ -51,20 +54,21 @@ pub fn Node.child_for(self, key: [u8]) -> Size {
   @entries[1..].partition_point(entry => @slice(entry.0) <= key)
 }
 
-fn encode_block(block: Block) -> List<u8> {
-  var bytes = List<u8>()
-  for number in [block.page, block.size, Size(block.checksum)] {
+fn encode_link(link: Link) -> List<u8> {
+  var bytes: List<u8> = [u8(Int(link.kind))]
+  for number in [link.block.page, link.block.size, Size(link.block.checksum)] {
     leb128.put(edit bytes, u64(number))
   }
 
   bytes
 }
 
-fn decode_block(bytes: [u8]) -> Block {
-  var at = 0
+fn decode_link(bytes: [u8]) -> Link {
+  var at = 1
   page = read_number(bytes, edit at)
   size = read_number(bytes, edit at)
-  Block { page, size, checksum: u32(read_number(bytes, edit at)) }
+  checksum = u32(read_number(bytes, edit at))
+  Link { kind: Kind.all[bytes[0]], block: Block { page, size, checksum } }
 }
 
 // Entries in the order of their keys, on their way into as many nodes as they need.
@@ -81,9 +85,9 @@ pub fn Draft.add(edit self, key: [u8], value: [u8]) {
   @bytes.extend(value)
 }
 
-// Returns the block that the first entry of a branch refers to, or none if there are no entries.
-pub fn Draft.first_child(self) -> Block? {
-  if @count() == 0 { none } else { decode_block(@entry(0).1) }
+// Returns the link in the first entry of a branch, or none if there are no entries.
+pub fn Draft.first_child(self) -> Link? {
+  if @count() == 0 { none } else { decode_link(@entry(0).1) }
 }
 
 // Writes the entries as nodes of about equal size, and adds an entry for each to `parent`.
@@ -95,7 +99,7 @@ pub fn Draft.write(self, edit pages: Pages, kind: Kind, edit parent: Draft) {
     return parent.add(key, child)
   }
 
-  room = max(pages.page_size - 1, 1)
+  room = pages.page_size
   target = @bytes.size.ceil_div(@bytes.size.ceil_div(room))
   var first = 0
   while first < @count() {
@@ -106,8 +110,8 @@ pub fn Draft.write(self, edit pages: Pages, kind: Kind, edit parent: Draft) {
     }
 
     if @count() - end < kind.min_entries { end = @count() }
-    block = pages.write(concat([[u8(Int(kind))], @bytes[start..@offset(end)]]))
-    parent.add(@entry(first).0, encode_block(block))
+    block = pages.write(@bytes[start..@offset(end)])
+    parent.add(@entry(first).0, encode_link(Link { kind, block }))
     first = end
   }
 }

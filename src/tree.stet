@@ -1,9 +1,9 @@
 // A copy-on-write B+tree that maps bytes to bytes. An edit writes new nodes up to a new root, so
 // whoever holds the old root still sees the old tree.
-import ./node { Draft, Node }
+import ./node { Draft, Link, Node }
 import ./pages { Block, Pages }
 
-pub data Tree { root: Block? = none }
+pub data Tree { root: Link? = none }
 
 // Stores the value under the key, or removes the key if there's no value.
 pub data Edit { key: List<u8>, value: List<u8>? }
@@ -32,15 +32,15 @@ pub fn Tree.apply(edit self, edit pages: Pages, edits: [Edit]) {
 }
 
 // Adds to `parent` the nodes that replace this one. There may be none, or many.
-fn rewrite(edit pages: Pages, block: Block, edits: [Edit], edit parent: Draft) {
-  node = Node.read(pages, block)
-  pages.retire(block)
-  entries = match node.kind {
+fn rewrite(edit pages: Pages, link: Link, edits: [Edit], edit parent: Draft) {
+  node = Node.read(pages, link.block)
+  pages.retire(link.block)
+  entries = match link.kind {
     :leaf => edited_leaf(node, edits)
     :branch => edited_branch(edit pages, node, edits)
   }
 
-  entries.write(edit pages, node.kind, edit parent)
+  entries.write(edit pages, link.kind, edit parent)
 }
 
 fn edited_leaf(leaf: Node, edits: [Edit]) -> Draft {
@@ -76,6 +76,26 @@ fn edited_branch(edit pages: Pages, branch: Node, edits: [Edit]) -> Draft {
 
 fn add_edit(edit entries: Draft, each: Edit) {
   if each.value is some(value) { entries.add(each.key, value) }
+}
+
+// Returns the blocks of all the tree's nodes. It reads only the branches.
+pub fn Tree.blocks(self, pages: Pages) -> List<Block> {
+  var blocks = List<Block>(), waiting = List<Link>()
+  if @root is some(root) { waiting.push(root) }
+  while waiting.pop() is some(link) {
+    blocks.push(link.block)
+    if link.kind is :branch {
+      branch = Node.read(pages, link.block)
+      for at in 0..branch.count() { waiting.push(branch.child(at)) }
+    }
+  }
+
+  blocks
+}
+
+// Gives up the tree's pages.
+pub fn Tree.retire(self, edit pages: Pages) {
+  for block in @blocks(pages) { pages.retire(block) }
 }
 
 // Reads a tree in the order of its keys. It keeps the nodes above its entry, so seeking to a key
@@ -120,14 +140,14 @@ fn Cursor.enter_next_leaf(edit self, pages: Pages) {
   @descend(pages, depth + 1, @path[depth].node.child(@path[depth].at), [])
 }
 
-fn Cursor.descend(edit self, pages: Pages, depth: Size, block: Block, key: [u8]) {
-  if @path.get(depth)?.block != block {
+fn Cursor.descend(edit self, pages: Pages, depth: Size, link: Link, key: [u8]) {
+  if @path.get(depth)?.block != link.block {
     @path.truncate(depth)
-    @path.push(Level { block, node: Node.read(pages, block), at: 0 })
+    @path.push(Level { block: link.block, node: Node.read(pages, link.block), at: 0 })
   }
 
   edit level = @path[depth]
-  match level.node.kind {
+  match link.kind {
     :leaf => level.at = level.node.first_from(key)
     :branch => {
       level.at = level.node.child_for(key)

@@ -57,6 +57,10 @@ test "a tree agrees with a sorted list, and its last version stays readable" (se
       expect cursor.find(pages, key) == model.any(entry => entry.0 == key)
     }
   }
+
+  tree.retire(edit pages)
+  pages.space.reclaim(pages.next_generation)
+  expect pages.space.free.sum(extent => extent.end - extent.start) == pages.space.page_count
 }
 
 test "a tree of long keys stays shallow, and is empty once they're removed" {
