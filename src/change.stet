@@ -5,6 +5,9 @@ pub data Assignment { field: Field, value: Text }
 pub type Action = put(Row) | set(List<Assignment>) | delete
 pub data Change { id: Id, action: Action }
 
+// What a batch of changes does to one record, all in all. None stands for no record.
+pub data Revision { id: Id, before: Row?, after: Row? }
+
 // Reads a line such as `set<TAB>7<TAB>address=1 Elm St`.
 pub fn parse_line(line: [u8]) -> Change {
   text = line.utf8() else fail refused("the line isn't UTF-8")

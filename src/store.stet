@@ -7,12 +7,17 @@ import bytes { Bytes }
 import crc
 import io
 import system { Disk }
+import ./index { Index }
 import ./pages { Damaged, PageSize, Pages }
 import ./record { refused }
 import ./space { Space }
 import ./tree { Tree }
 
-pub data Catalog { records: Tree = Tree {}, record_count: Size = 0 }
+pub data Catalog {
+  records: Tree = Tree {},
+  record_count: Size = 0,
+  indexes: Map<Text, Index> = Map(),
+}
 
 data State { generation: Size, page_size: PageSize, space: Space, catalog: Catalog }
 State is Bytes { is_saved = true }

@@ -8,6 +8,14 @@ pub data Tree { root: Link? = none }
 // Stores the value under the key, or removes the key if there's no value.
 pub data Edit { key: List<u8>, value: List<u8>? }
 
+// Returns the last edit of each key, in the order that `apply` takes them.
+pub fn net_effect(take edits: List<Edit>) -> List<Edit> {
+  edits.reverse()
+  edits.sort_by(each => each.key[..])
+  edits.dedup_by(each => each.key[..])
+  edits
+}
+
 // Makes the edits, which are in the order of their keys with no key twice. Each node that they
 // touch is written once, however many of them fall in it.
 pub fn Tree.apply(edit self, edit pages: Pages, edits: [Edit]) {
@@ -76,6 +84,15 @@ fn edited_branch(edit pages: Pages, branch: Node, edits: [Edit]) -> Draft {
 
 fn add_edit(edit entries: Draft, each: Edit) {
   if each.value is some(value) { entries.add(each.key, value) }
+}
+
+pub fn Tree.last_key(self, pages: Pages) -> List<u8>? {
+  var link = try @root
+  loop {
+    node = Node.read(pages, link.block)
+    if link.kind is :leaf { return copy node.key(node.count() - 1) }
+    link = node.child(node.count() - 1)
+  }
 }
 
 // Returns the blocks of all the tree's nodes. It reads only the branches.

@@ -1,15 +1,12 @@
 // Saves ordinary updates, many to a commit.
-import ./change { Change }
+import ./change { Change, Revision }
 import ./pages { Pages }
-import ./record { Id, Refused, Row }
+import ./record { Id, Refused }
 import ./store
 import ./tree { Cursor, Edit }
 
 // The first `saved` changes are durable. If there's a refusal, it's of the one after them.
 pub data Outcome { saved: Size, refusal: Refused? }
-
-// What a batch does to one record, all in all.
-data Revision { id: Id, before: Row?, after: Row? }
 
 // The changes that have been accepted, and aren't in the trees yet.
 type Batch { records: Cursor, revisions: Map<Id, Revision> = Map() }
@@ -35,6 +32,7 @@ pub fn apply(folder: Path, changes: [Change]) -> Outcome {
 
   revisions.sort_by_int(revision => revision.id)
   write_records(edit turn, revisions)
+  write_indexes(edit turn, revisions)
   turn.commit()
   outcome
 }
@@ -59,4 +57,14 @@ fn write_records(edit turn: store.Turn, revisions: [Revision]) {
   turn.catalog.records.apply(edit turn.pages, edits)
   turn.catalog.record_count += revisions.count(revision => revision.before is none)
   turn.catalog.record_count -= revisions.count(revision => revision.after is none)
+}
+
+fn write_indexes(edit turn: store.Turn, revisions: [Revision]) {
+  for _, edit index in turn.catalog.indexes {
+    edits = index.edits_for(revisions)
+    match edit index.status {
+      :ready(entries) => entries.apply(edit turn.pages, tree.net_effect(edits))
+      :building(build) => build.backlog.append(turn.folder, edits)
+    }
+  }
 }

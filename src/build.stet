@@ -1,0 +1,125 @@
+// Builds an index, a step to a turn. Each step is one commit, so updates come in between, and
+// whoever takes the next step finds all that it needs in the store.
+import ./catch_up { Backlog }
+import ./index { Build, Definition, Index, Scan, Stage, Status }
+import ./record { refused }
+import ./sorter { FanIn, Runs, StepSize }
+import ./store { Turn }
+import ./tree
+
+pub data Limits { step_size: StepSize, fan_in: FanIn = 256 }
+
+// Declares the index. From this commit on, updates are routed for it. Declaring it again in the
+// same way does nothing.
+pub fn create(folder: Path, definition: Definition) {
+  var turn = store.begin(folder)
+  if turn.catalog.indexes.get(definition.name) is some(existing) {
+    if existing.definition == definition { return }
+    fail refused("there's a different index named {definition.name}")
+  }
+
+  last = turn.catalog.records.last_key(turn.pages).map(key => Int(record.id_in(key))) else 0
+  build = Build {
+    stage: :scanning(Scan { last }, Runs {}),
+    backlog: Backlog.create(folder, turn.pages.next_generation),
+  }
+
+  turn.catalog.indexes[definition.name] = Index { definition, status: :building(build) }
+  turn.commit()
+}
+
+pub fn drop(folder: Path, name: Str) {
+  var turn = store.begin(folder)
+  for tree in find(turn, name).trees() { tree.retire(edit turn.pages) }
+  turn.catalog.indexes.retain((other, _) => other != name)
+  turn.commit()
+  remove_unused_files(turn)
+}
+
+// Takes the build's next step, if it has one, and returns the index as that leaves it.
+// `earlier` is what the caller's last step returned.
+pub fn step(folder: Path, name: Str, limits: Limits, earlier: Index? = none) -> Index {
+  var turn = store.begin(folder)
+  var index = find(turn, name)
+  if index.status is :building(build) {
+    index.status = advance(edit turn, index.definition, build, limits, arrivals(earlier, build))
+    turn.catalog.indexes[name] = index
+    turn.commit()
+  }
+
+  if index.status is :ready(_) { remove_unused_files(turn) }
+  index
+}
+
+fn find(turn: Turn, name: Str) -> Index {
+  turn.catalog.indexes.get(name) else fail refused("there's no index named {name}")
+}
+
+// Returns how many entries the catch-up file has gained since the earlier step.
+fn arrivals(earlier: Index?, build: Build) -> Size {
+  some(Index { status: :building(Build { backlog, .. }), .. }) = earlier else return 0
+  if backlog.file_number == build.backlog.file_number {
+    build.backlog.added - backlog.added
+  } else {
+    0
+  }
+}
+
+fn advance(
+  edit turn: Turn,
+  definition: Definition,
+  take build: Build,
+  limits: Limits,
+  arrivals: Size,
+) -> Status {
+  match edit build.stage {
+    :scanning(_, runs) if runs.merging is not none => {
+      runs.merge_step(edit turn.pages, limits.step_size, limits.fan_in)
+    }
+    :scanning(scan, runs) => {
+      entries = scan_on(edit scan, turn, definition, limits.step_size)
+      runs.add(edit turn.pages, entries, limits.fan_in)
+      if scan.passed == scan.last { build.stage = :merging(runs.final_merge()) }
+    }
+    :merging(merge) => {
+      _ = merge.step(edit turn.pages, limits.step_size)
+      if merge.is_done() { build.stage = :catching_up(merge.output) }
+    }
+    :catching_up(entries) => {
+      // A step takes the new arrivals on top of its share, so it gains on any rate of updates.
+      edits = build.backlog.take_oldest(turn.folder, limits.step_size + arrivals)
+      entries.apply(edit turn.pages, tree.net_effect(edits))
+
+      // The switch is in the same commit, so no update can come between it and this test.
+      if build.backlog.waiting() == 0 { return :ready(entries) }
+    }
+  }
+
+  :building(build)
+}
+
+// Returns the entries of the next records, and moves the scan past them.
+fn scan_on(edit scan: Scan, turn: Turn, definition: Definition, limit: StepSize) -> List<List<u8>> {
+  var entries = List<List<u8>>()
+  if scan.passed == scan.last { return entries }
+
+  var records = turn.catalog.records.cursor(turn.pages, record.key_of(scan.passed + 1))
+  while records.has_entry() and scan.will_meet(record.id_in(records.key())) {
+    if entries.size == limit { return entries }
+    id = record.id_in(records.key())
+    entries.push(definition.entry(id, records.value()))
+    scan.passed = id
+    records.advance(turn.pages)
+  }
+
+  scan.passed = scan.last
+  entries
+}
+
+fn remove_unused_files(turn: Turn) {
+  backlogs = turn.catalog.indexes.filter_map((_, each) => {
+    if each.status is :building(build) { build.backlog } else { none }
+  })
+
+  catch_up.remove_all_but(turn.folder, backlogs)
+}

@@ -1,0 +1,97 @@
+// What an index is, how far its build has come, and where an update's entries have to go.
+import ./catch_up { Backlog }
+import ./change { Revision }
+import ./record { Field, Id }
+import ./sorter { Merge, Runs }
+import ./tree { Edit, Tree }
+
+pub type Fields = List<Field> where it.size > 0
+pub data Definition { name: Text, fields: Fields }
+
+pub data Index { definition: Definition, status: Status }
+
+// A search can only get at an index's tree once it's ready.
+pub type Status = building(Build) | ready(Tree)
+
+pub data Build { stage: Stage, backlog: Backlog }
+
+// The scan sorts what it meets into runs, the runs are merged into one tree, and then the
+// catch-up file is merged into that.
+pub type Stage = scanning(Scan, Runs) | merging(Merge) | catching_up(Tree)
+
+pub type Position = Int where it >= 0
+
+// The scan has yet to pass the ids above `passed`, up to `last`. That was the highest id when the
+// index was created, so the scan ends however fast new records arrive.
+pub data Scan { passed: Position = 0, last: Position }
+
+pub fn Scan.will_meet(self, id: Id) -> Bool { @passed < id <= @last }
+
+// The record's values for the index, each followed by a zero. No value has one, so keys sort by
+// their first field, then by their second, and so on.
+pub fn Definition.key(self, row: [u8]) -> List<u8> {
+  var key = List<u8>()
+  for field in @fields {
+    key.extend(field.value_in(row))
+    key.push(0)
+  }
+
+  key
+}
+
+// An entry is a key followed by an id, so two records never have the same one.
+pub fn Definition.entry(self, id: Id, row: [u8]) -> List<u8> {
+  var entry = @key(row)
+  entry.put_be64(u64(id))
+  entry
+}
+
+// Whether the index has to be told that this record has changed. It needn't be if the scan is
+// going to meet the record anyway, since the scan reads it as it is by then.
+pub fn Index.needs_telling(self, id: Id) -> Bool {
+  not (@status is :building(Build { stage: :scanning(scan, _), .. }) and scan.will_meet(id))
+}
+
+// Returns the entries that the revisions remove from the index, and those that they add.
+pub fn Index.edits_for(self, revisions: [Revision]) -> List<Edit> {
+  var edits = List<Edit>()
+  for revision in revisions {
+    if not @needs_telling(revision.id) { continue }
+    old_entry = revision.before.map(row => @definition.entry(revision.id, row))
+    new_entry = revision.after.map(row => @definition.entry(revision.id, row))
+    if old_entry == new_entry { continue }
+    if old_entry is some(key) { edits.push(Edit { key, value: none }) }
+    if new_entry is some(key) { edits.push(Edit { key, value: [] }) }
+  }
+
+  edits
+}
+
+pub fn Index.trees(self) -> List<Tree> {
+  match @status {
+    :ready(entries) => [entries]
+    :building(build) => match build.stage {
+      :scanning(_, runs) => runs.trees()
+      :merging(merge) => merge.trees()
+      :catching_up(entries) => [entries]
+    }
+  }
+}
+
+pub fn Index.describe(self) -> Text {
+  fields = @definition.fields.map(field => "{field.name}").join(", ")
+  progress = match @status {
+    :ready(_) => "ready"
+    :building(build) => "{build.stage.describe()}; {build.backlog.waiting()} to catch up"
+  }
+
+  "index {@definition.name} on {fields}: {progress}"
+}
+
+fn Stage.describe(self) -> Text {
+  match self {
+    :scanning(scan, _) => "scanning, past id {scan.passed} of {scan.last}"
+    :merging(merge) => "merging, {merge.written} entries written"
+    :catching_up(_) => "merged"
+  }
+}
