@@ -2,8 +2,11 @@
 import cli
 import io
 import system
+import tasks
+import ./build
 import ./change { Change }
 import ./feed
+import ./index { Definition }
 import ./made_up
 import ./pages { Damaged }
 import ./query
@@ -26,10 +29,27 @@ type Command =
   | apply(Apply)                          // save the put, set and delete lines on standard input
   | get(id: Id)                           // print a record
   | search(conditions: List<Text>)        // print the records with FIELD=VALUE or DATE=FROM..TO
+  | index(IndexCommand)                   // create, build or drop an index
+  | status                                // print the number of records, and each index's progress
   | generate(last_id: Id, Generate)       // print made-up records with the ids from 1 up, for apply
 
+type IndexCommand =
+  | create(name: Name, fields: FieldNames)  // declare an index on some fields
+  | build(name: Name, Pace)                 // take steps until the index is ready
+  | drop(name: Name)                        // remove an index, ready or not
+
+type Name = Text where it.size > 0 and it.bytes.all(byte => byte > ' '), "has to be one word"
+type Count = Size where it >= 1, "has to be at least 1"
+type FieldNames = List<Text> where it.size > 0
+
+data Pace {
+  steps: Count?,              // stop after N steps
+  step_size: Count = 20_000,  // how many records or entries a step handles
+  pause: Duration = 0s,       // how long to rest between steps
+}
+
 data Apply {
-  batch: feed.BatchSize = 10_000,  // the most lines that one commit takes
+  batch: Count = 10_000,  // the most lines that one commit takes
 }
 
 data Generate {
@@ -48,6 +68,15 @@ fn run(folder: Path, command: Command) {
     :apply(options) => feed.apply_input(folder, options.batch)
     :get(id) => print_record(folder, id)
     :search(conditions) => print_matches(folder, conditions)
+    :index(:create(name, fields)) => {
+      build.create(folder, Definition {
+        name,
+        fields: fields.map(each => record.parse_field(each)),
+      })
+    }
+    :index(:build(name, pace)) => build_index(folder, name, pace)
+    :index(:drop(name)) => build.drop(folder, name)
+    :status => print_status(folder)
     :generate(last_id, options) => generate(last_id, options)
   }
 }
@@ -68,6 +97,24 @@ fn print_matches(folder: Path, texts: [Text]) {
   conditions = texts.map(text => query.parse_condition(text))
   view = store.snapshot(folder)
   io.with_stdout(add => search.full_scan(view, conditions, (id, row) => add(record.line(id, row))))
+}
+
+fn build_index(folder: Path, name: Str, pace: Pace) {
+  limits = build.Limits { step_size: pace.step_size }
+  var index = build.step(folder, name, limits), steps = 1
+  while index.status is :building(_) and pace.steps != steps {
+    _ = tasks.sleep(pace.pause)
+    index = build.step(folder, name, limits, index)
+    steps += 1
+  }
+
+  Console.print(index.describe())
+}
+
+fn print_status(folder: Path) {
+  view = store.snapshot(folder)
+  Console.print(view.catalog.record_count.with_noun("record", "records"))
+  for _, index in view.catalog.indexes { Console.print(index.describe()) }
 }
 
 fn generate(last_id: Id, options: Generate) {

@@ -92,3 +92,21 @@ test "a search prints the records that meet every condition, by id" with scenari
     expect output_of("search name=Bo name=Ada") == ""
   })
 }
+
+test "a build stops after some steps, and another run continues it" with scenarios {
+  with_registry(() => {
+    _ = output_of("apply", output_of("generate 5"))
+    _ = output_of("index create home address moved_in")
+    _ = output_of("index build home --steps 2 --step-size 2")
+    _ = output_of("delete 1")
+    expect output_of("status")
+      == "4 records\nindex home on address, moved_in: scanning, past id 4 of 5; 1 to catch up\n"
+    expect output_of("index build home") == "index home on address, moved_in: ready\n"
+
+    _ = output_of("index drop home")
+    expect run_command("index build home") == refusal("there's no index named home")
+    expect run_command("index create home age").exit_code == 1
+    expect run_command("index create home").exit_code == 2
+    expect run_command("index build home --steps 0").exit_code == 2
+  })
+}
