@@ -22,16 +22,16 @@ data Options {
 }
 
 type Command =
-  | init                                  // make an empty registry
-  | put(id: Id, values: List<Text>)       // save NAME NATIONAL_ID BORN ADDRESS MOVED_IN as a record
+  | init  // make an empty registry
+  | put(id: Id, values: List<Text>)  // save NAME NATIONAL_ID BORN ADDRESS MOVED_IN as a record
   | set(id: Id, assignments: List<Text>)  // change a record, by FIELD=VALUE
-  | delete(id: Id)                        // remove a record
-  | apply(Apply)                          // save the put, set and delete lines on standard input
-  | get(id: Id)                           // print a record
-  | search(conditions: List<Text>)        // print the records with FIELD=VALUE or DATE=FROM..TO
-  | index(IndexCommand)                   // create, build or drop an index
-  | status                                // print the number of records, and each index's progress
-  | generate(last_id: Id, Generate)       // print made-up records with the ids from 1 up, for apply
+  | delete(id: Id)  // remove a record
+  | apply(Apply)  // save the put, set and delete lines on standard input
+  | get(id: Id)  // print a record
+  | search(conditions: List<Text>, Search)  // print the records with FIELD=VALUE or DATE=FROM..TO
+  | index(IndexCommand)  // create, build or drop an index
+  | status  // print the number of records, and each index's progress
+  | generate(last_id: Id, Generate)  // print made-up records with the ids from 1 up, for apply
 
 type IndexCommand =
   | create(name: Name, fields: FieldNames)  // declare an index on some fields
@@ -52,6 +52,11 @@ data Apply {
   batch: Count = 10_000,  // the most lines that one commit takes
 }
 
+data Search {
+  scan: Bool,     // read every record, even if an index could answer
+  explain: Bool,  // say on standard error how the search is answered
+}
+
 data Generate {
   changes: Size?,  // print N random changes to those records instead
   seed: Int = 1,   // the same seed gives the same lines
@@ -67,7 +72,7 @@ fn run(folder: Path, command: Command) {
     :delete(id) => change_one(folder, id, "delete", [])
     :apply(options) => feed.apply_input(folder, options.batch)
     :get(id) => print_record(folder, id)
-    :search(conditions) => print_matches(folder, conditions)
+    :search(conditions, options) => print_matches(folder, conditions, options)
     :index(:create(name, fields)) => {
       build.create(folder, Definition {
         name,
@@ -93,10 +98,21 @@ fn print_record(folder: Path, id: Id) {
   io.with_stdout(add => add(record.line(id, cursor.value())))
 }
 
-fn print_matches(folder: Path, texts: [Text]) {
+fn print_matches(folder: Path, texts: [Text], options: Search) {
   conditions = texts.map(text => query.parse_condition(text))
   view = store.snapshot(folder)
-  io.with_stdout(add => search.full_scan(view, conditions, (id, row) => add(record.line(id, row))))
+  plan = if options.scan { none } else { search.plan(view.catalog, conditions) }
+  if options.explain {
+    io.print_error(
+      if plan is some(lookup) { "by index {lookup.index_name}" } else { "by a full scan" }
+    )
+  }
+
+  io.with_stdout(add => if plan is some(lookup) {
+    search.by_index(view, lookup, conditions, (id, row) => add(record.line(id, row)))
+  } else {
+    search.full_scan(view, conditions, (id, row) => add(record.line(id, row)))
+  })
 }
 
 fn build_index(folder: Path, name: Str, pace: Pace) {

@@ -110,3 +110,23 @@ test "a build stops after some steps, and another run continues it" with scenari
     expect run_command("index build home --steps 0").exit_code == 2
   })
 }
+
+test "searches switch to an index only once it has caught up" with scenarios {
+  with_registry(() => {
+    search = "search --explain 'address=1 Elm St' moved_in=2020-01-01.."
+    both = "1\t{ada}\n2\t{ada}\n"
+    _ = output_of("index create street address")
+    _ = output_of("index create home address moved_in")
+    _ = output_of("apply", "put\t2\t{ada}\n")
+    for _ in 0..3 {
+      expect run_command(search) == CommandResult { stdout: both, stderr: "by a full scan\n" }
+      _ = output_of("index build street --steps 1")
+    }
+
+    expect run_command(search) == CommandResult { stdout: both, stderr: "by index street\n" }
+    _ = output_of("index build home")
+    expect run_command(search) == CommandResult { stdout: both, stderr: "by index home\n" }
+    expect run_command("{search} --scan").stderr == "by a full scan\n"
+    expect run_command("search --explain moved_in=2020-02-29").stderr == "by a full scan\n"
+  })
+}

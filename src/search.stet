@@ -1,7 +1,49 @@
 // Finds the records that meet some conditions, and passes them on in the order of their ids.
-import ./query { Condition }
+import ./pages { Damaged }
+import ./query { Condition, Range }
 import ./record { Id }
-import ./store { Snapshot }
+import ./store { Catalog, Snapshot }
+import ./tree { Tree }
+
+// How to answer a search from an index.
+pub data Lookup { index_name: Text, entries: Tree, range: Range }
+
+// Chooses the ready index that the conditions narrow the most. None means a full scan.
+pub fn plan(catalog: Catalog, conditions: [Condition]) -> Lookup? {
+  var best: Lookup? = none
+  for name, index in catalog.indexes {
+    :ready(entries) = index.status else continue
+    range = query.range_in(index.definition.fields, conditions) else continue
+    if best is some(lookup) and lookup.range.fields_used >= range.fields_used { continue }
+    best = Lookup { index_name: name, entries, range }
+  }
+
+  best
+}
+
+pub fn by_index<E>(
+  view: Snapshot,
+  lookup: Lookup,
+  conditions: [Condition],
+  found: fn(Id, [u8]) fails E,
+) {
+  var ids = List<Id>(), entries = lookup.entries.cursor(view.pages, lookup.range.start)
+  while entries.has_entry() and entries.key() < lookup.range.end[..] {
+    ids.push(record.id_in(entries.key()))
+    entries.advance(view.pages)
+  }
+
+  // In this order, each page of records is read at most once.
+  ids.sort_by_int(id => id)
+  var records = view.catalog.records.cursor(view.pages)
+  for id in ids {
+    if not records.find(view.pages, record.key_of(id)) {
+      fail Damaged { what: "index {lookup.index_name} has record {id}, which doesn't exist" }
+    }
+
+    if query.matches(conditions, records.value()) { found(id, records.value()) }
+  }
+}
 
 pub fn full_scan<E>(view: Snapshot, conditions: [Condition], found: fn(Id, [u8]) fails E) {
   var records = view.catalog.records.cursor(view.pages)

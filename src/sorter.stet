@@ -93,7 +93,7 @@ pub fn Runs.final_merge(self) -> Merge {
   require @merging?.0.written is none | some(0)
 
   inputs = @finished.map(run => run.tree)
-  Merge { inputs: if @merging is some((merge, _)) { inputs + merge.inputs } else { inputs } }
+  Merge { inputs: if @merging is some((merge, _)) { inputs + copy merge.inputs } else { inputs } }
 }
 
 pub fn Merge.trees(self) -> List<Tree> { @inputs + [@output] }
