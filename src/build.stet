@@ -1,13 +1,18 @@
 // Builds an index, a step to a turn. Each step is one commit, so updates come in between, and
 // whoever takes the next step finds all that it needs in the store.
 import ./catch_up { Backlog }
+import ./duplicates
 import ./index { Build, Definition, Index, Scan, Stage, Status }
 import ./record { refused }
 import ./sorter { FanIn, Runs, StepSize }
-import ./store { Turn }
+import ./store { Snapshot, Turn }
 import ./tree
 
 pub data Limits { step_size: StepSize, fan_in: FanIn = 256 }
+
+// An index as a step left it. If it's blocked, `blocked_at` is the registry at that moment, so
+// the report has the very records that blocked it, whatever has happened to them since.
+pub data Progress { index: Index, blocked_at: Snapshot? }
 
 // Declares the index. From this commit on, updates are routed for it. Declaring it again in the
 // same way does nothing.
@@ -36,9 +41,8 @@ pub fn drop(folder: Path, name: Str) {
   remove_unused_files(turn)
 }
 
-// Takes the build's next step, if it has one, and returns the index as that leaves it.
-// `earlier` is what the caller's last step returned.
-pub fn step(folder: Path, name: Str, limits: Limits, earlier: Index? = none) -> Index {
+// Takes the build's next step, if it has one. `earlier` is the index after the caller's last step.
+pub fn step(folder: Path, name: Str, limits: Limits, earlier: Index? = none) -> Progress {
   var turn = store.begin(folder)
   var index = find(turn, name)
   if index.status is :building(build) {
@@ -48,7 +52,8 @@ pub fn step(folder: Path, name: Str, limits: Limits, earlier: Index? = none) -> 
   }
 
   if index.status is :ready(_) { remove_unused_files(turn) }
-  index
+  is_blocked = index.status is :building(left) and left.is_blocked()
+  Progress { index, blocked_at: if is_blocked { store.snapshot(folder) } else { none } }
 }
 
 fn find(turn: Turn, name: Str) -> Index {
@@ -82,20 +87,26 @@ fn advance(
       if scan.passed == scan.last { build.stage = :merging(runs.final_merge()) }
     }
     :merging(merge) => {
-      _ = merge.step(edit turn.pages, limits.step_size)
+      previous = copy merge.last
+      merged = merge.step(edit turn.pages, limits.step_size)
+      if definition.is_unique {
+        duplicates.note_merged(edit build.duplicates, edit turn.pages, previous, merged)
+      }
+
       if merge.is_done() { build.stage = :catching_up(merge.output) }
     }
     :catching_up(entries) => {
       // A step takes the new arrivals on top of its share, so it gains on any rate of updates.
-      edits = build.backlog.take_oldest(turn.folder, limits.step_size + arrivals)
-      entries.apply(edit turn.pages, tree.net_effect(edits))
-
-      // The switch is in the same commit, so no update can come between it and this test.
-      if build.backlog.waiting() == 0 { return :ready(entries) }
+      edits = tree.net_effect(build.backlog.take_oldest(turn.folder, limits.step_size + arrivals))
+      entries.apply(edit turn.pages, edits)
+      if definition.is_unique {
+        duplicates.recheck(edit build.duplicates, edit turn.pages, entries, edits)
+      }
     }
   }
 
-  :building(build)
+  // The switch is in the step's own commit, so no update can come between the two.
+  build.switch_if_allowed()
 }
 
 // Returns the entries of the next records, and moves the scan past them.

@@ -16,7 +16,7 @@ fn start_half_scanned() {
   store.create("db", page_size: 64)
   for id in [10, 20, 30, 40] { move(id, "Elm") }
   create("db", Definition { name: "home", fields: [:address] })
-  expect step("db", "home", Limits { step_size: 2 }).describe()
+  expect step("db", "home", Limits { step_size: 2 }).index.describe()
     == "index home on address: scanning, past id 20 of 40; 0 to catch up"
 }
 
@@ -32,7 +32,7 @@ fn waiting() -> Int {
 // Finishes the build, and returns the index's entries.
 fn finish() -> List<Text> {
   loop {
-    :ready(entries) = step("db", "home", Limits { step_size: 2 }).status else continue
+    :ready(entries) = step("db", "home", Limits { step_size: 2 }).index.status else continue
     view = store.snapshot("db")
     var cursor = entries.cursor(view.pages), listed = List<Text>()
     while cursor.has_entry() {
@@ -67,7 +67,7 @@ test "a build ends even if each step is followed by more updates than its size" 
   start_half_scanned()
   var index: Index? = none, rounds = 0
   while index?.status is not some(:ready(_)) {
-    index = step("db", "home", Limits { step_size: 2 }, index)
+    index = step("db", "home", Limits { step_size: 2 }, index).index
     for id in 0..3 { move(100 + 3 * rounds + id, "Oak") }
     rounds += 1
     expect rounds < 15

@@ -6,14 +6,15 @@ import ./sorter { Merge, Runs }
 import ./tree { Edit, Tree }
 
 pub type Fields = List<Field> where it.size > 0
-pub data Definition { name: Text, fields: Fields }
+pub data Definition { name: Text, fields: Fields, is_unique: Bool = false }
 
 pub data Index { definition: Definition, status: Status }
 
 // A search can only get at an index's tree once it's ready.
 pub type Status = building(Build) | ready(Tree)
 
-pub data Build { stage: Stage, backlog: Backlog }
+// `duplicates` has the keys that several of the merged entries share, if the index is unique.
+pub data Build { stage: Stage, backlog: Backlog, duplicates: Tree = Tree {} }
 
 // The scan sorts what it meets into runs, the runs are merged into one tree, and then the
 // catch-up file is merged into that.
@@ -26,6 +27,20 @@ pub type Position = Int where it >= 0
 pub data Scan { passed: Position = 0, last: Position }
 
 pub fn Scan.will_meet(self, id: Id) -> Bool { @passed < id <= @last }
+
+// The index has exactly the entries of the records as they are now.
+pub fn Build.has_caught_up(self) -> Bool { @stage is :catching_up(_) and @backlog.waiting() == 0 }
+
+pub fn Build.is_blocked(self) -> Bool { @has_caught_up() and @duplicates.root is not none }
+
+// Hands the index over to searches, if nothing stands in the way.
+pub fn Build.switch_if_allowed(take self) -> Status {
+  if @stage is :catching_up(entries) and @has_caught_up() and not @is_blocked() {
+    :ready(entries)
+  } else {
+    :building(self)
+  }
+}
 
 // The record's values for the index, each followed by a zero. No value has one, so keys sort by
 // their first field, then by their second, and so on.
@@ -44,6 +59,14 @@ pub fn Definition.entry(self, id: Id, row: [u8]) -> List<u8> {
   var entry = @key(row)
   entry.put_be64(u64(id))
   entry
+}
+
+pub fn key_in(entry: [u8]) -> [u8] { entry[..entry.size - 8] }
+
+// Returns the key as the conditions that would find it.
+pub fn Definition.describe_key(self, key: [u8]) -> Text {
+  values = key.split(0).list()
+  List.filled_by(@fields.size, at => "{@fields[at].name}={values[at].utf8_lossy()}").join(", ")
 }
 
 // Whether the index has to be told that this record has changed. It needn't be if the scan is
@@ -70,7 +93,7 @@ pub fn Index.edits_for(self, revisions: [Revision]) -> List<Edit> {
 pub fn Index.trees(self) -> List<Tree> {
   match @status {
     :ready(entries) => [entries]
-    :building(build) => match build.stage {
+    :building(build) => [build.duplicates] + match build.stage {
       :scanning(_, runs) => runs.trees()
       :merging(merge) => merge.trees()
       :catching_up(entries) => [entries]
@@ -82,10 +105,11 @@ pub fn Index.describe(self) -> Text {
   fields = @definition.fields.map(field => "{field.name}").join(", ")
   progress = match @status {
     :ready(_) => "ready"
+    :building(build) if build.is_blocked() => "blocked by conflicting records"
     :building(build) => "{build.stage.describe()}; {build.backlog.waiting()} to catch up"
   }
 
-  "index {@definition.name} on {fields}: {progress}"
+  "{if @definition.is_unique { "unique " } else { "" }}index {@definition.name} on {fields}: {progress}"
 }
 
 fn Stage.describe(self) -> Text {

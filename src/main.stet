@@ -5,8 +5,9 @@ import system
 import tasks
 import ./build
 import ./change { Change }
+import ./duplicates
 import ./feed
-import ./index { Definition }
+import ./index { Build, Definition, Index }
 import ./made_up
 import ./pages { Damaged }
 import ./query
@@ -34,13 +35,17 @@ type Command =
   | generate(last_id: Id, Generate)  // print made-up records with the ids from 1 up, for apply
 
 type IndexCommand =
-  | create(name: Name, fields: FieldNames)  // declare an index on some fields
-  | build(name: Name, Pace)                 // take steps until the index is ready
-  | drop(name: Name)                        // remove an index, ready or not
+  | create(name: Name, fields: FieldNames, Create)  // declare an index on some fields
+  | build(name: Name, Pace)                         // take steps until the index is ready
+  | drop(name: Name)                                // remove an index, ready or not
 
 type Name = Text where it.size > 0 and it.bytes.all(byte => byte > ' '), "has to be one word"
 type Count = Size where it >= 1, "has to be at least 1"
 type FieldNames = List<Text> where it.size > 0
+
+data Create {
+  unique: Bool,  // no two records may have the same values for the fields
+}
 
 data Pace {
   steps: Count?,              // stop after N steps
@@ -62,6 +67,9 @@ data Generate {
   seed: Int = 1,   // the same seed gives the same lines
 }
 
+// A unique index can't be switched on, since records share this many of its keys.
+data Blocked { conflicts: Size }
+
 Options is cli.Cli { store as "-s --store DIR", command as "COMMAND" }
 
 fn run(folder: Path, command: Command) {
@@ -73,11 +81,9 @@ fn run(folder: Path, command: Command) {
     :apply(options) => feed.apply_input(folder, options.batch)
     :get(id) => print_record(folder, id)
     :search(conditions, options) => print_matches(folder, conditions, options)
-    :index(:create(name, fields)) => {
-      build.create(folder, Definition {
-        name,
-        fields: fields.map(each => record.parse_field(each)),
-      })
+    :index(:create(name, field_names, options)) => {
+      fields = field_names.map(each => record.parse_field(each))
+      build.create(folder, Definition { name, fields, is_unique: options.unique })
     }
     :index(:build(name, pace)) => build_index(folder, name, pace)
     :index(:drop(name)) => build.drop(folder, name)
@@ -117,14 +123,37 @@ fn print_matches(folder: Path, texts: [Text], options: Search) {
 
 fn build_index(folder: Path, name: Str, pace: Pace) {
   limits = build.Limits { step_size: pace.step_size }
-  var index = build.step(folder, name, limits), steps = 1
-  while index.status is :building(_) and pace.steps != steps {
-    _ = tasks.sleep(pace.pause)
-    index = build.step(folder, name, limits, index)
+  var earlier: Index? = none, steps = 0
+  loop {
+    progress = build.step(folder, name, limits, earlier)
     steps += 1
+    if progress.blocked_at is some(view) {
+      fail Blocked { conflicts: print_conflicts(view, progress.index) }
+    }
+
+    if progress.index.status is :ready(_) or pace.steps == steps {
+      return Console.print(progress.index.describe())
+    }
+
+    earlier = progress.index
+    _ = tasks.sleep(pace.pause)
+  }
+}
+
+// Returns how many keys are shared.
+fn print_conflicts(view: store.Snapshot, index: Index) -> Size {
+  :building(Build { stage: :catching_up(entries), duplicates: keys, .. }) = index.status else {
+    panic("only an index that has caught up is blocked")
   }
 
-  Console.print(index.describe())
+  var records = view.catalog.records.cursor(view.pages), count = 0
+  io.with_stdout(add => duplicates.for_each(keys, view.pages, entries, (key, ids) => {
+    add("{ids.size} records have {index.definition.describe_key(key)}\n")
+    for id in ids { add(record.line(id, view.indexed_row(edit records, id))) }
+    count += 1
+  }))
+
+  count
 }
 
 fn print_status(folder: Path) {
@@ -152,6 +181,10 @@ fn main() -> u8 {
   run(options.store?.path() else "registry.db", options.command) catch failure {
     return match failure {
       Refused(refusal) => report(1, refusal.reason)
+      Blocked(blocked) => {
+        conflicts = blocked.conflicts.with_noun("conflict", "conflicts")
+        report(3, "the index is blocked by {conflicts}: correct the records, and build it again")
+      }
       io.Error(error) => report(4, "{error}")
       Damaged(damage) => report(4, "the registry is damaged: {damage.what}")
     }

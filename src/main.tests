@@ -130,3 +130,42 @@ test "searches switch to an index only once it has caught up" with scenarios {
     expect run_command("search --explain moved_in=2020-02-29").stderr == "by a full scan\n"
   })
 }
+
+test "a unique index reports its conflicts, and is switched on once they're corrected"
+    with scenarios {
+  with_registry(() => {
+    _ = output_of("apply", "put\t2\t{ada}\nput\t3\t{ada}\n")
+    _ = output_of("index create who national_id born --unique")
+    expect run_command("index build who --step-size {each(1, 2, 100)}") == CommandResult {
+      exit_code: 3,
+      stdout: "3 records have national_id=N1, born=1990-12-31\n1\t{ada}\n2\t{ada}\n3\t{ada}\n",
+      stderr: "registry: the index is blocked by 1 conflict: correct the records, and build it again\n",
+    }
+
+    expect output_of("status").ends_with(": blocked by conflicting records\n")
+    expect run_command("search --explain national_id=N1").stderr == "by a full scan\n"
+    _ = output_of("delete 1")
+    expect run_command("index build who").stdout.ends_with("31\n2\t{ada}\n3\t{ada}\n")
+    _ = output_of("set 3 national_id=N3")
+    expect output_of("index build who") == "unique index who on national_id, born: ready\n"
+  })
+}
+
+test "a duplicate blocks only if it's still there, at whichever step it came and went"
+    with scenarios {
+  with_registry(() => {
+    _ = output_of("apply", output_of("generate 3"))
+    _ = output_of("set 1 national_id=N1")
+    _ = output_of("set 3 national_id=N1")
+    _ = output_of("index create who national_id --unique")
+    _ = run_command("index build who --step-size 1 --steps {each(1..=7)}")
+    _ = output_of("set {each(1, 3)} national_id=N2")
+    if each(true, false) {
+      expect output_of("index build who --step-size 1").ends_with(": ready\n")
+    } else {
+      _ = output_of("set 2 national_id=N2")
+      expect run_command("index build who --step-size 1").stdout
+        .starts_with("2 records have national_id=N2\n")
+    }
+  })
+}

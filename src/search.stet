@@ -1,5 +1,4 @@
 // Finds the records that meet some conditions, and passes them on in the order of their ids.
-import ./pages { Damaged }
 import ./query { Condition, Range }
 import ./record { Id }
 import ./store { Catalog, Snapshot }
@@ -37,11 +36,8 @@ pub fn by_index<E>(
   ids.sort_by_int(id => id)
   var records = view.catalog.records.cursor(view.pages)
   for id in ids {
-    if not records.find(view.pages, record.key_of(id)) {
-      fail Damaged { what: "index {lookup.index_name} has record {id}, which doesn't exist" }
-    }
-
-    if query.matches(conditions, records.value()) { found(id, records.value()) }
+    row = view.indexed_row(edit records, id)
+    if query.matches(conditions, row) { found(id, row) }
   }
 }
 

@@ -55,7 +55,7 @@ fn World.create_index(edit self, name: Str) {
 
 fn World.build_step(edit self, name: Str) -> Bool {
   limits = build.Limits { step_size: 1 + @rng.below(4), fan_in: 2 }
-  build.step("db", name, limits).status is :ready(_)
+  build.step("db", name, limits).index.status is :ready(_)
 }
 
 // Searches by some of the index's fields, both ways.

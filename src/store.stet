@@ -9,9 +9,9 @@ import io
 import system { Disk }
 import ./index { Index }
 import ./pages { Damaged, PageSize, Pages }
-import ./record { refused }
+import ./record { Id, Row, refused }
 import ./space { Space }
-import ./tree { Tree }
+import ./tree { Cursor, Tree }
 
 pub data Catalog {
   records: Tree = Tree {},
@@ -53,6 +53,15 @@ pub fn snapshot(folder: Path) -> Snapshot {
   state = load_state(folder)
   if state.generation > 0 { lock_generations(file, state.generation, :unlock) }
   Snapshot { catalog: state.catalog, pages: pages_of(file, state) }
+}
+
+// Returns the row of a record that an index has an entry for.
+pub fn Snapshot.indexed_row(self, edit records: Cursor, id: Id) -> Row {
+  if not records.find(@pages, record.key_of(id)) {
+    fail Damaged { what: "an index has record {id}, which doesn't exist" }
+  }
+
+  copy records.value()
 }
 
 pub fn begin(folder: Path) -> Turn {
