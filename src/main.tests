@@ -169,3 +169,17 @@ test "a duplicate blocks only if it's still there, at whichever step it came and
     }
   })
 }
+
+test "a unique index that's ready refuses a duplicate, but lets a key change hands" with scenarios {
+  with_registry(() => {
+    _ = output_of("index create who national_id --unique")
+    _ = output_of("index build who")
+    expect run_command("apply", input: "put\t2\t{ada}\n")
+      == refusal("line 1: record 1 already has national_id=N1, and index who is unique")
+
+    lines = "set\t1\tnational_id=N9\nput\t2\t{ada}\nset\t2\tname=Bo\nput\t3\t{ada}\n"
+    result = run_command("apply --batch {each(1, 10)}", input: lines)
+    expect result.stdout.ends_with("saved 3\n") and result.stderr.contains("line 4: record 2 ")
+    expect output_of("search national_id=N1").lines().size == 1
+  })
+}

@@ -1,9 +1,10 @@
-// Runs random updates and build steps on the store and on a plain map, and compares their searches.
+// Runs random updates and build steps on the store and on a plain map, and compares their answers.
 import random
 import system { FakeDisk }
 import ./build
 import ./change
-import ./index { Definition }
+import ./duplicates
+import ./index { Build, Definition }
 import ./record { Field }
 import ./update
 
@@ -17,7 +18,12 @@ const ids: List<Int> = [1, 2, 3, 4, 5, 6, 7, 8, 9, 255, 256, 257, 1 << 40, Int.m
 // Each record's values, by its id.
 type Model = Map<Int, List<Text>>
 
-type World { rng: random.Rng, model: Model = Map(), definitions: List<Definition> = [] }
+type World {
+  rng: random.Rng,
+  model: Model = Map(),
+  definitions: List<Definition> = [],
+  enforced: List<Definition> = [],  // the unique indexes that have been switched on
+}
 
 fn World.pick<T: Copy + Owned>(edit self, items: [T]) -> T { items[@rng.below(items.size)] }
 
@@ -25,37 +31,82 @@ fn World.value_for(edit self, field: Field) -> Text {
   if field is :born | :moved_in { @pick(dates) } else { @pick(words) }
 }
 
-fn World.update(edit self) {
-  var lines = List<Text>()
-  for _ in 0..=@rng.below(5) {
-    id = @pick(ids)
-    if @rng.below(4) == 0 {
-      lines.push("delete\t{id}")
-      _ = @model.swap_remove(id)
-    } else if @model.has(id) and @rng.below(2) == 0 {
-      field = @pick(Field.all)
-      value = @value_for(field)
-      lines.push("set\t{id}\t{field.name}={value}")
-      @model.get_or_insert(id, [])[Int(field)] = value
-    } else {
-      values = Field.all.map(field => @value_for(field))
-      lines.push("put\t{id}\t{values.join("\t")}")
-      @model[id] = values
-    }
-  }
+// Returns the ids of the records that have the same values for the fields, in groups.
+fn conflicts_in(model: Model, fields: [Field]) -> List<List<Int>> {
+  groups = model.keys().sorted().group_by(id => {
+    fields.map(field => copy (model.get(id) else [])[Int(field)])
+  })
 
-  expect update.apply("db", lines.map(line => change.parse_line(line))).saved == lines.size
+  groups.values().filter(group => group.size > 1).sorted()
 }
 
-fn World.create_index(edit self, name: Str) {
-  definition = Definition { name, fields: @rng.sample(Field.all, 1 + @rng.below(3)) }
+// Makes a random change in `model`, and returns its line.
+fn World.random_line(edit self, edit model: Model) -> Text {
+  id = @pick(ids)
+  if @rng.below(4) == 0 {
+    _ = model.swap_remove(id)
+    "delete\t{id}"
+  } else if model.has(id) and @rng.below(2) == 0 {
+    field = @pick(Field.all)
+    value = @value_for(field)
+    model.get_or_insert(id, [])[Int(field)] = value
+    "set\t{id}\t{field.name}={value}"
+  } else {
+    values = Field.all.map(field => @value_for(field))
+    model[id] = values
+    "put\t{id}\t{values.join("\t")}"
+  }
+}
+
+fn World.update(edit self) {
+  var changes = List<change.Change>(), proposed = copy @model, accepted = 0, is_refused = false
+  for _ in 0..=@rng.below(5) {
+    changes.push(change.parse_line(@random_line(edit proposed)))
+    if @enforced.any(each => conflicts_in(proposed, each.fields).size > 0) { is_refused = true }
+    if not is_refused { (@model, accepted) = (copy proposed, accepted + 1) }
+  }
+
+  outcome = update.apply("db", changes)
+  expect outcome.saved == accepted and (outcome.refusal is not none) == is_refused
+}
+
+fn World.create_index(edit self, name: Str, is_unique: Bool) {
+  definition = Definition { name, fields: @rng.sample(Field.all, 1 + @rng.below(3)), is_unique }
   build.create("db", definition)
   @definitions.push(definition)
 }
 
-fn World.build_step(edit self, name: Str) -> Bool {
+// Takes a step, and returns whether the index is ready. If it's blocked, may correct a conflict.
+fn World.build_step(edit self, definition: Definition) -> Bool {
   limits = build.Limits { step_size: 1 + @rng.below(4), fan_in: 2 }
-  build.step("db", name, limits).index.status is :ready(_)
+  progress = build.step("db", definition.name, limits)
+  expected = if definition.is_unique { conflicts_in(@model, definition.fields) } else { [] }
+  if progress.blocked_at is some(view) {
+    :building(Build {
+      stage: :catching_up(entries),
+      duplicates: keys,
+      ..,
+    }) = progress.index.status else { panic("it's blocked too soon") }
+
+    var reported = List<List<Int>>()
+    duplicates.for_each(
+      keys,
+      view.pages,
+      entries,
+      (_, group) => reported.push(group.map(id => Int(id))),
+    )
+    expect expected.size > 0 and reported.sorted() == expected
+    if @rng.below(2) == 0 {
+      id = @pick(@pick(expected))
+      _ = @model.swap_remove(id)
+      _ = update.apply("db", [change.parse_line("delete\t{id}")])
+    }
+  }
+
+  if progress.index.status is not :ready(_) { return false }
+  expect expected.is_empty()
+  if definition.is_unique { @enforced.push_unique(definition) }
+  true
 }
 
 // Searches by some of the index's fields, both ways.
@@ -81,21 +132,26 @@ fn World.check_search(edit self, definition: Definition) {
   }
 }
 
-test "searches agree with a plain map before, during and after builds" (seed: Int) {
+test "searches, conflicts and refusals agree with a plain map before, during and after builds" (
+  seed: Int,
+) {
   set_time_limit(120s)
   store.create("db", page_size: 128)
   var world = World { rng: random.new(seed) }
   for _ in 0..world.rng.below(8) { world.update() }
-  world.create_index("first")
-  world.create_index("second")
+  world.create_index("first", is_unique: false)
+  world.create_index("second", is_unique: true)
   for _ in 0..40 {
     definition = world.pick(copy world.definitions)
-    if world.rng.below(3) == 0 { world.update() } else { _ = world.build_step(definition.name) }
+    if world.rng.below(3) == 0 { world.update() } else { _ = world.build_step(definition) }
     world.check_search(definition)
   }
 
   for definition in copy world.definitions {
-    while not world.build_step(definition.name) { world.check_search(definition) }
-    for _ in 0..10 { world.check_search(definition) }
+    while not world.build_step(definition) { world.check_search(definition) }
+    for _ in 0..8 {
+      world.check_search(definition)
+      world.update()
+    }
   }
 }

@@ -1,7 +1,8 @@
 // Saves ordinary updates, many to a commit.
 import ./change { Change, Revision }
+import ./index { Definition }
 import ./pages { Pages }
-import ./record { Id, Refused }
+import ./record { Id, Refused, Row, refused }
 import ./store
 import ./tree { Cursor, Edit }
 
@@ -9,13 +10,17 @@ import ./tree { Cursor, Edit }
 pub data Outcome { saved: Size, refusal: Refused? }
 
 // The changes that have been accepted, and aren't in the trees yet.
-type Batch { records: Cursor, revisions: Map<Id, Revision> = Map() }
+type Batch { records: Cursor, unique_keys: List<UniqueKeys>, revisions: Map<Id, Revision> = Map() }
+
+// Who has each key of a unique index that's ready. `changed` has the batch's own changes, with none
+// for a key that has been given up.
+type UniqueKeys { definition: Definition, entries: Cursor, changed: Map<List<u8>, Id?> = Map() }
 
 // Makes the changes in order, up to the first that's refused. Each sees the ones before it, so the
 // result doesn't depend on how a stream of changes is cut into batches.
 pub fn apply(folder: Path, changes: [Change]) -> Outcome {
   var turn = store.begin(folder)
-  var batch = Batch { records: turn.catalog.records.cursor(turn.pages) }
+  var batch = Batch(turn)
   var outcome = Outcome { saved: 0, refusal: none }
   for change in changes {
     batch.add(turn.pages, change) catch Refused(refusal) {
@@ -37,6 +42,21 @@ pub fn apply(folder: Path, changes: [Change]) -> Outcome {
   outcome
 }
 
+fn Batch.new(turn: store.Turn) -> Batch {
+  var unique_keys = List<UniqueKeys>()
+  for _, index in turn.catalog.indexes {
+    if index.definition.is_unique and index.status is :ready(entries) {
+      unique_keys.push(UniqueKeys {
+        definition: index.definition,
+        entries: entries.cursor(turn.pages),
+      })
+    }
+  }
+
+  Batch { records: turn.catalog.records.cursor(turn.pages), unique_keys }
+}
+
+// A change that's refused has no effect on the batch.
 fn Batch.add(edit self, pages: Pages, change: Change) {
   if not @revisions.has(change.id) {
     before = if @records.find(pages, record.key_of(change.id)) {
@@ -49,7 +69,33 @@ fn Batch.add(edit self, pages: Pages, change: Change) {
   }
 
   edit revision = @revisions.get(change.id) else panic("it has just been added")
-  revision.after = change.row_after(copy revision.after)
+  after = change.row_after(copy revision.after)
+  if after is some(row) {
+    for edit keys in @unique_keys { keys.expect_free(pages, change.id, row) }
+  }
+
+  for edit keys in @unique_keys { keys.note(change.id, revision.after, after) }
+  revision.after = after
+}
+
+fn UniqueKeys.expect_free(edit self, pages: Pages, id: Id, row: [u8]) {
+  key = @definition.key(row)
+  if @holder(pages, key) is some(holder) and holder != id {
+    values = @definition.describe_key(key)
+    fail refused("record {holder} already has {values}, and index {@definition.name} is unique")
+  }
+}
+
+fn UniqueKeys.holder(edit self, pages: Pages, key: [u8]) -> Id? {
+  if @changed.get(key) is some(holder) { return holder }
+  @entries.seek(pages, key)
+  if not @entries.has_entry() or index.key_in(@entries.key()) != key { return none }
+  record.id_in(@entries.key())
+}
+
+fn UniqueKeys.note(edit self, id: Id, before: Row?, after: Row?) {
+  if before is some(row) { @changed[@definition.key(row)] = none }
+  if after is some(row) { @changed[@definition.key(row)] = id }
 }
 
 fn write_records(edit turn: store.Turn, revisions: [Revision]) {
