@@ -15,6 +15,7 @@ import ./record { Id, Refused, refused }
 import ./search
 import ./store
 import ./update
+import ./verify
 
 // Keeps a population registry, and builds indexes while it stays open.
 data Options {
@@ -32,6 +33,7 @@ type Command =
   | search(conditions: List<Text>, Search)  // print the records with FIELD=VALUE or DATE=FROM..TO
   | index(IndexCommand)  // create, build or drop an index
   | status  // print the number of records, and each index's progress
+  | verify  // check every page, and each ready index against the records
   | generate(last_id: Id, Generate)  // print made-up records with the ids from 1 up, for apply
 
 type IndexCommand =
@@ -88,6 +90,10 @@ fn run(folder: Path, command: Command) {
     :index(:build(name, pace)) => build_index(folder, name, pace)
     :index(:drop(name)) => build.drop(folder, name)
     :status => print_status(folder)
+    :verify => {
+      verify.check(store.snapshot(folder))
+      Console.print("ok")
+    }
     :generate(last_id, options) => generate(last_id, options)
   }
 }

@@ -7,6 +7,7 @@ import ./duplicates
 import ./index { Build, Definition }
 import ./record { Field }
 import ./update
+import ./verify
 
 with Fs, Disk, FileInfo, FileControl = FakeDisk.new()
 
@@ -145,6 +146,7 @@ test "searches, conflicts and refusals agree with a plain map before, during and
     definition = world.pick(copy world.definitions)
     if world.rng.below(3) == 0 { world.update() } else { _ = world.build_step(definition) }
     world.check_search(definition)
+    verify.check(store.snapshot("db"))
   }
 
   for definition in copy world.definitions {
@@ -154,4 +156,6 @@ test "searches, conflicts and refusals agree with a plain map before, during and
       world.update()
     }
   }
+
+  verify.check(store.snapshot("db"))
 }
