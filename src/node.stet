@@ -56,7 +56,7 @@ pub fn Node.child_for(self, key: [u8]) -> Size {
 
 fn encode_link(link: Link) -> List<u8> {
   var bytes: List<u8> = [u8(Int(link.kind))]
-  for number in [link.block.page, link.block.size, Size(link.block.checksum)] {
+  for number in [link.block.page, link.block.size, Size(link.block.checksum), link.block.born] {
     leb128.put(edit bytes, u64(number))
   }
 
@@ -68,7 +68,8 @@ fn decode_link(bytes: [u8]) -> Link {
   page = read_number(bytes, edit at)
   size = read_number(bytes, edit at)
   checksum = u32(read_number(bytes, edit at))
-  Link { kind: Kind.all[bytes[0]], block: Block { page, size, checksum } }
+  born = read_number(bytes, edit at)
+  Link { kind: Kind.all[bytes[0]], block: Block { page, size, checksum, born } }
 }
 
 // Entries in the order of their keys, on their way into as many nodes as they need.

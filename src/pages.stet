@@ -1,14 +1,15 @@
 // The file of pages that holds every tree. A block takes one page, or several if it's large.
 import crc
 import io
-import ./space { Extent, Space }
+import ./space { Extent, Retired, Space }
 
 // What's on the disk isn't what this program wrote.
 pub data Damaged { what: Text }
 
 // Where a block is. The checksum is kept with the reference and not with the block, so it also
-// catches a write that was lost and left an older block in its place.
-pub data Block { page: Size, size: Size, checksum: u32 } where size > 0
+// catches a write that was lost and left an older block in its place. `born` is the generation
+// that wrote it.
+pub data Block { page: Size, size: Size, checksum: u32, born: Size } where size > 0
 
 pub type PageSize = Int where 1 <= it <= 1 << 20
 
@@ -33,7 +34,12 @@ pub fn Pages.read(self, block: Block) -> List<u8> {
 // The block is durable only after the file has been synced.
 pub fn Pages.write(edit self, take bytes: List<u8>) -> Block {
   count = bytes.size.ceil_div(@page_size)
-  block = Block { page: @space.allocate(count), size: bytes.size, checksum: crc.crc32c(0, bytes) }
+  block = Block {
+    page: @space.allocate(count),
+    size: bytes.size,
+    checksum: crc.crc32c(0, bytes),
+    born: @next_generation,
+  }
 
   // The kernel would have to read a page before it could write only part of it.
   bytes.grow_to(count * @page_size, 0)
@@ -45,4 +51,10 @@ pub fn Pages.extent_of(self, block: Block) -> Extent {
   Extent { start: block.page, end: block.page + block.size.ceil_div(@page_size) }
 }
 
-pub fn Pages.retire(edit self, block: Block) { @space.retire(@extent_of(block), @next_generation) }
+pub fn Pages.retire(edit self, block: Block) {
+  @space.retired.push(Retired {
+    extent: @extent_of(block),
+    born: block.born,
+    until: @next_generation,
+  })
+}

@@ -31,6 +31,6 @@ test "a sort in small steps gives each entry once, in order, and frees its runs"
   for entry in entries { expect cursor.find(pages, entry) }
 
   merge.output.retire(edit pages)
-  pages.space.reclaim(1)
+  pages.space.reclaim([])
   expect pages.space.free.sum(extent => extent.end - extent.start) == pages.space.page_count
 }

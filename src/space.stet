@@ -3,13 +3,13 @@
 
 pub data Extent { start: Size, end: Size } where start < end
 
-// The pages that one commit stopped using. Only snapshots from before that commit refer to them.
-pub data Retired { generation: Size, extents: List<Extent> }
+// Pages that only the snapshots of the generations from `born`, and before `until`, refer to.
+pub data Retired { extent: Extent, born: Size, until: Size }
 
 pub data Space {
   page_count: Size = 0,
-  free: List<Extent> = [],      // the lowest last, so that the start of the file is filled first
-  retired: List<Retired> = [],  // the oldest first
+  free: List<Extent> = [],  // the lowest last, so that the start of the file is filled first
+  retired: List<Retired> = [],
 }
 
 // Returns the first of `count` consecutive pages.
@@ -26,28 +26,54 @@ pub fn Space.allocate(edit self, count: Size) -> Size {
   start
 }
 
-pub fn Space.retire(edit self, extent: Extent, generation: Size) {
-  if edit @retired.last() is some(latest) and latest.generation == generation {
-    latest.extents.push(extent)
-  } else {
-    @retired.push(Retired { generation, extents: [extent] })
-  }
-}
-
-// Frees the pages that no snapshot from `oldest_snapshot` on refers to.
-pub fn Space.reclaim(edit self, oldest_snapshot: Size) {
+// Frees the retired pages that none of the readers' snapshots refers to. So however long a reader
+// takes, it holds only the pages of its own snapshot.
+pub fn Space.reclaim(edit self, readers: [Size]) {
   var extents = replace(edit @free, [])
-  for group in @retired {
-    if group.generation <= oldest_snapshot { extents.extend(group.extents) }
+  for retired in replace(edit @retired, []) {
+    if retired.narrowed_to(readers) is some(held) {
+      @retired.push(held)
+    } else {
+      extents.push(retired.extent)
+    }
   }
 
-  @retired.retain(group => group.generation > oldest_snapshot)
   extents.sort_by_int(extent => -extent.start)
   for extent in extents {
     if edit @free.last() is some(above) and above.start == extent.end {
       above.start = extent.start
     } else {
       @free.push(extent)
+    }
+  }
+}
+
+// Returns none if no reader refers to the pages. No new reader can get an old generation, so only
+// these readers matter, and naming just them lets neighbors be joined.
+fn Retired.narrowed_to(self, readers: [Size]) -> Retired? {
+  var held: Retired? = none
+  for reader in readers {
+    if not (@born <= reader < @until) { continue }
+    held = Retired {
+      extent: @extent,
+      born: min(held?.born else reader, reader),
+      until: max(held?.until else reader, reader + 1),
+    }
+  }
+
+  held
+}
+
+// Joins the neighbors that the same snapshots refer to, since each commit saves the whole list.
+pub fn Space.join_retired(edit self) {
+  @retired.sort_by_int(retired => retired.extent.start)
+  for next in replace(edit @retired, []) {
+    if edit @retired.last() is some(below)
+        and (below.extent.end, below.born, below.until)
+          == (next.extent.start, next.born, next.until) {
+      below.extent.end = next.extent.end
+    } else {
+      @retired.push(next)
     }
   }
 }

@@ -28,7 +28,7 @@ pub type Snapshot { pub readonly catalog: Catalog, pub readonly pages: Pages }
 // The right to change the registry, until this is dropped. Nothing is saved before `commit`.
 pub type Turn { pub readonly folder: Path, pub catalog: Catalog, pub pages: Pages, lock: io.Lock }
 
-// A reader locks the bytes of `pages` from its generation up to here. They only stand for
+// A reader locks the byte of `pages` whose offset is its generation. The bytes only stand for
 // generations, and the kernel unlocks them when the reader ends, however that happens.
 const generation_limit = 1 << 61
 
@@ -48,10 +48,12 @@ pub fn snapshot(folder: Path) -> Snapshot {
   expect_registry(folder)
   file = io.open("{folder}/pages")
 
-  // Lock every generation until ours is known, or a writer could reuse its pages in between.
-  lock_generations(file, generation_limit, :shared)
+  // Until ours is known, lock every generation that it could be, or a writer could reuse its pages.
+  earliest = load_state(folder).generation
+  lock_generations(file, earliest, generation_limit, :shared)
   state = load_state(folder)
-  if state.generation > 0 { lock_generations(file, state.generation, :unlock) }
+  lock_generations(file, earliest, state.generation, :unlock)
+  lock_generations(file, state.generation + 1, generation_limit, :unlock)
   Snapshot { catalog: state.catalog, pages: pages_of(file, state) }
 }
 
@@ -74,12 +76,13 @@ pub fn begin(folder: Path) -> Turn {
   state = load_state(folder)
   file = open_committed("{folder}/pages", state.space.page_count * state.page_size)
   var pages = pages_of(file, state)
-  pages.space.reclaim(oldest_snapshot(pages.file, state))
+  pages.space.reclaim(readers_in(pages.file, 0, state.generation))
   Turn { folder, catalog: state.catalog, pages, lock }
 }
 
 pub fn Turn.commit(edit self) {
   @pages.file.sync()
+  @pages.space.join_retired()
   save_state(@folder, State {
     generation: @pages.next_generation,
     page_size: @pages.page_size,
@@ -115,21 +118,21 @@ fn wait_for_turn(folder: Path) -> io.Lock {
   io.lock("{folder}/")
 }
 
-fn lock_generations(file: io.File, below: Int, mode: system.Lock) {
-  if Disk.lock(file.handle, 0, below, mode) is :failed(reason) { fail file.error(reason) }
+fn lock_generations(file: io.File, start: Int, end: Int, mode: system.Lock) {
+  if start >= end { return }
+  if Disk.lock(file.handle, start, end - start, mode) is :failed(reason) { fail file.error(reason) }
 }
 
-// Returns a generation that no reader's snapshot is older than.
-fn oldest_snapshot(file: io.File, state: State) -> Size {
-  for group in state.space.retired {
-    match Disk.is_locked(file.handle, group.generation - 1, 1) {
-      :unlocked => {}
-      :locked => return group.generation - 1
-      :failed(reason) => fail file.error(reason)
-    }
+// Returns the generations in the range that readers have locked.
+fn readers_in(file: io.File, start: Size, end: Size) -> List<Size> {
+  if start == end { return [] }
+  middle = (start + end) / 2
+  match Disk.is_locked(file.handle, start, end - start) {
+    :unlocked => []
+    :locked if end - start == 1 => [start]
+    :locked => readers_in(file, start, middle) + readers_in(file, middle, end)
+    :failed(reason) => fail file.error(reason)
   }
-
-  state.generation
 }
 
 fn pages_of(take file: io.File, state: State) -> Pages {

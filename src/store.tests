@@ -35,6 +35,16 @@ test "a snapshot outlasts later commits, and its pages are reused once it's drop
   expect io.open("db/pages").size() == size
 }
 
+test "a slow reader holds only the pages of its own snapshot" {
+  create("db", page_size: 100)
+  rename_everyone("Ada")
+  size = io.open("db/pages").size()
+  view = snapshot("db")
+  for round in 0..30 { rename_everyone("B{round}") }
+  expect io.open("db/pages").size() <= 3 * size
+  expect names_in(view).keys() == [copy "Ada".bytes]
+}
+
 test "a second init keeps the records, and a lost or damaged state isn't replaced" {
   expect snapshot("db") fails Refused { .. }
   create("db")

@@ -39,7 +39,7 @@ test "a tree agrees with a sorted list, and its last version stays readable" (se
     })
 
     pages.next_generation = generation
-    pages.space.reclaim(generation - 1)
+    pages.space.reclaim([])
     tree.apply(edit pages, edits)
     model.retain(entry => not keys.has(entry.0))
     for each in edits {
@@ -59,7 +59,7 @@ test "a tree agrees with a sorted list, and its last version stays readable" (se
   }
 
   tree.retire(edit pages)
-  pages.space.reclaim(pages.next_generation)
+  pages.space.reclaim([])
   expect pages.space.free.sum(extent => extent.end - extent.start) == pages.space.page_count
 }
 

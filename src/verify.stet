@@ -27,7 +27,7 @@ pub fn check(view: Snapshot) {
 fn check_pages(view: Snapshot) {
   var trees: List<Tree> = [view.catalog.records], extents = copy view.pages.space.free
   for _, index in view.catalog.indexes { trees += index.trees() }
-  for group in view.pages.space.retired { extents.extend(group.extents) }
+  for retired in view.pages.space.retired { extents.push(retired.extent) }
   for tree in trees {
     extents += tree.blocks(view.pages).map(block => view.pages.extent_of(block))
   }
