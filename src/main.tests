@@ -1,6 +1,9 @@
 // These tests run the real main on a simulated machine.
+import sim
+import tasks
 import server/scenarios {
-  CommandResult, becomes_true, check_all_or_nothing, run_command, start_command,
+  CommandResult, becomes_true, check_all_or_nothing, check_concurrent, power_loss, run_command,
+  start_command,
 }
 import ./change
 
@@ -181,5 +184,127 @@ test "a unique index that's ready refuses a duplicate, but lets a key change han
     result = run_command("apply --batch {each(1, 10)}", input: lines)
     expect result.stdout.ends_with("saved 3\n") and result.stderr.contains("line 4: record 2 ")
     expect output_of("search national_id=N1").lines().size == 1
+  })
+}
+
+// Has three records, and a unique index that has had this many steps of two.
+fn start_build(steps: Int) {
+  _ = output_of("apply", output_of("generate 3"))
+  _ = output_of("index create home address moved_in --unique")
+  if steps > 0 {
+    _ = output_of("index build home --step-size 2 --steps {steps}")
+  }
+}
+
+fn expect_build_finishes() {
+  expect output_of("index build home").ends_with(": ready\n")
+  expect output_of("verify") == "ok\n"
+}
+
+test "whatever fails, an update reaches both the record and the catch-up file, or neither"
+    with scenarios {
+  with_registry(() => {
+    start_build(1)
+    check_all_or_nothing("set 1 address=Oak", reads: ["search", "status", "verify"])
+  })
+}
+
+test "whatever fails, init leaves a registry that can be made again" with scenarios {
+  scenarios.run(main, autostart: false, () => check_all_or_nothing("init", reads: ["status"]))
+}
+
+test "after any fault, a build continues and no saved update is lost" with scenarios {
+  set_time_limit(120s)
+  with_registry(() => {
+    steps = each(0..=5)
+    start_build(steps)
+    (moved, stepped) = simulate(() => {
+      first = run_command("set 1 address=Oak")
+      (first, run_command("index build home --step-size 2 --steps 1"))
+    })
+
+    // The next writer reuses pages, so it mustn't build on anything that isn't durable.
+    _ = output_of("set 2 address=Ash")
+    power_loss()
+    expect output_of("verify") == "ok\n"
+    if stepped.exit_code == 0 and steps < 2 {
+      expect output_of("status").contains(["past id 2 of 3", "merging, 0"][steps])
+    }
+
+    expect_build_finishes()
+    expect output_of("search address=Ash").starts_with("2\t")
+    expect output_of("search address=Oak") == output_of("search address=Oak --scan")
+    if moved.exit_code == 0 { expect output_of("search address=Oak").starts_with("1\t") }
+  })
+}
+
+test "a unique index isn't switched on over a conflict, whatever fails" with scenarios {
+  set_time_limit(120s)
+  with_registry(() => {
+    start_build(2)
+    _ = output_of("apply", "put\t1\t{ada}\nput\t3\t{ada}\n")
+    _ = simulate(() => run_command("index build home --step-size 3"))
+    expect run_command("index build home").stdout.ends_with("\n1\t{ada}\n3\t{ada}\n")
+    _ = output_of("delete 3")
+    expect_build_finishes()
+  })
+}
+
+table Concurrent | arguments: Str {
+  move           | "set 1 address=Oak moved_in=2027-01-09"
+  move_in_too    | "set 2 address=Oak moved_in=2027-01-09"
+  build_step     | "index build home --steps 1 --step-size 2"
+  create         | "index create people name"
+  drop           | "index drop home"
+  search         | "search address=Oak"
+}
+
+test "two commands at once act as if one ran after the other" (
+  first: Concurrent,
+  second: Concurrent,
+  is_about_to_switch: Bool,
+) with scenarios {
+  set_time_limit(120s)
+  with_registry(() => {
+    start_build(if is_about_to_switch { 4 } else { 0 })
+    check_concurrent(first.arguments, second.arguments, reads: ["search", "status", "verify"])
+  })
+}
+
+test "a search sees one moment, however many commits come while it runs" with scenarios {
+  with_registry(() => {
+    _ = output_of("apply", "put\t2\t{ada}\n")
+    operation = each(1..=30)
+    (found, interruption) = sim.pause_at_file_operation(
+      operation,
+      1m,
+      () => output_of("search"),
+      _ => for name in ["Bo", "Cy", "Di"] {
+        _ = output_of("apply", "set\t1\tname={name}\nset\t2\tname={name}\n")
+      },
+    )
+
+    if operation == 30 { expect interruption is none }
+    names = found.lines().map(line => "{line.split('\t').get(1) else "?"}")
+    expect names == ["Ada", "Ada"] or names == ["Di", "Di"]
+  })
+}
+
+test "two builds and two writers at once leave an index that matches the records" with scenarios {
+  set_time_limit(120s)
+  with_registry(() => {
+    start_build(0)
+    commands: List<Text> = [
+      "index build home --step-size 1",
+      "set 1 address=Oak",
+      "index build home --step-size 2",
+      "set 3 address=Oak",
+    ]
+
+    results = simulate(only: [], () => tasks.map(commands, each => run_command(each)))
+    expect results.all(result => result.exit_code == 0)
+    expect output_of("verify") == "ok\n"
+    found = run_command("search address=Oak --explain")
+    expect found.stdout.lines().size == 2 and found.stderr == "by index home\n"
   })
 }
