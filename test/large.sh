@@ -1,0 +1,41 @@
+#!/bin/sh
+# Builds an index on two million records while they're being changed and searched.
+set -eu
+
+"$PROGRAM" init
+"$PROGRAM" generate 2000000 | "$PROGRAM" apply | tail -n 1 | grep -qx 'saved 2000000'
+"$PROGRAM" index create home address moved_in
+"$PROGRAM" index build home --steps 50 | grep -q 'past id 1000000 of 2000000'
+
+# This build never rests, and has thousands of steps to go. Updates still have to get their turn.
+"$PROGRAM" index build home --step-size 100 &
+builder=$!
+trap 'kill "$builder" 2> /dev/null || true' EXIT
+for id in 1 999999 1500000 2000000; do
+  "$PROGRAM" set "$id" 'address=1 New St' moved_in=2027-01-09
+done
+"$PROGRAM" search 'address=1 New St' moved_in=2027-01-01.. --explain > during 2> plan
+test "$(cat plan)" = "by a full scan"
+test "$(wc -l < during)" = 4
+kill -KILL "$builder"
+wait "$builder" || test $? = 137
+trap - EXIT
+
+"$PROGRAM" generate 2000000 --changes 20000 | "$PROGRAM" apply --batch 500 > /dev/null &
+writer=$!
+"$PROGRAM" index build home
+wait "$writer"
+"$PROGRAM" verify
+
+for address in '1 New St' '391 Mill St, Colne'; do
+  "$PROGRAM" search "address=$address" moved_in=1980-01-01.. --scan > scanned
+  "$PROGRAM" search "address=$address" moved_in=1980-01-01.. --explain 2> plan | cmp - scanned
+  test -s scanned
+  test "$(cat plan)" = "by index home"
+done
+
+# No value is too long, even for an index.
+long=$(head -c 3000000 /dev/zero | tr '\0' x)
+printf 'put\t7\tAda\tN7\t1990-01-01\t%s\t2020-01-01\n' "$long" | "$PROGRAM" apply > /dev/null
+test "$("$PROGRAM" get 7 | cut -f 5)" = "$long"
+"$PROGRAM" verify
