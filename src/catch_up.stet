@@ -33,6 +33,9 @@ pub fn Backlog.waiting(self) -> Int { @added - @merged }
 fn Backlog.file_name(self) -> Text { "{prefix}{@file_number}" }
 
 pub fn Backlog.append(edit self, folder: Path, edits: [Edit]) {
+  claim if succeeds and edits.size > 0 { io.File.sync returned _ }
+  claim if succeeds { @added == old @added + edits.size and @merged == old @merged }
+
   if edits.is_empty() { return }
   var frames = List<u8>()
   for each in edits {

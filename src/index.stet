@@ -1,7 +1,7 @@
 // What an index is, how far its build has come, and where an update's entries have to go.
 import ./catch_up { Backlog }
 import ./change { Revision }
-import ./record { Field, Id }
+import ./record { Field, Id, Row }
 import ./sorter { Merge, Runs }
 import ./tree { Edit, Tree }
 
@@ -35,6 +35,18 @@ pub fn Build.is_blocked(self) -> Bool { @has_caught_up() and @duplicates.root is
 
 // Hands the index over to searches, if nothing stands in the way.
 pub fn Build.switch_if_allowed(take self) -> Status {
+  // The switch comes exactly when every entry has been merged and no duplicate is on record.
+  claim (result is :ready(_))
+    == ((old self).stage is :catching_up(_)
+      and (old self).backlog.merged == (old self).backlog.added
+      and (old self).duplicates.root is none)
+
+  claim if result is :ready(entries) {
+    (old self).stage is :catching_up(built) and built == entries
+  }
+
+  claim if result is :building(build) { build == old self }
+
   if @stage is :catching_up(entries) and @has_caught_up() and not @is_blocked() {
     :ready(entries)
   } else {
@@ -75,19 +87,49 @@ pub fn Index.needs_telling(self, id: Id) -> Bool {
   not (@status is :building(Build { stage: :scanning(scan, _), .. }) and scan.will_meet(id))
 }
 
+spec fn Index.has_scan_yet_to_reach(self, id: Id) -> Bool {
+  @status is :building(build)
+    and build.stage is :scanning(scan, _)
+    and id > scan.passed
+    and id <= scan.last
+}
+
 // Returns the entries that the revisions remove from the index, and those that they add.
 pub fn Index.edits_for(self, revisions: [Revision]) -> List<Edit> {
-  var edits = List<Edit>()
-  for revision in revisions {
-    if not @needs_telling(revision.id) { continue }
-    old_entry = revision.before.map(row => @definition.entry(revision.id, row))
-    new_entry = revision.after.map(row => @definition.entry(revision.id, row))
-    if old_entry == new_entry { continue }
-    if old_entry is some(key) { edits.push(Edit { key, value: none }) }
-    if new_entry is some(key) { edits.push(Edit { key, value: [] }) }
+  revisions.flat_map(revision => @edits_for_one(revision))
+}
+
+fn Index.edits_for_one(self, revision: Revision) -> List<Edit> {
+  // What the scan will meet is left to the scan.
+  claim if @has_scan_yet_to_reach(revision.id) { result.is_empty() }
+
+  // Any other record ends up under its new key, and under no other.
+  claim if not @has_scan_yet_to_reach(revision.id) {
+    every entry: List<u8> {
+      is_present_after(result, entry, @definition.entry_of(revision.id, revision.before) == entry)
+        == (@definition.entry_of(revision.id, revision.after) == entry)
+    }
   }
 
+  var edits = List<Edit>()
+  if not @needs_telling(revision.id) { return edits }
+  old_entry = @definition.entry_of(revision.id, revision.before)
+  new_entry = @definition.entry_of(revision.id, revision.after)
+  if old_entry == new_entry { return edits }
+  if old_entry is some(key) { edits.push(Edit { key, value: none }) }
+  if new_entry is some(key) { edits.push(Edit { key, value: [] }) }
   edits
+}
+
+fn Definition.entry_of(self, id: Id, row: Row?) -> List<u8>? {
+  row.map(values => @entry(id, values))
+}
+
+// Whether an index has the entry once the edits have been made in order.
+spec fn is_present_after(edits: [Edit], entry: [u8], was_present: Bool) -> Bool {
+  last = edits.last() else return was_present
+  if last.key == entry { return last.value is not none }
+  is_present_after(edits[..edits.size - 1], entry, was_present)
 }
 
 pub fn Index.trees(self) -> List<Tree> {

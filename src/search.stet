@@ -9,6 +9,13 @@ pub data Lookup { index_name: Text, entries: Tree, range: Range }
 
 // Chooses the ready index that the conditions narrow the most. None means a full scan.
 pub fn plan(catalog: Catalog, conditions: [Condition]) -> Lookup? {
+  // A search never reads an index that's still being built.
+  claim if result is some(lookup) {
+    any _, index in catalog.indexes {
+      index.status is :ready(entries) and entries == lookup.entries
+    }
+  }
+
   var best: Lookup? = none
   for name, index in catalog.indexes {
     :ready(entries) = index.status else continue

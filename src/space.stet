@@ -51,6 +51,13 @@ pub fn Space.reclaim(edit self, readers: [Size]) {
 // Returns none if no reader refers to the pages. No new reader can get an old generation, so only
 // these readers matter, and naming just them lets neighbors be joined.
 fn Retired.narrowed_to(self, readers: [Size]) -> Retired? {
+  claim (result is none) == every reader in readers { not (@born <= reader < @until) }
+  claim if result is some(kept) {
+    kept.extent == @extent and every reader in readers {
+      if @born <= reader < @until { kept.born <= reader < kept.until }
+    }
+  }
+
   var held: Retired? = none
   for reader in readers {
     if not (@born <= reader < @until) { continue }

@@ -81,6 +81,10 @@ pub fn begin(folder: Path) -> Turn {
 }
 
 pub fn Turn.commit(edit self) {
+  // The state never refers to pages that a power cut could take away.
+  claim before save_state(_, _) { io.File.sync returned _ }
+  claim if succeeds { save_state returned _ }
+
   @pages.file.sync()
   @pages.space.join_retired()
   save_state(@folder, State {

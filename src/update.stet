@@ -19,6 +19,9 @@ type UniqueKeys { definition: Definition, entries: Cursor, changed: Map<List<u8>
 // Makes the changes in order, up to the first that's refused. Each sees the ones before it, so the
 // result doesn't depend on how a stream of changes is cut into batches.
 pub fn apply(folder: Path, changes: [Change]) -> Outcome {
+  // Records are never committed without their indexes having been told.
+  claim before store.Turn.commit(_) { write_indexes returned _ }
+
   var turn = store.begin(folder)
   var batch = Batch(turn)
   var outcome = Outcome { saved: 0, refusal: none }
