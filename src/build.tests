@@ -86,3 +86,14 @@ test "an index can be dropped partway, and its name can't be given to another ti
   create("db", other)
   expect finish() == ["Ada 10", "Ada 20", "Ada 30", "Ada 40"]
 }
+
+test "the largest step size has room for new arrivals on top" {
+  start_half_scanned()
+  var index: Index? = none
+  for id in 100..103 {
+    move(id, "Oak")
+    index = step("db", "home", Limits { step_size: 1 << 56 }, index).index
+  }
+
+  expect index?.status is some(:ready(_))
+}

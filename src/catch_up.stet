@@ -53,7 +53,7 @@ pub fn Backlog.append(edit self, folder: Path, edits: [Edit]) {
 }
 
 // Returns the oldest entries that are waiting, up to `limit` of them, and counts them as merged.
-pub fn Backlog.take_oldest(edit self, folder: Path, limit: Size) -> List<Edit> {
+pub fn Backlog.take_oldest(edit self, folder: Path, limit: Int) -> List<Edit> {
   var reader = io.open("{folder}/{@file_name()}").into_reader(at: @start, max_bytes: @end - @start)
   var edits = List<Edit>()
   while edits.size < limit and @waiting() > 0 {

@@ -98,8 +98,15 @@ fn run(folder: Path, command: Command) {
   }
 }
 
+// An argument comes with some bytes escaped, which would make it differ from the same value in a
+// line for apply.
+fn as_typed(argument: Str) -> Text {
+  system.raw_name_bytes(argument).into_text() else fail refused("an argument isn't UTF-8")
+}
+
 fn change_one(folder: Path, id: Id, verb: Str, values: [Text]) {
-  action = change.parse_action(verb, values.map(value => value[..]))
+  texts = values.map(value => as_typed(value))
+  action = change.parse_action(verb, texts.map(text => text[..]))
   if update.apply(folder, [Change { id, action }]).refusal is some(refusal) { fail refusal }
 }
 
@@ -111,7 +118,7 @@ fn print_record(folder: Path, id: Id) {
 }
 
 fn print_matches(folder: Path, texts: [Text], options: Search) {
-  conditions = texts.map(text => query.parse_condition(text))
+  conditions = texts.map(text => query.parse_condition(as_typed(text)))
   view = store.snapshot(folder)
   plan = if options.scan { none } else { search.plan(view.catalog, conditions) }
   if options.explain {

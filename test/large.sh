@@ -34,6 +34,9 @@ for address in '1 New St' '391 Mill St, Colne'; do
   test "$(cat plan)" = "by index home"
 done
 
+if "$PROGRAM" set 7 "name=$(printf '\377')" 2> error; then exit 1; fi
+grep -q "isn't UTF-8" error
+
 # No value is too long, even for an index.
 long=$(head -c 3000000 /dev/zero | tr '\0' x)
 printf 'put\t7\tAda\tN7\t1990-01-01\t%s\t2020-01-01\n' "$long" | "$PROGRAM" apply > /dev/null
