@@ -42,7 +42,7 @@ type IndexCommand =
   | drop(name: Name)                                // remove an index, ready or not
 
 type Name = Text where it.size > 0 and it.bytes.all(byte => byte > ' '), "has to be one word"
-type Count = Size where it >= 1, "has to be at least 1"
+type Count = Int where 1 <= it <= 1 << 56  // as far as a Size goes
 type FieldNames = List<Text> where it.size > 0
 
 data Create {
