@@ -14,3 +14,25 @@
 4. A duplicate that I have since corrected doesn't block a unique index.
 5. A kill or a power cut loses no update that was reported as saved, and no finished step of a build.
 6. The registry stays open: an update doesn't wait for a build to end, and a search waits for nobody.
+
+## Other rules
+- An id is a whole number from 1 to 2^63 - 1. A value is UTF-8 of any length, with no character
+  below the space. A date is YYYY-MM-DD.
+- Values are compared byte for byte. An empty one counts like any other, even in a unique index.
+- `put` replaces a record that's there. Deleting a missing record succeeds, and `set` on one is refused.
+- `apply` stops at the first line that's refused, and keeps those before it. A last line with no
+  newline is refused, since it may have been cut off.
+- Each change is judged alone, so two records swap a unique value by way of a third value.
+- A search prints records in the order of their ids, and succeeds if it finds none. Only a date takes
+  a range, which includes both ends. An index is used only if the search names its first field.
+- A build advances only while `index build` runs. Until it's ready or dropped, an index's catch-up
+  file grows with the updates, even if it's blocked.
+- Each catch-up step of one `index build` also takes whatever arrived since its last step, so the
+  build ends at any rate of updates.
+- `init` and `index create` do nothing if the same thing is there already.
+- A writer that's suspended during its turn, as by Ctrl-Z, holds up other writers until it's resumed
+  or killed. Searches go on.
+- The file of pages never shrinks, though free pages are reused. A running search keeps the pages of
+  its snapshot from being reused.
+- `verify` doesn't compare an unfinished index with the records, or read its catch-up file.
+- The registry's files are private to the user who made them.
