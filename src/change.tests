@@ -19,3 +19,5 @@ test "a malformed line is refused" {
   line = each("", "put\t7", "add\t7", "set\t7", "set\t7\tname", "set\t7\tage=3", "delete\t7\tx")
   expect parse_line(line) fails Refused { .. }
 }
+
+expect parse_line(concat(["set\t7\tname=", [u8(255)]])) fails Refused { .. }

@@ -3,7 +3,7 @@ import sim
 import tasks
 import server/scenarios {
   CommandResult, becomes_true, check_all_or_nothing, check_concurrent, power_loss, run_command,
-  start_command,
+  start_command, write_file,
 }
 import ./change
 
@@ -306,5 +306,22 @@ test "two builds and two writers at once leave an index that matches the records
     expect output_of("verify") == "ok\n"
     found = run_command("search address=Oak --explain")
     expect found.stdout.lines().size == 2 and found.stderr == "by index home\n"
+  })
+}
+
+test "creating an index again doesn't restart its build" with scenarios {
+  with_registry(() => {
+    start_build(1)
+    _ = output_of("index create home address moved_in --unique")
+    expect output_of("status").contains("past id 2 of 3")
+  })
+}
+
+test "a damaged registry is reported, and isn't searched or written to" with scenarios {
+  with_registry(() => {
+    write_file("registry.db/{each("pages", "state")}", "junk")
+    result = run_command(each("search", "verify", "delete 1"))
+    expect (result.exit_code, result.stdout) == (4, "")
+    expect result.stderr.starts_with("registry: the registry is damaged: ")
   })
 }

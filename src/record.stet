@@ -56,6 +56,7 @@ pub fn parse_row(values: [Str]) -> Row {
   row
 }
 
+// `row` has to come from `parse_row`, directly or by way of the store.
 pub fn Field.value_in(self, row: [u8]) -> [u8] {
   from row
 
@@ -75,4 +76,8 @@ pub fn line(id: Id, row: [u8]) -> List<u8> { concat(["{id}\t", row, "\n"]) }
 pub fn key_of(id: Id) -> List<u8> { copy u64(id).be_bytes()[..] }
 
 // Returns the id at the end of a record's key or an index's entry.
-pub fn id_in(key: [u8]) -> Id { Id(key.load_be64(key.size - 8)) }
+pub fn id_in(key: [u8]) -> Id {
+  require key.size >= 8
+
+  Id(key.load_be64(key.size - 8))
+}
