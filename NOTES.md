@@ -34,5 +34,7 @@
   or killed. Searches go on.
 - The file of pages never shrinks, though free pages are reused. A running search keeps the pages of
   its snapshot from being reused.
-- `verify` doesn't compare an unfinished index with the records, or read its catch-up file.
+- `verify` doesn't compare an unfinished index with the records.
+- If a catch-up file is damaged or gone, `verify` says so. Its build can't be relied on to finish, and
+  updates behind the scan may fail, until `index drop` removes the index. No record is lost.
 - The registry's files are private to the user who made them.

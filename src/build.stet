@@ -128,9 +128,5 @@ fn scan_on(edit scan: Scan, turn: Turn, definition: Definition, limit: StepSize)
 }
 
 fn remove_unused_files(turn: Turn) {
-  backlogs = turn.catalog.indexes.filter_map((_, each) => {
-    if each.status is :building(build) { build.backlog } else { none }
-  })
-
-  catch_up.remove_all_but(turn.folder, backlogs)
+  catch_up.remove_all_but(turn.folder, turn.catalog.backlogs())
 }

@@ -80,7 +80,7 @@ test "an index can be dropped partway, and its name can't be given to another ti
   other = Definition { name: "home", fields: [:name] }
   expect create("db", other) fails Refused { .. }
   drop("db", "home")
-  verify.check(store.snapshot("db"))
+  verify.check("db")
   expect io.list_names("db") == ["pages", "queue", "state"]
   expect drop("db", "home") fails Refused { .. }
   create("db", other)

@@ -30,7 +30,7 @@ pub fn Backlog.create(folder: Path, file_number: Size) -> Backlog {
 
 pub fn Backlog.waiting(self) -> Int { @added - @merged }
 
-fn Backlog.file_name(self) -> Text { "{prefix}{@file_number}" }
+pub fn Backlog.file_name(self) -> Text { "{prefix}{@file_number}" }
 
 pub fn Backlog.append(edit self, folder: Path, edits: [Edit]) {
   claim if succeeds and edits.size > 0 { io.File.sync returned _ }
@@ -52,20 +52,33 @@ pub fn Backlog.append(edit self, folder: Path, edits: [Edit]) {
   @added += edits.size
 }
 
+pub fn Backlog.open(self, folder: Path) -> io.File { io.open("{folder}/{@file_name()}") }
+
 // Returns the oldest entries that are waiting, up to `limit` of them, and counts them as merged.
 pub fn Backlog.take_oldest(edit self, folder: Path, limit: Int) -> List<Edit> {
-  var reader = io.open("{folder}/{@file_name()}").into_reader(at: @start, max_bytes: @end - @start)
+  var reader = @open(folder).into_reader(at: @start, max_bytes: @end - @start)
   var edits = List<Edit>()
-  while edits.size < limit and @waiting() > 0 {
-    body = read_frame(edit reader)
-      else fail Damaged { what: "{@file_name()} has a bad entry at byte {@start}" }
-
-    edits.push(Edit { key: body[1..], value: if body[0] == '-' { none } else { List<u8>() } })
-    @start += header_size + body.size
-    @merged += 1
-  }
-
+  while edits.size < limit and @waiting() > 0 { edits.push(@take_next(edit reader)) }
   edits
+}
+
+// Passes on every entry that's waiting, and fails unless the file has exactly those.
+pub fn Backlog.for_each_waiting(self, file: io.File, visit: fn(Edit)) {
+  if file.size() < @end { fail Damaged { what: "{@file_name()} is cut short" } }
+  var rest = copy self, reader = file.reader(at: @start, max_bytes: @end - @start)
+  while rest.waiting() > 0 { visit(rest.take_next(edit reader)) }
+  if rest.start != @end {
+    fail Damaged { what: "{@file_name()} has entries that aren't counted" }
+  }
+}
+
+fn Backlog.take_next(edit self, edit reader: io.Reader) -> Edit {
+  body = read_frame(edit reader)
+    else fail Damaged { what: "{@file_name()} has a bad entry at byte {@start}" }
+
+  @start += header_size + body.size
+  @merged += 1
+  Edit { key: body[1..], value: if body[0] == '-' { none } else { List<u8>() } }
 }
 
 fn read_frame(edit reader: io.Reader) -> List<u8>? {

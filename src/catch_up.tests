@@ -33,3 +33,23 @@ test "only the files of builds that have ended are removed" {
   remove_all_but(".", backlogs[1..])
   expect io.list_names(".") == ["catch-up-2", "catch-up-notes"]
 }
+
+test "checking the file passes on what's waiting, and finds a count that's wrong" {
+  var backlog = Backlog.create(".", 7), seen = List<Edit>()
+  backlog.append(".", [added("a"), removed("a"), added("b")])
+  _ = backlog.take_oldest(".", 1)
+  backlog.for_each_waiting(backlog.open("."), each => seen.push(each))
+  expect seen == [removed("a"), added("b")]
+
+  backlog.added += each(-1, 1)
+  expect backlog.for_each_waiting(backlog.open("."), _ => {}) fails Damaged { .. }
+}
+
+// The next update would add to it, and fail.
+test "a file that's cut short is found even if nothing in it is waiting" {
+  var backlog = Backlog.create(".", 7)
+  backlog.append(".", [added("a")])
+  _ = backlog.take_oldest(".", 1)
+  io.save("catch-up-7", [])
+  expect backlog.for_each_waiting(backlog.open("."), _ => {}) fails Damaged { .. }
+}

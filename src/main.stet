@@ -91,7 +91,7 @@ fn run(folder: Path, command: Command) {
     :index(:drop(name)) => build.drop(folder, name)
     :status => print_status(folder)
     :verify => {
-      verify.check(store.snapshot(folder))
+      verify.check(folder)
       Console.print("ok")
     }
     :generate(last_id, options) => generate(last_id, options)

@@ -3,7 +3,7 @@ import sim
 import tasks
 import server/scenarios {
   CommandResult, becomes_true, check_all_or_nothing, check_concurrent, power_loss, run_command,
-  start_command, write_file,
+  read_file_bytes, remove_file, start_command, write_file,
 }
 import ./change
 
@@ -323,5 +323,50 @@ test "a damaged registry is reported, and isn't searched or written to" with sce
     result = run_command(each("search", "verify", "delete 1"))
     expect (result.exit_code, result.stdout) == (4, "")
     expect result.stderr.starts_with("registry: the registry is damaged: ")
+  })
+}
+
+// It's named after the commit that created start_build's index.
+const catch_up_file = "registry.db/catch-up-3"
+
+test "verify finds a catch-up file that's changed, cut short or gone, and drop clears it"
+    with scenarios {
+  with_registry(() => {
+    start_build(each(1..=3))
+    _ = output_of("set 1 address=Oak")
+    saved = read_file_bytes(catch_up_file) else panic("the build has a catch-up file")
+    problem = match each("changed", "cut", "removed") {
+      "changed" => {
+        write_file(catch_up_file, saved.replace(" St", " Rd"))
+        "has a bad entry at byte 0"
+      }
+      "cut" => {
+        write_file(catch_up_file, saved[..saved.size - 1])
+        "is cut short"
+      }
+      else => {
+        remove_file(catch_up_file)
+        "is missing"
+      }
+    }
+
+    expect run_command("verify") == CommandResult {
+      exit_code: 4,
+      stderr: "registry: the registry is damaged: catch-up-3 {problem}\n",
+    }
+
+    _ = output_of("index drop home")
+    expect output_of("verify") == "ok\n"
+    expect output_of("search address=Oak").starts_with("1\t")
+  })
+}
+
+test "verify isn't misled by a catch-up file that grows or is removed while it runs"
+    with scenarios {
+  with_registry(() => {
+    start_build(3)
+    _ = output_of("set 1 address=Oak")
+    other = each("index build home", "index drop home", "set 2 address=Oak")
+    check_concurrent("verify", other, reads: ["status"])
   })
 }

@@ -146,7 +146,7 @@ test "searches, conflicts and refusals agree with a plain map before, during and
     definition = world.pick(copy world.definitions)
     if world.rng.below(3) == 0 { world.update() } else { _ = world.build_step(definition) }
     world.check_search(definition)
-    verify.check(store.snapshot("db"))
+    verify.check("db")
   }
 
   for definition in copy world.definitions {
@@ -157,5 +157,5 @@ test "searches, conflicts and refusals agree with a plain map before, during and
     }
   }
 
-  verify.check(store.snapshot("db"))
+  verify.check("db")
 }

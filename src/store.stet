@@ -7,6 +7,7 @@ import bytes { Bytes }
 import crc
 import io
 import system { Disk }
+import ./catch_up { Backlog }
 import ./index { Index }
 import ./pages { Damaged, PageSize, Pages }
 import ./record { Id, Row, refused }
@@ -17,6 +18,15 @@ pub data Catalog {
   records: Tree = Tree {},
   record_count: Size = 0,
   indexes: Map<Text, Index> = Map(),
+}
+
+// Returns the catch-up files of the indexes that are being built.
+pub fn Catalog.backlogs(self) -> List<Backlog> {
+  @indexes.filter_map((_, each) => if each.status is :building(build) {
+    build.backlog
+  } else {
+    none
+  })
 }
 
 data State { generation: Size, page_size: PageSize, space: Space, catalog: Catalog }

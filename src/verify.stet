@@ -1,4 +1,5 @@
 // Checks a snapshot from end to end, and fails with `Damaged` at the first thing that's wrong.
+import io
 import xxh
 import ./index { Definition }
 import ./pages { Damaged }
@@ -6,18 +7,48 @@ import ./store { Snapshot }
 import ./tree { Tree }
 import ./record
 
-pub fn check(view: Snapshot) {
+// The catch-up files of a snapshot, by their numbers.
+type CatchUpFiles = Map<Size, io.File>
+
+pub fn check(folder: Path) {
+  loop {
+    view = store.snapshot(folder)
+    files = open_catch_up_files(folder, view) else continue
+    return check_snapshot(view, files)
+  }
+}
+
+// A snapshot doesn't keep a catch-up file from being removed, but an open one can still be read.
+// Returns none if a build has ended since the snapshot, and its file has gone with it.
+fn open_catch_up_files(folder: Path, view: Snapshot) -> CatchUpFiles? {
+  var files = CatchUpFiles()
+  for backlog in view.catalog.backlogs() {
+    files[backlog.file_number] = backlog.open(folder) catch io.Error { reason: :missing, .. } {
+      in_use = store.snapshot(folder).catalog.backlogs()
+      if not in_use.any(each => each.file_number == backlog.file_number) { return none }
+      fail Damaged { what: "{backlog.file_name()} is missing" }
+    }
+  }
+
+  files
+}
+
+fn check_snapshot(view: Snapshot, files: CatchUpFiles) {
   check_pages(view)
   var count = 0
   walk(view, view.catalog.records, (_, _) => count += 1)
   if count != view.catalog.record_count { fail Damaged { what: "the count of records is wrong" } }
 
   for _, index in view.catalog.indexes {
-    if index.status is :ready(entries) {
-      check_index(view, index.definition, entries)
-    } else {
-      for tree in index.trees() {
-        walk(view, tree, (_, _) => {})
+    match index.status {
+      :ready(entries) => check_index(view, index.definition, entries)
+      :building(build) => {
+        for tree in index.trees() {
+          walk(view, tree, (_, _) => {})
+        }
+
+        file = files.get(build.backlog.file_number) else panic("each build's file has been opened")
+        build.backlog.for_each_waiting(file, _ => {})
       }
     }
   }

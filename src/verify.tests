@@ -15,7 +15,7 @@ fn make_registry() {
   _ = update.apply("db", [change.parse_line("put\t1\t{row}")])
   build.create("db", Definition { name: "home", fields: [:address] })
   for _ in 0..3 { _ = build.step("db", "home", build.Limits { step_size: 9 }) }
-  check(store.snapshot("db"))
+  check("db")
 }
 
 test "an entry that's left under an old key is found" {
@@ -24,7 +24,7 @@ test "an entry that's left under an old key is found" {
   moved = record.Field.address.replace_in(row, "Oak St")
   turn.catalog.records.apply(edit turn.pages, [Edit { key: record.key_of(1), value: moved }])
   turn.commit()
-  expect check(store.snapshot("db")) fails Damaged { what: "index home doesn't match the records" }
+  expect check("db") fails Damaged { what: "index home doesn't match the records" }
 }
 
 test "a page that has leaked, or is in use and retired too, is found" {
@@ -37,11 +37,11 @@ test "a page that has leaked, or is in use and retired too, is found" {
   }
 
   turn.commit()
-  expect check(store.snapshot("db")) fails Damaged { .. }
+  expect check("db") fails Damaged { .. }
 }
 
 test "a changed byte is found" {
   make_registry()
   io.open_to_write("db/pages").write_at(12, "?")
-  expect check(store.snapshot("db")) fails Damaged { what: "page 0 has the wrong checksum" }
+  expect check("db") fails Damaged { what: "page 0 has the wrong checksum" }
 }
