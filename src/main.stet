@@ -33,7 +33,7 @@ type Command =
   | search(conditions: List<Text>, Search)  // print the records with FIELD=VALUE or DATE=FROM..TO
   | index(IndexCommand)  // create, build or drop an index
   | status  // print the number of records, and each index's progress
-  | verify  // check every page, and each ready index against the records
+  | verify  // check every page, and each index against the records
   | generate(last_id: Id, Generate)  // print made-up records with the ids from 1 up, for apply
 
 type IndexCommand =

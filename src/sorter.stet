@@ -16,9 +16,14 @@ pub data Merge {
 
 pub fn Merge.is_done(self) -> Bool { @inputs.is_empty() }
 
+// The inputs' entries from this one on aren't in the output yet.
+pub fn Merge.resume_at(self) -> List<u8> {
+  if @last is some(last) { concat([last, "\u{0}"]) } else { [] }
+}
+
 // Adds the next entries to the output, up to `limit` of them, and returns them.
 pub fn Merge.step(edit self, edit pages: Pages, limit: StepSize) -> List<Edit> {
-  resume_at = if @last is some(last) { concat([last, "\u{0}"]) } else { List<u8>() }
+  resume_at = @resume_at()
   var cursors = @inputs.map(input => input.cursor(pages, resume_at))
   cursors.retain(cursor => cursor.has_entry())
 

@@ -1,7 +1,9 @@
 // Checks a snapshot from end to end, and fails with `Damaged` at the first thing that's wrong.
 import io
 import xxh
-import ./index { Definition }
+import ./catch_up { Backlog }
+import ./index { Index, Stage }
+import ./sorter { Merge }
 import ./pages { Damaged }
 import ./store { Snapshot }
 import ./tree { Tree }
@@ -40,17 +42,8 @@ fn check_snapshot(view: Snapshot, files: CatchUpFiles) {
   if count != view.catalog.record_count { fail Damaged { what: "the count of records is wrong" } }
 
   for _, index in view.catalog.indexes {
-    match index.status {
-      :ready(entries) => check_index(view, index.definition, entries)
-      :building(build) => {
-        for tree in index.trees() {
-          walk(view, tree, (_, _) => {})
-        }
-
-        file = files.get(build.backlog.file_number) else panic("each build's file has been opened")
-        build.backlog.for_each_waiting(file, _ => {})
-      }
-    }
+    check_entries(view, index, files)
+    if index.definition.is_unique { check_duplicates(view, index) }
   }
 }
 
@@ -76,25 +69,91 @@ fn check_pages(view: Snapshot) {
   }
 }
 
-// The entries and the records are in different orders. Comparing sums of hashes needs no sort.
-fn check_index(view: Snapshot, definition: Definition, entries: Tree) {
-  var expected = u64(0), actual = u64(0), last_key = List<u8>()
+// With its catch-up file merged in, an index has to have an entry for each record but those that
+// its scan will still meet. The entries and the records are in different orders, and comparing sums
+// of hashes needs no sort.
+fn check_entries(view: Snapshot, index: Index, files: CatchUpFiles) {
+  var expected = u64(0)
   walk(view, view.catalog.records, (key, row) => {
-    expected = expected +% xxh.xxh64(definition.entry(record.id_in(key), row))
-  })
-
-  walk(view, entries, (entry, _) => {
-    actual = actual +% xxh.xxh64(entry)
-    if definition.is_unique and index.key_in(entry) == last_key {
-      fail Damaged { what: "index {definition.name} has a duplicate" }
+    id = record.id_in(key)
+    if index.needs_telling(id) {
+      expected = expected +% xxh.xxh64(index.definition.entry(id, row))
     }
-
-    last_key = index.key_in(entry)
   })
+
+  actual = match index.status {
+    :ready(entries) => sum_of_keys(view, entries)
+    :building(build) => sum_of_stage(view, build.stage) +% sum_of_waiting(build.backlog, files)
+  }
 
   if actual != expected {
-    fail Damaged { what: "index {definition.name} doesn't match the records" }
+    fail Damaged { what: "index {index.definition.name} doesn't match the records" }
   }
+}
+
+fn sum_of_stage(view: Snapshot, stage: Stage) -> u64 {
+  match stage {
+    :scanning(_, runs) => {
+      var sum = if runs.merging is some((merge, _)) { sum_of_merge(view, merge) } else { u64(0) }
+      for run in runs.finished { sum = sum +% sum_of_keys(view, run.tree) }
+      sum
+    }
+    :merging(merge) => sum_of_merge(view, merge)
+    :catching_up(entries) => sum_of_keys(view, entries)
+  }
+}
+
+// Sums what the output will have once the merge is done.
+fn sum_of_merge(view: Snapshot, merge: Merge) -> u64 {
+  var sum = sum_of_keys(view, merge.output)
+  for input in merge.inputs { sum = sum +% sum_of_keys(view, input, merge.resume_at()) }
+  sum
+}
+
+// An edit only ever adds an entry that's absent, or removes one that's there.
+fn sum_of_waiting(backlog: Backlog, files: CatchUpFiles) -> u64 {
+  file = files.get(backlog.file_number) else panic("each build's file has been opened")
+  var sum = u64(0)
+  backlog.for_each_waiting(file, each => {
+    sum = if each.value is none { sum -% xxh.xxh64(each.key) } else { sum +% xxh.xxh64(each.key) }
+  })
+
+  sum
+}
+
+// It reads the keys below `first` too, so that no page goes unchecked.
+fn sum_of_keys(view: Snapshot, tree: Tree, first: [u8] = []) -> u64 {
+  var sum = u64(0)
+  walk(view, tree, (key, _) => if key >= first { sum = sum +% xxh.xxh64(key) })
+  sum
+}
+
+// The duplicates on record have to be the keys that the merged entries share. An index that's ready
+// has none.
+fn check_duplicates(view: Snapshot, index: Index) {
+  (merged, on_record) = match index.status {
+    :ready(entries) => (entries, Tree {})
+    :building(build) => match build.stage {
+      :scanning(_, _) => (Tree {}, build.duplicates)
+      :merging(merge) => (merge.output, build.duplicates)
+      :catching_up(entries) => (entries, build.duplicates)
+    }
+  }
+
+  if sum_of_shared_keys(view, merged) != sum_of_keys(view, on_record) {
+    fail Damaged { what: "index {index.definition.name} is wrong about its duplicates" }
+  }
+}
+
+fn sum_of_shared_keys(view: Snapshot, entries: Tree) -> u64 {
+  var sum = u64(0), key = List<u8>(), holders = 0
+  walk(view, entries, (entry, _) => {
+    if index.key_in(entry) != key { (key, holders) = (copy index.key_in(entry), 0) }
+    holders += 1
+    if holders == 2 { sum = sum +% xxh.xxh64(key) }
+  })
+
+  sum
 }
 
 // Reading each node tests its checksum.

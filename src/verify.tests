@@ -2,6 +2,8 @@ import io
 import system { FakeDisk }
 import ./build
 import ./change
+import ./index { Build, Definition }
+import ./pages { Pages }
 import ./tree { Edit }
 import ./update
 import ./record
@@ -44,4 +46,86 @@ test "a changed byte is found" {
   make_registry()
   io.open_to_write("db/pages").write_at(12, "?")
   expect check("db") fails Damaged { what: "page 0 has the wrong checksum" }
+}
+
+// Has five records, of which 1 and 2 live at one address, and a unique index on that. A step takes
+// one entry, so these many steps leave the build in each of its stages.
+table Point    | steps: Int | progress: Str {
+  scanning     | 1          | "scanning, past id 1 of 5"
+  merging_runs | 3          | "scanning, past id 2 of 5"
+  merging      | 15         | "merging, 2 entries written"
+  catching_up  | 18         | "merged"
+}
+
+fn make_unfinished(point: Point) {
+  store.create("db")
+  for at, address in ["Ash", "Ash", "Elm", "Fir", "Oak"] {
+    _ = update.apply("db", [change.parse_line("put\t{at + 1}\t{row.replace("Elm", address)}")])
+  }
+
+  build.create("db", Definition { name: "home", fields: [:address], is_unique: true })
+  _ = update.apply("db", [change.parse_line("put\t6\t{row.replace("Elm", "Yew")}")])
+  for _ in 0..point.steps {
+    _ = build.step("db", "home", build.Limits { step_size: 1, fan_in: 2 })
+  }
+
+  status = store.snapshot("db").catalog.indexes.get("home")?.describe()
+  expect status == "unique index home on address: {point.progress}; 1 to catch up"
+  check("db")
+}
+
+// Commits a change to the build that no command would make.
+fn tamper(change_build: fn(edit Build, edit Pages) fails io.Error | Damaged) {
+  var turn = store.begin("db")
+  edit home = turn.catalog.indexes.get("home") else panic("the index has been created")
+  if edit home.status is :building(unfinished) { change_build(edit unfinished, edit turn.pages) }
+  turn.commit()
+}
+
+const mismatch = "index home doesn't match the records"
+
+test "at each stage of a build, an entry that's left under an old key is found" {
+  make_unfinished(each(Point.all))
+  var turn = store.begin("db")
+  moved = record.Field.address.replace_in(row, "Oak St")
+  turn.catalog.records.apply(edit turn.pages, [Edit { key: record.key_of(1), value: moved }])
+  turn.commit()
+  _ = take turn
+  expect check("db") fails Damaged { what: mismatch }
+}
+
+test "a step that skips records, merged entries or catch-up entries is found" {
+  make_unfinished(each(Point.all))
+  tamper((edit unfinished, edit _pages) => match edit unfinished.stage {
+    :scanning(_, runs) if runs.merging?.0.last is not none => if edit runs.merging
+        is some(under_way) {
+      under_way.0.last = [255]
+    }
+    :scanning(scan, _) => scan.passed += 1
+    :merging(merge) => merge.last = [255]
+    :catching_up(_) => { _ = unfinished.backlog.take_oldest("db", 1) }
+  })
+
+  expect check("db") fails Damaged { what: mismatch }
+}
+
+test "a duplicate that isn't on record is found, and so is one on record that isn't real" {
+  make_unfinished(each(Point.merging, :catching_up))
+  wrong = each(
+    Edit { key: "Ash St\u{0}".bytes, value: none },
+    Edit { key: "Elm St\u{0}".bytes, value: [] },
+  )
+
+  tamper((edit unfinished, edit pages) => unfinished.duplicates.apply(edit pages, [wrong]))
+  expect check("db") fails Damaged { what: "index home is wrong about its duplicates" }
+}
+
+test "a unique index that was switched on over a duplicate is found" {
+  make_unfinished(:catching_up)
+  tamper((edit unfinished, edit pages) => {
+    replace(edit unfinished.duplicates, Tree {}).retire(edit pages)
+  })
+
+  expect build.step("db", "home", build.Limits { step_size: 1 }).index.status is :ready(_)
+  expect check("db") fails Damaged { what: "index home is wrong about its duplicates" }
 }
