@@ -1,4 +1,5 @@
 import io
+import sim
 import system { FakeDisk }
 import ./change
 import ./record { Refused }
@@ -7,9 +8,9 @@ import ./verify
 
 with Fs, Disk, FileInfo, FileControl = FakeDisk.new()
 
-fn move(id: Int, address: Str) {
+fn move(id: Int, address: Str, folder: Path = "db") {
   line = "put\t{id}\tAda\tN{id}\t2000-01-01\t{address}\t2000-01-01"
-  expect update.apply("db", [change.parse_line(line)]).saved == 1
+  expect update.apply(folder, [change.parse_line(line)]).saved == 1
 }
 
 // Has the records 10, 20, 30 and 40, and a scan that has passed the first two.
@@ -96,4 +97,53 @@ test "the largest step size has room for new arrivals on top" {
   }
 
   expect index?.status is some(:ready(_))
+}
+
+// Has four records, of which two share an address. Its unique index is built one entry to a step.
+fn take_steps(folder: Path, count: Int) {
+  store.create(folder, page_size: 64)
+  for (id, address) in [(1, "Oak"), (2, "Elm"), (3, "Ash"), (4, "Elm")] {
+    move(id, address, folder)
+  }
+
+  create(folder, Definition { name: "home", fields: [:address], is_unique: true })
+  for _ in 0..count { take_small_step(folder) }
+}
+
+fn take_small_step(folder: Path) { _ = step(folder, "home", Limits { step_size: 1, fan_in: 2 }) }
+
+fn home_in(folder: Path) -> Index? { store.snapshot(folder).catalog.indexes.get("home") }
+
+// Takes the step after the first `count` under faults, and then cuts the power.
+fn expect_step_is_whole_and_lasts(count: Int) {
+  take_steps("undisturbed", count + 1)
+  before = home_in("db")
+
+  // After a crash this is run again, and mustn't take a second step.
+  has_finished = simulate(() => sim.with_crashes(() => {
+    now = home_in("db") catch io.Error(_) { return false }
+    if now != before { return false }
+    take_small_step("db") catch io.Error(_) { return false }
+    true
+  }))
+
+  Disk.restart(0)  // All that wasn't synced is lost.
+  if has_finished or home_in("db") != before { expect home_in("db") == home_in("undisturbed") }
+  verify.check("db")
+}
+
+// A command merges runs during its scan only once it has 256, so main's tests never get there.
+test "whatever fails, a step that merges runs during the scan is whole, and lasts" {
+  count = each(2, 3)
+  take_steps("db", count)
+  expect home_in("db")?.status is some(:building(Build { stage: :scanning(_, runs), .. }))
+    and runs.merging is not none
+  expect_step_is_whole_and_lasts(count)
+}
+
+test "whatever fails, a step that comes to a duplicate is whole, and lasts" {
+  take_steps("db", 8)
+  expect home_in("db")?.status is some(:building(Build { stage: :merging(merge), .. }))
+    and merge.last == concat(["Elm\u{0}", record.key_of(2)])
+  expect_step_is_whole_and_lasts(8)
 }

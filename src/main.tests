@@ -187,13 +187,33 @@ test "a unique index that's ready refuses a duplicate, but lets a key change han
   })
 }
 
-// Has three records, and a unique index that has had this many steps of two.
+// Has three records for the scan and three for the catch-up file, and a unique index that has had
+// this many steps of two. The sixth step switches it on.
 fn start_build(steps: Int) {
-  _ = output_of("apply", output_of("generate 3"))
+  records = output_of("generate 6").lines().map(line => "{line}\n")
+  _ = output_of("apply", records[..3].join(""))
   _ = output_of("index create home address moved_in --unique")
+  _ = output_of("apply", records[3..].join(""))
   if steps > 0 {
     _ = output_of("index build home --step-size 2 --steps {steps}")
   }
+
+  expect output_of("status") == status_after(steps)
+}
+
+// What `status` prints after this many of start_build's steps, with `extra` more catch-up entries.
+fn status_after(steps: Int, extra: Int = 0) -> Text {
+  stage = match steps {
+    0 => "scanning, past id 0 of 3"
+    1 => "scanning, past id 2 of 3"
+    2 => "merging, 0 entries written"
+    3 => "merging, 2 entries written"
+    else => "merged"
+  }
+
+  waiting = 3 + extra - 2 * max(steps - 4, 0)
+  progress = if waiting > 0 { "{stage}; {waiting} to catch up" } else { "ready" }
+  "6 records\nunique index home on address, moved_in: {progress}\n"
 }
 
 fn expect_build_finishes() {
@@ -223,6 +243,13 @@ test "after any fault, a build continues and no saved update is lost" with scena
       (first, run_command("index build home --step-size 2 --steps 1"))
     })
 
+    // If the scan had passed record 1, moving it made two catch-up entries.
+    extra = if steps > 0 and output_of("get 1").contains("\tOak\t") { 2 } else { 0 }
+    status = output_of("status")
+    if stepped.exit_code == 0 or status != status_after(steps, extra) {
+      expect status == status_after(steps + 1, extra)
+    }
+
     // The next writer reuses pages, so it mustn't build on anything that isn't durable.
     _ = output_of("set 2 address=Ash")
     power_loss()
@@ -235,6 +262,24 @@ test "after any fault, a build continues and no saved update is lost" with scena
     expect output_of("search address=Ash").starts_with("2\t")
     expect output_of("search address=Oak") == output_of("search address=Oak --scan")
     if moved.exit_code == 0 { expect output_of("search address=Oak").starts_with("1\t") }
+  })
+}
+
+// No writer comes before the power cut here, since its syncs would cover for one that's missing.
+test "whatever fails, a step of any stage is whole, and lasts if it was reported" with scenarios {
+  set_time_limit(120s)
+  with_registry(() => {
+    steps = each(0..=5)
+    start_build(steps)
+    stepped = simulate(() => run_command("index build home --step-size 2 --steps 1"))
+    power_loss()
+    status = output_of("status")
+    if stepped.exit_code == 0 or status != status_after(steps) {
+      expect status == status_after(steps + 1)
+    }
+
+    expect output_of("verify") == "ok\n"
+    expect_build_finishes()
   })
 }
 
@@ -266,7 +311,7 @@ test "two commands at once act as if one ran after the other" (
 ) with scenarios {
   set_time_limit(120s)
   with_registry(() => {
-    start_build(if is_about_to_switch { 4 } else { 0 })
+    start_build(if is_about_to_switch { 5 } else { 0 })
     check_concurrent(first.arguments, second.arguments, reads: ["search", "status", "verify"])
   })
 }
@@ -332,7 +377,7 @@ const catch_up_file = "registry.db/catch-up-3"
 test "verify finds a catch-up file that's changed, cut short or gone, and drop clears it"
     with scenarios {
   with_registry(() => {
-    start_build(each(1..=3))
+    start_build(each(1..=4))
     _ = output_of("set 1 address=Oak")
     saved = read_file_bytes(catch_up_file) else panic("the build has a catch-up file")
     problem = match each("changed", "cut", "removed") {
@@ -364,7 +409,7 @@ test "verify finds a catch-up file that's changed, cut short or gone, and drop c
 test "verify isn't misled by a catch-up file that grows or is removed while it runs"
     with scenarios {
   with_registry(() => {
-    start_build(3)
+    start_build(4)
     _ = output_of("set 1 address=Oak")
     other = each("index build home", "index drop home", "set 2 address=Oak")
     check_concurrent("verify", other, reads: ["status"])
