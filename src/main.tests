@@ -335,6 +335,72 @@ test "a search sees one moment, however many commits come while it runs" with sc
   })
 }
 
+// Runs `first`, and runs `second` while that's paused before one of its file operations. The test
+// is run again for each of them.
+fn interrupt(first: Str, second: fn()) -> CommandResult {
+  last_tried = 90
+  operation = each(1..=last_tried)
+  (result, interruption) =
+    sim.pause_at_file_operation(operation, 1h, () => run_command(first), _ => second())
+
+  if operation == last_tried { expect interruption is none }
+  result
+}
+
+// Starts a command, and returns what it printed, which it has to do without being held up.
+fn output_at_once(arguments: Str) -> Text {
+  command = start_command(arguments)
+  expect command.wait_for_exit(1s) == 0
+  command.stdout()
+}
+
+test "a search waits for nobody, wherever a writer or the switch has stopped" with scenarios {
+  with_registry(() => {
+    start_build(5)
+    _ = output_of("set 2 address=Oak")
+    _ = output_of("index build home --step-size 2 --steps 1")
+    found = output_of("search address=Oak --scan")
+    expect found.starts_with("2\t")
+    result = interrupt(
+      each("set 1 address=Ash", "index build home"),
+      () => expect output_at_once("search address=Oak") == found,
+    )
+
+    expect result.exit_code == 0
+  })
+}
+
+test "an update waits for one step of a build, and not for its end" with scenarios {
+  with_registry(() => {
+    start_build(0)
+    builder = start_command("index build home --step-size 1")
+    while output_of("status") == status_after(0) { _ = tasks.sleep(1ms) }
+    _ = output_of("set 1 address=Oak")
+    expect output_of("status").contains(": scanning, ")
+    expect builder.wait_for_exit(1m) == 0
+    expect output_of("search address=Oak").starts_with("1\t")
+  })
+}
+
+test "a conflict that's corrected while it's being reported is reported as it was, or not at all"
+    with scenarios {
+  with_registry(() => {
+    _ = output_of("apply", "put\t2\t{ada}\n")
+    _ = output_of("index create who national_id --unique")
+    expect run_command("index build who").exit_code == 3
+    check_concurrent("index build who", each("delete 2", "set 2 national_id=N2"), reads: ["search"])
+  })
+}
+
+test "of two updates at once that want the same unique key, only one gets it" with scenarios {
+  with_registry(() => {
+    start_build(6)
+    check_concurrent(Concurrent.move.arguments, Concurrent.move_in_too.arguments, reads: [
+      "search", "verify",
+    ])
+  })
+}
+
 test "two builds and two writers at once leave an index that matches the records" with scenarios {
   set_time_limit(120s)
   with_registry(() => {
