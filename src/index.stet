@@ -1,6 +1,7 @@
 // What an index is, how far its build has come, and where an update's entries have to go.
 import ./catch_up { Backlog }
 import ./change { Revision }
+import ./layout { entry_for, key_for }
 import ./record { Field, Id, Row }
 import ./sorter { Merge, Runs }
 import ./tree { Edit, Tree }
@@ -57,8 +58,12 @@ pub fn Build.switch_if_allowed(take self) -> Status {
 // The record's values for the index, each followed by a zero. No value has one, so keys sort by
 // their first field, then by their second, and so on.
 pub fn Definition.key(self, row: [u8]) -> List<u8> {
+  claim result == key_for(@fields, row)
+
   var key = List<u8>()
-  for field in @fields {
+  for at, field in @fields {
+    invariant key == key_for(@fields[..at], row)
+
     key.extend(field.value_in(row))
     key.push(0)
   }
@@ -68,6 +73,8 @@ pub fn Definition.key(self, row: [u8]) -> List<u8> {
 
 // An entry is a key followed by an id, so two records never have the same one.
 pub fn Definition.entry(self, id: Id, row: [u8]) -> List<u8> {
+  claim result == entry_for(@fields, id, row)
+
   var entry = @key(row)
   entry.put_be64(u64(id))
   entry

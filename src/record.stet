@@ -35,6 +35,10 @@ pub fn parse_field(name: Str) -> Field {
 // Rows and index keys use control characters as separators, so no value may have one. A date has
 // one spelling, which sorts in the order of time.
 pub fn Field.check(self, value: Str) {
+  claim if succeeds {
+    every byte in value.bytes { byte >= ' ' }
+  }
+
   if value.bytes.any(byte => byte < ' ') { fail refused("{@name} can't hold a control character") }
   if @is_date and time.Date.parse(value) is none {
     fail refused("{@name} has to be a date such as 1990-12-31, and not \"{value}\"")
@@ -56,9 +60,16 @@ pub fn parse_row(values: [Str]) -> Row {
   row
 }
 
+pub spec fn Field.value_of(self, row: [u8]) -> [u8] {
+  opaque
+
+  row.parts('\t').get(Int(self)) else []
+}
+
 // `row` has to come from `parse_row`, directly or by way of the store.
 pub fn Field.value_in(self, row: [u8]) -> [u8] {
   from row
+  claim result == @value_of(row)
 
   row.split('\t').get(Int(self)) else panic("a row has a value for each field")
 }
@@ -78,6 +89,7 @@ pub fn key_of(id: Id) -> List<u8> { copy u64(id).be_bytes()[..] }
 // Returns the id at the end of a record's key or an index's entry.
 pub fn id_in(key: [u8]) -> Id {
   require key.size >= 8
+  claim result == big_endian(key[key.size - 8..])
 
   Id(key.load_be64(key.size - 8))
 }

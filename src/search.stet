@@ -9,10 +9,21 @@ pub data Lookup { index_name: Text, entries: Tree, range: Range }
 
 // Chooses the ready index that the conditions narrow the most. None means a full scan.
 pub fn plan(catalog: Catalog, conditions: [Condition]) -> Lookup? {
-  // A search never reads an index that's still being built.
+  // A search never reads an index that's still being built. The name, the tree and the range are
+  // all of one index, and the range has that index's entry for every record that matches.
   claim if result is some(lookup) {
-    any _, index in catalog.indexes {
-      index.status is :ready(entries) and entries == lookup.entries
+    catalog.indexes.get(lookup.index_name) is some(index)
+      and index.status is :ready(entries)
+      and entries == lookup.entries
+      and lookup.range.misses_no_match(index.definition.fields, conditions)
+  }
+
+  // Searches do switch over: there's a full scan only if no ready index begins with one of the
+  // fields.
+  claim if result is none {
+    every _, index in catalog.indexes {
+      index.status is :building(_)
+        or every each in conditions { each.field != index.definition.fields[0] }
     }
   }
 
