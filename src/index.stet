@@ -1,10 +1,10 @@
 // What an index is, how far its build has come, and where an update's entries have to go.
 import ./catch_up { Backlog }
 import ./change { Revision }
-import ./layout { entry_for, key_for }
+import ./layout { entry_for, id_of, key_for }
 import ./record { Field, Id, Row }
 import ./sorter { Merge, Runs }
-import ./tree { Edit, Tree }
+import ./tree { Edit, Tree, is_present_after }
 
 pub type Fields = List<Field> where it.size > 0
 pub data Definition { name: Text, fields: Fields, is_unique: Bool = false }
@@ -73,7 +73,7 @@ pub fn Definition.key(self, row: [u8]) -> List<u8> {
 
 // An entry is a key followed by an id, so two records never have the same one.
 pub fn Definition.entry(self, id: Id, row: [u8]) -> List<u8> {
-  claim result == entry_for(@fields, id, row)
+  claim result == entry_for(@fields, id, row) and id_of(result) == id
 
   var entry = @key(row)
   entry.put_be64(u64(id))
@@ -101,9 +101,62 @@ spec fn Index.has_scan_yet_to_reach(self, id: Id) -> Bool {
     and id <= scan.last
 }
 
+// Whether this is the entry that the record has, if there is such a record.
+spec fn Definition.is_entry_of(self, id: Id, row: Row?, entry: [u8]) -> Bool {
+  row is some(values) and entry == entry_for(@fields, id, values)
+}
+
+// After the edits, the record is under its new key and under no other. If the scan will meet it,
+// it's left to the scan.
+spec fn Index.is_told_of(self, revision: Revision, edits: [Edit]) -> Bool {
+  every entry: List<u8> {
+    if id_of(entry) == revision.id {
+      if @has_scan_yet_to_reach(revision.id) {
+        not is_present_after(edits, entry, false)
+      } else {
+        is_present_after(edits, entry, @definition.is_entry_of(revision.id, revision.before, entry))
+          == @definition.is_entry_of(revision.id, revision.after, entry)
+      }
+    }
+  }
+}
+
+// The edits tell the index of each revision, and leave all other records' entries as they were.
+pub spec fn Index.is_told(self, revisions: [Revision], edits: [Edit]) -> Bool {
+  (every revision in revisions { @is_told_of(revision, edits) }) and every entry: List<u8> {
+    if every revision in revisions { revision.id != id_of(entry) } {
+      is_present_after(edits, entry, true) and not is_present_after(edits, entry, false)
+    }
+  }
+}
+
 // Returns the entries that the revisions remove from the index, and those that they add.
 pub fn Index.edits_for(self, revisions: [Revision]) -> List<Edit> {
-  revisions.flat_map(revision => @edits_for_one(revision))
+  proved require revisions.all_distinct(revision => revision.id)
+  claim @is_told(revisions, result)
+
+  var edits = List<Edit>()
+  for at, revision in revisions {
+    invariant @is_told(revisions[..at], edits)
+
+    more = @edits_for_one(revision)
+    prove every entry: List<u8> {
+      every was: Bool {
+        is_present_after(edits + more, entry, was)
+          == if id_of(entry) == revision.id {
+            is_present_after(more, entry, is_present_after(edits, entry, was))
+          } else {
+            is_present_after(edits, entry, was)
+          }
+      }
+    } by {
+      tree.edits_follow_on(edits, more, entry, was)
+    }
+
+    edits += more
+  }
+
+  edits
 }
 
 fn Index.edits_for_one(self, revision: Revision) -> List<Edit> {
@@ -113,10 +166,12 @@ fn Index.edits_for_one(self, revision: Revision) -> List<Edit> {
   // Any other record ends up under its new key, and under no other.
   claim if not @has_scan_yet_to_reach(revision.id) {
     every entry: List<u8> {
-      is_present_after(result, entry, @definition.entry_of(revision.id, revision.before) == entry)
-        == (@definition.entry_of(revision.id, revision.after) == entry)
+      is_present_after(result, entry, @definition.is_entry_of(revision.id, revision.before, entry))
+        == @definition.is_entry_of(revision.id, revision.after, entry)
     }
   }
+
+  claim every each in result { id_of(each.key) == revision.id }
 
   var edits = List<Edit>()
   if not @needs_telling(revision.id) { return edits }
@@ -130,13 +185,6 @@ fn Index.edits_for_one(self, revision: Revision) -> List<Edit> {
 
 fn Definition.entry_of(self, id: Id, row: Row?) -> List<u8>? {
   row.map(values => @entry(id, values))
-}
-
-// Whether an index has the entry once the edits have been made in order.
-spec fn is_present_after(edits: [Edit], entry: [u8], was_present: Bool) -> Bool {
-  last = edits.last() else return was_present
-  if last.key == entry { return last.value is not none }
-  is_present_after(edits[..edits.size - 1], entry, was_present)
 }
 
 pub fn Index.trees(self) -> List<Tree> {

@@ -14,6 +14,8 @@ pub spec fn entry_for(fields: [Field], id: Int, row: [u8]) -> [u8] {
   key_for(fields, row) + big_endian_bytes(id, 8)
 }
 
+pub spec fn id_of(entry: [u8]) -> Int { big_endian(entry[max(entry.size - 8, 0)..]) }
+
 // A key begins with the key of its first fields.
 pub proof fn key_begins_with(fields: [Field], count: Int, row: [u8]) {
   require 0 <= count <= fields.size

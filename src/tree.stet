@@ -8,11 +8,64 @@ pub data Tree { root: Link? = none }
 // Stores the value under the key, or removes the key if there's no value.
 pub data Edit { key: List<u8>, value: List<u8>? }
 
+// Whether a tree has the key once the edits have been made in order.
+pub spec fn is_present_after(edits: [Edit], key: [u8], was_present: Bool) -> Bool {
+  claim result
+    == if edits.last_where(each => each.key == key) is some(latest) {
+      latest.value is not none
+    } else {
+      was_present
+    }
+
+  last = edits.last() else return was_present
+  if last.key == key { return last.value is not none }
+  is_present_after(edits[..edits.size - 1], key, was_present)
+}
+
+// Whatever a tree had, it has the same keys after either list of edits.
+pub spec fn has_same_effect(edits: [Edit], others: [Edit]) -> Bool {
+  every key: List<u8> {
+    every was_present: Bool {
+      is_present_after(edits, key, was_present) == is_present_after(others, key, was_present)
+    }
+  }
+}
+
+// So it makes no difference where the catch-up file is cut into steps.
+pub proof fn edits_follow_on(first: [Edit], then: [Edit], key: [u8], was_present: Bool) {
+  claim is_present_after(first + then, key, was_present)
+    == is_present_after(then, key, is_present_after(first, key, was_present))
+}
+
 // Returns the last edit of each key, in the order that `apply` takes them.
 pub fn net_effect(take edits: List<Edit>) -> List<Edit> {
+  claim has_same_effect(result, old edits)
+  claim every at in 1..result.size { result[at - 1].key.less(result[at].key) }
+
+  spec given = edits
   edits.reverse()
+  prove every key: List<u8> {
+    edits.first_where(each => each.key == key) == given.last_where(each => each.key == key)
+  }
+
   edits.sort_by(each => each.key[..])
+  prove every key: List<u8> {
+    edits.first_where(each => each.key == key) == given.last_where(each => each.key == key)
+  }
+
   edits.dedup_by(each => each.key[..])
+  prove every key: List<u8> {
+    edits.first_where(each => each.key == key) == given.last_where(each => each.key == key)
+  }
+
+  prove every j in 0..edits.size {
+    every i in 0..j { edits[i].key.less(edits[j].key) }
+  }
+
+  prove every key: List<u8> {
+    edits.first_where(each => each.key == key) == edits.last_where(each => each.key == key)
+  }
+
   edits
 }
 

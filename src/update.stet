@@ -1,16 +1,18 @@
 // Saves ordinary updates, many to a commit.
+import ./catch_up { Backlog }
 import ./change { Change, Revision }
-import ./index { Definition }
+import ./index { Definition, Index }
 import ./pages { Pages }
 import ./record { Id, Refused, Row, refused }
 import ./store
-import ./tree { Cursor, Edit }
+import ./tree { Cursor, Edit, Tree }
 
 // The first `saved` changes are durable. If there's a refusal, it's of the one after them.
 pub data Outcome { saved: Size, refusal: Refused? }
 
 // The changes that have been accepted, and aren't in the trees yet.
 type Batch { records: Cursor, unique_keys: List<UniqueKeys>, revisions: Map<Id, Revision> = Map() }
+  claim every id, revision in @revisions { revision.id == id }
 
 // Who has each key of a unique index that's ready. `changed` has the batch's own changes, with none
 // for a key that has been given up.
@@ -19,8 +21,10 @@ type UniqueKeys { definition: Definition, entries: Cursor, changed: Map<List<u8>
 // Makes the changes in order, up to the first that's refused. Each sees the ones before it, so the
 // result doesn't depend on how a stream of changes is cut into batches.
 pub fn apply(folder: Path, changes: [Change]) -> Outcome {
-  // Records are never committed without their indexes having been told.
-  claim before store.Turn.commit(_) { write_indexes returned _ }
+  // Records are never committed without their indexes having been told of the same revisions.
+  claim before store.Turn.commit(_) {
+    any write_records(_, written) returned _ { write_indexes(revisions: written) returned _ }
+  }
 
   var turn = store.begin(folder)
   var batch = Batch(turn)
@@ -109,11 +113,39 @@ fn write_records(edit turn: store.Turn, revisions: [Revision]) {
 }
 
 fn write_indexes(edit turn: store.Turn, revisions: [Revision]) {
-  for _, edit index in turn.catalog.indexes {
-    edits = index.edits_for(revisions)
-    match edit index.status {
-      :ready(entries) => entries.apply(edit turn.pages, tree.net_effect(edits))
-      :building(build) => build.backlog.append(turn.folder, edits)
+  proved require revisions.all_distinct(revision => revision.id)
+  claim if succeeds {
+    every _, index in turn.catalog.indexes {
+      any write_index(told, _, _, given) returned _ { told == index and given == revisions }
     }
+  }
+
+  for _, edit index in turn.catalog.indexes {
+    write_index(edit index, edit turn.pages, turn.folder, revisions)
+  }
+}
+
+fn write_index(edit index: Index, edit pages: Pages, folder: Path, revisions: [Revision]) {
+  proved require revisions.all_distinct(revision => revision.id)
+
+  // A ready index gets the right edits in its tree, and any other gets them in its catch-up file.
+  claim if succeeds and (old index).status is :ready(_) {
+    any Tree.apply(entries, _, edits) returned _ {
+      (old index).is_told(revisions, edits) and index.status is :ready(now) and now == entries
+    }
+  }
+
+  claim if succeeds and (old index).status is :building(_) {
+    any Backlog.append(backlog, _, edits) returned _ {
+      (old index).is_told(revisions, edits)
+        and index.status is :building(now)
+        and now.backlog == backlog
+    }
+  }
+
+  edits = index.edits_for(revisions)
+  match edit index.status {
+    :ready(entries) => entries.apply(edit pages, tree.net_effect(edits))
+    :building(build) => build.backlog.append(folder, edits)
   }
 }
