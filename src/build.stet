@@ -3,10 +3,11 @@
 import ./catch_up { Backlog }
 import ./duplicates
 import ./index { Build, Definition, Index, Scan, Stage, Status }
+import ./layout { are_by_id, are_entries_of, entry_for, id_of }
 import ./record { refused }
 import ./sorter { FanIn, Runs, StepSize }
 import ./store { Snapshot, Turn }
-import ./tree
+import ./tree { Contents, Tree, has_same_effect }
 
 pub data Limits { step_size: StepSize, fan_in: FanIn = 256 }
 
@@ -77,6 +78,22 @@ fn advance(
   limits: Limits,
   arrivals: Size,
 ) -> Status {
+  // What the scan takes goes into a run, and the final merge waits for the scan's end.
+  claim if succeeds {
+    after scan_on(_, _, _, _) returned entries { Runs.add(entries: entries) returned _ }
+  }
+
+  claim before Runs.final_merge(_) {
+    any scan_on(scan, _, _, _) returned _ { scan.passed == scan.last }
+  }
+
+  // What's taken from the catch-up file is made in the tree, to the same effect as in order.
+  claim if succeeds {
+    after Backlog.take_oldest(_, _, _) returned taken {
+      any Tree.apply(_, _, edits) returned _ { has_same_effect(edits, taken) }
+    }
+  }
+
   match edit build.stage {
     :scanning(_, runs) if runs.merging is not none => {
       runs.merge_step(edit turn.pages, limits.step_size, limits.fan_in)
@@ -111,16 +128,72 @@ fn advance(
 
 // Returns the entries of the next records, and moves the scan past them.
 fn scan_on(edit scan: Scan, turn: Turn, definition: Definition, limit: StepSize) -> List<List<u8>> {
+  spec start = old scan.passed
+  require scan.passed <= scan.last
+
+  // The scan moves only past records whose entries it has taken, and takes no others.
+  claim every stored: Contents {
+    if succeeds and turn.catalog.records.holds(stored) and are_by_id(stored) {
+      are_entries_of(result, definition.fields, stored, start, scan.passed)
+    }
+  }
+
+  // It never goes back or changes its end, and it gets to the end unless the step is full.
+  claim scan.last == old scan.last and start <= scan.passed
+  claim if succeeds { scan.passed == scan.last or result.size == limit }
+
   var entries = List<List<u8>>()
   if scan.passed == scan.last { return entries }
 
   var records = turn.catalog.records.cursor(turn.pages, record.key_of(scan.passed + 1))
   while records.has_entry() and scan.will_meet(record.id_in(records.key())) {
+    invariant records.tree == turn.catalog.records and scan.last == old scan.last
+    invariant start <= scan.passed
+    invariant every stored: Contents {
+      if turn.catalog.records.holds(stored) and are_by_id(stored) {
+        records.is_right(stored)
+          and (every key, _ in stored {
+            records.goal.is_reached_by(key) == (id_of(key) > scan.passed)
+          })
+          and are_entries_of(entries, definition.fields, stored, start, scan.passed)
+      }
+    }
+
     if entries.size == limit { return entries }
     id = record.id_in(records.key())
+    prove every stored: Contents {
+      if turn.catalog.records.holds(stored) and are_by_id(stored) {
+        are_entries_of(
+          entries + [entry_for(definition.fields, id, records.value())],
+          definition.fields,
+          stored,
+          start,
+          id,
+        )
+      }
+    } by {
+      layout.next_record_adds_its_entry(
+        entries,
+        definition.fields,
+        stored,
+        start,
+        scan.passed,
+        records.key(),
+        records.value(),
+      )
+    }
+
     entries.push(definition.entry(id, records.value()))
     scan.passed = id
     records.advance(turn.pages)
+  }
+
+  prove every stored: Contents {
+    if turn.catalog.records.holds(stored) and are_by_id(stored) {
+      are_entries_of(entries, definition.fields, stored, start, scan.last)
+    }
+  } by {
+    layout.gap_has_no_entries(entries, definition.fields, stored, start, scan.passed, scan.last)
   }
 
   scan.passed = scan.last

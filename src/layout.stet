@@ -1,6 +1,7 @@
 // What an index's entries are, in the words that claims use. None of this is compiled, and the code
 // that makes an entry is proved to agree with it.
 import ./record { Field }
+import ./tree { Contents }
 
 // The record's values for the fields, each followed by a zero.
 pub spec fn key_for(fields: [Field], row: [u8]) -> [u8] {
@@ -14,7 +15,80 @@ pub spec fn entry_for(fields: [Field], id: Int, row: [u8]) -> [u8] {
   key_for(fields, row) + big_endian_bytes(id, 8)
 }
 
-pub spec fn id_of(entry: [u8]) -> Int { big_endian(entry[max(entry.size - 8, 0)..]) }
+// The id at the end of an entry, or in the key that a record is stored under.
+pub spec fn id_of(entry: [u8]) -> Int {
+  claim result >= 0
+
+  big_endian(entry[max(entry.size - 8, 0)..])
+}
+
+// Each record is stored under its id alone.
+pub spec fn are_by_id(records: Contents) -> Bool {
+  every key, _ in records { key.size == 8 }
+}
+
+// These are the entries of just the records whose ids are above `passed`, up to `last`.
+pub spec fn are_entries_of(
+  entries: [List<u8>],
+  fields: [Field],
+  records: Contents,
+  passed: Int,
+  last: Int,
+) -> Bool {
+  opaque
+
+  (every key, row in records {
+    if passed < id_of(key) <= last { entries.has(entry_for(fields, id_of(key), row)) }
+  })
+    and every entry in entries {
+      any key, row in records {
+        passed < id_of(key) <= last and entry == entry_for(fields, id_of(key), row)
+      }
+    }
+}
+
+pub proof fn next_record_adds_its_entry(
+  entries: [List<u8>],
+  fields: [Field],
+  records: Contents,
+  passed: Int,
+  last: Int,
+  next: [u8],
+  row: [u8],
+) {
+  require are_entries_of(entries, fields, records, passed, last), are_by_id(records)
+  require records.get(next) == row, passed <= last < id_of(next)
+  require every key, _ in records { not (last < id_of(key) < id_of(next)) }
+  claim are_entries_of(
+    entries + [entry_for(fields, id_of(next), row)],
+    fields,
+    records,
+    passed,
+    id_of(next),
+  )
+}
+
+pub proof fn gap_has_no_entries(
+  entries: [List<u8>],
+  fields: [Field],
+  records: Contents,
+  passed: Int,
+  last: Int,
+  further: Int,
+) {
+  require are_entries_of(entries, fields, records, passed, last), last <= further
+  require every key, _ in records { not (last < id_of(key) <= further) }
+  claim are_entries_of(entries, fields, records, passed, further)
+}
+
+pub proof fn keys_sort_as_ids(a: [u8], b: [u8]) {
+  require a.size == 8, b.size == 8
+
+  about id_of(a), id_of(b)
+  claim a.less(b) == (id_of(a) < id_of(b)) and (a == b) == (id_of(a) == id_of(b))
+
+  big_endian_order(a, b)
+}
 
 // A key begins with the key of its first fields.
 pub proof fn key_begins_with(fields: [Field], count: Int, row: [u8]) {

@@ -42,6 +42,16 @@ pub fn Node.key(self, at: Int) -> [u8] { @slice(@entries[at].0) }
 pub fn Node.value(self, at: Int) -> [u8] { @slice(@entries[at].1) }
 pub fn Node.child(self, at: Int) -> Link { decode_link(@value(at)) }
 
+// The key and the value, or none if the node has no such entry.
+pub spec fn Node.entry(self, at: Int) -> ([u8], [u8])? {
+  (key, value) = try @entries.get(at)
+  (@part(key), @part(value))
+}
+
+spec fn Node.part(self, span: Span) -> [u8] {
+  if span.start <= span.end <= @bytes.size { @bytes[span.start..span.end] } else { [] }
+}
+
 fn Node.slice(self, span: Span) -> [u8] { @bytes[span.start..span.end] }
 
 // Returns the position of the first entry whose key is at least `key`.

@@ -1,5 +1,6 @@
 // A person's record: an id, and a row that holds one value for each field.
 import time
+import ./layout { id_of }
 
 pub type Id = Int where it >= 1
 
@@ -84,12 +85,16 @@ pub fn Field.replace_in(self, row: [u8], value: Str) -> Row {
 pub fn line(id: Id, row: [u8]) -> List<u8> { concat(["{id}\t", row, "\n"]) }
 
 // The key that a record is stored under. Keys sort as their ids do.
-pub fn key_of(id: Id) -> List<u8> { copy u64(id).be_bytes()[..] }
+pub fn key_of(id: Id) -> List<u8> {
+  claim result.size == 8 and id_of(result) == id
+
+  copy u64(id).be_bytes()[..]
+}
 
 // Returns the id at the end of a record's key or an index's entry.
 pub fn id_in(key: [u8]) -> Id {
   require key.size >= 8
-  claim result == big_endian(key[key.size - 8..])
+  claim result == id_of(key)
 
   Id(key.load_be64(key.size - 8))
 }

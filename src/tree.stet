@@ -170,7 +170,52 @@ pub fn Tree.retire(self, edit pages: Pages) {
 
 // Reads a tree in the order of its keys. It keeps the nodes above its entry, so seeking to a key
 // nearby reads little or nothing.
-pub type Cursor { tree: Tree, path: List<Level> = [] }
+pub type Cursor {
+  pub readonly tree: Tree,
+  path: List<Level> = [],
+  pub readonly goal: ProofOnly<Goal> = proof_only(:from([])),
+}
+
+// Where a cursor was last sent: to a key that it sought, or past the entry that it was at.
+pub spec type Goal = from(List<u8>) | past(List<u8>)
+
+pub spec fn Goal.is_reached_by(self, key: [u8]) -> Bool {
+  match self {
+    :from(sought) => not key.less(sought)
+    :past(left) => left.less(key)
+  }
+}
+
+// A tree's keys and values, as a claim imagines them.
+pub type Contents = Map<List<u8>, List<u8>>
+
+// Each cursor of this tree has so far stopped at the first of `contents` that reaches its goal.
+//
+// That can't be proved, since the nodes come from a file. So it's the condition of the claims about
+// code that reads a tree, and tree.tests checks that cursors meet it.
+pub spec fn Tree.holds(self, contents: Contents) -> Bool {
+  (every Cursor.seek(cursor, _, _) returned _ { cursor.tree != self or cursor.is_right(contents) })
+    and every Cursor.advance(cursor, _) returned _ {
+      cursor.tree != self or cursor.is_right(contents)
+    }
+}
+
+pub spec fn Cursor.is_right(self, contents: Contents) -> Bool {
+  if @entry() is some((key, value)) {
+    contents.get(key) == value
+      and @goal.is_reached_by(key)
+      and every other, _ in contents { not @goal.is_reached_by(other) or not other.less(key) }
+  } else {
+    every other, _ in contents { not @goal.is_reached_by(other) }
+  }
+}
+
+pub spec fn Cursor.entry(self) -> ([u8], [u8])? {
+  opaque
+
+  leaf = try @path.last()
+  leaf.node.entry(leaf.at)
+}
 
 data Level { block: Block, node: Node, at: Size }
 
@@ -181,13 +226,30 @@ pub fn Tree.cursor(self, pages: Pages, key: [u8] = []) -> Cursor {
   cursor
 }
 
-pub fn Cursor.has_entry(self) -> Bool { @path.last() is some(leaf) and leaf.at < leaf.node.count() }
-pub fn Cursor.key(self) -> [u8] { @leaf().node.key(@leaf().at) }
-pub fn Cursor.value(self) -> [u8] { @leaf().node.value(@leaf().at) }
+pub fn Cursor.has_entry(self) -> Bool {
+  claim result == (@entry() is not none)
+
+  @path.last() is some(leaf) and leaf.at < leaf.node.count()
+}
+
+pub fn Cursor.key(self) -> [u8] {
+  claim @entry() is some((key, _)) and result == key
+
+  @leaf().node.key(@leaf().at)
+}
+
+pub fn Cursor.value(self) -> [u8] {
+  claim @entry() is some((_, value)) and result == value
+
+  @leaf().node.value(@leaf().at)
+}
 
 fn Cursor.leaf(self) -> read Level { @path[@path.size - 1] }
 
 pub fn Cursor.seek(edit self, pages: Pages, key: [u8]) {
+  claim @tree == old @tree and @goal == :from(key)
+
+  @goal = proof_only(:from(key))
   root = @tree.root else return
   @descend(pages, 0, root, key)
   if not @has_entry() { @enter_next_leaf(pages) }
@@ -200,6 +262,10 @@ pub fn Cursor.find(edit self, pages: Pages, key: [u8]) -> Bool {
 }
 
 pub fn Cursor.advance(edit self, pages: Pages) {
+  claim @tree == old @tree
+  claim if (old self).entry() is some((key, _)) { @goal == :past(key) }
+
+  @goal = proof_only(if @entry() is some((key, _)) { :past(key) } else { @goal })
   @path[@path.size - 1].at += 1
   if not @has_entry() { @enter_next_leaf(pages) }
 }
@@ -211,6 +277,8 @@ fn Cursor.enter_next_leaf(edit self, pages: Pages) {
 }
 
 fn Cursor.descend(edit self, pages: Pages, depth: Size, link: Link, key: [u8]) {
+  claim @tree == old @tree and @goal == old @goal
+
   if @path.get(depth)?.block != link.block {
     @path.truncate(depth)
     @path.push(Level { block: link.block, node: Node.read(pages, link.block), at: 0 })

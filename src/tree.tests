@@ -55,6 +55,16 @@ test "a tree agrees with a sorted list, and its last version stays readable" (se
       key = random_key(edit rng)
       expect entries_from(tree, pages, key) == model.filter(entry => entry.0 >= key)
       expect cursor.find(pages, key) == model.any(entry => entry.0 == key)
+
+      // This is what `Tree.holds` supposes, of a cursor that has been anywhere before.
+      expected = model.filter(entry => entry.0 >= key)
+      for at in 0..=min(rng.below(6), expected.size) {
+        if at > 0 { cursor.advance(pages) }
+        expect cursor.has_entry() == (at < expected.size)
+        if cursor.has_entry() {
+          expect (copy cursor.key(), copy cursor.value()) == expected[at]
+        }
+      }
     }
   }
 
