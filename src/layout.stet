@@ -11,6 +11,7 @@ pub spec fn key_for(fields: [Field], row: [u8]) -> [u8] {
 
 pub spec fn entry_for(fields: [Field], id: Int, row: [u8]) -> [u8] {
   require id >= 0
+  claim if id < 1 << 64 { id_of(result) == id }
 
   key_for(fields, row) + big_endian_bytes(id, 8)
 }

@@ -1,8 +1,10 @@
 // Finds the records that meet some conditions, and passes them on in the order of their ids.
-import ./query { Condition, Range }
-import ./record { Id }
+import ./layout { are_by_id, entry_for, id_of }
+import ./pages { Pages }
+import ./query { Condition, Range, meets_all }
+import ./record { Field, Id }
 import ./store { Catalog, Snapshot }
-import ./tree { Tree }
+import ./tree { Contents, Tree }
 
 // How to answer a search from an index.
 pub data Lookup { index_name: Text, entries: Tree, range: Range }
@@ -38,32 +40,139 @@ pub fn plan(catalog: Catalog, conditions: [Condition]) -> Lookup? {
   best
 }
 
+// A search by an index and a full scan make the same two claims, so they find the same records.
+spec fn is_match(id: Int, row: [u8], stored: Contents, conditions: [Condition]) -> Bool {
+  meets_all(conditions, row) and any key, value in stored { id_of(key) == id and value == row }
+}
+
+spec fn has_passed_on_every_match(stored: Contents, conditions: [Condition]) -> Bool {
+  every key, value in stored {
+    if meets_all(conditions, value) {
+      any pass_on(id, row, _) returned _ { id == id_of(key) and row == value }
+    }
+  }
+}
+
+// The range is one from `plan`, for an index that has the entry of each record.
+spec fn is_fit_for(
+  lookup: Lookup,
+  entries: Contents,
+  stored: Contents,
+  conditions: [Condition],
+) -> Bool {
+  any fields: List<Field> {
+    lookup.range.misses_no_match(fields, conditions) and every key, row in stored {
+      1 <= id_of(key) <= Int.max_value() and entries.has(entry_for(fields, id_of(key), row))
+    }
+  }
+}
+
+// Claims can't name the calls of `found` itself.
+fn pass_on<E>(id: Id, row: [u8], found: fn(Id, [u8]) fails E) { found(id, row) }
+
 pub fn by_index<E>(
   view: Snapshot,
   lookup: Lookup,
   conditions: [Condition],
   found: fn(Id, [u8]) fails E,
 ) {
-  var ids = List<Id>(), entries = lookup.entries.cursor(view.pages, lookup.range.start)
-  while entries.has_entry() and entries.key() < lookup.range.end[..] {
-    ids.push(record.id_in(entries.key()))
-    entries.advance(view.pages)
+  claim before pass_on(id, row, _) {
+    every stored: Contents {
+      if view.catalog.records.holds(stored) { is_match(id, row, stored, conditions) }
+    }
   }
+
+  claim every stored: Contents {
+    every entries: Contents {
+      if succeeds
+          and view.catalog.records.holds(stored)
+          and are_by_id(stored)
+          and lookup.entries.holds(entries)
+          and is_fit_for(lookup, entries, stored, conditions) {
+        has_passed_on_every_match(stored, conditions)
+      }
+    }
+  }
+
+  var ids = ids_in_range(view.pages, lookup)
 
   // In this order, each page of records is read at most once.
   ids.sort_by_int(id => id)
   var records = view.catalog.records.cursor(view.pages)
-  for id in ids {
+  for at, id in ids {
+    invariant records.tree == view.catalog.records
+    invariant every stored: Contents {
+      if view.catalog.records.holds(stored) and are_by_id(stored) {
+        every key, value in stored {
+          if (any done in ids[..at] { done == id_of(key) }) and meets_all(conditions, value) {
+            any pass_on(passed, row, _) returned _ { passed == id_of(key) and row == value }
+          }
+        }
+      }
+    }
+
     row = view.indexed_row(edit records, id)
-    if query.matches(conditions, row) { found(id, row) }
+    if query.matches(conditions, row) { pass_on(id, row, found) }
   }
 }
 
+fn ids_in_range(pages: Pages, lookup: Lookup) -> List<Id> {
+  claim every stored: Contents {
+    if succeeds and lookup.entries.holds(stored) {
+      every entry, _ in stored {
+        if lookup.range.holds(entry) { result.has(id_of(entry)) }
+      }
+    }
+  }
+
+  var ids = List<Id>(), entries = lookup.entries.cursor(pages, lookup.range.start)
+  while entries.has_entry() and entries.key() < lookup.range.end[..] {
+    invariant entries.tree == lookup.entries
+    invariant every stored: Contents {
+      if lookup.entries.holds(stored) {
+        entries.is_right(stored) and every entry, _ in stored {
+          if lookup.range.holds(entry) {
+            entries.goal.is_reached_by(entry) or ids.has(id_of(entry))
+          }
+        }
+      }
+    }
+
+    ids.push(record.id_in(entries.key()))
+    entries.advance(pages)
+  }
+
+  ids
+}
+
 pub fn full_scan<E>(view: Snapshot, conditions: [Condition], found: fn(Id, [u8]) fails E) {
+  claim before pass_on(id, row, _) {
+    every stored: Contents {
+      if view.catalog.records.holds(stored) { is_match(id, row, stored, conditions) }
+    }
+  }
+
+  claim every stored: Contents {
+    if succeeds and view.catalog.records.holds(stored) {
+      has_passed_on_every_match(stored, conditions)
+    }
+  }
+
   var records = view.catalog.records.cursor(view.pages)
   while records.has_entry() {
+    invariant records.tree == view.catalog.records
+    invariant every stored: Contents {
+      if view.catalog.records.holds(stored) {
+        records.is_right(stored) and every key, value in stored {
+          if meets_all(conditions, value) and not records.goal.is_reached_by(key) {
+            any pass_on(id, row, _) returned _ { id == id_of(key) and row == value }
+          }
+        }
+      }
+    }
+
     if query.matches(conditions, records.value()) {
-      found(record.id_in(records.key()), records.value())
+      pass_on(record.id_in(records.key()), records.value(), found)
     }
 
     records.advance(view.pages)

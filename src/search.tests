@@ -5,7 +5,6 @@ import ./build
 import ./change
 import ./duplicates
 import ./index { Build, Definition }
-import ./record { Field }
 import ./update
 import ./verify
 

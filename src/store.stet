@@ -12,7 +12,7 @@ import ./index { Index }
 import ./pages { Damaged, PageSize, Pages }
 import ./record { Id, Row, refused }
 import ./space { Space }
-import ./tree { Cursor, Tree }
+import ./tree { Contents, Cursor, Tree }
 
 pub data Catalog {
   records: Tree = Tree {},
@@ -69,6 +69,11 @@ pub fn snapshot(folder: Path) -> Snapshot {
 
 // Returns the row of a record that an index has an entry for.
 pub fn Snapshot.indexed_row(self, edit records: Cursor, id: Id) -> Row {
+  claim records.tree == old records.tree
+  claim every stored: Contents {
+    if succeeds and records.tree.holds(stored) { stored.get(record.key_of(id)) == result }
+  }
+
   if not records.find(@pages, record.key_of(id)) {
     fail Damaged { what: "an index has record {id}, which doesn't exist" }
   }
