@@ -5,7 +5,7 @@ import ./duplicates
 import ./index { Build, Definition, Index, Scan, Stage, Status }
 import ./layout { are_by_id, are_entries_of, entry_for, id_of }
 import ./record { refused }
-import ./sorter { FanIn, Runs, StepSize }
+import ./sorter { FanIn, Merge, Runs, StepSize }
 import ./store { Snapshot, Turn }
 import ./tree { Contents, Tree, has_same_effect }
 
@@ -71,6 +71,13 @@ fn arrivals(earlier: Index?, build: Build) -> Size {
   }
 }
 
+spec fn goes_by(status: Status, duplicates_on_record: Tree) -> Bool {
+  match status {
+    :ready(_) => duplicates_on_record.root is none
+    :building(build) => build.duplicates == duplicates_on_record
+  }
+}
+
 fn advance(
   edit turn: Turn,
   definition: Definition,
@@ -91,6 +98,24 @@ fn advance(
   claim if succeeds {
     after Backlog.take_oldest(_, _, _) returned taken {
       any Tree.apply(_, _, edits) returned _ { has_same_effect(edits, taken) }
+    }
+  }
+
+  // For a unique index, whatever is merged or caught up is then looked at for duplicates, and the
+  // switch goes by what that leaves on record.
+  claim if succeeds and definition.is_unique and (old build).stage is :merging(merge) {
+    any Merge.step(_, _, _) returned merged {
+      any duplicates.note_merged(keys, _, previous, given) returned _ {
+        previous == merge.last and given == merged and goes_by(result, keys)
+      }
+    }
+  }
+
+  claim if succeeds and definition.is_unique and (old build).stage is :catching_up(_) {
+    any Tree.apply(entries, _, edits) returned _ {
+      any duplicates.recheck(keys, _, judged, made) returned _ {
+        judged == entries and made == edits and goes_by(result, keys)
+      }
     }
   }
 

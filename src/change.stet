@@ -16,7 +16,17 @@ pub fn parse_line(line: [u8]) -> Change {
   Change { id: record.parse_id(id), action: parse_action(verb, words[2..]) }
 }
 
+spec fn Action.has_no_zero(self) -> Bool {
+  match self {
+    :put(row) => not row.has(0)
+    :set(assignments) => every each in assignments { not each.value.bytes.has(0) }
+    :delete => true
+  }
+}
+
 pub fn parse_action(verb: Str, values: [Str]) -> Action {
+  claim if succeeds { result.has_no_zero() }
+
   match verb {
     "put" => :put(record.parse_row(values))
     "set" if values.size > 0 => :set(values.map(value => parse_assignment(value)))
@@ -28,6 +38,8 @@ pub fn parse_action(verb: Str, values: [Str]) -> Action {
 }
 
 fn parse_assignment(text: Str) -> Assignment {
+  claim if succeeds { not result.value.bytes.has(0) }
+
   (name, some(value)) = text.cut('=') else fail refused("expected FIELD=VALUE, and not \"{text}\"")
   field = record.parse_field(name)
   field.check(value)
@@ -36,6 +48,11 @@ fn parse_assignment(text: Str) -> Assignment {
 
 // Returns the record's row after the change. None stands for no record.
 pub fn Change.row_after(self, take before: Row?) -> Row? {
+  // No change puts a zero in a row, which finding duplicates relies on.
+  claim if succeeds and result is some(row) and @action.has_no_zero() {
+    not row.has(0) or ((old before) is some(was) and was.has(0))
+  }
+
   match @action {
     :put(row) => row
     :delete => none

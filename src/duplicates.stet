@@ -3,14 +3,92 @@
 // The scan's entries are from different moments, so two that share a key are only suspects. Each
 // key that the catch-up file touches is judged again, and so the set is exact once that is empty.
 import ./index
+import ./layout { have_keys, id_of, is_key, key_of_entry }
 import ./pages { Pages }
 import ./record { Id }
-import ./tree { Edit, Tree }
+import ./tree { Contents, Cursor, Edit, Tree, is_present_after }
+
+// Two different entries have the key.
+pub spec fn is_shared(entries: Contents, key: [u8]) -> Bool {
+  opaque
+
+  any one, _ in entries {
+    any other, _ in entries {
+      one != other and key_of_entry(one) == key and key_of_entry(other) == key
+    }
+  }
+}
+
+// The same, of a list.
+spec fn is_shared_in(entries: [List<u8>], key: [u8]) -> Bool {
+  entries.count(entry => key_of_entry(entry) == key) >= 2
+}
+
+spec fn are_sorted_entries(entries: [List<u8>], field_count: Int) -> Bool {
+  opaque
+
+  (every entry in entries { is_key(key_of_entry(entry), field_count) })
+    and every later in 0..entries.size {
+      every at in 0..later { entries[at].less(entries[later]) }
+    }
+}
+
+// `all` is what a merge has put out so far, which ends with `previous` and then this step's
+// entries.
+spec fn is_output(all: [List<u8>], previous: List<u8>?, merged: [Edit]) -> Bool {
+  earlier = all.size - merged.size
+  earlier >= 0
+    and all[..earlier].last() == previous
+    and every at, each in merged { all[earlier + at] == each.key }
+}
 
 // Adds the keys that neighbors share among the merge's next entries, which follow `previous`.
 pub fn note_merged(edit keys: Tree, edit pages: Pages, previous: List<u8>?, merged: [Edit]) {
+  // If the keys on record were just those that were shared before this step, they are after it.
+  claim if succeeds {
+    any Tree.apply(applied, _, edits) returned _ {
+      applied == keys and every all: List<List<u8>> {
+        every field_count: Int {
+          if are_sorted_entries(all, field_count) and is_output(all, previous, merged) {
+            every key: List<u8> {
+              is_present_after(edits, key, is_shared_in(all[..all.size - merged.size], key))
+                == is_shared_in(all, key)
+            }
+          }
+        }
+      }
+    }
+  }
+
   var edits = List<Edit>()
   for at, each in merged {
+    invariant every all: List<List<u8>> {
+      every field_count: Int {
+        if are_sorted_entries(all, field_count) and is_output(all, previous, merged) {
+          every key: List<u8> {
+            is_present_after(edits, key, is_shared_in(all[..all.size - merged.size], key))
+              == is_shared_in(all[..all.size - merged.size + at], key)
+          }
+        }
+      }
+    }
+
+    prove every all: List<List<u8>> {
+      every field_count: Int {
+        every key: List<u8> {
+          if are_sorted_entries(all, field_count) and is_output(all, previous, merged) {
+            is_shared_in(all[..all.size - merged.size + at + 1], key)
+              == (is_shared_in(all[..all.size - merged.size + at], key)
+                or (all.size - merged.size + at > 0
+                  and key_of_entry(all[all.size - merged.size + at - 1]) == key
+                  and key_of_entry(each.key) == key))
+          }
+        }
+      }
+    } by {
+      sharers_are_neighbors(all, field_count, all.size - merged.size + at, key)
+    }
+
     neighbor: [u8] = if at > 0 { merged[at - 1].key } else { previous else continue }
     key = index.key_in(each.key)
     if key == index.key_in(neighbor) { edits.push(Edit { key, value: [] }) }
@@ -19,36 +97,195 @@ pub fn note_merged(edit keys: Tree, edit pages: Pages, previous: List<u8>?, merg
   keys.apply(edit pages, tree.net_effect(edits))
 }
 
+proof fn sharers_are_neighbors(all: [List<u8>], field_count: Int, at: Int, key: [u8]) {
+  require are_sorted_entries(all, field_count), 0 <= at < all.size
+  claim is_shared_in(all[..at + 1], key)
+    == (is_shared_in(all[..at], key)
+      or (at > 0 and key_of_entry(all[at - 1]) == key and key_of_entry(all[at]) == key))
+
+  prove all[..at + 1] == all[..at] + [all[at]]
+
+  if at > 0 and key_of_entry(all[at]) == key {
+    between = all[at - 1]
+    prove all[..at] == all[..at - 1] + [between]
+    if key_of_entry(between) != key {
+      prove every earlier in 0..at { key_of_entry(all[earlier]) != key } by {
+        layout.keys_decide_order(key, key_of_entry(between), all[earlier], between, field_count)
+        layout.keys_decide_order(key_of_entry(between), key, between, all[at], field_count)
+      }
+    }
+  }
+}
+
+spec fn is_touched(key: [u8], made: [Edit]) -> Bool {
+  any each in made { key_of_entry(each.key) == key }
+}
+
+spec fn touch_keys(made: [Edit], field_count: Int) -> Bool {
+  every each in made { is_key(key_of_entry(each.key), field_count) }
+}
+
 // Judges the keys of the edits again, now that they have been made in `entries`.
 pub fn recheck(edit keys: Tree, edit pages: Pages, entries: Tree, made: [Edit]) {
+  // A key that an edit touched is on record exactly if it's shared now. Any other stays as it was.
+  claim if succeeds {
+    any Tree.apply(applied, _, edits) returned _ {
+      applied == keys and every stored: Contents {
+        every field_count: Int {
+          if entries.holds(stored)
+              and have_keys(stored, field_count)
+              and touch_keys(made, field_count) {
+            judge_again(edits, made, stored)
+          }
+        }
+      }
+    }
+  }
+
   var cursor = entries.cursor(pages), edits = List<Edit>()
-  for each in made {
-    key = index.key_in(each.key)
-    var holders = 0
-    cursor.seek(pages, key)
-    while holders < 2 and cursor.has_entry() and index.key_in(cursor.key()) == key {
-      holders += 1
-      cursor.advance(pages)
+  for at, each in made {
+    invariant cursor.tree == entries
+    invariant every stored: Contents {
+      every field_count: Int {
+        if entries.holds(stored)
+            and have_keys(stored, field_count)
+            and touch_keys(made, field_count) {
+          judge_again(edits, made[..at], stored)
+        }
+      }
     }
 
-    edits.push(Edit { key, value: if holders == 2 { List<u8>() } else { none } })
+    key = index.key_in(each.key)
+    edits.push(Edit {
+      key,
+      value: if has_two_holders(edit cursor, pages, key) { List<u8>() } else { none },
+    })
   }
 
   keys.apply(edit pages, tree.net_effect(edits))
 }
 
+spec fn judge_again(edits: [Edit], made: [Edit], entries: Contents) -> Bool {
+  every key: List<u8> {
+    every was_on_record: Bool {
+      is_present_after(edits, key, was_on_record)
+        == if is_touched(key, made) { is_shared(entries, key) } else { was_on_record }
+    }
+  }
+}
+
+// So if the keys on record were just those that were shared before a step, they are after it.
+pub proof fn rechecking_is_enough(
+  before: Contents,
+  made: [Edit],
+  after: Contents,
+  edits: [Edit],
+  key: List<u8>,
+) {
+  require every entry: List<u8> {
+    after.has(entry) == is_present_after(made, entry, before.has(entry))
+  }
+
+  require judge_again(edits, made, after)
+  claim is_present_after(edits, key, is_shared(before, key)) == is_shared(after, key)
+}
+
+fn has_two_holders(edit entries: Cursor, pages: Pages, key: [u8]) -> Bool {
+  claim entries.tree == old entries.tree
+  claim every stored: Contents {
+    every field_count: Int {
+      if succeeds
+          and entries.tree.holds(stored)
+          and have_keys(stored, field_count)
+          and is_key(key, field_count) {
+        result == is_shared(stored, key)
+      }
+    }
+  }
+
+  entries.seek(pages, key)
+  if not is_at_holder(entries, key) { return false }
+  entries.advance(pages)
+  is_at_holder(entries, key)
+}
+
+spec fn is_at_or_past(cursor: Cursor, key: [u8]) -> Bool {
+  if cursor.entry() is some((entry, _)) { not entry.less(key) } else { true }
+}
+
+// Once a cursor that has sought a key is at no entry with it, there are no more.
+pub fn is_at_holder(entries: Cursor, key: [u8]) -> Bool {
+  claim result == (entries.entry() is some((entry, _)) and key_of_entry(entry) == key)
+  claim every stored: Contents {
+    every field_count: Int {
+      if not result
+          and entries.is_right(stored)
+          and have_keys(stored, field_count)
+          and is_key(key, field_count)
+          and is_at_or_past(entries, key) {
+        every other, _ in stored {
+          key_of_entry(other) != key or not entries.goal.is_reached_by(other)
+        }
+      }
+    }
+  } by {
+    if entries.entry() is some((entry, _)) {
+      layout.holders_come_first(stored, field_count, key, entry)
+    }
+  }
+
+  entries.has_entry() and index.key_in(entries.key()) == key
+}
+
 // Passes on each of the keys, with the ids of the records that share it.
 pub fn for_each<E>(keys: Tree, pages: Pages, entries: Tree, found: fn([u8], [Id]) fails E) {
-  var shared_keys = keys.cursor(pages), holders = entries.cursor(pages)
+  var shared_keys = keys.cursor(pages), cursor = entries.cursor(pages)
   while shared_keys.has_entry() {
-    var ids = List<Id>()
-    holders.seek(pages, shared_keys.key())
-    while holders.has_entry() and index.key_in(holders.key()) == shared_keys.key() {
-      ids.push(record.id_in(holders.key()))
-      holders.advance(pages)
-    }
-
-    found(shared_keys.key(), ids)
+    found(shared_keys.key(), holders(edit cursor, pages, shared_keys.key()))
     shared_keys.advance(pages)
   }
+}
+
+fn holders(edit entries: Cursor, pages: Pages, key: [u8]) -> List<Id> {
+  // A conflict's report names each record that has an entry under the key, and no other.
+  claim every stored: Contents {
+    every field_count: Int {
+      if succeeds
+          and entries.tree.holds(stored)
+          and have_keys(stored, field_count)
+          and is_key(key, field_count) {
+        (every entry, _ in stored {
+          key_of_entry(entry) != key or any id in result { id == id_of(entry) }
+        })
+          and every id in result {
+            any entry, _ in stored { key_of_entry(entry) == key and id == id_of(entry) }
+          }
+      }
+    }
+  }
+
+  var ids = List<Id>()
+  entries.seek(pages, key)
+  while is_at_holder(entries, key) {
+    invariant entries.tree == old entries.tree
+    invariant every stored: Contents {
+      if entries.tree.holds(stored) {
+        entries.is_right(stored)
+          and is_at_or_past(entries, key)
+          and (every entry, _ in stored {
+            key_of_entry(entry) != key
+              or entries.goal.is_reached_by(entry)
+              or any id in ids { id == id_of(entry) }
+          })
+          and every id in ids {
+            any entry, _ in stored { key_of_entry(entry) == key and id == id_of(entry) }
+          }
+      }
+    }
+
+    ids.push(record.id_in(entries.key()))
+    entries.advance(pages)
+  }
+
+  ids
 }

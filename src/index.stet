@@ -1,7 +1,7 @@
 // What an index is, how far its build has come, and where an update's entries have to go.
 import ./catch_up { Backlog }
 import ./change { Revision }
-import ./layout { entry_for, id_of, key_for }
+import ./layout { entry_for, id_of, key_for, key_of_entry }
 import ./record { Field, Id, Row }
 import ./sorter { Merge, Runs }
 import ./tree { Edit, Tree, is_present_after }
@@ -80,7 +80,11 @@ pub fn Definition.entry(self, id: Id, row: [u8]) -> List<u8> {
   entry
 }
 
-pub fn key_in(entry: [u8]) -> [u8] { entry[..entry.size - 8] }
+pub fn key_in(entry: [u8]) -> [u8] {
+  claim result == key_of_entry(entry)
+
+  entry[..entry.size - 8]
+}
 
 // Returns the key as the conditions that would find it.
 pub fn Definition.describe_key(self, key: [u8]) -> Text {

@@ -102,3 +102,76 @@ pub proof fn key_begins_with(fields: [Field], count: Int, row: [u8]) {
     prove fields[..fields.size - 1][..count] == fields[..count]
   }
 }
+
+pub spec fn key_of_entry(entry: [u8]) -> [u8] {
+  opaque
+
+  claim result.is_prefix_of(entry) and not entry.less(result)
+
+  size = max(entry.size - 8, 0)
+  proof less_past(entry, entry[..size], size)
+  entry[..size]
+}
+
+// It has the shape of a key for `count` fields. One such key never begins with another.
+pub spec fn is_key(key: [u8], count: Int) -> Bool {
+  opaque
+
+  key.count_of(0) == count and key.last() == 0
+}
+
+pub spec fn have_keys(entries: Contents, count: Int) -> Bool {
+  every entry, _ in entries { is_key(key_of_entry(entry), count) }
+}
+
+// If a row has no zero, its entry has a key of that shape.
+pub proof fn entry_has_key(fields: [Field], id: Int, row: [u8]) {
+  require fields.size > 0, id >= 0, not row.has(0)
+  claim key_of_entry(entry_for(fields, id, row)) == key_for(fields, row)
+  claim is_key(key_for(fields, row), fields.size)
+
+  key_has_a_zero_for_each_field(fields, row)
+}
+
+proof fn key_has_a_zero_for_each_field(fields: [Field], row: [u8]) {
+  require not row.has(0)
+  claim key_for(fields, row).count_of(0) == fields.size
+  decreases fields.size
+
+  if fields.last() is some(last) {
+    key_has_a_zero_for_each_field(fields[..fields.size - 1], row)
+    record.value_has_no_zero(last, row)
+  }
+}
+
+// Whatever follows two different keys, they decide the order. So the entries that share a key are
+// neighbors, and they're the first that a cursor finds from that key.
+pub proof fn keys_decide_order(key: [u8], other_key: [u8], entry: [u8], other: [u8], count: Int) {
+  require is_key(key, count), is_key(other_key, count), key != other_key
+  require key.is_prefix_of(entry), other_key.is_prefix_of(other)
+  claim entry.less(other) == key.less(other_key) and entry != other
+
+  size = min(key.size, other_key.size)
+  key_begins_no_other(key, other_key, count)
+  key_begins_no_other(other_key, key, count)
+  prove key[..size] != other_key[..size]
+  prove entry[..size] == key[..size] and other[..size] == other_key[..size]
+  less_before(key, other_key, size)
+  less_before(entry, other, size)
+}
+
+pub proof fn holders_come_first(entries: Contents, count: Int, key: [u8], entry: [u8]) {
+  require have_keys(entries, count), is_key(key, count)
+  require entries.has(entry), not entry.less(key), key_of_entry(entry) != key
+  claim every other, _ in entries { key_of_entry(other) != key or other.less(entry) } by {
+    keys_decide_order(key, key_of_entry(entry), other, entry, count)
+    keys_decide_order(key_of_entry(entry), key, entry, key, count)
+  }
+}
+
+proof fn key_begins_no_other(key: [u8], other: [u8], count: Int) {
+  require is_key(key, count), is_key(other, count), key != other
+  claim not key.is_prefix_of(other)
+
+  if key.is_prefix_of(other) { prove other == key + other[key.size..other.size - 1] + [0] }
+}

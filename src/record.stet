@@ -47,6 +47,9 @@ pub fn Field.check(self, value: Str) {
 }
 
 pub fn parse_row(values: [Str]) -> Row {
+  // A zero would let one index key pass for the start of another.
+  claim if succeeds { not result.has(0) }
+
   if values.size != Field.all.size {
     fail refused("a record has {Field.all.size} values, and not {values.size}")
   }
@@ -67,6 +70,22 @@ pub spec fn Field.value_of(self, row: [u8]) -> [u8] {
   row.parts('\t').get(Int(self)) else []
 }
 
+pub proof fn value_has_no_zero(field: Field, row: [u8]) {
+  require not row.has(0)
+  claim not field.value_of(row).has(0)
+
+  parts_have_no_zero(row)
+}
+
+proof fn parts_have_no_zero(row: [u8]) {
+  require not row.has(0)
+  claim every part in row.parts('\t') { not part.has(0) }
+  decreases row.size
+
+  end = row.find_or_end('\t')
+  if end < row.size { parts_have_no_zero(row[end + 1..]) }
+}
+
 // `row` has to come from `parse_row`, directly or by way of the store.
 pub fn Field.value_in(self, row: [u8]) -> [u8] {
   from row
@@ -76,6 +95,12 @@ pub fn Field.value_in(self, row: [u8]) -> [u8] {
 }
 
 pub fn Field.replace_in(self, row: [u8], value: Str) -> Row {
+  claim if not row.has(0) and not value.bytes.has(0) { not result.has(0) }
+
+  proof if not row.has(0) {
+    prove every field: Field { not field.value_of(row).has(0) } by { value_has_no_zero(field, row) }
+  }
+
   Field.all
     .map(field => copy if field == self { value.bytes } else { field.value_in(row) })
     .join("\t")
