@@ -111,7 +111,7 @@ pub fn line(id: Id, row: [u8]) -> List<u8> { concat(["{id}\t", row, "\n"]) }
 
 // The key that a record is stored under. Keys sort as their ids do.
 pub fn key_of(id: Id) -> List<u8> {
-  claim result.size == 8 and id_of(result) == id
+  claim result == big_endian_bytes(id, 8) and id_of(result) == id
 
   copy u64(id).be_bytes()[..]
 }

@@ -1,22 +1,22 @@
 // Saves ordinary updates, many to a commit.
 import ./catch_up { Backlog }
 import ./change { Change, Revision }
-import ./index { Definition, Index }
+import ./index { Index }
 import ./pages { Pages }
-import ./record { Id, Refused, Row, refused }
-import ./store
-import ./tree { Cursor, Edit, Tree }
+import ./record { Id, Refused }
+import ./store { Catalog }
+import ./tree { Contents, Cursor, Edit, Tree }
+import ./uniqueness {
+  Revised, UniqueKeys, add_no_duplicate, answers_truly, are_for_same_indexes, is_stored_unique,
+  stored_row,
+}
 
 // The first `saved` changes are durable. If there's a refusal, it's of the one after them.
 pub data Outcome { saved: Size, refusal: Refused? }
 
 // The changes that have been accepted, and aren't in the trees yet.
-type Batch { records: Cursor, unique_keys: List<UniqueKeys>, revisions: Map<Id, Revision> = Map() }
+type Batch { records: Cursor, unique_keys: List<UniqueKeys>, revisions: Revised = Map() }
   claim every id, revision in @revisions { revision.id == id }
-
-// Who has each key of a unique index that's ready. `changed` has the batch's own changes, with none
-// for a key that has been given up.
-type UniqueKeys { definition: Definition, entries: Cursor, changed: Map<List<u8>, Id?> = Map() }
 
 // Makes the changes in order, up to the first that's refused. Each sees the ones before it, so the
 // result doesn't depend on how a stream of changes is cut into batches.
@@ -26,11 +26,57 @@ pub fn apply(folder: Path, changes: [Change]) -> Outcome {
     any write_records(_, written) returned _ { write_indexes(revisions: written) returned _ }
   }
 
+  // What's written has the records' real old rows, and gives no ready unique index a duplicate.
+  claim before write_records(turn, revisions) { are_fit_to_write(revisions, turn.catalog) }
+
   var turn = store.begin(folder)
-  var batch = Batch(turn)
-  var outcome = Outcome { saved: 0, refusal: none }
+  (outcome, revisions) = judge(turn.catalog, turn.pages, changes)
+  if revisions.is_empty() { return outcome }
+
+  write_records(edit turn, revisions)
+  write_indexes(edit turn, revisions)
+  turn.commit()
+  outcome
+}
+
+spec fn are_fit_to_write(revisions: [Revision], catalog: Catalog) -> Bool {
+  every stored: Contents {
+    if catalog.records.holds(stored) {
+      (every revision in revisions { revision.before == stored_row(stored, revision.id) })
+        and every _, index in catalog.indexes {
+          if index.definition.is_unique
+              and index.status is :ready(entries)
+              and is_stored_unique(index.definition.fields, stored)
+              and answers_truly(entries, index.definition.fields, stored) {
+            add_no_duplicate(revisions, index.definition.fields, stored)
+          }
+        }
+    }
+  }
+}
+
+// Returns how many of the changes are accepted, and what they do to the records.
+fn judge(catalog: Catalog, pages: Pages, changes: [Change]) -> (Outcome, List<Revision>) {
+  claim if succeeds {
+    result.1.all_distinct(revision => revision.id) and are_fit_to_write(result.1, catalog)
+  }
+
+  var batch = Batch(catalog, pages), outcome = Outcome { saved: 0, refusal: none }
+  spec fresh = batch
+  prove every stored: Contents {
+    every keys in batch.unique_keys {
+      if is_stored_unique(keys.definition.fields, stored) {
+        keys.is_current(stored, batch.revisions)
+      }
+    }
+  } by {
+    uniqueness.fresh_is_current(keys, stored, batch.revisions)
+  }
+
   for change in changes {
-    batch.add(turn.pages, change) catch Refused(refusal) {
+    invariant batch.follows(fresh)
+
+    batch.add(pages, change) catch Refused(refusal) {
       outcome.refusal = refusal
       break
     }
@@ -38,71 +84,122 @@ pub fn apply(folder: Path, changes: [Change]) -> Outcome {
     outcome.saved += 1
   }
 
-  var revisions = batch.revisions.values()
-  revisions.retain(revision => revision.before != revision.after)
-  if revisions.is_empty() { return outcome }
+  prove batch.follows(fresh)
+  revisions = batch.net_revisions()
+  prove every stored: Contents {
+    every keys in batch.unique_keys {
+      if batch.has_rows_of(stored) and keys.is_current(stored, batch.revisions) {
+        add_no_duplicate(revisions, keys.definition.fields, stored)
+      }
+    }
+  } by {
+    uniqueness.current_adds_no_duplicate(keys, stored, batch.revisions, revisions)
+  }
 
-  revisions.sort_by_int(revision => revision.id)
-  write_records(edit turn, revisions)
-  write_indexes(edit turn, revisions)
-  turn.commit()
-  outcome
+  (outcome, revisions)
 }
 
-fn Batch.new(turn: store.Turn) -> Batch {
-  var unique_keys = List<UniqueKeys>()
-  for _, index in turn.catalog.indexes {
-    if index.definition.is_unique and index.status is :ready(entries) {
-      unique_keys.push(UniqueKeys {
-        definition: index.definition,
-        entries: entries.cursor(turn.pages),
-      })
+spec fn Batch.has_rows_of(self, stored: Contents) -> Bool {
+  every id, revision in @revisions { revision.before == stored_row(stored, id) }
+}
+
+// As far as the trees have been read rightly, this batch is as true to them as the earlier one was.
+spec fn Batch.follows(self, earlier: Batch) -> Bool {
+  @records.tree == earlier.records.tree
+    and are_for_same_indexes(@unique_keys, earlier.unique_keys)
+    and every stored: Contents {
+      if earlier.records.tree.holds(stored) and earlier.has_rows_of(stored) {
+        @has_rows_of(stored) and every at, keys in earlier.unique_keys {
+          if keys.has_answered_truly(stored) and keys.is_current(stored, earlier.revisions) {
+            @unique_keys[at].is_current(stored, @revisions)
+          }
+        }
+      }
+    }
+}
+
+fn Batch.new(catalog: Catalog, pages: Pages) -> Batch {
+  claim if succeeds {
+    result.records.tree == catalog.records
+      and result.revisions.is_empty()
+      and every keys in result.unique_keys { keys.is_fresh() }
+  }
+
+  // No unique index that's ready is left out.
+  claim if succeeds {
+    every _, index in catalog.indexes {
+      if index.definition.is_unique and index.status is :ready(entries) {
+        any keys in result.unique_keys { keys.is_for(index.definition, entries) }
+      }
     }
   }
 
-  Batch { records: turn.catalog.records.cursor(turn.pages), unique_keys }
+  var unique_keys = List<UniqueKeys>()
+  for _, index in catalog.indexes {
+    if index.definition.is_unique and index.status is :ready(entries) {
+      unique_keys.push(UniqueKeys(index.definition, entries, pages))
+    }
+  }
+
+  Batch { records: catalog.records.cursor(pages), unique_keys }
 }
 
 // A change that's refused has no effect on the batch.
 fn Batch.add(edit self, pages: Pages, change: Change) {
-  if not @revisions.has(change.id) {
-    before = if @records.find(pages, record.key_of(change.id)) {
-      copy @records.value()
-    } else {
-      none
-    }
+  claim if succeeds or fails Refused(_) { @follows(old self) }
 
-    @revisions[change.id] = Revision { id: change.id, before, after: before }
-  }
-
-  edit revision = @revisions.get(change.id) else panic("it has just been added")
+  @load(pages, change.id)
+  spec was = @revisions
+  edit revision = @revisions.get(change.id) else panic("it has just been loaded")
   after = change.row_after(copy revision.after)
-  if after is some(row) {
-    for edit keys in @unique_keys { keys.expect_free(pages, change.id, row) }
-  }
-
-  for edit keys in @unique_keys { keys.note(change.id, revision.after, after) }
+  uniqueness.move_keys(edit @unique_keys, pages, change.id, revision.after, after)
   revision.after = after
-}
-
-fn UniqueKeys.expect_free(edit self, pages: Pages, id: Id, row: [u8]) {
-  key = @definition.key(row)
-  if @holder(pages, key) is some(holder) and holder != id {
-    values = @definition.describe_key(key)
-    fail refused("record {holder} already has {values}, and index {@definition.name} is unique")
+  prove every stored: Contents {
+    uniqueness.is_one_change(
+      stored,
+      was,
+      @revisions,
+      change.id,
+      was[change.id].after,
+      @revisions[change.id].after,
+    )
   }
 }
 
-fn UniqueKeys.holder(edit self, pages: Pages, key: [u8]) -> Id? {
-  if @changed.get(key) is some(holder) { return holder }
-  @entries.seek(pages, key)
-  if not @entries.has_entry() or index.key_in(@entries.key()) != key { return none }
-  record.id_in(@entries.key())
+// Reads the record into the batch, if this is its first change.
+fn Batch.load(edit self, pages: Pages, id: Id) {
+  claim if succeeds { @follows(old self) and @revisions.has(id) }
+
+  if @revisions.has(id) { return }
+  before = if @records.find(pages, record.key_of(id)) { copy @records.value() } else { none }
+  @revisions[id] = Revision { id, before, after: before }
+  prove every stored: Contents {
+    if @records.tree.holds(stored) { @revisions[id].after == stored_row(stored, id) }
+  }
+
+  prove every stored: Contents {
+    every keys in @unique_keys {
+      if @records.tree.holds(stored) and keys.is_current(stored, old @revisions) {
+        keys.is_current(stored, @revisions)
+      }
+    }
+  } by {
+    uniqueness.only_rows_matter(keys, stored, old @revisions, @revisions)
+  }
 }
 
-fn UniqueKeys.note(edit self, id: Id, before: Row?, after: Row?) {
-  if before is some(row) { @changed[@definition.key(row)] = none }
-  if after is some(row) { @changed[@definition.key(row)] = id }
+// Returns the revisions that change anything, in the order of their ids.
+fn Batch.net_revisions(self) -> List<Revision> {
+  claim result.all_distinct(revision => revision.id)
+  claim every revision in result { @revisions.get(revision.id) == revision }
+  claim every _, revision in @revisions {
+    revision.before == revision.after or result.has(revision)
+  }
+
+  var revisions = @revisions.values()
+  revisions.retain(revision => revision.before != revision.after)
+  revisions.sort_by_int(revision => revision.id)
+  revisions
 }
 
 fn write_records(edit turn: store.Turn, revisions: [Revision]) {

@@ -1,0 +1,321 @@
+// Who has each key of a unique index that's ready, as a batch of changes is judged.
+//
+// In the claims, `stored` is the records' tree, and `revised` is what the batch has done so far.
+import ./change { Revision }
+import ./duplicates
+import ./index { Definition }
+import ./layout { have_keys, id_of, is_key, key_for, key_of_entry }
+import ./pages { Pages }
+import ./record { Field, Id, Refused, Row, refused }
+import ./tree { Contents, Cursor, Tree }
+
+pub type Revised = Map<Id, Revision>
+
+// `changed` has the batch's own changes, with none for a key that has been given up.
+pub type UniqueKeys {
+  pub readonly definition: Definition,
+  pub readonly entries: Cursor,
+  changed: Map<List<u8>, Id?> = Map(),
+}
+
+pub spec fn stored_row(stored: Contents, id: Id) -> [u8]? { stored.get(big_endian_bytes(id, 8)) }
+
+pub spec fn row_now(stored: Contents, revised: Revised, id: Id) -> [u8]? {
+  if revised.get(id) is some(revision) { revision.after } else { stored_row(stored, id) }
+}
+
+pub spec fn has_key(fields: [Field], row: [u8]?, key: [u8]) -> Bool {
+  row is some(values) and key_for(fields, values) == key
+}
+
+// No other record has the row's values for the fields.
+pub spec fn is_free_for(
+  id: Id,
+  row: [u8],
+  fields: [Field],
+  stored: Contents,
+  revised: Revised,
+) -> Bool {
+  every other: Id {
+    other == id or not has_key(fields, row_now(stored, revised, other), key_for(fields, row))
+  }
+}
+
+pub spec fn is_unique(fields: [Field], stored: Contents, revised: Revised) -> Bool {
+  every id: Id {
+    if row_now(stored, revised, id) is some(row) { is_free_for(id, row, fields, stored, revised) }
+  }
+}
+
+// Each time that this index's tree was asked who has a key, it named the record that does. So no
+// two stored records had that key.
+pub spec fn answers_truly(entries: Tree, fields: [Field], stored: Contents) -> Bool {
+  every stored_holder(cursor, _, key) returned holder {
+    cursor.tree != entries or every id: Id {
+      (holder == id) == has_key(fields, stored_row(stored, id), key)
+    }
+  }
+}
+
+pub spec fn UniqueKeys.has_answered_truly(self, stored: Contents) -> Bool {
+  answers_truly(@entries.tree, @definition.fields, stored)
+}
+
+// There's no duplicate, `changed` names the holder of each of its keys, and no other key has
+// changed hands.
+pub spec fn UniqueKeys.is_current(self, stored: Contents, revised: Revised) -> Bool {
+  opaque
+
+  is_unique(@definition.fields, stored, revised) and every id: Id {
+    every key: List<u8> {
+      has_key(@definition.fields, row_now(stored, revised, id), key)
+        == if @changed.get(key) is some(holder) {
+          holder == id
+        } else {
+          has_key(@definition.fields, stored_row(stored, id), key)
+        }
+    }
+  }
+}
+
+// From `was` to `now`, just this record's row changes, if any does.
+pub spec fn is_one_change(
+  stored: Contents,
+  was: Revised,
+  now: Revised,
+  id: Id,
+  before: [u8]?,
+  after: [u8]?,
+) -> Bool {
+  row_now(stored, was, id) == before and row_now(stored, now, id) == after and every other: Id {
+    other == id or row_now(stored, now, other) == row_now(stored, was, other)
+  }
+}
+
+pub spec fn UniqueKeys.is_for(self, definition: Definition, entries: Tree) -> Bool {
+  @definition == definition and @entries.tree == entries
+}
+
+pub spec fn are_for_same_indexes(now: [UniqueKeys], was: [UniqueKeys]) -> Bool {
+  now.size == was.size
+    and every at in 0..now.size { now[at].is_for(was[at].definition, was[at].entries.tree) }
+}
+
+pub spec fn UniqueKeys.is_fresh(self) -> Bool { @changed.is_empty() }
+
+pub fn UniqueKeys.new(take definition: Definition, entries: Tree, pages: Pages) -> UniqueKeys {
+  claim if succeeds { result.is_for(old definition, entries) and result.is_fresh() }
+
+  UniqueKeys { definition, entries: entries.cursor(pages) }
+}
+
+// Gives the record its new key in each index, or in none if one of those keys is taken.
+pub fn move_keys(edit all: List<UniqueKeys>, pages: Pages, id: Id, before: Row?, after: Row?) {
+  claim are_for_same_indexes(all, old all)
+  claim every at in 0..all.size {
+    every stored: Contents {
+      every was: Revised {
+        if (old all)[at].has_answered_truly(stored) and (old all)[at].is_current(stored, was) {
+          (if fails Refused(_) { all[at].is_current(stored, was) }) and every now: Revised {
+            if succeeds and is_one_change(stored, was, now, id, before, after) {
+              all[at].is_current(stored, now)
+            }
+          }
+        }
+      }
+    }
+  }
+
+  if after is some(row) { expect_free_in_all(edit all, pages, id, row) }
+  note_in_all(edit all, id, before, after)
+}
+
+fn expect_free_in_all(edit all: List<UniqueKeys>, pages: Pages, id: Id, row: [u8]) {
+  claim are_for_same_indexes(all, old all)
+  claim every at in 0..all.size {
+    every stored: Contents {
+      every revised: Revised {
+        if (old all)[at].is_current(stored, revised) {
+          all[at].is_current(stored, revised)
+            and if succeeds and (old all)[at].has_answered_truly(stored) {
+              is_free_for(id, row, all[at].definition.fields, stored, revised)
+            }
+        }
+      }
+    }
+  }
+
+  for next in 0..all.size {
+    invariant are_for_same_indexes(all, old all)
+    invariant every at in 0..all.size {
+      every stored: Contents {
+        every revised: Revised {
+          if (old all)[at].is_current(stored, revised) {
+            all[at].is_current(stored, revised)
+              and if at < next and (old all)[at].has_answered_truly(stored) {
+                is_free_for(id, row, all[at].definition.fields, stored, revised)
+              }
+          }
+        }
+      }
+    }
+
+    all[next].expect_free(pages, id, row)
+  }
+}
+
+fn UniqueKeys.expect_free(edit self, pages: Pages, id: Id, row: [u8]) {
+  // The row is refused exactly if another record has its key, whether in the store or in the batch.
+  claim every stored: Contents {
+    every revised: Revised {
+      if (old self).is_current(stored, revised) {
+        @is_current(stored, revised)
+          and if (old self).has_answered_truly(stored) {
+            (if succeeds { is_free_for(id, row, @definition.fields, stored, revised) })
+              and if fails Refused(_) {
+                not is_free_for(id, row, @definition.fields, stored, revised)
+              }
+          }
+      }
+    }
+  }
+
+  claim @is_for(old @definition, old @entries.tree)
+
+  key = @definition.key(row)
+  if @holder(pages, key) is some(holder) and holder != id {
+    values = @definition.describe_key(key)
+    fail refused("record {holder} already has {values}, and index {@definition.name} is unique")
+  }
+}
+
+fn UniqueKeys.holder(edit self, pages: Pages, key: [u8]) -> Id? {
+  if @changed.get(key) is some(holder) { return holder }
+  stored_holder(edit @entries, pages, key)
+}
+
+fn stored_holder(edit entries: Cursor, pages: Pages, key: [u8]) -> Id? {
+  claim entries.tree == old entries.tree
+
+  // It finds an entry with the key if there is one.
+  claim every stored: Contents {
+    every field_count: Int {
+      if succeeds
+          and entries.tree.holds(stored)
+          and have_keys(stored, field_count)
+          and is_key(key, field_count) {
+        if result is some(id) {
+          any entry, _ in stored { key_of_entry(entry) == key and id_of(entry) == id }
+        } else {
+          every entry, _ in stored { key_of_entry(entry) != key }
+        }
+      }
+    }
+  }
+
+  entries.seek(pages, key)
+  if duplicates.is_at_holder(entries, key) { record.id_in(entries.key()) } else { none }
+}
+
+// If `was` is current and the new key is free, then `now` is current after this one change.
+spec fn UniqueKeys.follows(self, earlier: UniqueKeys, id: Id, before: [u8]?, after: [u8]?) -> Bool {
+  @is_for(earlier.definition, earlier.entries.tree) and every stored: Contents {
+    every was: Revised {
+      every now: Revised {
+        if earlier.is_current(stored, was)
+            and is_one_change(stored, was, now, id, before, after)
+            and (if after is some(row) {
+              is_free_for(id, row, earlier.definition.fields, stored, was)
+            }) {
+          @is_current(stored, now)
+        }
+      }
+    }
+  }
+}
+
+fn note_in_all(edit all: List<UniqueKeys>, id: Id, before: Row?, after: Row?) {
+  claim all.size == old all.size
+  claim every at in 0..all.size { all[at].follows((old all)[at], id, before, after) }
+
+  for next in 0..all.size {
+    invariant all.size == old all.size
+    invariant every at in 0..all.size {
+      if at < next {
+        all[at].follows((old all)[at], id, before, after)
+      } else {
+        identical(all[at], (old all)[at])
+      }
+    }
+
+    all[next].note(id, before, after)
+  }
+}
+
+fn UniqueKeys.note(edit self, id: Id, before: Row?, after: Row?) {
+  claim @follows(old self, id, before, after)
+
+  if before is some(row) { @changed[@definition.key(row)] = none }
+  if after is some(row) { @changed[@definition.key(row)] = id }
+}
+
+pub proof fn fresh_is_current(keys: UniqueKeys, stored: Contents, revised: Revised) {
+  require keys.is_fresh(), revised.is_empty(), is_stored_unique(keys.definition.fields, stored)
+  claim keys.is_current(stored, revised)
+}
+
+pub spec fn is_stored_unique(fields: [Field], stored: Contents) -> Bool {
+  opaque
+
+  every id: Id {
+    if stored_row(stored, id) is some(row) {
+      every other: Id {
+        other == id or not has_key(fields, stored_row(stored, other), key_for(fields, row))
+      }
+    }
+  }
+}
+
+pub proof fn only_rows_matter(keys: UniqueKeys, stored: Contents, was: Revised, now: Revised) {
+  require keys.is_current(stored, was),
+    every id: Id { row_now(stored, now, id) == row_now(stored, was, id) }
+  claim keys.is_current(stored, now)
+}
+
+// No revised record shares its key with another, or with a record that's left as it is.
+pub spec fn add_no_duplicate(revisions: [Revision], fields: [Field], stored: Contents) -> Bool {
+  opaque
+
+  every revision in revisions {
+    if revision.after is some(row) {
+      (every other in revisions {
+        other.id == revision.id or not has_key(fields, other.after, key_for(fields, row))
+      })
+        and every id: Id {
+          (any other in revisions { other.id == id })
+            or not has_key(fields, stored_row(stored, id), key_for(fields, row))
+        }
+    }
+  }
+}
+
+pub proof fn current_adds_no_duplicate(
+  keys: UniqueKeys,
+  stored: Contents,
+  revised: Revised,
+  revisions: [Revision],
+) {
+  require keys.is_current(stored, revised)
+  require every revision in revisions { revised.get(revision.id) == revision }
+  require every id, revision in revised {
+    revision.id == id and (revision.after == stored_row(stored, id) or revisions.has(revision))
+  }
+
+  claim add_no_duplicate(revisions, keys.definition.fields, stored)
+
+  prove every revision in revisions { row_now(stored, revised, revision.id) == revision.after }
+  prove every id: Id {
+    (any other in revisions { other.id == id })
+      or row_now(stored, revised, id) == stored_row(stored, id)
+  }
+}
