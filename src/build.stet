@@ -172,7 +172,6 @@ fn scan_on(edit scan: Scan, turn: Turn, definition: Definition, limit: StepSize)
 
   var records = turn.catalog.records.cursor(turn.pages, record.key_of(scan.passed + 1))
   while records.has_entry() and scan.will_meet(record.id_in(records.key())) {
-    invariant records.tree == turn.catalog.records and scan.last == old scan.last
     invariant start <= scan.passed
     invariant every stored: Contents {
       if turn.catalog.records.holds(stored) and are_by_id(stored) {
@@ -186,27 +185,6 @@ fn scan_on(edit scan: Scan, turn: Turn, definition: Definition, limit: StepSize)
 
     if entries.size == limit { return entries }
     id = record.id_in(records.key())
-    prove every stored: Contents {
-      if turn.catalog.records.holds(stored) and are_by_id(stored) {
-        are_entries_of(
-          entries + [entry_for(definition.fields, id, records.value())],
-          definition.fields,
-          stored,
-          start,
-          id,
-        )
-      }
-    } by {
-      layout.next_record_adds_its_entry(
-        entries,
-        definition.fields,
-        stored,
-        start,
-        scan.passed,
-        records.key(),
-        records.value(),
-      )
-    }
 
     entries.push(definition.entry(id, records.value()))
     scan.passed = id

@@ -103,15 +103,11 @@ proof fn sharers_are_neighbors(all: [List<u8>], field_count: Int, at: Int, key: 
     == (is_shared_in(all[..at], key)
       or (at > 0 and key_of_entry(all[at - 1]) == key and key_of_entry(all[at]) == key))
 
-  prove all[..at + 1] == all[..at] + [all[at]]
-
   if at > 0 and key_of_entry(all[at]) == key {
     between = all[at - 1]
-    prove all[..at] == all[..at - 1] + [between]
     if key_of_entry(between) != key {
       prove every earlier in 0..at { key_of_entry(all[earlier]) != key } by {
         layout.keys_decide_order(key, key_of_entry(between), all[earlier], between, field_count)
-        layout.keys_decide_order(key_of_entry(between), key, between, all[at], field_count)
       }
     }
   }
@@ -144,7 +140,6 @@ pub fn recheck(edit keys: Tree, edit pages: Pages, entries: Tree, made: [Edit]) 
 
   var cursor = entries.cursor(pages), edits = List<Edit>()
   for at, each in made {
-    invariant cursor.tree == entries
     invariant every stored: Contents {
       every field_count: Int {
         if entries.holds(stored)
@@ -267,7 +262,6 @@ fn holders(edit entries: Cursor, pages: Pages, key: [u8]) -> List<Id> {
   var ids = List<Id>()
   entries.seek(pages, key)
   while is_at_holder(entries, key) {
-    invariant entries.tree == old entries.tree
     invariant every stored: Contents {
       if entries.tree.holds(stored) {
         entries.is_right(stored)

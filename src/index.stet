@@ -61,9 +61,7 @@ pub fn Definition.key(self, row: [u8]) -> List<u8> {
   claim result == key_for(@fields, row)
 
   var key = List<u8>()
-  for at, field in @fields {
-    invariant key == key_for(@fields[..at], row)
-
+  for field in @fields {
     key.extend(field.value_in(row))
     key.push(0)
   }
@@ -144,18 +142,6 @@ pub fn Index.edits_for(self, revisions: [Revision]) -> List<Edit> {
     invariant @is_told(revisions[..at], edits)
 
     more = @edits_for_one(revision)
-    prove every entry: List<u8> {
-      every was: Bool {
-        is_present_after(edits + more, entry, was)
-          == if id_of(entry) == revision.id {
-            is_present_after(more, entry, is_present_after(edits, entry, was))
-          } else {
-            is_present_after(edits, entry, was)
-          }
-      }
-    } by {
-      tree.edits_follow_on(edits, more, entry, was)
-    }
 
     edits += more
   }

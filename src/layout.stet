@@ -48,27 +48,6 @@ pub spec fn are_entries_of(
     }
 }
 
-pub proof fn next_record_adds_its_entry(
-  entries: [List<u8>],
-  fields: [Field],
-  records: Contents,
-  passed: Int,
-  last: Int,
-  next: [u8],
-  row: [u8],
-) {
-  require are_entries_of(entries, fields, records, passed, last), are_by_id(records)
-  require records.get(next) == row, passed <= last < id_of(next)
-  require every key, _ in records { not (last < id_of(key) < id_of(next)) }
-  claim are_entries_of(
-    entries + [entry_for(fields, id_of(next), row)],
-    fields,
-    records,
-    passed,
-    id_of(next),
-  )
-}
-
 pub proof fn gap_has_no_entries(
   entries: [List<u8>],
   fields: [Field],
@@ -97,10 +76,7 @@ pub proof fn key_begins_with(fields: [Field], count: Int, row: [u8]) {
   claim key_for(fields[..count], row).is_prefix_of(key_for(fields, row))
   decreases fields.size
 
-  if count < fields.size {
-    key_begins_with(fields[..fields.size - 1], count, row)
-    prove fields[..fields.size - 1][..count] == fields[..count]
-  }
+  if count < fields.size { key_begins_with(fields[..fields.size - 1], count, row) }
 }
 
 pub spec fn key_of_entry(entry: [u8]) -> [u8] {
@@ -154,8 +130,6 @@ pub proof fn keys_decide_order(key: [u8], other_key: [u8], entry: [u8], other: [
   size = min(key.size, other_key.size)
   key_begins_no_other(key, other_key, count)
   key_begins_no_other(other_key, key, count)
-  prove key[..size] != other_key[..size]
-  prove entry[..size] == key[..size] and other[..size] == other_key[..size]
   less_before(key, other_key, size)
   less_before(entry, other, size)
 }
@@ -165,13 +139,10 @@ pub proof fn holders_come_first(entries: Contents, count: Int, key: [u8], entry:
   require entries.has(entry), not entry.less(key), key_of_entry(entry) != key
   claim every other, _ in entries { key_of_entry(other) != key or other.less(entry) } by {
     keys_decide_order(key, key_of_entry(entry), other, entry, count)
-    keys_decide_order(key_of_entry(entry), key, entry, key, count)
   }
 }
 
 proof fn key_begins_no_other(key: [u8], other: [u8], count: Int) {
   require is_key(key, count), is_key(other, count), key != other
   claim not key.is_prefix_of(other)
-
-  if key.is_prefix_of(other) { prove other == key + other[key.size..other.size - 1] + [0] }
 }

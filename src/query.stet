@@ -63,11 +63,7 @@ pub fn range_in(fields: [Field], conditions: [Condition]) -> Range? {
   var range: Range? = none, prefix = List<u8>()
   for at, field in fields {
     invariant (range is none) == (at == 0)
-    invariant if at > 0 {
-      any each in conditions { each.field == fields[0] }
-    }
 
-    invariant if range is some(found) { found.misses_no_match(fields, conditions) }
     invariant every row: Row {
       if meets_all(conditions, row) { prefix == key_for(fields[..at], row) }
     }
@@ -111,9 +107,7 @@ proof fn entry_is_between(prefix: [u8], low: [u8], value: [u8], high: [u8], entr
   claim not entry.less(prefix + low) and entry.less(prefix + high + [1])
 
   rest = entry[prefix.size..]
-  less_past(entry, prefix + low, prefix.size)
   less_past(entry, prefix + high + [1], prefix.size)
-  prove (prefix + low)[prefix.size..] == low and (prefix + high + [1])[prefix.size..] == high + [1]
   longer_is_not_less(low, value, rest)
   zero_ends_below_one(value, high, rest)
 }
@@ -121,8 +115,6 @@ proof fn entry_is_between(prefix: [u8], low: [u8], value: [u8], high: [u8], entr
 proof fn longer_is_not_less(low: [u8], value: [u8], longer: [u8]) {
   require value.is_prefix_of(longer), not value.less(low)
   claim not longer.less(low)
-
-  less_past(longer, value, value.size)
 }
 
 proof fn zero_ends_below_one(value: [u8], high: [u8], longer: [u8]) {
@@ -131,12 +123,7 @@ proof fn zero_ends_below_one(value: [u8], high: [u8], longer: [u8]) {
   claim longer.less(high + [1])
   decreases value.size
 
-  less_past(high, value, 0)
-  less_past(longer, high + [1], 0)
   if value.size > 0 and high.size > 0 and value[0] == high[0] {
-    less_past(high, value, 1)
-    less_past(longer, high + [1], 1)
     zero_ends_below_one(value[1..], high[1..], longer[1..])
-    prove (high + [1])[1..] == high[1..] + [1]
   }
 }

@@ -73,17 +73,6 @@ pub spec fn Field.value_of(self, row: [u8]) -> [u8] {
 pub proof fn value_has_no_zero(field: Field, row: [u8]) {
   require not row.has(0)
   claim not field.value_of(row).has(0)
-
-  parts_have_no_zero(row)
-}
-
-proof fn parts_have_no_zero(row: [u8]) {
-  require not row.has(0)
-  claim every part in row.parts('\t') { not part.has(0) }
-  decreases row.size
-
-  end = row.find_or_end('\t')
-  if end < row.size { parts_have_no_zero(row[end + 1..]) }
 }
 
 // `row` has to come from `parse_row`, directly or by way of the store.
@@ -98,7 +87,7 @@ pub fn Field.replace_in(self, row: [u8], value: Str) -> Row {
   claim if not row.has(0) and not value.bytes.has(0) { not result.has(0) }
 
   proof if not row.has(0) {
-    prove every field: Field { not field.value_of(row).has(0) } by { value_has_no_zero(field, row) }
+    prove every field: Field { not field.value_of(row).has(0) }
   }
 
   Field.all

@@ -100,7 +100,6 @@ pub fn by_index<E>(
   ids.sort_by_int(id => id)
   var records = view.catalog.records.cursor(view.pages)
   for at, id in ids {
-    invariant records.tree == view.catalog.records
     invariant every stored: Contents {
       if view.catalog.records.holds(stored) and are_by_id(stored) {
         every key, value in stored {
@@ -127,7 +126,6 @@ fn ids_in_range(pages: Pages, lookup: Lookup) -> List<Id> {
 
   var ids = List<Id>(), entries = lookup.entries.cursor(pages, lookup.range.start)
   while entries.has_entry() and entries.key() < lookup.range.end[..] {
-    invariant entries.tree == lookup.entries
     invariant every stored: Contents {
       if lookup.entries.holds(stored) {
         entries.is_right(stored) and every entry, _ in stored {
@@ -160,7 +158,6 @@ pub fn full_scan<E>(view: Snapshot, conditions: [Condition], found: fn(Id, [u8])
 
   var records = view.catalog.records.cursor(view.pages)
   while records.has_entry() {
-    invariant records.tree == view.catalog.records
     invariant every stored: Contents {
       if view.catalog.records.holds(stored) {
         records.is_right(stored) and every key, value in stored {

@@ -238,18 +238,7 @@ fn note_in_all(edit all: List<UniqueKeys>, id: Id, before: Row?, after: Row?) {
   claim all.size == old all.size
   claim every at in 0..all.size { all[at].follows((old all)[at], id, before, after) }
 
-  for next in 0..all.size {
-    invariant all.size == old all.size
-    invariant every at in 0..all.size {
-      if at < next {
-        all[at].follows((old all)[at], id, before, after)
-      } else {
-        identical(all[at], (old all)[at])
-      }
-    }
-
-    all[next].note(id, before, after)
-  }
+  for edit keys in all { keys.note(id, before, after) }
 }
 
 fn UniqueKeys.note(edit self, id: Id, before: Row?, after: Row?) {
@@ -313,7 +302,6 @@ pub proof fn current_adds_no_duplicate(
 
   claim add_no_duplicate(revisions, keys.definition.fields, stored)
 
-  prove every revision in revisions { row_now(stored, revised, revision.id) == revision.after }
   prove every id: Id {
     (any other in revisions { other.id == id })
       or row_now(stored, revised, id) == stored_row(stored, id)
