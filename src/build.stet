@@ -71,6 +71,7 @@ fn arrivals(earlier: Index?, build: Build) -> Size {
   }
 }
 
+// The index is ready only if the record is empty, and otherwise keeps it for the next step.
 spec fn goes_by(status: Status, duplicates_on_record: Tree) -> Bool {
   match status {
     :ready(_) => duplicates_on_record.root is none
@@ -185,7 +186,6 @@ fn scan_on(edit scan: Scan, turn: Turn, definition: Definition, limit: StepSize)
 
     if entries.size == limit { return entries }
     id = record.id_in(records.key())
-
     entries.push(definition.entry(id, records.value()))
     scan.passed = id
     records.advance(turn.pages)

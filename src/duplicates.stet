@@ -42,51 +42,44 @@ spec fn is_output(all: [List<u8>], previous: List<u8>?, merged: [Edit]) -> Bool 
     and every at, each in merged { all[earlier + at] == each.key }
 }
 
-// Adds the keys that neighbors share among the merge's next entries, which follow `previous`.
-pub fn note_merged(edit keys: Tree, edit pages: Pages, previous: List<u8>?, merged: [Edit]) {
-  // If the keys on record were just those that were shared before this step, they are after it.
-  claim if succeeds {
-    any Tree.apply(applied, _, edits) returned _ {
-      applied == keys and every all: List<List<u8>> {
-        every field_count: Int {
-          if are_sorted_entries(all, field_count) and is_output(all, previous, merged) {
-            every key: List<u8> {
-              is_present_after(edits, key, is_shared_in(all[..all.size - merged.size], key))
-                == is_shared_in(all, key)
-            }
-          }
+// If the keys on record were just those that the output shared before this step, then the edits
+// make them just those that it shares with `count` more entries.
+spec fn keep_record_exact(edits: [Edit], previous: List<u8>?, merged: [Edit], count: Int) -> Bool {
+  require 0 <= count <= merged.size
+
+  every all: List<List<u8>> {
+    every field_count: Int {
+      earlier = all.size - merged.size
+      if are_sorted_entries(all, field_count) and is_output(all, previous, merged) {
+        every key: List<u8> {
+          is_present_after(edits, key, is_shared_in(all[..earlier], key))
+            == is_shared_in(all[..earlier + count], key)
         }
       }
+    }
+  }
+}
+
+// Adds the keys that neighbors share among the merge's next entries, which follow `previous`.
+pub fn note_merged(edit keys: Tree, edit pages: Pages, previous: List<u8>?, merged: [Edit]) {
+  claim if succeeds {
+    any Tree.apply(applied, _, edits) returned _ {
+      applied == keys and keep_record_exact(edits, previous, merged, merged.size)
     }
   }
 
   var edits = List<Edit>()
   for at, each in merged {
-    invariant every all: List<List<u8>> {
-      every field_count: Int {
-        if are_sorted_entries(all, field_count) and is_output(all, previous, merged) {
-          every key: List<u8> {
-            is_present_after(edits, key, is_shared_in(all[..all.size - merged.size], key))
-              == is_shared_in(all[..all.size - merged.size + at], key)
-          }
-        }
-      }
-    }
+    invariant keep_record_exact(edits, previous, merged, at)
 
     prove every all: List<List<u8>> {
       every field_count: Int {
-        every key: List<u8> {
-          if are_sorted_entries(all, field_count) and is_output(all, previous, merged) {
-            is_shared_in(all[..all.size - merged.size + at + 1], key)
-              == (is_shared_in(all[..all.size - merged.size + at], key)
-                or (all.size - merged.size + at > 0
-                  and key_of_entry(all[all.size - merged.size + at - 1]) == key
-                  and key_of_entry(each.key) == key))
-          }
+        if are_sorted_entries(all, field_count) and is_output(all, previous, merged) {
+          shares_only_with_neighbor(all, all.size - merged.size + at)
         }
       }
     } by {
-      sharers_are_neighbors(all, field_count, all.size - merged.size + at, key)
+      sharers_are_neighbors(all, field_count, all.size - merged.size + at)
     }
 
     neighbor: [u8] = if at > 0 { merged[at - 1].key } else { previous else continue }
@@ -97,18 +90,26 @@ pub fn note_merged(edit keys: Tree, edit pages: Pages, previous: List<u8>?, merg
   keys.apply(edit pages, tree.net_effect(edits))
 }
 
-proof fn sharers_are_neighbors(all: [List<u8>], field_count: Int, at: Int, key: [u8]) {
-  require are_sorted_entries(all, field_count), 0 <= at < all.size
-  claim is_shared_in(all[..at + 1], key)
-    == (is_shared_in(all[..at], key)
-      or (at > 0 and key_of_entry(all[at - 1]) == key and key_of_entry(all[at]) == key))
+// The entry at `at` makes its key shared only if the one just before it has that key.
+spec fn shares_only_with_neighbor(all: [List<u8>], at: Int) -> Bool {
+  require 0 <= at < all.size
 
-  if at > 0 and key_of_entry(all[at]) == key {
+  every key: List<u8> {
+    is_shared_in(all[..at + 1], key)
+      == (is_shared_in(all[..at], key)
+        or (at > 0 and key_of_entry(all[at - 1]) == key and key_of_entry(all[at]) == key))
+  }
+}
+
+proof fn sharers_are_neighbors(all: [List<u8>], field_count: Int, at: Int) {
+  require are_sorted_entries(all, field_count), 0 <= at < all.size
+  claim shares_only_with_neighbor(all, at)
+
+  key = key_of_entry(all[at])
+  if at > 0 and key_of_entry(all[at - 1]) != key {
     between = all[at - 1]
-    if key_of_entry(between) != key {
-      prove every earlier in 0..at { key_of_entry(all[earlier]) != key } by {
-        layout.keys_decide_order(key, key_of_entry(between), all[earlier], between, field_count)
-      }
+    prove every earlier in 0..at { key_of_entry(all[earlier]) != key } by {
+      layout.keys_decide_order(key, key_of_entry(between), all[earlier], between, field_count)
     }
   }
 }
@@ -117,7 +118,7 @@ spec fn is_touched(key: [u8], made: [Edit]) -> Bool {
   any each in made { key_of_entry(each.key) == key }
 }
 
-spec fn touch_keys(made: [Edit], field_count: Int) -> Bool {
+spec fn are_of_entries(made: [Edit], field_count: Int) -> Bool {
   every each in made { is_key(key_of_entry(each.key), field_count) }
 }
 
@@ -130,7 +131,7 @@ pub fn recheck(edit keys: Tree, edit pages: Pages, entries: Tree, made: [Edit]) 
         every field_count: Int {
           if entries.holds(stored)
               and have_keys(stored, field_count)
-              and touch_keys(made, field_count) {
+              and are_of_entries(made, field_count) {
             judge_again(edits, made, stored)
           }
         }
@@ -144,7 +145,7 @@ pub fn recheck(edit keys: Tree, edit pages: Pages, entries: Tree, made: [Edit]) 
       every field_count: Int {
         if entries.holds(stored)
             and have_keys(stored, field_count)
-            and touch_keys(made, field_count) {
+            and are_of_entries(made, field_count) {
           judge_again(edits, made[..at], stored)
         }
       }
@@ -160,6 +161,7 @@ pub fn recheck(edit keys: Tree, edit pages: Pages, entries: Tree, made: [Edit]) 
   keys.apply(edit pages, tree.net_effect(edits))
 }
 
+// After the edits, each key that `made` touched is on record exactly if it's shared.
 spec fn judge_again(edits: [Edit], made: [Edit], entries: Contents) -> Bool {
   every key: List<u8> {
     every was_on_record: Bool {

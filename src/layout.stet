@@ -79,6 +79,7 @@ pub proof fn key_begins_with(fields: [Field], count: Int, row: [u8]) {
   if count < fields.size { key_begins_with(fields[..fields.size - 1], count, row) }
 }
 
+// All of an entry but its id.
 pub spec fn key_of_entry(entry: [u8]) -> [u8] {
   opaque
 

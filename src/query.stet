@@ -63,7 +63,6 @@ pub fn range_in(fields: [Field], conditions: [Condition]) -> Range? {
   var range: Range? = none, prefix = List<u8>()
   for at, field in fields {
     invariant (range is none) == (at == 0)
-
     invariant every row: Row {
       if meets_all(conditions, row) { prefix == key_for(fields[..at], row) }
     }

@@ -42,6 +42,7 @@ pub fn net_effect(take edits: List<Edit>) -> List<Edit> {
   claim has_same_effect(result, old edits)
   claim every at in 1..result.size { result[at - 1].key.less(result[at].key) }
 
+  // Once they're reversed, a key's first edit is its last, and neither later call changes which.
   spec given = edits
   edits.reverse()
   prove every key: List<u8> {

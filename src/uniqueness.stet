@@ -217,7 +217,7 @@ fn stored_holder(edit entries: Cursor, pages: Pages, key: [u8]) -> Id? {
   if duplicates.is_at_holder(entries, key) { record.id_in(entries.key()) } else { none }
 }
 
-// If `was` is current and the new key is free, then `now` is current after this one change.
+// If `earlier` was current and the new key was free, then this is current after that one change.
 spec fn UniqueKeys.follows(self, earlier: UniqueKeys, id: Id, before: [u8]?, after: [u8]?) -> Bool {
   @is_for(earlier.definition, earlier.entries.tree) and every stored: Contents {
     every was: Revised {
@@ -253,6 +253,7 @@ pub proof fn fresh_is_current(keys: UniqueKeys, stored: Contents, revised: Revis
   claim keys.is_current(stored, revised)
 }
 
+// No two stored records have the same values for the fields.
 pub spec fn is_stored_unique(fields: [Field], stored: Contents) -> Bool {
   opaque
 

@@ -39,6 +39,8 @@ pub fn apply(folder: Path, changes: [Change]) -> Outcome {
   outcome
 }
 
+// This supposes that the records were read rightly. For each unique index, it also supposes that
+// they had no duplicate before, and that the index named the right holder of each key.
 spec fn are_fit_to_write(revisions: [Revision], catalog: Catalog) -> Bool {
   every stored: Contents {
     if catalog.records.holds(stored) {
