@@ -118,6 +118,9 @@ fn print_record(folder: Path, id: Id) {
 }
 
 fn print_matches(folder: Path, texts: [Text], options: Search) {
+  // A search never queues for a turn.
+  claim never uses io.lock
+
   conditions = texts.map(text => query.parse_condition(as_typed(text)))
   view = store.snapshot(folder)
   plan = if options.scan { none } else { search.plan(view.catalog, conditions) }
