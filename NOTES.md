@@ -36,6 +36,6 @@
   its snapshot from being reused.
 - `verify` compares an unfinished index, with its catch-up file, to the records that its scan won't
   meet again, and checks the duplicates that it has on record. Being blocked isn't damage.
-- If a catch-up file is damaged or gone, `verify` says so. Its build can't be relied on to finish, and
-  updates behind the scan may fail, until `index drop` removes the index. No record is lost.
+- If a catch-up file is damaged or gone, `verify` says so. Its build can't be relied on to finish,
+  and updates behind the scan may fail, until `index drop` removes the index. No record is lost.
 - The registry's files are private to the user who made them.

@@ -205,6 +205,17 @@ fn Batch.net_revisions(self) -> List<Revision> {
 }
 
 fn write_records(edit turn: store.Turn, revisions: [Revision]) {
+  // The records get the very rows that the indexes are told of.
+  claim if succeeds {
+    any Tree.apply(records, _, edits) returned _ {
+      records == turn.catalog.records
+        and edits.size == revisions.size
+        and every at, revision in revisions {
+          edits[at].key == big_endian_bytes(revision.id, 8) and edits[at].value == revision.after
+        }
+    }
+  }
+
   edits = revisions.map(revision => Edit { key: record.key_of(revision.id), value: revision.after })
   turn.catalog.records.apply(edit turn.pages, edits)
   turn.catalog.record_count += revisions.count(revision => revision.before is none)
