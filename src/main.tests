@@ -3,7 +3,7 @@ import sim
 import tasks
 import server/scenarios {
   CommandResult, becomes_true, check_all_or_nothing, check_concurrent, power_loss, run_command,
-  read_file_bytes, remove_file, start_command, write_file,
+  read_file_bytes, remove_file, set_disk_fault, start_command, wait, write_file,
 }
 import ./change
 
@@ -379,6 +379,41 @@ test "an update waits for one step of a build, and not for its end" with scenari
     expect output_of("status").contains(": scanning, ")
     expect builder.wait_for_exit(1m) == 0
     expect output_of("search address=Oak").starts_with("1\t")
+  })
+}
+
+test "on a slow disk, two builds don't keep an update waiting until one of them ends"
+    with scenarios {
+  set_time_limit(120s)
+  with_registry(() => {
+    _ = output_of("apply", output_of("generate 6"))
+    for field in ["name", "born"] { _ = output_of("index create {field} {field}") }
+    set_disk_fault(:slow(2s))
+    builders = ["name", "born"].map(name => start_command("index build {name} --step-size 1"))
+    for id in 1..=4 {
+      wait(6s)
+      expect start_command("set {id} address=Oak").wait_for_exit(1h) == 0
+      expect builders.all(builder => builder.exit_code() is none)
+    }
+
+    set_disk_fault(:ok)
+    expect builders.all(builder => builder.wait_for_exit(1h) == 0)
+  })
+}
+
+test "an update that's suspended while it waits for its turn holds nobody up" with scenarios {
+  with_registry(() => {
+    set_disk_fault(:slow(100ms))
+    first = start_command("set 1 name=Bo")
+    wait(50ms)
+    suspended = start_command("set 1 name=Cy")
+    wait(50ms)
+    suspended.signal(:stop)
+    expect first.wait_for_exit(1m) == 0
+    expect start_command("set 1 name=Di").wait_for_exit(5s) == 0
+    suspended.signal(:cont)
+    expect suspended.wait_for_exit(1m) == 0
+    expect output_of("get 1").starts_with("1\tCy\t")
   })
 }
 
