@@ -401,6 +401,42 @@ test "on a slow disk, two builds don't keep an update waiting until one of them 
   })
 }
 
+type BuildCount = Int where 1 <= it <= 3
+type SyncTime = Int where 1 <= it <= 1000  // in milliseconds
+
+// How far each index's scan has come.
+fn scan_positions() -> List<Int> {
+  output_of("status").lines().filter_map(line => {
+    rest = try line.cut_text("past id ").1
+    rest.cut(' ').0.to_int()
+  })
+}
+
+test "an update waits for at most one step of each build, however slow the disk is" (
+  builds: BuildCount,
+  sync_time: SyncTime,
+  pauses: [u8; 3],
+) with scenarios {
+  set_time_limit(120s)
+  with_registry(() => {
+    _ = output_of("apply", output_of("generate 20"))
+    for at in 0..builds { _ = output_of("index create i{at} name") }
+    set_disk_fault(:slow(Duration.from_ms(sync_time)))
+    builders = List.filled_by(builds, at => start_command("index build i{at} --step-size 1"))
+    for at, pause in pauses {
+      wait(Duration.from_ms(sync_time) * (32 + Int(pause)) / 32)
+      before = scan_positions()
+      expect start_command("set 1 address=Oak{at}").wait_for_exit(1h) == 0
+      after = scan_positions()
+      expect after.size == builds
+      for build in 0..builds { expect after[build] <= before[build] + 1 }
+    }
+
+    for builder in builders { builder.signal(:kill) }
+    set_disk_fault(:ok)
+  })
+}
+
 test "an update that's suspended while it waits for its turn holds nobody up" with scenarios {
   with_registry(() => {
     set_disk_fault(:slow(100ms))
@@ -414,6 +450,37 @@ test "an update that's suspended while it waits for its turn holds nobody up" wi
     suspended.signal(:cont)
     expect suspended.wait_for_exit(1m) == 0
     expect output_of("get 1").starts_with("1\tCy\t")
+  })
+}
+
+test "whichever waiting writers are suspended, the others all get a turn" (are_suspended: [Bool; 3])
+    with scenarios {
+  set_time_limit(120s)
+  with_registry(() => {
+    start_build(0)
+    set_disk_fault(:slow(100ms))
+    first = start_command("set 1 name=Bo")
+    waiters = [Concurrent.move, :build_step, :create].map(writer => {
+      wait(50ms)
+      start_command(writer.arguments)
+    })
+
+    wait(50ms)
+    for at, waiter in waiters {
+      if are_suspended[at] { waiter.signal(:stop) }
+    }
+
+    expect first.wait_for_exit(5s) == 0
+    for at, waiter in waiters {
+      expect waiter.wait_for_exit(5s) == if are_suspended[at] { none } else { 0 }
+    }
+
+    for at, waiter in waiters {
+      if are_suspended[at] { waiter.signal(:cont) }
+    }
+
+    expect waiters.all(waiter => waiter.wait_for_exit(5s) == 0)
+    expect output_of("verify") == "ok\n"
   })
 }
 
