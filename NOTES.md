@@ -30,8 +30,11 @@
 - Each catch-up step of one `index build` also takes whatever arrived since its last step, so the
   build ends at any rate of updates.
 - `init` and `index create` do nothing if the same thing is there already.
+- Writers get their turns in the order that they asked, so an update waits for at most one step of
+  each build.
 - A writer that's suspended during its turn, as by Ctrl-Z, holds up other writers until it's resumed
-  or killed. Searches go on.
+  or killed. Searches go on. One that's suspended while it waits is passed over, which adds half a
+  second to each turn.
 - The file of pages never shrinks, though free pages are reused. A running search keeps the pages of
   its snapshot from being reused.
 - `verify` compares an unfinished index, with its catch-up file, to the records that its scan won't

@@ -7,12 +7,14 @@ import bytes { Bytes }
 import crc
 import io
 import system { Disk }
+import ./byte_locks
 import ./catch_up { Backlog }
 import ./index { Index }
 import ./pages { Damaged, PageSize, Pages }
 import ./record { Id, Row, refused }
 import ./space { Space }
 import ./tree { Contents, Cursor, Tree }
+import ./turns
 
 pub data Catalog {
   records: Tree = Tree {},
@@ -38,14 +40,10 @@ pub type Snapshot { pub readonly catalog: Catalog, pub readonly pages: Pages }
 // The right to change the registry, until this is dropped. Nothing is saved before `commit`.
 pub type Turn { pub readonly folder: Path, pub catalog: Catalog, pub pages: Pages, lock: io.Lock }
 
-// A reader locks the byte of `pages` whose offset is its generation. The bytes only stand for
-// generations, and the kernel unlocks them when the reader ends, however that happens.
-const generation_limit = 1 << 61
-
 // Does nothing if the registry is there already.
 pub fn create(folder: Path, page_size: PageSize = 4096) {
   io.make_folders(folder)
-  _lock = wait_for_turn(folder)
+  _lock = turns.wait(folder)
   if io.exists("{folder}/state") { return io.sync(folder) }
   if io.open_to_write("{folder}/pages").size() > 0 {
     fail Damaged { what: "it has a file of pages but no state" }
@@ -54,16 +52,17 @@ pub fn create(folder: Path, page_size: PageSize = 4096) {
   save_state(folder, State { generation: 0, page_size, space: Space {}, catalog: Catalog {} })
 }
 
+// A reader locks the byte of `pages` whose offset is its generation.
 pub fn snapshot(folder: Path) -> Snapshot {
   expect_registry(folder)
   file = io.open("{folder}/pages")
 
   // Until ours is known, lock every generation that it could be, or a writer could reuse its pages.
   earliest = load_state(folder).generation
-  lock_generations(file, earliest, generation_limit, :shared)
+  byte_locks.set(file, earliest, byte_locks.limit, :shared)
   state = load_state(folder)
-  lock_generations(file, earliest, state.generation, :unlock)
-  lock_generations(file, state.generation + 1, generation_limit, :unlock)
+  byte_locks.set(file, earliest, state.generation, :unlock)
+  byte_locks.set(file, state.generation + 1, byte_locks.limit, :unlock)
   Snapshot { catalog: state.catalog, pages: pages_of(file, state) }
 }
 
@@ -83,7 +82,7 @@ pub fn Snapshot.indexed_row(self, edit records: Cursor, id: Id) -> Row {
 
 pub fn begin(folder: Path) -> Turn {
   expect_registry(folder)
-  lock = wait_for_turn(folder)
+  lock = turns.wait(folder)
 
   // The last writer may have been killed just after its rename. Until that's durable, a power cut
   // can bring back the state before it, whose pages this turn is about to reuse.
@@ -91,7 +90,7 @@ pub fn begin(folder: Path) -> Turn {
   state = load_state(folder)
   file = open_committed("{folder}/pages", state.space.page_count * state.page_size)
   var pages = pages_of(file, state)
-  pages.space.reclaim(readers_in(pages.file, 0, state.generation))
+  pages.space.reclaim(byte_locks.held(pages.file, 0, state.generation))
   Turn { folder, catalog: state.catalog, pages, lock }
 }
 
@@ -128,30 +127,6 @@ pub fn open_committed(path: Path, size: Size) -> io.File {
 
 fn expect_registry(folder: Path) {
   if not io.exists("{folder}/state") { fail refused("there's no registry there: run init first") }
-}
-
-// A lock has no queue, so a build that asked again as soon as it had finished a step would always
-// win. Here whoever is next holds `queue` while it waits, and the build has to get that first.
-fn wait_for_turn(folder: Path) -> io.Lock {
-  _place = io.lock("{folder}/queue")
-  io.lock("{folder}/")
-}
-
-fn lock_generations(file: io.File, start: Int, end: Int, mode: system.Lock) {
-  if start >= end { return }
-  if Disk.lock(file.handle, start, end - start, mode) is :failed(reason) { fail file.error(reason) }
-}
-
-// Returns the generations in the range that readers have locked.
-fn readers_in(file: io.File, start: Size, end: Size) -> List<Size> {
-  if start == end { return [] }
-  middle = (start + end) / 2
-  match Disk.is_locked(file.handle, start, end - start) {
-    :unlocked => []
-    :locked if end - start == 1 => [start]
-    :locked => readers_in(file, start, middle) + readers_in(file, middle, end)
-    :failed(reason) => fail file.error(reason)
-  }
 }
 
 fn pages_of(take file: io.File, state: State) -> Pages {
