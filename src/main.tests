@@ -114,6 +114,23 @@ test "a build stops after some steps, and another run continues it" with scenari
   })
 }
 
+test "a build ends while new records keep arriving below the highest id" with scenarios {
+  with_registry(() => {
+    _ = output_of("apply", "put\t2\t{ada}\nput\t9000000000\t{ada}\n")
+    _ = output_of("index create home address")
+    builder = start_command("index build home --step-size 1 --pause 1m")
+    var round = 0
+    while builder.wait_for_exit(1m) is none {
+      round += 1
+      expect round < 100
+      _ = output_of("apply", "put\t{2 * round + 1}\t{ada}\nput\t{2 * round + 2}\t{ada}\n")
+    }
+
+    expect builder.stdout() == "index home on address: ready\n"
+    expect output_of("verify") == "ok\n"
+  })
+}
+
 test "searches switch to an index only once it has caught up" with scenarios {
   with_registry(() => {
     search = "search --explain 'address=1 Elm St' moved_in=2020-01-01.."
