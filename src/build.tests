@@ -8,9 +8,12 @@ import ./verify
 
 with Fs, Disk, FileInfo, FileControl = FakeDisk.new()
 
+fn put_line(id: Int, address: Str) -> Text {
+  "put\t{id}\tAda\tN{id}\t2000-01-01\t{address}\t2000-01-01"
+}
+
 fn move(id: Int, address: Str, folder: Path = "db") {
-  line = "put\t{id}\tAda\tN{id}\t2000-01-01\t{address}\t2000-01-01"
-  expect update.apply(folder, [change.parse_line(line)]).saved == 1
+  expect update.apply(folder, [change.parse_line(put_line(id, address))]).saved == 1
 }
 
 // Has the records 10, 20, 30 and 40, and a scan that has passed the first two.
@@ -74,6 +77,46 @@ test "a build ends even if each step is followed by more updates than its size" 
     rounds += 1
     expect rounds < 15
   }
+}
+
+// Where a steady stream of updates falls, among a few records and one with a far higher id.
+type Traffic = rising | falling | above_all | behind_scan | replacing_oldest
+type Rate = Int where 1 <= it <= 4
+
+const far_id = 1_000_000
+
+// Returns the lines for the update that has this number.
+fn Traffic.lines(self, number: Int) -> List<Text> {
+  match self {
+    :rising => [put_line(100 + number, "Oak")]
+    :falling => [put_line(far_id - 1 - number, "Oak")]
+    :above_all => [put_line(far_id + 1 + number, "Oak")]
+    :behind_scan => [put_line(1 + number % 9, "Oak {number}")]
+    :replacing_oldest => [put_line(100 + number, "Oak"), "delete\t{80 + number}"]
+  }
+}
+
+test "a build ends, wherever its updates fall and however they outnumber its steps" (
+  traffic: Traffic,
+  updates_per_step: Rate,
+  step_size: Rate,
+  merges_runs_early: Bool,
+) {
+  set_time_limit(120s)
+  store.create("db")
+  for id in [10, 20, 30, 40, far_id] { move(id, "Elm") }
+  create("db", Definition { name: "home", fields: [:address] })
+  limits = Limits { step_size, fan_in: if merges_runs_early { 4 } else { 256 } }
+  var index: Index? = none, steps = 0
+  while index?.status is not some(:ready(_)) {
+    lines = List.filled_by(updates_per_step, at => traffic.lines(steps * updates_per_step + at))
+    _ = update.apply("db", lines.join([]).map(line => change.parse_line(line)))
+    index = step("db", "home", limits, index).index
+    steps += 1
+    expect steps < 500
+  }
+
+  verify.check("db")
 }
 
 test "an index can be dropped partway, and its name can't be given to another till then" {
