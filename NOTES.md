@@ -27,8 +27,10 @@
   a range, which includes both ends. An index is used only if the search names its first field.
 - A build advances only while `index build` runs. Until it's ready or dropped, an index's catch-up
   file grows with the updates, even if it's blocked.
-- Each catch-up step of one `index build` also takes whatever arrived since its last step, so the
-  build ends at any rate of updates.
+- One `index build` ends at any steady rate of updates, since it takes larger steps than it was asked
+  to if it must. A catch-up step also takes whatever arrived since the last step. And once a scan has
+  had more records than there were when the command began, each of its steps adds `--step-size` to
+  the size of the rest.
 - `init` and `index create` do nothing if the same thing is there already.
 - Writers get their turns in the order that they asked, so an update waits for at most one step of
   each build.

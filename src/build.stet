@@ -4,6 +4,7 @@ import ./catch_up { Backlog }
 import ./duplicates
 import ./index { Build, Definition, Index, Scan, Stage, Status }
 import ./layout { are_by_id, are_entries_of, entry_for, id_of }
+import ./pacer { Pacer }
 import ./record { refused }
 import ./sorter { FanIn, Merge, Runs, StepSize }
 import ./store { Snapshot, Turn }
@@ -13,7 +14,7 @@ pub data Limits { step_size: StepSize, fan_in: FanIn = 256 }
 
 // An index as a step left it. If it's blocked, `blocked_at` is the registry at that moment, so
 // the report has the very records that blocked it, whatever has happened to them since.
-pub data Progress { index: Index, blocked_at: Snapshot? }
+pub data Progress { index: Index, blocked_at: Snapshot?, pacer: Pacer }
 
 // Declares the index. From this commit on, updates are routed for it. Declaring it again in the
 // same way does nothing.
@@ -42,33 +43,24 @@ pub fn drop(folder: Path, name: Str) {
   remove_unused_files(turn)
 }
 
-// Takes the build's next step, if it has one. `earlier` is the index after the caller's last step.
-pub fn step(folder: Path, name: Str, limits: Limits, earlier: Index? = none) -> Progress {
+// Takes the build's next step, if it has one. `pacer` is from the caller's last step.
+pub fn step(folder: Path, name: Str, limits: Limits, take pacer: Pacer = Pacer()) -> Progress {
   var turn = store.begin(folder)
   var index = find(turn, name)
   if index.status is :building(build) {
-    index.status = advance(edit turn, index.definition, build, limits, arrivals(earlier, build))
+    step_size = pacer.next_size(build, turn.catalog.record_count, limits.step_size)
+    index.status = advance(edit turn, index.definition, build, Limits { ..limits, step_size })
     turn.catalog.indexes[name] = index
     turn.commit()
   }
 
   if index.status is :ready(_) { remove_unused_files(turn) }
   is_blocked = index.status is :building(left) and left.is_blocked()
-  Progress { index, blocked_at: if is_blocked { store.snapshot(folder) } else { none } }
+  Progress { index, blocked_at: if is_blocked { store.snapshot(folder) } else { none }, pacer }
 }
 
 fn find(turn: Turn, name: Str) -> Index {
   turn.catalog.indexes.get(name) else fail refused("there's no index named {name}")
-}
-
-// Returns how many entries the catch-up file has gained since the earlier step.
-fn arrivals(earlier: Index?, build: Build) -> Size {
-  some(Index { status: :building(Build { backlog, .. }), .. }) = earlier else return 0
-  if backlog.file_number == build.backlog.file_number {
-    build.backlog.added - backlog.added
-  } else {
-    0
-  }
 }
 
 // The index is ready only if the record is empty, and otherwise keeps it for the next step.
@@ -79,13 +71,7 @@ spec fn goes_by(status: Status, duplicates_on_record: Tree) -> Bool {
   }
 }
 
-fn advance(
-  edit turn: Turn,
-  definition: Definition,
-  take build: Build,
-  limits: Limits,
-  arrivals: Size,
-) -> Status {
+fn advance(edit turn: Turn, definition: Definition, take build: Build, limits: Limits) -> Status {
   // What the scan takes goes into a run, and the final merge waits for the scan's end.
   claim if succeeds {
     after scan_on(_, _, _, _) returned entries { Runs.add(entries: entries) returned _ }
@@ -139,8 +125,7 @@ fn advance(
       if merge.is_done() { build.stage = :catching_up(merge.output) }
     }
     :catching_up(entries) => {
-      // A step takes the new arrivals on top of its share, so it gains on any rate of updates.
-      edits = tree.net_effect(build.backlog.take_oldest(turn.folder, limits.step_size + arrivals))
+      edits = tree.net_effect(build.backlog.take_oldest(turn.folder, limits.step_size))
       entries.apply(edit turn.pages, edits)
       if definition.is_unique {
         duplicates.recheck(edit build.duplicates, edit turn.pages, entries, edits)

@@ -25,6 +25,11 @@ fn start_half_scanned() {
     == "index home on address: scanning, past id 20 of 40; 0 to catch up"
 }
 
+// Takes a step as one `index build` does, after the step that gave `last`.
+fn step_after(last: Progress?, limits: Limits) -> Progress {
+  step("db", "home", limits, last?.pacer else Pacer())
+}
+
 fn waiting() -> Int {
   view = store.snapshot("db")
   some(Index { status: :building(build), .. }) = view.catalog.indexes.get("home") else {
@@ -70,9 +75,9 @@ test "a record that changes behind the scan isn't left under its old key" {
 
 test "a build ends even if each step is followed by more updates than its size" {
   start_half_scanned()
-  var index: Index? = none, rounds = 0
-  while index?.status is not some(:ready(_)) {
-    index = step("db", "home", Limits { step_size: 2 }, index).index
+  var last: Progress? = none, rounds = 0
+  while last?.index.status is not some(:ready(_)) {
+    last = step_after(last, Limits { step_size: 2 })
     for id in 0..3 { move(100 + 3 * rounds + id, "Oak") }
     rounds += 1
     expect rounds < 15
@@ -107,16 +112,32 @@ test "a build ends, wherever its updates fall and however they outnumber its ste
   for id in [10, 20, 30, 40, far_id] { move(id, "Elm") }
   create("db", Definition { name: "home", fields: [:address] })
   limits = Limits { step_size, fan_in: if merges_runs_early { 4 } else { 256 } }
-  var index: Index? = none, steps = 0
-  while index?.status is not some(:ready(_)) {
+  var last: Progress? = none, steps = 0
+  while last?.index.status is not some(:ready(_)) {
     lines = List.filled_by(updates_per_step, at => traffic.lines(steps * updates_per_step + at))
     _ = update.apply("db", lines.join([]).map(line => change.parse_line(line)))
-    index = step("db", "home", limits, index).index
+    last = step_after(last, limits)
     steps += 1
     expect steps < 500
   }
 
   verify.check("db")
+}
+
+test "the scan and the merge keep to their step size if no records are added" (step_size: Rate) {
+  store.create("db")
+  for id in 1..=9 { move(id, "Elm") }
+  create("db", Definition { name: "home", fields: [:address] })
+  var last: Progress? = none
+  for stage in ["past id", "merging,"] {
+    for done in step_size..9 + step_size by step_size {
+      for id in 1..=9 { move(id, "Oak {stage} {done}") }
+      last = step_after(last, Limits { step_size })
+      if done < 9 {
+        expect (last?.index.describe() else "").contains("{stage} {done} ")
+      }
+    }
+  }
 }
 
 test "an index can be dropped partway, and its name can't be given to another till then" {
@@ -133,13 +154,13 @@ test "an index can be dropped partway, and its name can't be given to another ti
 
 test "the largest step size has room for new arrivals on top" {
   start_half_scanned()
-  var index: Index? = none
+  var last: Progress? = none
   for id in 100..103 {
     move(id, "Oak")
-    index = step("db", "home", Limits { step_size: 1 << 56 }, index).index
+    last = step_after(last, Limits { step_size: 1 << 56 })
   }
 
-  expect index?.status is some(:ready(_))
+  expect last?.index.status is some(:ready(_))
 }
 
 // Has four records, of which two share an address. Its unique index is built one entry to a step.

@@ -24,7 +24,7 @@ pub type Stage = scanning(Scan, Runs) | merging(Merge) | catching_up(Tree)
 pub type Position = Int where it >= 0
 
 // The scan has yet to pass the ids above `passed`, up to `last`. That was the highest id when the
-// index was created, so the scan ends however fast new records arrive.
+// index was created, so new records above it don't make the scan any longer.
 pub data Scan { passed: Position = 0, last: Position }
 
 pub fn Scan.will_meet(self, id: Id) -> Bool { @passed < id <= @last }

@@ -9,6 +9,7 @@ import ./duplicates
 import ./feed
 import ./index { Build, Definition, Index }
 import ./made_up
+import ./pacer { Pacer }
 import ./pages { Damaged }
 import ./query
 import ./record { Id, Refused, refused }
@@ -139,9 +140,9 @@ fn print_matches(folder: Path, texts: [Text], options: Search) {
 
 fn build_index(folder: Path, name: Str, pace: Pace) {
   limits = build.Limits { step_size: pace.step_size }
-  var earlier: Index? = none, steps = 0
+  var pacer = Pacer(), steps = 0
   loop {
-    progress = build.step(folder, name, limits, earlier)
+    progress = build.step(folder, name, limits, pacer)
     steps += 1
     if progress.blocked_at is some(view) {
       fail Blocked { conflicts: print_conflicts(view, progress.index) }
@@ -151,7 +152,7 @@ fn build_index(folder: Path, name: Str, pace: Pace) {
       return Console.print(progress.index.describe())
     }
 
-    earlier = progress.index
+    pacer = progress.pacer
     _ = tasks.sleep(pace.pause)
   }
 }
