@@ -3,7 +3,7 @@ import sim
 import tasks
 import server/scenarios {
   CommandResult, becomes_true, check_all_or_nothing, check_concurrent, power_loss, run_command,
-  read_file_bytes, remove_file, set_disk_fault, start_command, wait, write_file,
+  read_file, read_file_bytes, remove_file, set_disk_fault, start_command, wait, write_file,
 }
 import ./change
 
@@ -553,6 +553,30 @@ test "a damaged registry is reported, and isn't searched or written to" with sce
     result = run_command(each("search", "verify", "delete 1"))
     expect (result.exit_code, result.stdout) == (4, "")
     expect result.stderr.starts_with("registry: the registry is damaged: ")
+  })
+}
+
+test "verify finds a file of pages that has lost only free pages" with scenarios {
+  with_registry(() => {
+    for command in ["create home address", "build home", "drop home"] {
+      _ = output_of("index {command}")
+    }
+
+    pages = read_file_bytes("registry.db/pages") else panic("there's a file of pages")
+    write_file("registry.db/pages", pages[..4096])
+    expect output_of("search") == "1\t{ada}\n"
+    expect run_command("verify") == CommandResult {
+      exit_code: 4,
+      stderr: "registry: the registry is damaged: the file of pages is cut short\n",
+    }
+  })
+}
+
+test "init doesn't take someone else's file for a registry" with scenarios {
+  scenarios.run(main, autostart: false, () => {
+    write_file("registry.db/state", "Ohio\n")
+    expect run_command("init").exit_code == 4
+    expect read_file("registry.db/state") == "Ohio\n"
   })
 }
 
