@@ -129,3 +129,44 @@ test "a unique index that was switched on over a duplicate is found" {
   expect build.step("db", "home", build.Limits { step_size: 1 }).index.status is :ready(_)
   expect check("db") fails Damaged { what: "index home is wrong about its duplicates" }
 }
+
+type Harm = cut | changed | removed
+
+// `at` says how far into the file it is, in 256ths.
+fn do_harm(path: Path, harm: Harm, at: u8) {
+  file = io.open_to_write(path)
+  offset = file.size() * at / 256
+  match harm {
+    :cut => file.resize(offset)
+    :changed => file.write_at(offset, "?")
+    :removed => io.remove(path)
+  }
+}
+
+fn passes(command: fn() fails io.Error | Damaged | record.Refused) -> Bool {
+  command() catch _ { return false }
+  true
+}
+
+test "whatever has happened to a file, a registry that passes can be updated and built on" (
+  point: Point,
+  harm: Harm,
+  at: u8,
+) {
+  set_time_limit(120s)
+  make_unfinished(point)
+
+  // This leaves free pages at the end of the file.
+  long = row.replace("Ada", "a".repeat(40_000))
+  for line in ["put\t9\t{long}", "delete\t9"] { _ = update.apply("db", [change.parse_line(line)]) }
+  do_harm("db/{each(io.list_names("db"))}", harm, at)
+
+  if passes(() => check("db")) {
+    expect update.apply("db", [change.parse_line("delete\t1")]).saved == 1
+    while build.step("db", "home", build.Limits { step_size: 9 }).index.status is :building(_) {}
+    check("db")
+    expect store.snapshot("db").catalog.record_count == 5
+  }
+
+  if passes(() => store.create("db")) { expect store.snapshot("db").catalog.record_count >= 5 }
+}
