@@ -31,7 +31,8 @@
   to if it must. A catch-up step also takes whatever arrived since the last step. And once a scan has
   had more records than there were when the command began, each of its steps adds `--step-size` to
   the size of the rest.
-- `init` and `index create` do nothing if the same thing is there already.
+- `init` and `index create` do nothing if the same thing is there already. `init` fails if the
+  folder has a `state` but can't be opened as a registry.
 - Writers get their turns in the order that they asked, so an update waits for at most one step of
   each build.
 - A writer that's suspended during its turn, as by Ctrl-Z, holds up other writers until it's resumed

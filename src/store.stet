@@ -44,7 +44,11 @@ pub type Turn { pub readonly folder: Path, pub catalog: Catalog, pub pages: Page
 pub fn create(folder: Path, page_size: PageSize = 4096) {
   io.make_folders(folder)
   _lock = turns.wait(folder)
-  if io.exists("{folder}/state") { return io.sync(folder) }
+  if io.exists("{folder}/state") {
+    _ = snapshot(folder)  // This fails if what's there isn't a registry.
+    return io.sync(folder)
+  }
+
   if io.open_to_write("{folder}/pages").size() > 0 {
     fail Damaged { what: "it has a file of pages but no state" }
   }

@@ -47,8 +47,12 @@ fn check_snapshot(view: Snapshot, files: CatchUpFiles) {
   }
 }
 
-// Each page has to be in one tree, or be free, or be retired.
+// Each page has to be in the file, and be in one tree, or be free, or be retired.
 fn check_pages(view: Snapshot) {
+  if view.pages.file.size() < view.pages.space.page_count * view.pages.page_size {
+    fail Damaged { what: "the file of pages is cut short" }
+  }
+
   var trees: List<Tree> = [view.catalog.records], extents = copy view.pages.space.free
   for _, index in view.catalog.indexes { trees += index.trees() }
   for retired in view.pages.space.retired { extents.push(retired.extent) }
