@@ -93,7 +93,7 @@ fn run(folder: Path, command: Command) {
     :status => print_status(folder)
     :verify => {
       verify.check(folder)
-      Console.print("ok")
+      print_line("ok")
     }
     :generate(last_id, options) => generate(last_id, options)
   }
@@ -149,7 +149,7 @@ fn build_index(folder: Path, name: Str, pace: Pace) {
     }
 
     if progress.index.status is :ready(_) or pace.steps == steps {
-      return Console.print(progress.index.describe())
+      return print_line(progress.index.describe())
     }
 
     pacer = progress.pacer
@@ -175,8 +175,8 @@ fn print_conflicts(view: store.Snapshot, index: Index) -> Size {
 
 fn print_status(folder: Path) {
   view = store.snapshot(folder)
-  Console.print(view.catalog.record_count.with_noun("record", "records"))
-  for _, index in view.catalog.indexes { Console.print(index.describe()) }
+  print_line(view.catalog.record_count.with_noun("record", "records"))
+  for _, index in view.catalog.indexes { print_line(index.describe()) }
 }
 
 fn generate(last_id: Id, options: Generate) {
@@ -187,6 +187,9 @@ fn generate(last_id: Id, options: Generate) {
     for id in 1..=last_id { add(generator.put(id)) }
   })
 }
+
+// Unlike `Console.print`, this fails if the line is lost.
+fn print_line(text: Str) { io.with_stdout(add => add("{text}\n")) }
 
 fn report(exit_code: u8, message: Str) -> u8 {
   io.report(exit_code, "registry: {system.unquoted_line(message)}")
