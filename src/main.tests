@@ -114,6 +114,15 @@ test "a build stops after some steps, and another run continues it" with scenari
   })
 }
 
+test "status shows progress while the scan merges its runs" with scenarios {
+  with_registry(() => {
+    _ = output_of("apply", output_of("generate 260"))
+    _ = output_of("index create home address")
+    expect output_of("index build home --step-size 1 --steps 259")
+      == "index home on address: scanning, past id 256 of 260, merging its runs, 3 entries written; 0 to catch up\n"
+  })
+}
+
 test "a build ends while new records keep arriving below the highest id" with scenarios {
   with_registry(() => {
     _ = output_of("apply", "put\t2\t{ada}\nput\t9000000000\t{ada}\n")
