@@ -140,6 +140,23 @@ test "the scan and the merge keep to their step size if no records are added" (s
   }
 }
 
+type RecordCount = Int where 0 <= it <= 40
+
+test "each step of a build changes how it's described" (records: RecordCount, step_size: Rate) {
+  store.create("db")
+  for id in 1..=records { move(id, "Elm") }
+  create("db", Definition { name: "home", fields: [:address] })
+  for id in 1..=5 { move(records + id, "Oak") }
+  var before = ""
+  loop {
+    progress = step("db", "home", Limits { step_size, fan_in: 2 })
+    home = progress.index
+    expect home.describe() != before
+    before = home.describe()
+    if home.status is :ready(_) { break }
+  }
+}
+
 test "an index can be dropped partway, and its name can't be given to another till then" {
   start_half_scanned()
   other = Definition { name: "home", fields: [:name] }
