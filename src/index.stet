@@ -201,7 +201,11 @@ pub fn Index.describe(self) -> Text {
 
 fn Stage.describe(self) -> Text {
   match self {
-    :scanning(scan, _) => "scanning, past id {scan.passed} of {scan.last}"
+    :scanning(scan, runs) => {
+      merging =
+        runs.merging.map(((merge, _)) => ", merging its runs, {merge.written} entries written")
+      "scanning, past id {scan.passed} of {scan.last}{merging else ""}"
+    }
     :merging(merge) => "merging, {merge.written} entries written"
     :catching_up(_) => "merged"
   }

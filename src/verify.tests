@@ -52,7 +52,7 @@ test "a changed byte is found" {
 // one entry, so these many steps leave the build in each of its stages.
 table Point    | steps: Int | progress: Str {
   scanning     | 1          | "scanning, past id 1 of 5"
-  merging_runs | 3          | "scanning, past id 2 of 5"
+  merging_runs | 3          | "scanning, past id 2 of 5, merging its runs, 1 entries written"
   merging      | 15         | "merging, 2 entries written"
   catching_up  | 18         | "merged"
 }
