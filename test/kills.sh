@@ -21,14 +21,16 @@ with_duplicates() {
 
 "$PROGRAM" init
 "$PROGRAM" generate 100000 | with_duplicates > records
-"$PROGRAM" generate 110000 --changes 80000 --seed 2 | with_duplicates > changes
+"$PROGRAM" generate 110000 --changes 90000 --seed 2 | with_duplicates > changes
 "$PROGRAM" apply < records > /dev/null
 "$PROGRAM" index create born born address
 "$PROGRAM" index create who national_id --unique
 
-# Prints an index's stage, from 1 to 3, and a number that each of that stage's steps raises.
+# Prints an index's stage, from 0 to 3, and a number that each of that stage's steps raises. Stage 0
+# is the scan's first merge of its runs. Its later ones are short, and count as stage 1.
 progress() {
   "$PROGRAM" status | sed -n "s/.*index $1 on [^:]*: //p" | awk '
+    /past id 51200 .* merging its runs/ { print 0, $10; next }
     /^scanning/ { print 1, $4; next }
     /^merging/ { print 2, $2; next }
     /^merged/ { print 3, -$2; next }
@@ -106,14 +108,14 @@ finish_stage() {
   stage=$((stage + 1))
 }
 
-# Half of the updates are to fall behind the scan. It makes 256 runs and merges them, since if that
-# were left to the rounds' small steps, `status` would show no progress for a long time.
+# Half of the updates are to fall behind the scan. It makes 256 runs, and so begins to merge them.
 for name in born who; do
   "$PROGRAM" index build "$name" --step-size 200 --steps 256 > /dev/null
-  "$PROGRAM" index build "$name" --step-size 51200 --steps 1 > /dev/null
 done
 
-stage=1 writer_kills=0
+stage=0 writer_kills=0
+kill_in_stage
+finish_stage
 kill_in_stage
 finish_stage
 kill_in_stage
