@@ -71,7 +71,48 @@ spec fn goes_by(status: Status, duplicates_on_record: Tree) -> Bool {
   }
 }
 
+// The scan is where it was before this step, or where `scan_on` left it.
+spec fn has_scanned_to(before: Build, now: Scan) -> Bool {
+  before.stage is :scanning(was, _)
+    and (now == was or any scan_on(moved, _, _, _) returned _ { moved == now })
+}
+
+// The tree is the output of a merge that has ended, or that with this step's catch-up edits.
+spec fn has_put_all_in(before: Build, entries: Tree) -> Bool {
+  match before.stage {
+    :scanning(_, _) => false
+    :merging(_) => any Merge.step(merge, _, _) returned _ {
+      merge.inputs.is_empty() and merge.output == entries
+    }
+    :catching_up(_) => any Tree.apply(edited, _, _) returned _ { edited == entries }
+  }
+}
+
+// With those that this step took from the catch-up file, `total` entries have been taken.
+spec fn has_taken(before: Build, total: Int) -> Bool {
+  before.backlog.merged == total
+    or any Backlog.take_oldest(_, _, _) returned taken {
+      before.backlog.merged + taken.size == total
+    }
+}
+
 fn advance(edit turn: Turn, definition: Definition, take build: Build, limits: Limits) -> Status {
+  // Searches get the index only with nothing left to scan, to merge or to catch up.
+  claim if succeeds and result is :ready(entries) {
+    has_put_all_in(old build, entries) and has_taken(old build, (old build).backlog.added)
+  }
+
+  // Otherwise no progress is recorded that wasn't made.
+  claim if succeeds and result is :building(left) {
+    left.backlog.added == (old build).backlog.added
+      and has_taken(old build, left.backlog.merged)
+      and match left.stage {
+        :scanning(scan, _) => has_scanned_to(old build, scan)
+        :merging(_) => (old build).stage is :merging(_) or Runs.final_merge returned _
+        :catching_up(entries) => has_put_all_in(old build, entries)
+      }
+  }
+
   // What the scan takes goes into a run, and the final merge waits for the scan's end.
   claim if succeeds {
     after scan_on(_, _, _, _) returned entries { Runs.add(entries: entries) returned _ }

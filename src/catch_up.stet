@@ -56,6 +56,10 @@ pub fn Backlog.open(self, folder: Path) -> io.File { io.open("{folder}/{@file_na
 
 // Returns the oldest entries that are waiting, up to `limit` of them, and counts them as merged.
 pub fn Backlog.take_oldest(edit self, folder: Path, limit: Int) -> List<Edit> {
+  claim if succeeds {
+    @merged == old @merged + result.size and @added == old @added
+  }
+
   var reader = @open(folder).into_reader(at: @start, max_bytes: @end - @start)
   var edits = List<Edit>()
   while edits.size < limit and @waiting() > 0 { edits.push(@take_next(edit reader)) }

@@ -253,6 +253,11 @@ fn write_index(edit index: Index, edit pages: Pages, folder: Path, revisions: [R
     }
   }
 
+  // An update doesn't move a build on, or back.
+  claim if (old index).status is :building(was) {
+    index.status is :building(now) and now.stage == was.stage and now.duplicates == was.duplicates
+  }
+
   edits = index.edits_for(revisions)
   match edit index.status {
     :ready(entries) => entries.apply(edit pages, tree.net_effect(edits))
