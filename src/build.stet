@@ -45,6 +45,16 @@ pub fn drop(folder: Path, name: Str) {
 
 // Takes the build's next step, if it has one. `pacer` is from the caller's last step.
 pub fn step(folder: Path, name: Str, limits: Limits, take pacer: Pacer = Pacer()) -> Progress {
+  // A step that's reported has been committed.
+  claim if succeeds {
+    after advance(_, _, _, _) returned status {
+      result.index.status == status
+        and any Turn.commit(committed) returned _ {
+          committed.catalog.indexes.get(name) == result.index
+        }
+    }
+  }
+
   var turn = store.begin(folder)
   var index = find(turn, name)
   if index.status is :building(build) {

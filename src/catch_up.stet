@@ -33,7 +33,13 @@ pub fn Backlog.waiting(self) -> Int { @added - @merged }
 pub fn Backlog.file_name(self) -> Text { "{prefix}{@file_number}" }
 
 pub fn Backlog.append(edit self, folder: Path, edits: [Edit]) {
-  claim if succeeds and edits.size > 0 { io.File.sync returned _ }
+  claim if succeeds and edits.size > 0 { io.File.write_at returned _ }
+  claim if succeeds {
+    after io.File.write_at(written, _, _) returned _ {
+      any io.File.sync(synced) returned _ { synced.name == written.name }
+    }
+  }
+
   claim if succeeds { @added == old @added + edits.size and @merged == old @merged }
 
   if edits.is_empty() { return }

@@ -100,7 +100,10 @@ pub fn begin(folder: Path) -> Turn {
 
 pub fn Turn.commit(edit self) {
   // The state never refers to pages that a power cut could take away.
-  claim before save_state(_, _) { io.File.sync returned _ }
+  claim before save_state(_, _) {
+    any io.File.sync(synced) returned _ { synced.name == (old self).pages.file.name }
+  }
+
   claim if succeeds { save_state returned _ }
 
   @pages.file.sync()
@@ -143,6 +146,8 @@ fn pages_of(take file: io.File, state: State) -> Pages {
 }
 
 fn save_state(folder: Path, state: State) {
+  claim if succeeds { io.save(durable: true) returned _ }
+
   body = bytes.encode(state)
   io.save("{folder}/state", concat([crc.crc32c(0, body).le_bytes(), body]))
 }

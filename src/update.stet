@@ -26,6 +26,13 @@ pub fn apply(folder: Path, changes: [Change]) -> Outcome {
     any write_records(_, written) returned _ { write_indexes(revisions: written) returned _ }
   }
 
+  // Changes that are reported as saved have been committed, unless they change nothing.
+  claim if succeeds {
+    any judge(_, _, _) returned (outcome, revisions) {
+      result == outcome and (revisions.is_empty() or store.Turn.commit returned _)
+    }
+  }
+
   // What's written has the records' real old rows, and gives no ready unique index a duplicate.
   claim before write_records(turn, revisions) { are_fit_to_write(revisions, turn.catalog) }
 
