@@ -122,6 +122,13 @@ fn print_matches(folder: Path, texts: [Text], options: Search) {
   // A search never queues for a turn.
   claim never uses io.lock
 
+  // An index is searched in the snapshot, and for the conditions, that it was chosen for.
+  claim before search.by_index(view, lookup, conditions, _) {
+    any search.plan(catalog, planned_for) returned chosen {
+      identical(catalog, view.catalog) and planned_for == conditions and chosen == lookup
+    }
+  }
+
   conditions = texts.map(text => query.parse_condition(as_typed(text)))
   view = store.snapshot(folder)
   plan = if options.scan { none } else { search.plan(view.catalog, conditions) }

@@ -29,6 +29,17 @@ pub fn Space.allocate(edit self, count: Size) -> Size {
 // Frees the retired pages that none of the readers' snapshots refers to. So however long a reader
 // takes, it holds only the pages of its own snapshot.
 pub fn Space.reclaim(edit self, readers: [Size]) {
+  // Pages that a reader can see stay retired, and for that reader.
+  claim every was in old @retired {
+    every reader in readers {
+      if was.born <= reader < was.until {
+        any kept in @retired {
+          kept.extent == was.extent and kept.born <= reader < kept.until
+        }
+      }
+    }
+  }
+
   var extents = replace(edit @free, [])
   for retired in replace(edit @retired, []) {
     if retired.narrowed_to(readers) is some(held) {

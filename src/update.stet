@@ -143,6 +143,17 @@ fn Batch.new(catalog: Catalog, pages: Pages) -> Batch {
     }
   }
 
+  // No other index can refuse a change.
+  claim if succeeds {
+    every keys in result.unique_keys {
+      any _, index in catalog.indexes {
+        index.definition.is_unique
+          and index.status is :ready(entries)
+          and keys.is_for(index.definition, entries)
+      }
+    }
+  }
+
   var unique_keys = List<UniqueKeys>()
   for _, index in catalog.indexes {
     if index.definition.is_unique and index.status is :ready(entries) {
