@@ -200,8 +200,13 @@ fn expect_step_is_whole_and_lasts(count: Int) {
   take_steps("undisturbed", count + 1)
   before = home_in("db")
 
+  // One simulation can't try all of a step's faults, so there's one for crashes and one for the
+  // rest.
+  has_crashes = each(true, false)
+  left_out = sim.FaultKind.all.filter(kind => (kind is :crash) != has_crashes)
+
   // After a crash this is run again, and mustn't take a second step.
-  has_finished = simulate(() => sim.with_crashes(() => {
+  has_finished = simulate(except: left_out, () => sim.with_crashes(() => {
     now = home_in("db") catch io.Error(_) { return false }
     if now != before { return false }
     take_small_step("db") catch io.Error(_) { return false }
