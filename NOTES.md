@@ -5,6 +5,11 @@
   index can be on any fields.
 - The spec doesn't say whether a unique index that is still being built refuses a new duplicate.
   Here it doesn't: the duplicate is saved, and reported with the others before the switch.
+- The spec doesn't say whether the registry has to stay open if an index's data is damaged. Here an
+  update that meets the damage fails with code 4. `index drop` ends that for a catch-up file, but
+  fails too if a branch of the index's tree is damaged. Then the only way on is to copy the records
+  to a new registry, from `search --scan`. The alternative is to mark the index as broken and take
+  the update without it, and to have `index drop` free whatever pages nothing else uses.
 
 ## Rules that must always hold
 1. A search returns the same records as a full scan, before, during and after a build.
@@ -31,6 +36,8 @@
   to if it must. A catch-up step also takes whatever arrived since the last step. And once a scan has
   had more records than there were when the command began, each of its steps adds `--step-size` to
   the size of the rest.
+- A step's size counts records and not bytes, so with very long values it needs a smaller
+  `--step-size` to stay quick and small.
 - `init` and `index create` do nothing if the same thing is there already. `init` fails if the
   folder has a `state` but can't be opened as a registry.
 - Writers get their turns in the order that they asked, so an update waits for at most one step of
