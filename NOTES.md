@@ -1,16 +1,5 @@
 # Notes
 
-## Open questions
-- The spec doesn't say which date a search is by. A record has two, `born` and `moved_in`, and an
-  index can be on any fields.
-- The spec doesn't say whether a unique index that is still being built refuses a new duplicate.
-  Here it doesn't: the duplicate is saved, and reported with the others before the switch.
-- The spec doesn't say whether the registry has to stay open if an index's data is damaged. Here an
-  update that meets the damage fails with code 4. `index drop` ends that for a catch-up file, but
-  fails too if a branch of the index's tree is damaged. Then the only way on is to copy the records
-  to a new registry, from `search --scan`. The alternative is to mark the index as broken and take
-  the update without it, and to have `index drop` free whatever pages nothing else uses.
-
 ## Rules that must always hold
 1. A search returns the same records as a full scan, before, during and after a build.
 2. A record that I change behind the scan is never left under its old key.
@@ -23,11 +12,14 @@
 ## Other rules
 - An id is a whole number from 1 to 2^63 - 1. A value is UTF-8 of any length, with no character
   below the space. A date is YYYY-MM-DD.
+- An index can be on any fields, including either date: `born` or `moved_in`.
 - Values are compared byte for byte. An empty one counts like any other, even in a unique index.
 - `put` replaces a record that's there. Deleting a missing record succeeds, and `set` on one is refused.
 - `apply` stops at the first line that's refused, and keeps those before it. A last line with no
   newline is refused, since it may have been cut off.
 - Each change is judged alone, so two records swap a unique value by way of a third value.
+- A unique index that's still being built doesn't refuse a new duplicate. It's saved, and reported
+  with the others before the switch.
 - A search prints records in the order of their ids, and succeeds if it finds none. Only a date takes
   a range, which includes both ends. An index is used only if the search names its first field.
 - A build advances only while `index build` runs. Until it's ready or dropped, an index's catch-up
@@ -49,6 +41,8 @@
   its snapshot from being reused.
 - `verify` compares an unfinished index, with its catch-up file, to the records that its scan won't
   meet again, and checks the duplicates that it has on record. Being blocked isn't damage.
+- An update or a search that meets a damaged index fails with 4 until it's dropped. No index is
+  switched off unasked, since a unique one would then let duplicates in.
 - If a catch-up file is damaged or gone, `verify` says so. Its build can't be relied on to finish,
   and updates behind the scan may fail, until `index drop` removes the index. No record is lost.
 - The registry's files are private to the user who made them.
