@@ -633,3 +633,27 @@ test "verify isn't misled by a catch-up file that grows or is removed while it r
     check_concurrent("verify", other, reads: ["status"])
   })
 }
+
+// Makes 1,000 records and an index on them, and writes over four bytes of the file of pages.
+fn spoil_large_registry(at: Size) {
+  _ = output_of("apply", output_of("generate 1000"))
+  _ = output_of("index create home address moved_in")
+  _ = output_of("index build home")
+  pages = read_file_bytes("registry.db/pages") else panic("there's a file of pages")
+  write_file("registry.db/pages", concat([pages[..at], "XXXX", pages[at + 4..]]))
+}
+
+// These bytes are in the root of spoil_large_registry's index.
+const in_index = 167_944
+
+test "an index whose root is damaged can be dropped, and then updates go on" with scenarios {
+  scenarios.run(main, autostart: false, () => {
+    _ = output_of("init")
+    spoil_large_registry(in_index)
+    expect run_command("set 7 'address=1 New St'").exit_code == 4
+    _ = output_of("index drop home")
+    _ = output_of("set 7 'address=1 New St'")
+    expect output_of("search").lines().size == 1000
+    expect output_of("verify") == "ok\n"
+  })
+}
