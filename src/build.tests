@@ -2,7 +2,9 @@ import io
 import sim
 import system { FakeDisk }
 import ./change
+import ./pages { Block }
 import ./record { Refused }
+import ./spoiling { Owner, Point }
 import ./update
 import ./verify
 
@@ -232,4 +234,103 @@ test "whatever fails, a step that comes to a duplicate is whole, and lasts" {
   expect home_in("db")?.status is some(:building(Build { stage: :merging(merge), .. }))
     and merge.last == concat(["Elm\u{0}", record.key_of(2)])
   expect_step_is_whole_and_lasts(8)
+}
+
+// Reads all that the owner has in the snapshot.
+fn keys_of(owner: Owner, view: Snapshot) -> List<List<u8>> {
+  var keys = List<List<u8>>()
+  for each in owner.trees(view) {
+    var cursor = each.cursor(view.pages)
+    while cursor.has_entry() {
+      keys.push(copy cursor.key())
+      cursor.advance(view.pages)
+    }
+  }
+
+  keys
+}
+
+// Writes over each page that a later update could be given.
+fn overwrite_free_pages() {
+  var turn = store.begin(spoiling.folder)
+  for extent in turn.pages.space.free {
+    junk = "?".repeat((extent.end - extent.start) * spoiling.page_size)
+    turn.pages.file.write_at(extent.start * spoiling.page_size, junk)
+  }
+
+  turn.commit()
+}
+
+// The next update can have each page that isn't in a tree.
+fn expect_no_page_is_lost() {
+  used = Owner.all
+    .flat_map(owner => owner.blocks())
+    .sum(block => block.size.ceil_div(spoiling.page_size))
+
+  turn = store.begin(spoiling.folder)
+  space = turn.pages.space
+  expect used + space.free.sum(extent => extent.end - extent.start) == space.page_count
+}
+
+// Drops the indexes while the blocks are damaged. Undoing the damage afterwards shows whether a
+// page was given away that something else has, or that a running search can see.
+fn expect_harmless_drops(dropped: [Owner], damaged: [Block], is_searching: Bool) {
+  folder = spoiling.folder
+  expected = Owner.all.map(owner => keys_of(owner, store.snapshot(folder)))
+  var search = if is_searching { store.snapshot(folder) } else { none }
+  for block in damaged { spoiling.flip(block) }
+  for owner in dropped {
+    drop(folder, owner.name)
+    overwrite_free_pages()
+  }
+
+  for block in damaged { spoiling.flip(block) }
+  if search.take() is some(view) {
+    expect Owner.all.map(owner => keys_of(owner, view)) == expected
+  }
+
+  for at, owner in Owner.all {
+    expect keys_of(owner, store.snapshot(folder))
+      == if dropped.has(owner) { [] } else { expected[at] }
+  }
+
+  verify.check(folder)
+  spoiling.save("delete\t2")
+  expect_no_page_is_lost()
+  create(folder, spoiling.home)
+  spoiling.finish_build("home")
+  verify.check(folder)
+}
+
+test "an index can be dropped whichever of its pages is damaged, beside any damaged root" {
+  set_time_limit(120s)
+  spoiling.make_registry(each(Point.all))
+  var damaged: List<Block> = [each(Owner.home.blocks())]
+  if each(true, false) { damaged.push(Owner.records.blocks()[0]) }
+  if each(true, false) { damaged.push(Owner.who.blocks()[0]) }
+  expect_harmless_drops([:home], damaged, is_searching: each(true, false))
+}
+
+test "whatever pages are damaged, indexes can be dropped in any order, and harm nothing else" (
+  point: Point,
+  places: List<(Owner, u8)>,
+  is_searching: Bool,
+) {
+  set_time_limit(120s)
+  spoiling.make_registry(point)
+  var damaged = List<Block>()
+  for (owner, at) in places {
+    blocks = owner.blocks()
+    damaged.push_unique(blocks[Int(at) % blocks.size])
+  }
+
+  orders: List<List<Owner>> = [[:home], [:who], [:home, :who], [:who, :home]]
+  expect_harmless_drops(each(orders), damaged, is_searching)
+}
+
+test "the last drop of a damaged index frees the pages of both" {
+  spoiling.make_registry(each(Point.all))
+  for owner in [Owner.home, :who] { spoiling.flip(owner.blocks()[0]) }
+  for name in each(["home", "who"], ["who", "home"]) { drop(spoiling.folder, name) }
+  expect_no_page_is_lost()
 }
