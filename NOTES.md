@@ -8,6 +8,7 @@
 4. A duplicate that I have since corrected doesn't block a unique index.
 5. A kill or a power cut loses no update that was reported as saved, and no finished step of a build.
 6. The registry stays open: an update doesn't wait for a build to end, and a search waits for nobody.
+7. I can always drop a damaged index, and doing so loses no record and harms no other index.
 
 ## Other rules
 - An id is a whole number from 1 to 2^63 - 1. A value is UTF-8 of any length, with no character
@@ -45,4 +46,8 @@
   switched off unasked, since a unique one would then let duplicates in.
 - If a catch-up file is damaged or gone, `verify` says so. Its build can't be relied on to finish,
   and updates behind the scan may fail, until `index drop` removes the index. No record is lost.
+- If an index is dropped with a damaged branch, its pages are found by reading the branches of all
+  other trees. While one of those is damaged too, they aren't reused, and each commit tries again.
+  `verify` doesn't count them as damage.
+- A damaged state, or a file of pages that's cut short, stops `index drop` like any other writer.
 - The registry's files are private to the user who made them.

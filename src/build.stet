@@ -35,9 +35,13 @@ pub fn create(folder: Path, definition: Definition) {
   turn.commit()
 }
 
+// Removes the index, even if it can't be read. The commit then finds its pages by elimination.
 pub fn drop(folder: Path, name: Str) {
   var turn = store.begin(folder)
-  for tree in find(turn, name).trees() { tree.retire(edit turn.pages) }
+  for tree in find(turn, name).trees() {
+    tree.retire(edit turn.pages) catch _ { turn.pages.space.may_have_strays = true }
+  }
+
   turn.catalog.indexes.retain((other, _) => other != name)
   turn.commit()
   remove_unused_files(turn)

@@ -334,3 +334,12 @@ test "the last drop of a damaged index frees the pages of both" {
   for name in each(["home", "who"], ["who", "home"]) { drop(spoiling.folder, name) }
   expect_no_page_is_lost()
 }
+
+test "dropping a sound index frees its pages without reading any other tree" {
+  spoiling.make_registry(each(Point.all))
+  roots = [Owner.records, :who].map(owner => owner.blocks()[0])
+  for root in roots { spoiling.flip(root) }
+  drop(spoiling.folder, "home")
+  for root in roots { spoiling.flip(root) }
+  expect_no_page_is_lost()
+}

@@ -6,10 +6,13 @@ pub data Extent { start: Size, end: Size } where start < end
 // Pages that only the snapshots of the generations from `born`, and before `until`, refer to.
 pub data Retired { extent: Extent, born: Size, until: Size }
 
+// A stray is a page that's in no tree, and is neither free nor retired. Dropping an index leaves
+// some if its branches can't be read.
 pub data Space {
   page_count: Size = 0,
   free: List<Extent> = [],  // the lowest last, so that the start of the file is filled first
   retired: List<Retired> = [],
+  may_have_strays: Bool = false,
 }
 
 // Returns the first of `count` consecutive pages.
@@ -80,6 +83,30 @@ fn Retired.narrowed_to(self, readers: [Size]) -> Retired? {
   }
 
   held
+}
+
+// Retires the strays, given the pages of every tree. Nothing says how old a stray is, so it's kept
+// for any reader from before `until`.
+pub fn Space.retire_strays(edit self, in_trees: [Extent], until: Size) {
+  taken = in_trees + @free + @retired.map(retired => retired.extent)
+  for extent in gaps_between(taken, @page_count) {
+    @retired.push(Retired { extent, born: 0, until })
+  }
+
+  @may_have_strays = false
+}
+
+// Returns the pages below `page_count` that are in none of the extents.
+fn gaps_between(take extents: List<Extent>, page_count: Size) -> List<Extent> {
+  extents.sort_by_int(extent => extent.start)
+  var gaps = List<Extent>(), next: Size = 0
+  for extent in extents {
+    if next < extent.start { gaps.push(Extent { start: next, end: extent.start }) }
+    next = max(next, extent.end)
+  }
+
+  if next < page_count { gaps.push(Extent { start: next, end: page_count }) }
+  gaps
 }
 
 // Joins the neighbors that the same snapshots refer to, since each commit saves the whole list.

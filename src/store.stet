@@ -12,7 +12,7 @@ import ./catch_up { Backlog }
 import ./index { Index }
 import ./pages { Damaged, PageSize, Pages }
 import ./record { Id, Row, refused }
-import ./space { Space }
+import ./space { Extent, Space }
 import ./tree { Contents, Cursor, Tree }
 import ./turns
 
@@ -29,6 +29,12 @@ pub fn Catalog.backlogs(self) -> List<Backlog> {
   } else {
     none
   })
+}
+
+fn Catalog.trees(self) -> List<Tree> {
+  var trees: List<Tree> = [@records]
+  for _, each in @indexes { trees += each.trees() }
+  trees
 }
 
 data State { generation: Size, page_size: PageSize, space: Space, catalog: Catalog }
@@ -106,6 +112,7 @@ pub fn Turn.commit(edit self) {
 
   claim if succeeds { save_state returned _ }
 
+  if @pages.space.may_have_strays { retire_strays(edit @pages, @catalog) }
   @pages.file.sync()
   @pages.space.join_retired()
   save_state(@folder, State {
@@ -116,6 +123,18 @@ pub fn Turn.commit(edit self) {
   })
 
   @pages.next_generation += 1
+}
+
+// If any branch can't be read, a stray can't be told from the pages below that branch. So they're
+// all left for a later commit, and this one goes on.
+fn retire_strays(edit pages: Pages, catalog: Catalog) {
+  var in_trees = List<Extent>()
+  for each in catalog.trees() {
+    blocks = each.blocks(pages) catch _ { return }
+    in_trees += blocks.map(block => pages.extent_of(block))
+  }
+
+  pages.space.retire_strays(in_trees, pages.next_generation)
 }
 
 // Opens a file to write, and cuts off what an unfinished commit left after its first `size` bytes.

@@ -47,15 +47,17 @@ fn check_snapshot(view: Snapshot, files: CatchUpFiles) {
   }
 }
 
-// Each page has to be in the file, and be in one tree, or be free, or be retired.
+// Each page has to be in the file, and be in one tree, or be free, or be retired. It may be none
+// of those only while a dropped index's pages have yet to be found.
 fn check_pages(view: Snapshot) {
   if view.pages.file.size() < view.pages.space.page_count * view.pages.page_size {
     fail Damaged { what: "the file of pages is cut short" }
   }
 
-  var trees: List<Tree> = [view.catalog.records], extents = copy view.pages.space.free
+  space = view.pages.space
+  var trees: List<Tree> = [view.catalog.records], extents = copy space.free
   for _, index in view.catalog.indexes { trees += index.trees() }
-  for retired in view.pages.space.retired { extents.push(retired.extent) }
+  for retired in space.retired { extents.push(retired.extent) }
   for tree in trees {
     extents += tree.blocks(view.pages).map(block => view.pages.extent_of(block))
   }
@@ -64,11 +66,11 @@ fn check_pages(view: Snapshot) {
   var next = 0
   for extent in extents {
     if extent.start < next { fail Damaged { what: "page {extent.start} is used twice" } }
-    if extent.start > next { break }
+    if extent.start > next and not space.may_have_strays { break }
     next = extent.end
   }
 
-  if next != view.pages.space.page_count {
+  if next > space.page_count or (next < space.page_count and not space.may_have_strays) {
     fail Damaged { what: "page {next} isn't accounted for" }
   }
 }
