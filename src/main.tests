@@ -657,3 +657,46 @@ test "an index whose root is damaged can be dropped, and then updates go on" wit
     expect output_of("verify") == "ok\n"
   })
 }
+
+// Damages the last page that was written, which is the branch above a build's first run.
+fn start_with_damaged_branch() {
+  street = "Elm St".repeat(300)
+  _ = output_of("apply", output_of("generate 4").replace(" St", street))
+  _ = output_of("index create home address")
+  _ = output_of("index build home --steps 1")
+  pages = read_file_bytes("registry.db/pages") else panic("there's a file of pages")
+  at = pages.size - 4096
+  write_file("registry.db/pages", concat([pages[..at], "XXXX", pages[at + 4..]]))
+  expect run_command("verify").exit_code == 4
+}
+
+test "whatever fails, a damaged index is still there or wholly gone" with scenarios {
+  with_registry(() => {
+    start_with_damaged_branch()
+    check_all_or_nothing("index drop home", reads: ["search", "status", "verify"])
+  })
+}
+
+test "a search that's running isn't disturbed by the drop of a damaged index" with scenarios {
+  with_registry(() => {
+    start_with_damaged_branch()
+    expected = output_of("search")
+    found = interrupt("search", () => {
+      _ = output_of("index drop home")
+      for seed in 2..=3 {
+        _ = output_of("apply", output_of("generate 4 --seed {seed}"))
+      }
+    })
+
+    expect found.exit_code == 0 and [expected, output_of("search")].has(found.stdout)
+  })
+}
+
+test "the drop of a damaged index and another writer act as if one ran after the other"
+    with scenarios {
+  with_registry(() => {
+    start_with_damaged_branch()
+    other = each(Concurrent.move, :create, :drop)
+    check_concurrent("index drop home", other.arguments, reads: ["search", "status", "verify"])
+  })
+}
