@@ -49,5 +49,7 @@
 - If an index is dropped with a damaged branch, its pages are found by reading the branches of all
   other trees. While one of those is damaged too, they aren't reused, and each commit tries again.
   `verify` doesn't count them as damage.
+- A drop that's killed after its commit may leave the catch-up file, which nothing reads. Running it
+  again removes that, and says that there's no such index.
 - A damaged state, or a file of pages that's cut short, stops `index drop` like any other writer.
 - The registry's files are private to the user who made them.

@@ -38,6 +38,9 @@ pub fn create(folder: Path, definition: Definition) {
 // Removes the index, even if it can't be read. The commit then finds its pages by elimination.
 pub fn drop(folder: Path, name: Str) {
   var turn = store.begin(folder)
+
+  // An earlier drop may have been killed between its commit and removing the catch-up file.
+  if not turn.catalog.indexes.has(name) { remove_unused_files(turn) }
   for tree in find(turn, name).trees() {
     tree.retire(edit turn.pages) catch _ { turn.pages.space.may_have_strays = true }
   }
