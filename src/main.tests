@@ -700,3 +700,49 @@ test "the drop of a damaged index and another writer act as if one ran after the
     check_concurrent("index drop home", other.arguments, reads: ["search", "status", "verify"])
   })
 }
+
+fn registry_damage(detail: Str) -> CommandResult {
+  CommandResult { exit_code: 4, stderr: "registry: the registry is damaged: {detail}\n" }
+}
+
+fn index_damage(name: Str, detail: Str) -> CommandResult {
+  CommandResult {
+    exit_code: 4,
+    stderr: "registry: index {name} is damaged: {detail}. Run index drop {name}, which loses no record\n",
+  }
+}
+
+test "a damaged index is named, and damaged records aren't blamed on it" with scenarios {
+  scenarios.run(main, autostart: false, () => {
+    _ = output_of("init")
+    (at, expected) = each(
+      (in_index, index_damage("home", "page 41 has the wrong checksum")),
+      (77_832, registry_damage("page 19 has the wrong checksum")),
+    )
+
+    spoil_large_registry(at)
+    expect run_command("set 7 'address=1 New St'") == expected
+    expect run_command("verify") == expected
+  })
+}
+
+test "a spoiled catch-up file is blamed on its index" with scenarios {
+  scenarios.run(main, autostart: false, () => {
+    rows = [
+      "1\tAda Berg\tN1\t1980-01-02\t1 Elm St\t2010-05-01\n",
+      "2\tBo Dahl\tN2\t1975-03-04\t2 Oak St\t2012-06-01\n",
+      "3\tCy Ek\tN3\t1990-07-08\t1 Elm St\t2015-01-01\n",
+    ]
+
+    expect output_of("init") == "" and output_of("index create home address moved_in") == ""
+    expect output_of("apply", rows.map(row => "put\t{row}").join("")) == "saved 3\n"
+    write_file("registry.db/catch-up-1", "spoiled\n")
+    expect run_command("set 2 'address=1 Elm St'")
+      == index_damage("home", "registry.db/catch-up-1 is cut short")
+    expect run_command("index build home")
+      == index_damage("home", "catch-up-1 has a bad entry at byte 0")
+    expect run_command("verify") == index_damage("home", "catch-up-1 is cut short")
+    expect output_of("index drop home") == ""
+    expect output_of("search 'address=1 Elm St'") == rows[0] + rows[2]
+  })
+}
