@@ -1,11 +1,14 @@
 // These tests run the real main on a simulated machine.
+import io
 import sim
+import system { FakeDisk }
 import tasks
 import server/scenarios {
   CommandResult, becomes_true, check_all_or_nothing, check_concurrent, power_loss, run_command,
   read_file, read_file_bytes, remove_file, set_disk_fault, start_command, wait, write_file,
 }
 import ./change
+import ./spoiling { Owner, Point }
 
 const ada = "Ada\tN1\t1990-12-31\t1 Elm St\t2020-02-29"
 
@@ -744,5 +747,143 @@ test "a spoiled catch-up file is blamed on its index" with scenarios {
     expect run_command("verify") == index_damage("home", "catch-up-1 is cut short")
     expect output_of("index drop home") == ""
     expect output_of("search 'address=1 Elm St'") == rows[0] + rows[2]
+  })
+}
+
+type Files = List<(Text, List<u8>)>
+
+// The files of the registry that a test has made on its own disk.
+fn registry_files() -> Files {
+  io.list_names(spoiling.folder).map(name => (copy name, io.read("{spoiling.folder}/{name}")))
+}
+
+fn with_files(files: Files, scene: fn()) {
+  scenarios.run(main, autostart: false, () => {
+    for (name, contents) in files { write_file("registry.db/{name}", contents) }
+    scene()
+  })
+}
+
+// Between them, these read each kind of tree and the catch-up file, wherever the program does.
+const damage_finders: List<Text> = [
+  "get 5",
+  "search",
+  "search national_id=N1",
+  "search national_id=N9",
+  "search 'address=Oak Street, Upper Wensleydale'",
+  "index create people name",
+  "set 1 name=Bo",
+  "index build home --step-size 2 --steps 1",
+  "put 10 Cy N10 2000-01-01 Pine 2000-01-01",
+  "index build home --step-size 1",
+  "set 1 address=Ash national_id=N0",
+  "delete 9",
+  "index build home",
+]
+
+fn report_for(owner: Owner, page: Int) -> CommandResult {
+  detail = "page {page} has the wrong checksum"
+  if owner is :records { registry_damage(detail) } else { index_damage(owner.name, detail) }
+}
+
+test "whichever page is damaged, each command that meets it says whose it is" with scenarios {
+  set_time_limit(120s)
+  (files, report) = with Fs, Disk, FileInfo, FileControl = FakeDisk.new() {
+    spoiling.make_registry(each(Point.all))
+    owner = each(Owner.all)
+    block = each(owner.blocks())
+    spoiling.flip(block)
+    (registry_files(), report_for(owner, block.page))
+  }
+
+  with_files(files, () => {
+    expect run_command("verify") == report
+    for command in damage_finders {
+      result = run_command(command)
+      if result.exit_code is not 0 | 3 {
+        expect (result.exit_code, result.stderr) == (4, report.stderr)
+      }
+    }
+  })
+}
+
+// It's named after the commit that created make_registry's index home.
+const home_catch_up: Path = "registry.db/catch-up-7"
+
+test "verify reports the records, whatever index is damaged too" with scenarios {
+  set_time_limit(120s)
+  (files, report) = with Fs, Disk, FileInfo, FileControl = FakeDisk.new() {
+    spoiling.make_registry(:merging)
+    block = each(Owner.records.blocks())
+    match each("root", "leaf", "catch-up") {
+      "root" => spoiling.flip(Owner.home.blocks()[0])
+      "leaf" => spoiling.flip(Owner.who.blocks().last() else panic("it has entries"))
+      else => io.rename(home_catch_up, "elsewhere")
+    }
+
+    spoiling.flip(block)
+    (registry_files(), report_for(:records, block.page))
+  }
+
+  with_files(files, () => expect run_command("verify") == report)
+}
+
+test "whatever has happened to a catch-up file, each command that meets it blames its index"
+    with scenarios {
+  set_time_limit(120s)
+  files = with Fs, Disk, FileInfo, FileControl = FakeDisk.new() {
+    spoiling.make_registry(each(Point.scanning, :merging, :catching_up))
+    file = io.open_to_write(home_catch_up, create: false)
+    match each("changed", "cut", "removed") {
+      "changed" => file.write_at(file.size() - each(1, 20, 50, 55), "XXXX")
+      "cut" => file.resize(each(0, 5, file.size() - 1))
+      else => io.remove(home_catch_up)
+    }
+
+    registry_files()
+  }
+
+  with_files(files, () => {
+    for command in ["verify", "index build home", "delete 9"] {
+      result = run_command(command)
+      if command == "delete 9" and result.exit_code == 0 { continue }  // It only adds to the file.
+      detail = result.stderr.cut_text("damaged: ").1?.cut_text(". Run").0 else ""
+      expect detail.contains("catch-up-7 ") and result == index_damage("home", detail)
+    }
+
+    _ = output_of("index drop home")
+    expect output_of("verify") == "ok\n"
+  })
+}
+
+test "wherever the file of pages is cut short, no index is blamed" with scenarios {
+  set_time_limit(120s)
+  files = with Fs, Disk, FileInfo, FileControl = FakeDisk.new() {
+    spoiling.make_registry(:ready)
+    file = io.open_to_write("{spoiling.folder}/pages")
+    file.resize(each(0..file.size() / spoiling.page_size) * spoiling.page_size + 1)
+    registry_files()
+  }
+
+  with_files(
+    files,
+    () => for command in damage_finders + ["verify", "index drop home"] {
+      result = run_command(command)
+      if result.exit_code != 0 {
+        expect result.exit_code == 4
+          and result.stderr.starts_with("registry: the registry is damaged: ")
+        expect result.stderr.contains("is cut short") or result.stderr.contains("ends before")
+      }
+    },
+  )
+}
+
+test "whatever fails, a sound index isn't blamed" with scenarios {
+  set_time_limit(120s)
+  with_registry(() => {
+    start_build(each(1, 5, 6))
+    command =
+      each("set 1 address=Oak", "index build home --steps 1", "search address=Oak", "verify")
+    expect not simulate(() => run_command(command)).stderr.contains("damaged")
   })
 }
