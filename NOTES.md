@@ -9,6 +9,7 @@
 5. A kill or a power cut loses no update that was reported as saved, and no finished step of a build.
 6. The registry stays open: an update doesn't wait for a build to end, and a search waits for nobody.
 7. I can always drop a damaged index, and doing so loses no record and harms no other index.
+8. I'm told to drop an index only when that index is damaged.
 
 ## Other rules
 - An id is a whole number from 1 to 2^63 - 1. A value is UTF-8 of any length, with no character
@@ -44,8 +45,11 @@
   meet again, and checks the duplicates that it has on record. Being blocked isn't damage.
 - An update or a search that meets a damaged index fails with 4 until it's dropped. No index is
   switched off unasked, since a unique one would then let duplicates in.
-- If a catch-up file is damaged or gone, `verify` says so. Its build can't be relied on to finish,
-  and updates behind the scan may fail, until `index drop` removes the index. No record is lost.
+- An index is damaged if its pages or its catch-up file are, if that file is gone, or if it disagrees
+  with sound records. A command that meets this names the index, the detail and `index drop NAME`.
+  One that doesn't read the bad bytes succeeds.
+- `verify` checks the records first, so if it names an index, the records are sound. Another command
+  reports whichever damage it meets first.
 - If an index is dropped with a damaged branch, its pages are found by reading the branches of all
   other trees. While one of those is damaged too, they aren't reused, and each commit tries again.
   `verify` doesn't count them as damage.

@@ -1,6 +1,7 @@
 // Builds an index, a step to a turn. Each step is one commit, so updates come in between, and
 // whoever takes the next step finds all that it needs in the store.
 import ./catch_up { Backlog }
+import ./damage { Spoiled }
 import ./duplicates
 import ./index { Build, Definition, Index, Scan, Stage, Status }
 import ./layout { are_by_id, are_entries_of, entry_for, id_of }
@@ -25,7 +26,11 @@ pub fn create(folder: Path, definition: Definition) {
     fail refused("there's a different index named {definition.name}")
   }
 
-  last = turn.catalog.records.last_key(turn.pages).map(key => Int(record.id_in(key))) else 0
+  last_key = turn.catalog.records.last_key(turn.pages) catch Spoiled(spoiled) {
+    fail spoiled.in_records()
+  }
+
+  last = last_key.map(key => Int(record.id_in(key))) else 0
   build = Build {
     stage: :scanning(Scan { last }, Runs {}),
     backlog: Backlog.create(folder, turn.pages.next_generation),
@@ -66,7 +71,11 @@ pub fn step(folder: Path, name: Str, limits: Limits, take pacer: Pacer = Pacer()
   var index = find(turn, name)
   if index.status is :building(build) {
     step_size = pacer.next_size(build, turn.catalog.record_count, limits.step_size)
-    index.status = advance(edit turn, index.definition, build, Limits { ..limits, step_size })
+    paced = Limits { ..limits, step_size }
+    index.status = advance(edit turn, index.definition, build, paced) catch Spoiled(spoiled) {
+      fail spoiled.in_index(name)
+    }
+
     turn.catalog.indexes[name] = index
     turn.commit()
   }
@@ -169,7 +178,10 @@ fn advance(edit turn: Turn, definition: Definition, take build: Build, limits: L
       runs.merge_step(edit turn.pages, limits.step_size, limits.fan_in)
     }
     :scanning(scan, runs) => {
-      entries = scan_on(edit scan, turn, definition, limits.step_size)
+      entries = scan_on(edit scan, turn, definition, limits.step_size) catch Spoiled(spoiled) {
+        fail spoiled.in_records()
+      }
+
       runs.add(edit turn.pages, entries, limits.fan_in)
       if scan.passed == scan.last { build.stage = :merging(runs.final_merge()) }
     }

@@ -4,7 +4,7 @@
 // committed together with the updates that they come from, and are merged exactly once.
 import crc
 import io
-import ./pages { Damaged }
+import ./damage { Damaged, Spoiled }
 import ./store
 import ./tree { Edit }
 
@@ -51,14 +51,24 @@ pub fn Backlog.append(edit self, folder: Path, edits: [Edit]) {
     frames.extend(body)
   }
 
-  file = store.open_committed("{folder}/{@file_name()}", @end)
+  file = store.open_committed("{folder}/{@file_name()}", @end) catch failure {
+    match failure {
+      Damaged(cut_short) => fail Spoiled { what: cut_short.what }
+      io.Error(error) => if error.reason is :missing { fail @missing() } else { fail error }
+    }
+  }
+
   file.write_at(@end, frames)
   file.sync()
   @end += frames.size
   @added += edits.size
 }
 
-pub fn Backlog.open(self, folder: Path) -> io.File { io.open("{folder}/{@file_name()}") }
+pub fn Backlog.open(self, folder: Path) -> io.File {
+  io.open("{folder}/{@file_name()}") catch io.Error { reason: :missing, .. } { fail @missing() }
+}
+
+pub fn Backlog.missing(self) -> Spoiled { Spoiled { what: "{@file_name()} is missing" } }
 
 // Returns the oldest entries that are waiting, up to `limit` of them, and counts them as merged.
 pub fn Backlog.take_oldest(edit self, folder: Path, limit: Int) -> List<Edit> {
@@ -74,17 +84,17 @@ pub fn Backlog.take_oldest(edit self, folder: Path, limit: Int) -> List<Edit> {
 
 // Passes on every entry that's waiting, and fails unless the file has exactly those.
 pub fn Backlog.for_each_waiting(self, file: io.File, visit: fn(Edit)) {
-  if file.size() < @end { fail Damaged { what: "{@file_name()} is cut short" } }
+  if file.size() < @end { fail Spoiled { what: "{@file_name()} is cut short" } }
   var rest = copy self, reader = file.reader(at: @start, max_bytes: @end - @start)
   while rest.waiting() > 0 { visit(rest.take_next(edit reader)) }
   if rest.start != @end {
-    fail Damaged { what: "{@file_name()} has entries that aren't counted" }
+    fail Spoiled { what: "{@file_name()} has entries that aren't counted" }
   }
 }
 
 fn Backlog.take_next(edit self, edit reader: io.Reader) -> Edit {
   body = read_frame(edit reader)
-    else fail Damaged { what: "{@file_name()} has a bad entry at byte {@start}" }
+    else fail Spoiled { what: "{@file_name()} has a bad entry at byte {@start}" }
 
   @start += header_size + body.size
   @merged += 1

@@ -24,7 +24,7 @@ test "an entry that was changed or cut off is reported" {
   backlog.append(".", [added("a")])
   (file, at) = (io.open_to_write("catch-up-7"), each(0..backlog.end))
   if each(true, false) { file.write_at(at, "?") } else { file.resize(at) }
-  expect backlog.take_oldest(".", 1) fails Damaged { .. }
+  expect backlog.take_oldest(".", 1) fails Spoiled { .. }
 }
 
 test "only the files of builds that have ended are removed" {
@@ -42,7 +42,7 @@ test "checking the file passes on what's waiting, and finds a count that's wrong
   expect seen == [removed("a"), added("b")]
 
   backlog.added += each(-1, 1)
-  expect backlog.for_each_waiting(backlog.open("."), _ => {}) fails Damaged { .. }
+  expect backlog.for_each_waiting(backlog.open("."), _ => {}) fails Spoiled { .. }
 }
 
 // The next update would add to it, and fail.
@@ -51,5 +51,5 @@ test "a file that's cut short is found even if nothing in it is waiting" {
   backlog.append(".", [added("a")])
   _ = backlog.take_oldest(".", 1)
   io.save("catch-up-7", [])
-  expect backlog.for_each_waiting(backlog.open("."), _ => {}) fails Damaged { .. }
+  expect backlog.for_each_waiting(backlog.open("."), _ => {}) fails Spoiled { .. }
 }

@@ -5,12 +5,12 @@ import system
 import tasks
 import ./build
 import ./change { Change }
+import ./damage { Damaged, IndexDamaged, Spoiled }
 import ./duplicates
 import ./feed
 import ./index { Build, Definition, Index }
 import ./made_up
 import ./pacer { Pacer }
-import ./pages { Damaged }
 import ./query
 import ./record { Id, Refused, refused }
 import ./search
@@ -82,7 +82,7 @@ fn run(folder: Path, command: Command) {
     :set(id, assignments) => change_one(folder, id, "set", assignments)
     :delete(id) => change_one(folder, id, "delete", [])
     :apply(options) => feed.apply_input(folder, options.batch)
-    :get(id) => print_record(folder, id)
+    :get(id) => print_record(folder, id) catch Spoiled(spoiled) { fail spoiled.in_records() }
     :search(conditions, options) => print_matches(folder, conditions, options)
     :index(:create(name, field_names, options)) => {
       fields = field_names.map(each => record.parse_field(each))
@@ -152,7 +152,11 @@ fn build_index(folder: Path, name: Str, pace: Pace) {
     progress = build.step(folder, name, limits, pacer)
     steps += 1
     if progress.blocked_at is some(view) {
-      fail Blocked { conflicts: print_conflicts(view, progress.index) }
+      conflicts = print_conflicts(view, progress.index) catch Spoiled(spoiled) {
+        fail spoiled.in_index(name)
+      }
+
+      fail Blocked { conflicts }
     }
 
     if progress.index.status is :ready(_) or pace.steps == steps {
@@ -170,7 +174,11 @@ fn print_conflicts(view: store.Snapshot, index: Index) -> Size {
     panic("only an index that has caught up is blocked")
   }
 
-  var records = view.catalog.records.cursor(view.pages), count = 0
+  var records = view.catalog.records.cursor(view.pages) catch Spoiled(spoiled) {
+    fail spoiled.in_records()
+  }
+
+  var count = 0
   io.with_stdout(add => duplicates.for_each(keys, view.pages, entries, (key, ids) => {
     add("{ids.size} records have {index.definition.describe_key(key)}\n")
     for id in ids { add(record.line(id, view.indexed_row(edit records, id))) }
@@ -214,6 +222,9 @@ fn main() -> u8 {
       }
       io.Error(error) => report(4, "{error}")
       Damaged(damage) => report(4, "the registry is damaged: {damage.what}")
+      IndexDamaged(IndexDamaged { name, what }) => {
+        report(4, "index {name} is damaged: {what}. Run index drop {name}, which loses no record")
+      }
     }
   }
 

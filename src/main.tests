@@ -616,11 +616,7 @@ test "verify finds a catch-up file that's changed, cut short or gone, and drop c
       }
     }
 
-    expect run_command("verify") == CommandResult {
-      exit_code: 4,
-      stderr: "registry: the registry is damaged: catch-up-3 {problem}\n",
-    }
-
+    expect run_command("verify") == index_damage("home", "catch-up-3 {problem}")
     _ = output_of("index drop home")
     expect output_of("verify") == "ok\n"
     expect output_of("search address=Oak").starts_with("1\t")

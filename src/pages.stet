@@ -1,10 +1,8 @@
 // The file of pages that holds every tree. A block takes one page, or several if it's large.
 import crc
 import io
+import ./damage { Damaged, Spoiled }
 import ./space { Extent, Retired, Space }
-
-// What's on the disk isn't what this program wrote.
-pub data Damaged { what: Text }
 
 // Where a block is. The checksum is kept with the reference and not with the block, so it also
 // catches a write that was lost and left an older block in its place. `born` is the generation
@@ -25,7 +23,7 @@ pub fn Pages.read(self, block: Block) -> List<u8> {
     else fail Damaged { what: "the file of pages ends before page {block.page}" }
 
   if crc.crc32c(0, bytes) != block.checksum {
-    fail Damaged { what: "page {block.page} has the wrong checksum" }
+    fail Spoiled { what: "page {block.page} has the wrong checksum" }
   }
 
   bytes

@@ -18,6 +18,11 @@ test "blocks of any size read back" {
 test "a block that was changed or cut off is reported" {
   var pages = small_pages()
   block = pages.write(copy "hello".bytes)
-  if each(true, false) { pages.file.write_at(4, "O") } else { pages.file.resize(4) }
-  expect pages.read(block) fails Damaged { .. }
+  if each(true, false) {
+    pages.file.write_at(4, "O")
+    expect pages.read(block) fails Spoiled { .. }
+  } else {
+    pages.file.resize(4)
+    expect pages.read(block) fails Damaged { .. }
+  }
 }

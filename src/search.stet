@@ -1,4 +1,5 @@
 // Finds the records that meet some conditions, and passes them on in the order of their ids.
+import ./damage { Spoiled }
 import ./layout { are_by_id, entry_for, id_of }
 import ./pages { Pages }
 import ./query { Condition, Range, meets_all }
@@ -94,11 +95,16 @@ pub fn by_index<E>(
     }
   }
 
-  var ids = ids_in_range(view.pages, lookup)
+  var ids = ids_in_range(view.pages, lookup) catch Spoiled(spoiled) {
+    fail spoiled.in_index(lookup.index_name)
+  }
 
   // In this order, each page of records is read at most once.
   ids.sort_by_int(id => id)
-  var records = view.catalog.records.cursor(view.pages)
+  var records = view.catalog.records.cursor(view.pages) catch Spoiled(spoiled) {
+    fail spoiled.in_records()
+  }
+
   for at, id in ids {
     invariant every stored: Contents {
       if view.catalog.records.holds(stored) and are_by_id(stored) {
@@ -110,7 +116,10 @@ pub fn by_index<E>(
       }
     }
 
-    row = view.indexed_row(edit records, id)
+    row = view.indexed_row(edit records, id) catch Spoiled(spoiled) {
+      fail spoiled.in_index(lookup.index_name)
+    }
+
     if query.matches(conditions, row) { pass_on(id, row, found) }
   }
 }
@@ -156,7 +165,10 @@ pub fn full_scan<E>(view: Snapshot, conditions: [Condition], found: fn(Id, [u8])
     }
   }
 
-  var records = view.catalog.records.cursor(view.pages)
+  var records = view.catalog.records.cursor(view.pages) catch Spoiled(spoiled) {
+    fail spoiled.in_records()
+  }
+
   while records.has_entry() {
     invariant every stored: Contents {
       if view.catalog.records.holds(stored) {
@@ -172,6 +184,6 @@ pub fn full_scan<E>(view: Snapshot, conditions: [Condition], found: fn(Id, [u8])
       pass_on(record.id_in(records.key()), records.value(), found)
     }
 
-    records.advance(view.pages)
+    records.advance(view.pages) catch Spoiled(spoiled) { fail spoiled.in_records() }
   }
 }

@@ -9,8 +9,9 @@ import io
 import system { Disk }
 import ./byte_locks
 import ./catch_up { Backlog }
+import ./damage { Damaged, Spoiled }
 import ./index { Index }
-import ./pages { Damaged, PageSize, Pages }
+import ./pages { PageSize, Pages }
 import ./record { Id, Row, refused }
 import ./space { Extent, Space }
 import ./tree { Contents, Cursor, Tree }
@@ -76,15 +77,19 @@ pub fn snapshot(folder: Path) -> Snapshot {
   Snapshot { catalog: state.catalog, pages: pages_of(file, state) }
 }
 
-// Returns the row of a record that an index has an entry for.
+// Returns the row of a record that an index has an entry for. Only that index can be `Spoiled`.
 pub fn Snapshot.indexed_row(self, edit records: Cursor, id: Id) -> Row {
   claim records.tree == old records.tree
   claim every stored: Contents {
     if succeeds and records.tree.holds(stored) { stored.get(record.key_of(id)) == result }
   }
 
-  if not records.find(@pages, record.key_of(id)) {
-    fail Damaged { what: "an index has record {id}, which doesn't exist" }
+  exists = records.find(@pages, record.key_of(id)) catch Spoiled(spoiled) {
+    fail spoiled.in_records()
+  }
+
+  if not exists {
+    fail Spoiled { what: "it has record {id}, which doesn't exist" }
   }
 
   copy records.value()

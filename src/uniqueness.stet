@@ -2,6 +2,7 @@
 //
 // In the claims, `stored` is the records' tree, and `revised` is what the batch has done so far.
 import ./change { Revision }
+import ./damage { Spoiled }
 import ./duplicates
 import ./index { Definition }
 import ./layout { have_keys, id_of, is_key, key_for, key_of_entry }
@@ -106,7 +107,8 @@ pub spec fn UniqueKeys.is_fresh(self) -> Bool { @changed.is_empty() }
 pub fn UniqueKeys.new(take definition: Definition, entries: Tree, pages: Pages) -> UniqueKeys {
   claim if succeeds { result.is_for(old definition, entries) and result.is_fresh() }
 
-  UniqueKeys { definition, entries: entries.cursor(pages) }
+  cursor = entries.cursor(pages) catch Spoiled(spoiled) { fail spoiled.in_index(definition.name) }
+  UniqueKeys { definition, entries: cursor }
 }
 
 // Gives the record its new key in each index, or in none if one of those keys is taken.
@@ -191,7 +193,9 @@ fn UniqueKeys.expect_free(edit self, pages: Pages, id: Id, row: [u8]) {
 
 fn UniqueKeys.holder(edit self, pages: Pages, key: [u8]) -> Id? {
   if @changed.get(key) is some(holder) { return holder }
-  stored_holder(edit @entries, pages, key)
+  stored_holder(edit @entries, pages, key) catch Spoiled(spoiled) {
+    fail spoiled.in_index(@definition.name)
+  }
 }
 
 fn stored_holder(edit entries: Cursor, pages: Pages, key: [u8]) -> Id? {

@@ -1,6 +1,7 @@
 // Saves ordinary updates, many to a commit.
 import ./catch_up { Backlog }
 import ./change { Change, Revision }
+import ./damage { Spoiled }
 import ./index { Index }
 import ./pages { Pages }
 import ./record { Id, Refused }
@@ -40,7 +41,7 @@ pub fn apply(folder: Path, changes: [Change]) -> Outcome {
   (outcome, revisions) = judge(turn.catalog, turn.pages, changes)
   if revisions.is_empty() { return outcome }
 
-  write_records(edit turn, revisions)
+  write_records(edit turn, revisions) catch Spoiled(spoiled) { fail spoiled.in_records() }
   write_indexes(edit turn, revisions)
   turn.commit()
   outcome
@@ -161,14 +162,15 @@ fn Batch.new(catalog: Catalog, pages: Pages) -> Batch {
     }
   }
 
-  Batch { records: catalog.records.cursor(pages), unique_keys }
+  records = catalog.records.cursor(pages) catch Spoiled(spoiled) { fail spoiled.in_records() }
+  Batch { records, unique_keys }
 }
 
 // A change that's refused has no effect on the batch.
 fn Batch.add(edit self, pages: Pages, change: Change) {
   claim if succeeds or fails Refused(_) { @follows(old self) }
 
-  @load(pages, change.id)
+  @load(pages, change.id) catch Spoiled(spoiled) { fail spoiled.in_records() }
   spec was = @revisions
   edit revision = @revisions.get(change.id) else panic("it has just been loaded")
   after = change.row_after(copy revision.after)
@@ -248,8 +250,10 @@ fn write_indexes(edit turn: store.Turn, revisions: [Revision]) {
     }
   }
 
-  for _, edit index in turn.catalog.indexes {
-    write_index(edit index, edit turn.pages, turn.folder, revisions)
+  for name, edit index in turn.catalog.indexes {
+    write_index(edit index, edit turn.pages, turn.folder, revisions) catch Spoiled(spoiled) {
+      fail spoiled.in_index(name)
+    }
   }
 }
 

@@ -1,15 +1,17 @@
-// Checks a snapshot from end to end, and fails with `Damaged` at the first thing that's wrong.
+// Checks a snapshot from end to end, and fails at the first thing that's wrong. The records come
+// before the indexes, so an index is only reported if they're sound.
 import io
 import xxh
 import ./catch_up { Backlog }
+import ./damage { Damaged, Spoiled }
 import ./index { Index, Stage }
 import ./sorter { Merge }
-import ./pages { Damaged }
+import ./space { Extent }
 import ./store { Snapshot }
 import ./tree { Tree }
 import ./record
 
-// The catch-up files of a snapshot, by their numbers.
+// The catch-up files of a snapshot, by their numbers. One that has been lost is left out.
 type CatchUpFiles = Map<Size, io.File>
 
 pub fn check(folder: Path) {
@@ -25,10 +27,10 @@ pub fn check(folder: Path) {
 fn open_catch_up_files(folder: Path, view: Snapshot) -> CatchUpFiles? {
   var files = CatchUpFiles()
   for backlog in view.catalog.backlogs() {
-    files[backlog.file_number] = backlog.open(folder) catch io.Error { reason: :missing, .. } {
+    files[backlog.file_number] = backlog.open(folder) catch Spoiled(_) {
       in_use = store.snapshot(folder).catalog.backlogs()
       if not in_use.any(each => each.file_number == backlog.file_number) { return none }
-      fail Damaged { what: "{backlog.file_name()} is missing" }
+      continue
     }
   }
 
@@ -36,30 +38,42 @@ fn open_catch_up_files(folder: Path, view: Snapshot) -> CatchUpFiles? {
 }
 
 fn check_snapshot(view: Snapshot, files: CatchUpFiles) {
-  check_pages(view)
-  var count = 0
-  walk(view, view.catalog.records, (_, _) => count += 1)
-  if count != view.catalog.record_count { fail Damaged { what: "the count of records is wrong" } }
-
-  for _, index in view.catalog.indexes {
-    check_entries(view, index, files)
-    if index.definition.is_unique { check_duplicates(view, index) }
-  }
-}
-
-// Each page has to be in the file, and be in one tree, or be free, or be retired. It may be none
-// of those only while a dropped index's pages have yet to be found.
-fn check_pages(view: Snapshot) {
   if view.pages.file.size() < view.pages.space.page_count * view.pages.page_size {
     fail Damaged { what: "the file of pages is cut short" }
   }
 
+  var count = 0
+  walk_records(view, (_, _) => count += 1)
+  if count != view.catalog.record_count { fail Damaged { what: "the count of records is wrong" } }
+
+  check_pages(view)
+  for name, index in view.catalog.indexes {
+    {
+      check_entries(view, index, files)
+      if index.definition.is_unique { check_duplicates(view, index) }
+    } catch Spoiled(spoiled) {
+      fail spoiled.in_index(name)
+    }
+  }
+}
+
+fn extents_of(view: Snapshot, trees: [Tree]) -> List<Extent> {
+  trees.flat_map(tree => tree.blocks(view.pages)).map(block => view.pages.extent_of(block))
+}
+
+// Each page has to be in one tree, or be free, or be retired. It may be none of those only while a
+// dropped index's pages have yet to be found.
+fn check_pages(view: Snapshot) {
   space = view.pages.space
-  var trees: List<Tree> = [view.catalog.records], extents = copy space.free
-  for _, index in view.catalog.indexes { trees += index.trees() }
-  for retired in space.retired { extents.push(retired.extent) }
-  for tree in trees {
-    extents += tree.blocks(view.pages).map(block => view.pages.extent_of(block))
+  var extents = space.free + space.retired.map(retired => retired.extent)
+  extents += extents_of(view, [view.catalog.records]) catch Spoiled(spoiled) {
+    fail spoiled.in_records()
+  }
+
+  for name, index in view.catalog.indexes {
+    extents += extents_of(view, index.trees()) catch Spoiled(spoiled) {
+      fail spoiled.in_index(name)
+    }
   }
 
   extents.sort_by_int(extent => extent.start)
@@ -80,7 +94,7 @@ fn check_pages(view: Snapshot) {
 // of hashes needs no sort.
 fn check_entries(view: Snapshot, index: Index, files: CatchUpFiles) {
   var expected = u64(0)
-  walk(view, view.catalog.records, (key, row) => {
+  walk_records(view, (key, row) => {
     id = record.id_in(key)
     if index.needs_telling(id) {
       expected = expected +% xxh.xxh64(index.definition.entry(id, row))
@@ -92,9 +106,7 @@ fn check_entries(view: Snapshot, index: Index, files: CatchUpFiles) {
     :building(build) => sum_of_stage(view, build.stage) +% sum_of_waiting(build.backlog, files)
   }
 
-  if actual != expected {
-    fail Damaged { what: "index {index.definition.name} doesn't match the records" }
-  }
+  if actual != expected { fail Spoiled { what: "it doesn't match the records" } }
 }
 
 fn sum_of_stage(view: Snapshot, stage: Stage) -> u64 {
@@ -118,7 +130,7 @@ fn sum_of_merge(view: Snapshot, merge: Merge) -> u64 {
 
 // An edit only ever adds an entry that's absent, or removes one that's there.
 fn sum_of_waiting(backlog: Backlog, files: CatchUpFiles) -> u64 {
-  file = files.get(backlog.file_number) else panic("each build's file has been opened")
+  file = files.get(backlog.file_number) else fail backlog.missing()
   var sum = u64(0)
   backlog.for_each_waiting(file, each => {
     sum = if each.value is none { sum -% xxh.xxh64(each.key) } else { sum +% xxh.xxh64(each.key) }
@@ -147,7 +159,7 @@ fn check_duplicates(view: Snapshot, index: Index) {
   }
 
   if sum_of_shared_keys(view, merged) != sum_of_keys(view, on_record) {
-    fail Damaged { what: "index {index.definition.name} is wrong about its duplicates" }
+    fail Spoiled { what: "it's wrong about its duplicates" }
   }
 }
 
@@ -162,11 +174,15 @@ fn sum_of_shared_keys(view: Snapshot, entries: Tree) -> u64 {
   sum
 }
 
+fn walk_records(view: Snapshot, visit: fn([u8], [u8])) {
+  walk(view, view.catalog.records, visit) catch Spoiled(spoiled) { fail spoiled.in_records() }
+}
+
 // Reading each node tests its checksum.
 fn walk<E>(view: Snapshot, tree: Tree, visit: fn([u8], [u8]) fails E) {
   var cursor = tree.cursor(view.pages), previous = List<u8>()
   while cursor.has_entry() {
-    if cursor.key() <= previous[..] { fail Damaged { what: "a tree's keys are out of order" } }
+    if cursor.key() <= previous[..] { fail Spoiled { what: "a tree's keys are out of order" } }
     visit(cursor.key(), cursor.value())
     previous.clear()
     previous.extend(cursor.key())

@@ -2,6 +2,7 @@ import io
 import system { FakeDisk }
 import ./build
 import ./change
+import ./damage { IndexDamaged }
 import ./index { Build, Definition }
 import ./pages { Pages }
 import ./tree { Edit }
@@ -11,6 +12,7 @@ import ./record
 with Fs, Disk, FileInfo, FileControl = FakeDisk.new()
 
 const row = "Ada\tN1\t2000-01-01\tElm St\t2000-01-01"
+const mismatch = "it doesn't match the records"
 
 fn make_registry() {
   store.create("db")
@@ -26,7 +28,7 @@ test "an entry that's left under an old key is found" {
   moved = record.Field.address.replace_in(row, "Oak St")
   turn.catalog.records.apply(edit turn.pages, [Edit { key: record.key_of(1), value: moved }])
   turn.commit()
-  expect check("db") fails Damaged { what: "index home doesn't match the records" }
+  expect check("db") fails IndexDamaged { name: "home", what: mismatch }
 }
 
 test "a page that has leaked, or is in use and retired too, is found" {
@@ -75,14 +77,12 @@ fn make_unfinished(point: Point) {
 }
 
 // Commits a change to the build that no command would make.
-fn tamper(change_build: fn(edit Build, edit Pages) fails io.Error | Damaged) {
+fn tamper(change_build: fn(edit Build, edit Pages) fails io.Error | Damaged | Spoiled) {
   var turn = store.begin("db")
   edit home = turn.catalog.indexes.get("home") else panic("the index has been created")
   if edit home.status is :building(unfinished) { change_build(edit unfinished, edit turn.pages) }
   turn.commit()
 }
-
-const mismatch = "index home doesn't match the records"
 
 test "at each stage of a build, an entry that's left under an old key is found" {
   make_unfinished(each(Point.all))
@@ -91,7 +91,7 @@ test "at each stage of a build, an entry that's left under an old key is found" 
   turn.catalog.records.apply(edit turn.pages, [Edit { key: record.key_of(1), value: moved }])
   turn.commit()
   _ = take turn
-  expect check("db") fails Damaged { what: mismatch }
+  expect check("db") fails IndexDamaged { name: "home", what: mismatch }
 }
 
 test "a step that skips records, merged entries or catch-up entries is found" {
@@ -106,7 +106,7 @@ test "a step that skips records, merged entries or catch-up entries is found" {
     :catching_up(_) => { _ = unfinished.backlog.take_oldest("db", 1) }
   })
 
-  expect check("db") fails Damaged { what: mismatch }
+  expect check("db") fails IndexDamaged { name: "home", what: mismatch }
 }
 
 test "a duplicate that isn't on record is found, and so is one on record that isn't real" {
@@ -117,7 +117,7 @@ test "a duplicate that isn't on record is found, and so is one on record that is
   )
 
   tamper((edit unfinished, edit pages) => unfinished.duplicates.apply(edit pages, [wrong]))
-  expect check("db") fails Damaged { what: "index home is wrong about its duplicates" }
+  expect check("db") fails IndexDamaged { name: "home", what: "it's wrong about its duplicates" }
 }
 
 test "a unique index that was switched on over a duplicate is found" {
@@ -127,7 +127,7 @@ test "a unique index that was switched on over a duplicate is found" {
   })
 
   expect build.step("db", "home", build.Limits { step_size: 1 }).index.status is :ready(_)
-  expect check("db") fails Damaged { what: "index home is wrong about its duplicates" }
+  expect check("db") fails IndexDamaged { name: "home", what: "it's wrong about its duplicates" }
 }
 
 type Harm = cut | changed | removed
@@ -143,7 +143,7 @@ fn do_harm(path: Path, harm: Harm, at: u8) {
   }
 }
 
-fn passes(command: fn() fails io.Error | Damaged | record.Refused) -> Bool {
+fn passes(command: fn() fails io.Error | Damaged | IndexDamaged | record.Refused) -> Bool {
   command() catch _ { return false }
   true
 }
