@@ -1,11 +1,12 @@
 // Builds an index, a step to a turn. Each step is one commit, so updates come in between, and
 // whoever takes the next step finds all that it needs in the store.
 import ./catch_up { Backlog }
-import ./damage { Spoiled }
+import ./damage { IndexDamaged, Spoiled }
 import ./duplicates
 import ./index { Build, Definition, Index, Scan, Stage, Status }
 import ./layout { are_by_id, are_entries_of, entry_for, id_of }
 import ./pacer { Pacer }
+import ./pages { Pages }
 import ./record { refused }
 import ./sorter { FanIn, Merge, Runs, StepSize }
 import ./store { Snapshot, Turn }
@@ -42,6 +43,33 @@ pub fn create(folder: Path, definition: Definition) {
 
 // Removes the index, even if it can't be read. The commit then finds its pages by elimination.
 pub fn drop(folder: Path, name: Str) {
+  // Once it has a turn, nothing that it finds in a tree keeps it from committing.
+  claim after store.begin(_) returned begun {
+    not begun.catalog.indexes.has(name) or Turn.commit called
+  }
+
+  claim if succeeds { Turn.commit returned _ }
+
+  // It gives up no tree but the index's own.
+  claim before Tree.retire(tree, _) {
+    any store.begin(_) returned begun {
+      begun.catalog.indexes.get(name) is some(index) and index.trees().has(tree)
+    }
+  }
+
+  // It writes no page, and commits the records and the other indexes as they were.
+  claim never uses Pages.write
+  claim before Turn.commit(turn) {
+    any store.begin(_) returned begun {
+      turn.catalog.records == begun.catalog.records
+        and turn.catalog.record_count == begun.catalog.record_count
+        and every other: Text {
+          turn.catalog.indexes.get(other)
+            == if other == name { none } else { begun.catalog.indexes.get(other) }
+        }
+    }
+  }
+
   var turn = store.begin(folder)
 
   // An earlier drop may have been killed between its commit and removing the catch-up file.
@@ -66,6 +94,9 @@ pub fn step(folder: Path, name: Str, limits: Limits, take pacer: Pacer = Pacer()
         }
     }
   }
+
+  // Only this index is blamed, and never for what its scan met in the records.
+  claim if fails IndexDamaged(damage) { damage.name == name and scan_on never failed _ }
 
   var turn = store.begin(folder)
   var index = find(turn, name)

@@ -1,11 +1,11 @@
 // Finds the records that meet some conditions, and passes them on in the order of their ids.
-import ./damage { Spoiled }
+import ./damage { IndexDamaged, Spoiled }
 import ./layout { are_by_id, entry_for, id_of }
 import ./pages { Pages }
 import ./query { Condition, Range, meets_all }
 import ./record { Field, Id }
 import ./store { Catalog, Snapshot }
-import ./tree { Contents, Tree }
+import ./tree { Contents, Cursor, Tree }
 
 // How to answer a search from an index.
 pub data Lookup { index_name: Text, entries: Tree, range: Range }
@@ -93,6 +93,12 @@ pub fn by_index<E>(
         has_passed_on_every_match(stored, conditions)
       }
     }
+  }
+
+  // The index is blamed only if it can't be read, or has a record that isn't there.
+  claim if fails IndexDamaged(damage) {
+    damage.name == lookup.index_name
+      and (ids_in_range failed Spoiled(_) or Cursor.find returned false)
   }
 
   var ids = ids_in_range(view.pages, lookup) catch Spoiled(spoiled) {

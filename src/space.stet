@@ -3,6 +3,10 @@
 
 pub data Extent { start: Size, end: Size } where start < end
 
+pub spec fn is_in_any(page: Int, extents: [Extent]) -> Bool {
+  any extent in extents { extent.start <= page < extent.end }
+}
+
 // Pages that only the snapshots of the generations from `born`, and before `until`, refer to.
 pub data Retired { extent: Extent, born: Size, until: Size }
 
@@ -88,6 +92,16 @@ fn Retired.narrowed_to(self, readers: [Size]) -> Retired? {
 // Retires the strays, given the pages of every tree. Nothing says how old a stray is, so it's kept
 // for any reader from before `until`.
 pub fn Space.retire_strays(edit self, in_trees: [Extent], until: Size) {
+  spec was_retired = (old @retired).map(retired => retired.extent)
+
+  // It retires each page that nothing has, and no other, and keeps them for every older reader.
+  claim @free == old @free and (old @retired).is_prefix_of(@retired)
+  claim every stray in @retired[(old @retired).size..] { stray.born == 0 and stray.until == until }
+  claim every page in 0..@page_count {
+    (any stray in @retired[(old @retired).size..] { stray.extent.start <= page < stray.extent.end })
+      == not (is_in_any(page, in_trees) or is_in_any(page, @free) or is_in_any(page, was_retired))
+  }
+
   taken = in_trees + @free + @retired.map(retired => retired.extent)
   for extent in gaps_between(taken, @page_count) {
     @retired.push(Retired { extent, born: 0, until })
@@ -98,9 +112,15 @@ pub fn Space.retire_strays(edit self, in_trees: [Extent], until: Size) {
 
 // Returns the pages below `page_count` that are in none of the extents.
 fn gaps_between(take extents: List<Extent>, page_count: Size) -> List<Extent> {
+  claim every page in 0..page_count { is_in_any(page, result) == not is_in_any(page, old extents) }
+
   extents.sort_by_int(extent => extent.start)
   var gaps = List<Extent>(), next: Size = 0
-  for extent in extents {
+  for at, extent in extents {
+    invariant every done in extents[..at] { done.end <= next }
+    invariant every gap in gaps { gap.end <= next }
+    invariant every page in 0..next { is_in_any(page, gaps) == not is_in_any(page, extents) }
+
     if next < extent.start { gaps.push(Extent { start: next, end: extent.start }) }
     next = max(next, extent.end)
   }

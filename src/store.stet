@@ -33,6 +33,11 @@ pub fn Catalog.backlogs(self) -> List<Backlog> {
 }
 
 fn Catalog.trees(self) -> List<Tree> {
+  claim result.has(@records)
+  claim every _, each in @indexes {
+    every tree in each.trees() { result.has(tree) }
+  }
+
   var trees: List<Tree> = [@records]
   for _, each in @indexes { trees += each.trees() }
   trees
@@ -130,13 +135,33 @@ pub fn Turn.commit(edit self) {
   @pages.next_generation += 1
 }
 
+// The tree's pages have been listed, and each is among the extents.
+spec fn is_all_in(tree: Tree, extents: [Extent]) -> Bool {
+  any Tree.extents(listed, _) returned found {
+    listed == tree and every extent in found { extents.has(extent) }
+  }
+}
+
 // If any branch can't be read, a stray can't be told from the pages below that branch. So they're
 // all left for a later commit, and this one goes on.
 fn retire_strays(edit pages: Pages, catalog: Catalog) {
+  // No page is taken for a stray until each page of the records and of every index is known.
+  claim before Space.retire_strays(_, in_trees, until) {
+    until == (old pages).next_generation
+      and is_all_in(catalog.records, in_trees)
+      and every _, each in catalog.indexes {
+        every tree in each.trees() { is_all_in(tree, in_trees) }
+      }
+  }
+
+  claim if Tree.extents never failed _ { Space.retire_strays returned _ }
+
   var in_trees = List<Extent>()
-  for each in catalog.trees() {
-    blocks = each.blocks(pages) catch _ { return }
-    in_trees += blocks.map(block => pages.extent_of(block))
+  trees = catalog.trees()
+  for at, each in trees {
+    invariant every done in trees[..at] { is_all_in(done, in_trees) }
+
+    in_trees += each.extents(pages) catch _ { return }
   }
 
   pages.space.retire_strays(in_trees, pages.next_generation)

@@ -2,6 +2,7 @@
 // whoever holds the old root still sees the old tree.
 import ./node { Draft, Link, Node }
 import ./pages { Block, Pages }
+import ./space { Extent }
 
 pub data Tree { root: Link? = none }
 
@@ -162,6 +163,10 @@ pub fn Tree.blocks(self, pages: Pages) -> List<Block> {
   }
 
   blocks
+}
+
+pub fn Tree.extents(self, pages: Pages) -> List<Extent> {
+  @blocks(pages).map(block => pages.extent_of(block))
 }
 
 // Gives up the tree's pages.

@@ -1,7 +1,7 @@
 // Saves ordinary updates, many to a commit.
 import ./catch_up { Backlog }
 import ./change { Change, Revision }
-import ./damage { Spoiled }
+import ./damage { IndexDamaged, Spoiled }
 import ./index { Index }
 import ./pages { Pages }
 import ./record { Id, Refused }
@@ -36,6 +36,9 @@ pub fn apply(folder: Path, changes: [Change]) -> Outcome {
 
   // What's written has the records' real old rows, and gives no ready unique index a duplicate.
   claim before write_records(turn, revisions) { are_fit_to_write(revisions, turn.catalog) }
+
+  // No index is blamed if a record couldn't be read or written.
+  claim if fails IndexDamaged(_) { Batch.load never failed _ and write_records never failed _ }
 
   var turn = store.begin(folder)
   (outcome, revisions) = judge(turn.catalog, turn.pages, changes)

@@ -3,10 +3,9 @@
 import io
 import xxh
 import ./catch_up { Backlog }
-import ./damage { Damaged, Spoiled }
+import ./damage { Damaged, IndexDamaged, Spoiled }
 import ./index { Index, Stage }
 import ./sorter { Merge }
-import ./space { Extent }
 import ./store { Snapshot }
 import ./tree { Tree }
 import ./record
@@ -38,6 +37,9 @@ fn open_catch_up_files(folder: Path, view: Snapshot) -> CatchUpFiles? {
 }
 
 fn check_snapshot(view: Snapshot, files: CatchUpFiles) {
+  // An index is blamed only once every record has been read.
+  claim if fails IndexDamaged(_) { walk_records returned _ and walk_records never failed _ }
+
   if view.pages.file.size() < view.pages.space.page_count * view.pages.page_size {
     fail Damaged { what: "the file of pages is cut short" }
   }
@@ -57,21 +59,17 @@ fn check_snapshot(view: Snapshot, files: CatchUpFiles) {
   }
 }
 
-fn extents_of(view: Snapshot, trees: [Tree]) -> List<Extent> {
-  trees.flat_map(tree => tree.blocks(view.pages)).map(block => view.pages.extent_of(block))
-}
-
 // Each page has to be in one tree, or be free, or be retired. It may be none of those only while a
 // dropped index's pages have yet to be found.
 fn check_pages(view: Snapshot) {
   space = view.pages.space
   var extents = space.free + space.retired.map(retired => retired.extent)
-  extents += extents_of(view, [view.catalog.records]) catch Spoiled(spoiled) {
+  extents += view.catalog.records.extents(view.pages) catch Spoiled(spoiled) {
     fail spoiled.in_records()
   }
 
   for name, index in view.catalog.indexes {
-    extents += extents_of(view, index.trees()) catch Spoiled(spoiled) {
+    extents += index.trees().flat_map(tree => tree.extents(view.pages)) catch Spoiled(spoiled) {
       fail spoiled.in_index(name)
     }
   }
