@@ -1,8 +1,10 @@
 # Notes
 
 ## Rules that must always hold
-1. A search returns the same records as a full scan, before, during and after a build.
-2. A record that I change behind the scan is never left under its old key.
+1. A search, on any day or none, returns the same records as a full scan on that day, before, during
+   and after a build. It never has one person at two addresses.
+2. A record that I change behind the scan is never left under its old key. After a move, the old
+   address finds it only on the days of that past stay.
 3. A unique index isn't switched on while records conflict: I'm told which they are. Once it's on,
    nobody can add a duplicate.
 4. A duplicate that I have since corrected doesn't block a unique index.
@@ -10,6 +12,8 @@
 6. The registry stays open: an update doesn't wait for a build to end, and a search waits for nobody.
 7. I can always drop a damaged index, and doing so loses no record and harms no other index.
 8. I'm told to drop an index only when that index is damaged.
+9. A past stay keeps its address and first day, through any kill, until I `move` or `unmove` on that
+   day or delete its record.
 
 ## Other rules
 - An id is a whole number from 1 to 2^63 - 1. A value is UTF-8 of any length, with no character
@@ -17,21 +21,37 @@
 - An index can be on any fields, including either date: `born` or `moved_in`.
 - Values are compared byte for byte. An empty one counts like any other, even in a unique index.
 - `put` replaces a record that's there. Deleting a missing record succeeds, and `set` on one is refused.
+- A record has one or more stays, and no two begin on the same day. The latest is the present stay,
+  even if it's dated in the future. Neighboring stays at one address remain separate.
+- `move` adds a stay on any day, even one before `born`, or replaces the address of the stay that
+  begins that day. `unmove` removes one, unless it's the only one. Both need the record to exist.
+- `put` and `set` change only the present stay. They're refused unless `moved_in`, as the whole
+  change leaves it, is later than the first day of every past stay. A stay that `unmove` has made
+  present again can be corrected like any other.
+- `delete` removes all of a record's stays.
+- On the command line, `move` or `unmove` with too few or too many values exits with 2.
 - `apply` stops at the first line that's refused, and keeps those before it. A last line with no
   newline is refused, since it may have been cut off.
 - Each change is judged alone, so two records swap a unique value by way of a third value.
 - A unique index that's still being built doesn't refuse a new duplicate. It's saved, and reported
   with the others before the switch.
+- A unique index judges only present values, so it can refuse a `move` or an `unmove`, but never
+  because of a past stay.
+- `search --on DATE` sees each record with the address and first day of the stay that covers that
+  day, and leaves it out if there's none. Without `--on`, only present stays are seen.
+- A search with `--on` passes over a unique index that includes `address` or `moved_in`, and uses
+  another index or a full scan.
 - A search prints records in the order of their ids, and succeeds if it finds none. Only a date takes
   a range, which includes both ends. An index is used only if the search names its first field.
 - A build advances only while `index build` runs. Until it's ready or dropped, an index's catch-up
   file grows with the updates, even if it's blocked.
 - One `index build` ends at any steady rate of updates, since it takes larger steps than it was asked
   to if it must. A catch-up step also takes whatever arrived since the last step. And once a scan has
-  had more records than there were when the command began, each of its steps adds `--step-size` to
-  the size of the rest.
-- A step's size counts records and not bytes, so with very long values it needs a smaller
-  `--step-size` to stay quick and small.
+  had more entries than there could be when the command began, each of its steps adds `--step-size`
+  to the size of the rest.
+- A step's size counts entries and not bytes, so with very long values it needs a smaller
+  `--step-size` to stay quick and small. A record has one entry, or up to one for each stay if the
+  index includes `address` or `moved_in` and isn't unique. A step of the scan takes whole records.
 - `init` and `index create` do nothing if the same thing is there already. `init` fails if the
   folder has a `state` but can't be opened as a registry.
 - Writers get their turns in the order that they asked, so an update waits for at most one step of
@@ -48,6 +68,7 @@
 - An index is damaged if its pages or its catch-up file are, if that file is gone, or if it disagrees
   with sound records. A command that meets this names the index, the detail and `index drop NAME`.
   One that doesn't read the bad bytes succeeds.
+- Damage to a past stay is damage to the records.
 - `verify` checks the records first, so if it names an index, the records are sound. Another command
   reports whichever damage it meets first.
 - If an index is dropped with a damaged branch, its pages are found by reading the branches of all
