@@ -9,6 +9,7 @@ import ./pacer { Pacer }
 import ./pages { Pages }
 import ./record { refused }
 import ./sorter { FanIn, Merge, Runs, StepSize }
+import ./stays
 import ./store { Snapshot, Turn }
 import ./tree { Contents, Tree, has_same_effect }
 
@@ -272,7 +273,7 @@ fn scan_on(edit scan: Scan, turn: Turn, definition: Definition, limit: StepSize)
 
     if entries.size == limit { return entries }
     id = record.id_in(records.key())
-    entries.push(definition.entry(id, records.value()))
+    entries.push(definition.entry(id, stays.row_in(records.value())))
     scan.passed = id
     records.advance(turn.pages)
   }

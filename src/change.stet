@@ -1,18 +1,19 @@
 // An ordinary update, and the line of text that asks for one.
 import ./record { Field, Id, Row, refused }
+import ./stays { Record, Stay, during, first_day }
 
 pub data Assignment { field: Field, value: Text }
-pub type Action = put(Row) | set(List<Assignment>) | delete
+pub type Action = put(Row) | set(List<Assignment>) | delete | move(Stay)
 pub data Change { id: Id, action: Action }
 
 // What a batch of changes does to one record, all in all. None stands for no record.
-pub data Revision { id: Id, before: Row?, after: Row? }
+pub data Revision { id: Id, before: Record?, after: Record? }
 
 // Reads a line such as `set<TAB>7<TAB>address=1 Elm St`.
 pub fn parse_line(line: [u8]) -> Change {
   text = line.utf8() else fail refused("the line isn't UTF-8")
   words = text.split('\t').list()
-  [verb, id, ..] = words else fail refused("expected put, set or delete, a tab and an id")
+  [verb, id, ..] = words else fail refused("expected put, set, delete or move, a tab and an id")
   Change { id: record.parse_id(id), action: parse_action(verb, words[2..]) }
 }
 
@@ -21,6 +22,7 @@ spec fn Action.has_no_zero(self) -> Bool {
     :put(row) => not row.has(0)
     :set(assignments) => every each in assignments { not each.value.bytes.has(0) }
     :delete => true
+    :move(stay) => not stay.has(0)
   }
 }
 
@@ -33,7 +35,13 @@ pub fn parse_action(verb: Str, values: [Str]) -> Action {
     "set" => fail refused("set needs a FIELD=VALUE")
     "delete" if values.is_empty() => :delete
     "delete" => fail refused("delete takes only an id")
-    else => fail refused("expected put, set or delete, and not \"{verb}\"")
+    "move" => {
+      [address, day] = values else fail refused("move takes an id, an address and a date")
+      Field.address.check(address)
+      Field.moved_in.check(day)
+      :move(stays.stay_at(address, day))
+    }
+    else => fail refused("expected put, set, delete or move, and not \"{verb}\"")
   }
 }
 
@@ -46,20 +54,64 @@ fn parse_assignment(text: Str) -> Assignment {
   Assignment { field, value }
 }
 
-// Returns the record's row after the change. None stands for no record.
-pub fn Change.row_after(self, take before: Row?) -> Row? {
+// Returns the record's row after the change, or refuses the change. None stands for no record.
+//
+// A unique index may still refuse that row, so the past stays are left to `record_after`. That way
+// they needn't be copied for each change.
+pub fn Change.row_after(self, before: Record?) -> Row? {
   // No change puts a zero in a row, which finding duplicates relies on.
   claim if succeeds and result is some(row) and @action.has_no_zero() {
-    not row.has(0) or ((old before) is some(was) and was.has(0))
+    not row.has(0)
+      or (before is some(was) and (was.row.has(0) or any stay in was.past { stay.has(0) }))
+  }
+
+  was = before else {
+    if @action is :put(row) { return row }
+    if @action is :delete { return none }
+    fail refused("there's no record {@id}")
   }
 
   match @action {
-    :put(row) => row
-    :delete => none
+    :put(row) => correction(row, was.past)
     :set(assignments) => {
-      var row = before else fail refused("there's no record {@id}")
+      var row = copy was.row
       for assignment in assignments { row = assignment.field.replace_in(row, assignment.value) }
-      row
+      correction(row, was.past)
+    }
+    :delete => none
+    :move(stay) => if first_day(stay) < first_day(was.row) {
+      was.row
+    } else {
+      during(was.row, stay)
     }
   }
+}
+
+// Returns the row, unless its stay would no longer be the latest.
+fn correction(take row: Row, past: [Stay]) -> Row {
+  if past.last() is some(latest) and first_day(row) <= first_day(latest) {
+    day = first_day(latest).utf8_lossy()
+    fail refused("moved_in has to be later than {day}, when a past stay began")
+  }
+
+  row
+}
+
+// Returns the record after the change, given the row that `row_after` returned for it.
+pub fn Change.record_after(self, take before: Record?, take row: Row?) -> Record? {
+  now = row else return none
+  Record { row: was, past: kept } = take before else return Record { row: now }
+  var past = kept
+  match @action {
+    :put(_) | :set(_) | :delete => {}
+    :move(stay) => if first_day(was) < first_day(stay) {
+      past.push(stays.present_stay(was))
+    } else if stays.find(past, first_day(stay)) is some(at) {
+      past[at] = stay
+    } else if first_day(stay) < first_day(was) {
+      past.insert(stays.place_of(past, first_day(stay)), stay)
+    }
+  }
+
+  Record { row: now, past }
 }

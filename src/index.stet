@@ -2,8 +2,9 @@
 import ./catch_up { Backlog }
 import ./change { Revision }
 import ./layout { entry_for, id_of, key_for, key_of_entry }
-import ./record { Field, Id, Row }
+import ./record { Field, Id }
 import ./sorter { Merge, Runs }
+import ./stays { Record }
 import ./tree { Edit, Tree, is_present_after }
 
 pub type Fields = List<Field> where it.size > 0
@@ -104,8 +105,8 @@ spec fn Index.has_scan_yet_to_reach(self, id: Id) -> Bool {
 }
 
 // Whether this is the entry that the record has, if there is such a record.
-spec fn Definition.is_entry_of(self, id: Id, row: Row?, entry: [u8]) -> Bool {
-  row is some(values) and entry == entry_for(@fields, id, values)
+spec fn Definition.is_entry_of(self, id: Id, person: Record?, entry: [u8]) -> Bool {
+  person is some(known) and entry == entry_for(@fields, id, known.row)
 }
 
 // After the edits, the record is under its new key and under no other. If the scan will meet it,
@@ -173,8 +174,8 @@ fn Index.edits_for_one(self, revision: Revision) -> List<Edit> {
   edits
 }
 
-fn Definition.entry_of(self, id: Id, row: Row?) -> List<u8>? {
-  row.map(values => @entry(id, values))
+fn Definition.entry_of(self, id: Id, person: Record?) -> List<u8>? {
+  person.map(known => @entry(id, known.row))
 }
 
 pub fn Index.trees(self) -> List<Tree> {

@@ -14,6 +14,7 @@ import ./pacer { Pacer }
 import ./query
 import ./record { Id, Refused, refused }
 import ./search
+import ./stays { Record }
 import ./store
 import ./update
 import ./verify
@@ -29,8 +30,10 @@ type Command =
   | put(id: Id, values: List<Text>)  // save NAME NATIONAL_ID BORN ADDRESS MOVED_IN as a record
   | set(id: Id, assignments: List<Text>)  // change a record, by FIELD=VALUE
   | delete(id: Id)  // remove a record
-  | apply(Apply)  // save the put, set and delete lines on standard input
+  | move(id: Id, address: Text, date: Text)  // add a stay that begins on that day
+  | apply(Apply)  // save the put, set, delete and move lines on standard input
   | get(id: Id)  // print a record
+  | history(id: Id)  // print a record's stays, oldest first
   | search(conditions: List<Text>, Search)  // print the records with FIELD=VALUE or DATE=FROM..TO
   | index(IndexCommand)  // create, build or drop an index
   | status  // print the number of records, and each index's progress
@@ -81,8 +84,10 @@ fn run(folder: Path, command: Command) {
     :put(id, values) => change_one(folder, id, "put", values)
     :set(id, assignments) => change_one(folder, id, "set", assignments)
     :delete(id) => change_one(folder, id, "delete", [])
+    :move(id, address, date) => change_one(folder, id, "move", [address, date])
     :apply(options) => feed.apply_input(folder, options.batch)
-    :get(id) => print_record(folder, id) catch Spoiled(spoiled) { fail spoiled.in_records() }
+    :get(id) => print_bytes(record.line(id, read_record(folder, id).row))
+    :history(id) => print_bytes(read_record(folder, id).history())
     :search(conditions, options) => print_matches(folder, conditions, options)
     :index(:create(name, field_names, options)) => {
       fields = field_names.map(each => record.parse_field(each))
@@ -111,11 +116,15 @@ fn change_one(folder: Path, id: Id, verb: Str, values: [Text]) {
   if update.apply(folder, [Change { id, action }]).refusal is some(refusal) { fail refusal }
 }
 
-fn print_record(folder: Path, id: Id) {
+fn read_record(folder: Path, id: Id) -> Record {
   view = store.snapshot(folder)
-  var cursor = view.catalog.records.cursor(view.pages)
-  if not cursor.find(view.pages, record.key_of(id)) { fail refused("there's no record {id}") }
-  io.with_stdout(add => add(record.line(id, cursor.value())))
+  {
+    var cursor = view.catalog.records.cursor(view.pages)
+    if not cursor.find(view.pages, record.key_of(id)) { fail refused("there's no record {id}") }
+    stays.decode(cursor.value())
+  } catch Spoiled(spoiled) {
+    fail spoiled.in_records()
+  }
 }
 
 fn print_matches(folder: Path, texts: [Text], options: Search) {
@@ -181,7 +190,10 @@ fn print_conflicts(view: store.Snapshot, index: Index) -> Size {
   var count = 0
   io.with_stdout(add => duplicates.for_each(keys, view.pages, entries, (key, ids) => {
     add("{ids.size} records have {index.definition.describe_key(key)}\n")
-    for id in ids { add(record.line(id, view.indexed_row(edit records, id))) }
+    for id in ids {
+      add(record.line(id, stays.row_in(view.indexed_record(edit records, id))))
+    }
+
     count += 1
   }))
 
@@ -204,7 +216,9 @@ fn generate(last_id: Id, options: Generate) {
 }
 
 // Unlike `Console.print`, this fails if the line is lost.
-fn print_line(text: Str) { io.with_stdout(add => add("{text}\n")) }
+fn print_line(text: Str) { print_bytes("{text}\n") }
+
+fn print_bytes(bytes: [u8]) { io.with_stdout(add => add(bytes)) }
 
 fn report(exit_code: u8, message: Str) -> u8 {
   io.report(exit_code, "registry: {system.unquoted_line(message)}")

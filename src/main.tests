@@ -50,6 +50,30 @@ test "whatever fails, an update is saved whole or not at all" with scenarios {
   with_registry(() => check_all_or_nothing("set 1 name=Bo", reads: ["get 1"]))
 }
 
+test "a move keeps the stay before it, until the record is deleted" with scenarios {
+  with_registry(() => {
+    expect output_of("history 1") == "2020-02-29..\t1 Elm St\n"
+    expect output_of("move 1 '2 Oak St' 2024-03-01") == ""
+    expect output_of("apply", "move\t1\tÅs\t0000-01-01\nmove\t1\t\t0000-01-02\n") == "saved 2\n"
+    expect output_of("history 1")
+      == "0000-01-01..0000-01-01\tÅs\n0000-01-02..2020-02-28\t\n2020-02-29..2024-02-29\t1 Elm St\n2024-03-01..\t2 Oak St\n"
+
+    present = "1\tAda\tN1\t1990-12-31\t2 Oak St\t2024-03-01\n"
+    expect output_of("get 1") == present and output_of("search moved_in=..2024-03-01") == present
+    expect output_of("search 'address=1 Elm St'") == "" and output_of("status") == "1 record\n"
+
+    _ = output_of("apply --batch {each(1, 2)}", "delete\t1\nput\t1\t{ada}\n")
+    expect output_of("history 1") == "2020-02-29..\t1 Elm St\n"
+    expect run_command(each("history 2", "move 2 Oak 2024-03-01")) == refusal("there's no record 2")
+    expect run_command("move 1 Oak 2023-02-29").exit_code == 1
+    expect run_command("move 1 Oak").exit_code == 2
+  })
+}
+
+test "whatever fails, a move is saved whole or not at all" with scenarios {
+  with_registry(() => check_all_or_nothing("move 1 Oak 2024-03-01", reads: ["history 1"]))
+}
+
 test "generate prints lines that can be read as changes" with scenarios {
   scenarios.run(main, autostart: false, () => {
     records = run_command("generate 20").stdout.lines().map(line => change.parse_line(line))

@@ -4,8 +4,8 @@ import ./layout { id_of }
 
 pub type Id = Int where it >= 1
 
-// The values in the order of `Field`, with tabs between them. This is how a record is stored and
-// printed, so a scan never has to decode one.
+// The values in the order of `Field`, with tabs between them. This is how a record is printed, and
+// it's stored that way too, ahead of any past stays. So a scan never has to decode one.
 pub type Row = List<u8>
 
 pub table Field | is_date: Bool {

@@ -4,6 +4,7 @@ import ./layout { are_by_id, entry_for, id_of }
 import ./pages { Pages }
 import ./query { Condition, Range, meets_all }
 import ./record { Field, Id }
+import ./stays
 import ./store { Catalog, Snapshot }
 import ./tree { Contents, Cursor, Tree }
 
@@ -122,10 +123,11 @@ pub fn by_index<E>(
       }
     }
 
-    row = view.indexed_row(edit records, id) catch Spoiled(spoiled) {
+    found_record = view.indexed_record(edit records, id) catch Spoiled(spoiled) {
       fail spoiled.in_index(lookup.index_name)
     }
 
+    row = stays.row_in(found_record)
     if query.matches(conditions, row) { pass_on(id, row, found) }
   }
 }
@@ -186,10 +188,8 @@ pub fn full_scan<E>(view: Snapshot, conditions: [Condition], found: fn(Id, [u8])
       }
     }
 
-    if query.matches(conditions, records.value()) {
-      pass_on(record.id_in(records.key()), records.value(), found)
-    }
-
+    row = stays.row_in(records.value())
+    if query.matches(conditions, row) { pass_on(record.id_in(records.key()), row, found) }
     records.advance(view.pages) catch Spoiled(spoiled) { fail spoiled.in_records() }
   }
 }

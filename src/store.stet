@@ -12,7 +12,7 @@ import ./catch_up { Backlog }
 import ./damage { Damaged, Spoiled }
 import ./index { Index }
 import ./pages { PageSize, Pages }
-import ./record { Id, Row, refused }
+import ./record { Id, refused }
 import ./space { Extent, Space }
 import ./tree { Contents, Cursor, Tree }
 import ./turns
@@ -82,8 +82,9 @@ pub fn snapshot(folder: Path) -> Snapshot {
   Snapshot { catalog: state.catalog, pages: pages_of(file, state) }
 }
 
-// Returns the row of a record that an index has an entry for. Only that index can be `Spoiled`.
-pub fn Snapshot.indexed_row(self, edit records: Cursor, id: Id) -> Row {
+// Returns a record that an index has an entry for, as it's stored. Only that index can be
+// `Spoiled`.
+pub fn Snapshot.indexed_record(self, edit records: Cursor, id: Id) -> List<u8> {
   claim records.tree == old records.tree
   claim every stored: Contents {
     if succeeds and records.tree.holds(stored) { stored.get(record.key_of(id)) == result }

@@ -7,7 +7,8 @@ import ./duplicates
 import ./index { Definition }
 import ./layout { have_keys, id_of, is_key, key_for, key_of_entry }
 import ./pages { Pages }
-import ./record { Field, Id, Refused, Row, refused }
+import ./record { Field, Id, Refused, refused }
+import ./stays { row_of }
 import ./tree { Contents, Cursor, Tree }
 
 pub type Revised = Map<Id, Revision>
@@ -19,10 +20,12 @@ pub type UniqueKeys {
   changed: Map<List<u8>, Id?> = Map(),
 }
 
-pub spec fn stored_row(stored: Contents, id: Id) -> [u8]? { stored.get(big_endian_bytes(id, 8)) }
+pub spec fn stored_row(stored: Contents, id: Id) -> [u8]? {
+  row_of(try stored.get(big_endian_bytes(id, 8)))
+}
 
 pub spec fn row_now(stored: Contents, revised: Revised, id: Id) -> [u8]? {
-  if revised.get(id) is some(revision) { revision.after } else { stored_row(stored, id) }
+  if revised.get(id) is some(revision) { revision.after?.row } else { stored_row(stored, id) }
 }
 
 pub spec fn has_key(fields: [Field], row: [u8]?, key: [u8]) -> Bool {
@@ -112,7 +115,7 @@ pub fn UniqueKeys.new(take definition: Definition, entries: Tree, pages: Pages) 
 }
 
 // Gives the record its new key in each index, or in none if one of those keys is taken.
-pub fn move_keys(edit all: List<UniqueKeys>, pages: Pages, id: Id, before: Row?, after: Row?) {
+pub fn move_keys(edit all: List<UniqueKeys>, pages: Pages, id: Id, before: [u8]?, after: [u8]?) {
   claim are_for_same_indexes(all, old all)
   claim every at in 0..all.size {
     every stored: Contents {
@@ -238,14 +241,14 @@ spec fn UniqueKeys.follows(self, earlier: UniqueKeys, id: Id, before: [u8]?, aft
   }
 }
 
-fn note_in_all(edit all: List<UniqueKeys>, id: Id, before: Row?, after: Row?) {
+fn note_in_all(edit all: List<UniqueKeys>, id: Id, before: [u8]?, after: [u8]?) {
   claim all.size == old all.size
   claim every at in 0..all.size { all[at].follows((old all)[at], id, before, after) }
 
   for edit keys in all { keys.note(id, before, after) }
 }
 
-fn UniqueKeys.note(edit self, id: Id, before: Row?, after: Row?) {
+fn UniqueKeys.note(edit self, id: Id, before: [u8]?, after: [u8]?) {
   claim @follows(old self, id, before, after)
 
   if before is some(row) { @changed[@definition.key(row)] = none }
@@ -281,9 +284,9 @@ pub spec fn add_no_duplicate(revisions: [Revision], fields: [Field], stored: Con
   opaque
 
   every revision in revisions {
-    if revision.after is some(row) {
+    if revision.after?.row is some(row) {
       (every other in revisions {
-        other.id == revision.id or not has_key(fields, other.after, key_for(fields, row))
+        other.id == revision.id or not has_key(fields, other.after?.row, key_for(fields, row))
       })
         and every id: Id {
           (any other in revisions { other.id == id })
@@ -302,7 +305,7 @@ pub proof fn current_adds_no_duplicate(
   require keys.is_current(stored, revised)
   require every revision in revisions { revised.get(revision.id) == revision }
   require every id, revision in revised {
-    revision.id == id and (revision.after == stored_row(stored, id) or revisions.has(revision))
+    revision.id == id and (revision.after?.row == stored_row(stored, id) or revisions.has(revision))
   }
 
   claim add_no_duplicate(revisions, keys.definition.fields, stored)

@@ -5,6 +5,7 @@ import ./damage { IndexDamaged, Spoiled }
 import ./index { Index }
 import ./pages { Pages }
 import ./record { Id, Refused }
+import ./stays { Record, past_of, row_of }
 import ./store { Catalog }
 import ./tree { Contents, Cursor, Edit, Tree }
 import ./uniqueness {
@@ -34,7 +35,8 @@ pub fn apply(folder: Path, changes: [Change]) -> Outcome {
     }
   }
 
-  // What's written has the records' real old rows, and gives no ready unique index a duplicate.
+  // What's written has the records' real old rows and stays, and gives no ready unique index a
+  // duplicate.
   claim before write_records(turn, revisions) { are_fit_to_write(revisions, turn.catalog) }
 
   // No index is blamed if a record couldn't be read or written.
@@ -50,12 +52,17 @@ pub fn apply(folder: Path, changes: [Change]) -> Outcome {
   outcome
 }
 
+spec fn begins_as_stored(revision: Revision, stored: Contents) -> Bool {
+  value = stored.get(big_endian_bytes(revision.id, 8)) else return revision.before is none
+  revision.before is some(was) and was.row == row_of(value) and was.past == past_of(value)
+}
+
 // This supposes that the records were read rightly. For each unique index, it also supposes that
 // they had no duplicate before, and that the index named the right holder of each key.
 spec fn are_fit_to_write(revisions: [Revision], catalog: Catalog) -> Bool {
   every stored: Contents {
     if catalog.records.holds(stored) {
-      (every revision in revisions { revision.before == stored_row(stored, revision.id) })
+      (every revision in revisions { begins_as_stored(revision, stored) })
         and every _, index in catalog.indexes {
           if index.definition.is_unique
               and index.status is :ready(entries)
@@ -113,7 +120,7 @@ fn judge(catalog: Catalog, pages: Pages, changes: [Change]) -> (Outcome, List<Re
 }
 
 spec fn Batch.has_rows_of(self, stored: Contents) -> Bool {
-  every id, revision in @revisions { revision.before == stored_row(stored, id) }
+  every _, revision in @revisions { begins_as_stored(revision, stored) }
 }
 
 // As far as the trees have been read rightly, this batch is as true to them as the earlier one was.
@@ -176,17 +183,17 @@ fn Batch.add(edit self, pages: Pages, change: Change) {
   @load(pages, change.id) catch Spoiled(spoiled) { fail spoiled.in_records() }
   spec was = @revisions
   edit revision = @revisions.get(change.id) else panic("it has just been loaded")
-  after = change.row_after(copy revision.after)
-  uniqueness.move_keys(edit @unique_keys, pages, change.id, revision.after, after)
-  revision.after = after
+  row = change.row_after(revision.after)
+  uniqueness.move_keys(edit @unique_keys, pages, change.id, revision.after?.row, row)
+  revision.after = change.record_after(revision.after.take(), row)
   prove every stored: Contents {
     uniqueness.is_one_change(
       stored,
       was,
       @revisions,
       change.id,
-      was[change.id].after,
-      @revisions[change.id].after,
+      was[change.id].after?.row,
+      @revisions[change.id].after?.row,
     )
   }
 }
@@ -196,10 +203,15 @@ fn Batch.load(edit self, pages: Pages, id: Id) {
   claim if succeeds { @follows(old self) and @revisions.has(id) }
 
   if @revisions.has(id) { return }
-  before = if @records.find(pages, record.key_of(id)) { copy @records.value() } else { none }
+  before = if @records.find(pages, record.key_of(id)) {
+    stays.decode(@records.value())
+  } else {
+    none
+  }
+
   @revisions[id] = Revision { id, before, after: before }
   prove every stored: Contents {
-    if @records.tree.holds(stored) { @revisions[id].after == stored_row(stored, id) }
+    if @records.tree.holds(stored) { @revisions[id].after?.row == stored_row(stored, id) }
   }
 
   prove every stored: Contents {
@@ -227,19 +239,28 @@ fn Batch.net_revisions(self) -> List<Revision> {
   revisions
 }
 
+spec fn is_stored_as(person: Record?, value: List<u8>?) -> Bool {
+  if person is some(known) { value == known.encoded() } else { value is none }
+}
+
 fn write_records(edit turn: store.Turn, revisions: [Revision]) {
-  // The records get the very rows that the indexes are told of.
+  // The records get the very rows and stays that the indexes are told of.
   claim if succeeds {
     any Tree.apply(records, _, edits) returned _ {
       records == turn.catalog.records
         and edits.size == revisions.size
         and every at, revision in revisions {
-          edits[at].key == big_endian_bytes(revision.id, 8) and edits[at].value == revision.after
+          edits[at].key == big_endian_bytes(revision.id, 8)
+            and is_stored_as(revision.after, edits[at].value)
         }
     }
   }
 
-  edits = revisions.map(revision => Edit { key: record.key_of(revision.id), value: revision.after })
+  edits = revisions.map(revision => Edit {
+    key: record.key_of(revision.id),
+    value: revision.after?.encode(),
+  })
+
   turn.catalog.records.apply(edit turn.pages, edits)
   turn.catalog.record_count += revisions.count(revision => revision.before is none)
   turn.catalog.record_count -= revisions.count(revision => revision.after is none)

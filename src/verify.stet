@@ -6,6 +6,7 @@ import ./catch_up { Backlog }
 import ./damage { Damaged, IndexDamaged, Spoiled }
 import ./index { Index, Stage }
 import ./sorter { Merge }
+import ./stays
 import ./store { Snapshot }
 import ./tree { Tree }
 import ./record
@@ -92,10 +93,10 @@ fn check_pages(view: Snapshot) {
 // of hashes needs no sort.
 fn check_entries(view: Snapshot, index: Index, files: CatchUpFiles) {
   var expected = u64(0)
-  walk_records(view, (key, row) => {
+  walk_records(view, (key, stored) => {
     id = record.id_in(key)
     if index.needs_telling(id) {
-      expected = expected +% xxh.xxh64(index.definition.entry(id, row))
+      expected = expected +% xxh.xxh64(index.definition.entry(id, stays.row_in(stored)))
     }
   })
 

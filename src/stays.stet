@@ -1,0 +1,94 @@
+// Where a person has lived. The present stay is the end of the record's row, and the past ones are
+// stored after it, a line to each. So a record that has never moved is stored as just its row.
+import time
+import ./record { Field, Row }
+
+// An address, a tab and the first day, as they are at the end of a row.
+pub type Stay = List<u8>
+
+// The past stays are in the order of their first days, and all begin before the present one.
+pub data Record { row: Row, past: List<Stay> = [] }
+
+const date_size = 10
+
+pub fn stay_at(address: Str, day: Str) -> Stay { concat([address, "\t", day]) }
+
+// The day that a stay begins, or a row's present stay. Days sort in the order of time.
+pub fn first_day(stay: [u8]) -> [u8] { stay[stay.size - date_size..] }
+
+pub fn present_stay(row: [u8]) -> [u8] { row[stay_start(row)..] }
+
+// Returns the row with the address and first day of another stay.
+pub fn during(row: [u8], stay: [u8]) -> Row { concat([row[..stay_start(row)], stay]) }
+
+fn stay_start(row: [u8]) -> Size {
+  [Field.name, :national_id, :born].sum(field => field.value_in(row).size + 1)
+}
+
+// Returns where the stay that begins on the day is, or where it would go.
+pub fn place_of(past: [Stay], day: [u8]) -> Size {
+  past.partition_point(stay => first_day(stay) < day)
+}
+
+// Returns where the stay that begins on the day is, if there is one.
+pub fn find(past: [Stay], day: [u8]) -> Size? {
+  at = place_of(past, day)
+  if at < past.size and first_day(past[at]) == day { at } else { none }
+}
+
+pub spec fn Record.encoded(self) -> [u8] { @row + lines_of(@past) }
+
+spec fn lines_of(past: [Stay]) -> [u8] {
+  last = past.last() else return []
+  lines_of(past[..past.size - 1]) + ['\n'] + last
+}
+
+pub fn Record.encode(self) -> List<u8> {
+  claim result == @encoded()
+
+  var stored = copy @row
+  for stay in @past {
+    stored.push('\n')
+    stored.extend(stay)
+  }
+
+  stored
+}
+
+pub fn decode(stored: [u8]) -> Record { Record { row: row_in(stored), past: past_in(stored) } }
+
+pub spec fn row_of(stored: [u8]) -> [u8] { stored.cut('\n').0 }
+
+pub spec fn past_of(stored: [u8]) -> [[u8]] {
+  if stored.cut('\n').1 is some(lines) { lines.parts('\n') } else { [] }
+}
+
+pub fn row_in(stored: [u8]) -> [u8] {
+  claim result == row_of(stored)
+
+  stored.cut('\n').0
+}
+
+pub fn past_in(stored: [u8]) -> List<Stay> {
+  claim result == past_of(stored)
+
+  lines = stored.cut('\n').1 else return []
+  lines.split('\n').map(line => copy line)
+}
+
+// The stays as `history` prints them.
+pub fn Record.history(self) -> List<u8> {
+  stays = @past + [copy present_stay(@row)]
+  var lines = List<u8>()
+  for at, stay in stays {
+    last_day = if stays.get(at + 1) is some(next) { day_before(first_day(next)) } else { "" }
+    lines += concat([first_day(stay), "..{last_day}\t", stay.cut('\t').0, "\n"])
+  }
+
+  lines
+}
+
+fn day_before(day: [u8]) -> Text {
+  before = time.Date.parse(day)?.plus_days(-1) else panic("an earlier stay begins before this day")
+  "{before}"
+}
