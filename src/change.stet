@@ -1,9 +1,9 @@
 // An ordinary update, and the line of text that asks for one.
 import ./record { Field, Id, Row, refused }
-import ./stays { Record, Stay, during, first_day }
+import ./stays { Day, Record, Stay, during, first_day }
 
 pub data Assignment { field: Field, value: Text }
-pub type Action = put(Row) | set(List<Assignment>) | delete | move(Stay)
+pub type Action = put(Row) | set(List<Assignment>) | delete | move(Stay) | unmove(Day)
 pub data Change { id: Id, action: Action }
 
 // What a batch of changes does to one record, all in all. None stands for no record.
@@ -13,7 +13,8 @@ pub data Revision { id: Id, before: Record?, after: Record? }
 pub fn parse_line(line: [u8]) -> Change {
   text = line.utf8() else fail refused("the line isn't UTF-8")
   words = text.split('\t').list()
-  [verb, id, ..] = words else fail refused("expected put, set, delete or move, a tab and an id")
+  [verb, id, ..] =
+    words else fail refused("expected put, set, delete, move or unmove, a tab and an id")
   Change { id: record.parse_id(id), action: parse_action(verb, words[2..]) }
 }
 
@@ -21,7 +22,7 @@ spec fn Action.has_no_zero(self) -> Bool {
   match self {
     :put(row) => not row.has(0)
     :set(assignments) => every each in assignments { not each.value.bytes.has(0) }
-    :delete => true
+    :delete | :unmove(_) => true
     :move(stay) => not stay.has(0)
   }
 }
@@ -41,7 +42,12 @@ pub fn parse_action(verb: Str, values: [Str]) -> Action {
       Field.moved_in.check(day)
       :move(stays.stay_at(address, day))
     }
-    else => fail refused("expected put, set, delete or move, and not \"{verb}\"")
+    "unmove" => {
+      [day] = values else fail refused("unmove takes an id and a date")
+      Field.moved_in.check(day)
+      :unmove(day.bytes)
+    }
+    else => fail refused("expected put, set, delete, move or unmove, and not \"{verb}\"")
   }
 }
 
@@ -79,11 +85,13 @@ pub fn Change.row_after(self, before: Record?) -> Row? {
       correction(row, was.past)
     }
     :delete => none
-    :move(stay) => if first_day(stay) < first_day(was.row) {
-      was.row
-    } else {
-      during(was.row, stay)
+    :move(stay) if first_day(stay) < first_day(was.row) => was.row
+    :move(stay) => during(was.row, stay)
+    :unmove(day) if day == first_day(was.row) => {
+      during(was.row, was.past.last() else fail refused("record {@id} has no other stay"))
     }
+    :unmove(day) if stays.find(was.past, day) is not none => was.row
+    :unmove(day) => fail refused("record {@id} has no stay that begins on {day.utf8_lossy()}")
   }
 }
 
@@ -110,6 +118,10 @@ pub fn Change.record_after(self, take before: Record?, take row: Row?) -> Record
       past[at] = stay
     } else if first_day(stay) < first_day(was) {
       past.insert(stays.place_of(past, first_day(stay)), stay)
+    }
+    :unmove(day) if day == first_day(was) => { _ = past.pop() }
+    :unmove(day) => {
+      _ = past.remove(stays.find(past, day) else panic("`row_after` has found it"))
     }
   }
 

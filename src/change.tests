@@ -41,6 +41,9 @@ fn homes_after(line: Str) -> Text {
 }
 
 test homes_after {
+  "unmove\t7\t2000-01-01"                            => "2010 Bay, 2020 1 Elm St"
+  "unmove\t7\t2010-01-01"                            => "2000 Ash, 2020 1 Elm St"
+  "unmove\t7\t2020-02-29"                            => "2000 Ash, 2010 Bay"
   "move\t7\tOak\t1999-12-31"                         => "1999 Oak, 2000 Ash, 2010 Bay, 2020 1 Elm St"
   "move\t7\tOak\t2000-01-01"                         => "2000 Oak, 2010 Bay, 2020 1 Elm St"
   "move\t7\tAsh\t2005-01-01"                         => "2000 Ash, 2005 Ash, 2010 Bay, 2020 1 Elm St"
@@ -63,6 +66,12 @@ test "a correction can't take the present stay back to a past one" {
 test "a move needs an address and a date" {
   values = each("", "\tOak", "\tOak\t2021-02-29", "\tO\u{1}k\t2020-01-01", "\tOak\t2020-01-01\tx")
   expect parse_line("move\t7{values}") fails Refused { .. }
+}
+
+test "unmove needs a stay that begins that day, and another one" {
+  values = each("", "\t1999-12-31", "\t2010-01-02", "\t2020-03-01", "\t2010", "\t2010-01-01\tx")
+  expect after("unmove\t7{values}", moved_twice()) fails Refused { .. }
+  expect after("unmove\t7\t2020-02-29", each(Record { row: ada.bytes }, none)) fails Refused { .. }
 }
 
 test "a malformed line is refused" {

@@ -31,7 +31,8 @@ type Command =
   | set(id: Id, assignments: List<Text>)  // change a record, by FIELD=VALUE
   | delete(id: Id)  // remove a record
   | move(id: Id, address: Text, date: Text)  // add a stay that begins on that day
-  | apply(Apply)  // save the put, set, delete and move lines on standard input
+  | unmove(id: Id, date: Text)  // remove the stay that begins on that day
+  | apply(Apply)  // save the put, set, delete, move and unmove lines on standard input
   | get(id: Id)  // print a record
   | history(id: Id)  // print a record's stays, oldest first
   | search(conditions: List<Text>, Search)  // print the records with FIELD=VALUE or DATE=FROM..TO
@@ -85,6 +86,7 @@ fn run(folder: Path, command: Command) {
     :set(id, assignments) => change_one(folder, id, "set", assignments)
     :delete(id) => change_one(folder, id, "delete", [])
     :move(id, address, date) => change_one(folder, id, "move", [address, date])
+    :unmove(id, date) => change_one(folder, id, "unmove", [date])
     :apply(options) => feed.apply_input(folder, options.batch)
     :get(id) => print_bytes(record.line(id, read_record(folder, id).row))
     :history(id) => print_bytes(read_record(folder, id).history())

@@ -70,8 +70,23 @@ test "a move keeps the stay before it, until the record is deleted" with scenari
   })
 }
 
-test "whatever fails, a move is saved whole or not at all" with scenarios {
-  with_registry(() => check_all_or_nothing("move 1 Oak 2024-03-01", reads: ["history 1"]))
+test "unmove takes a stay away, but never the last" with scenarios {
+  with_registry(() => {
+    _ = output_of("move 1 Oak 2024-03-01")
+    expect run_command("unmove 1 2024-03-02")
+      == refusal("record 1 has no stay that begins on 2024-03-02")
+    expect output_of("unmove 1 2024-03-01") == "" and output_of("get 1") == "1\t{ada}\n"
+    expect run_command("unmove 1 2020-02-29") == refusal("record 1 has no other stay")
+    expect output_of("history 1") == "2020-02-29..\t1 Elm St\n"
+  })
+}
+
+test "whatever fails, a move or an unmove is saved whole or not at all" with scenarios {
+  with_registry(() => {
+    _ = output_of("move 1 Ash 2010-01-01")
+    command = each("move 1 Oak 2024-03-01", "unmove 1 2020-02-29")
+    check_all_or_nothing(command, reads: ["history 1"])
+  })
 }
 
 test "generate prints lines that can be read as changes" with scenarios {
@@ -237,6 +252,27 @@ test "a unique index that's ready refuses a duplicate, but lets a key change han
     result = run_command("apply --batch {each(1, 10)}", input: lines)
     expect result.stdout.ends_with("saved 3\n") and result.stderr.contains("line 4: record 2 ")
     expect output_of("search national_id=N1").lines().size == 1
+  })
+}
+
+test "a unique index judges only present stays" with scenarios {
+  with_registry(() => {
+    _ = output_of("apply", "move\t1\tOak\t2024-03-01\nput\t2\t{ada}\n")
+    _ = output_of("index create home address --unique")
+    expect output_of("index build home").ends_with(": ready\n")
+    _ = output_of("move 2 Oak 2010-01-01")
+    before = output_of("history 1") + output_of("history 2")
+    expect run_command("unmove 1 2024-03-01")
+      == refusal("record 2 already has address=1 Elm St, and index home is unique")
+    expect run_command(
+      each("move 2 Oak 2025-01-01", "move 2 Oak 2020-02-29", "unmove 2 2020-02-29")
+    ) == refusal("record 1 already has address=Oak, and index home is unique")
+
+    // A line that's refused leaves no trace in a record that the batch does save.
+    expect run_command("apply", input: "set\t2\tname=Bo\nmove\t2\tOak\t2025-01-01\n").stdout
+      == "saved 1\n"
+    expect output_of("history 1") + output_of("history 2") == before
+    expect output_of("verify") == "ok\n"
   })
 }
 

@@ -6,14 +6,17 @@ import ./record { Field, Row }
 // An address, a tab and the first day, as they are at the end of a row.
 pub type Stay = List<u8>
 
+// A date that has passed `Field.check`. These sort in the order of time.
+pub type Day = List<u8>
+
 // The past stays are in the order of their first days, and all begin before the present one.
 pub data Record { row: Row, past: List<Stay> = [] }
 
 const date_size = 10
 
-pub fn stay_at(address: Str, day: Str) -> Stay { concat([address, "\t", day]) }
+pub fn stay_at(address: Str, day: [u8]) -> Stay { concat([address, "\t", day]) }
 
-// The day that a stay begins, or a row's present stay. Days sort in the order of time.
+// The day that a stay begins, or a row's present stay.
 pub fn first_day(stay: [u8]) -> [u8] { stay[stay.size - date_size..] }
 
 pub fn present_stay(row: [u8]) -> [u8] { row[stay_start(row)..] }
