@@ -39,13 +39,11 @@ pub fn parse_action(verb: Str, values: [Str]) -> Action {
     "move" => {
       [address, day] = values else fail refused("move takes an id, an address and a date")
       Field.address.check(address)
-      Field.moved_in.check(day)
-      :move(stays.stay_at(address, day))
+      :move(stays.stay_at(address, stays.parse_day(day)))
     }
     "unmove" => {
       [day] = values else fail refused("unmove takes an id and a date")
-      Field.moved_in.check(day)
-      :unmove(day.bytes)
+      :unmove(stays.parse_day(day))
     }
     else => fail refused("expected put, set, delete, move or unmove, and not \"{verb}\"")
   }

@@ -56,6 +56,9 @@ pub fn Build.switch_if_allowed(take self) -> Status {
   }
 }
 
+// Whether the index has the entry of each record as it was on any day.
+pub fn Definition.covers_every_day(self) -> Bool { not @fields.any(field => field.is_of_stay) }
+
 // The record's values for the index, each followed by a zero. No value has one, so keys sort by
 // their first field, then by their second, and so on.
 pub fn Definition.key(self, row: [u8]) -> List<u8> {

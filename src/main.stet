@@ -65,6 +65,7 @@ data Apply {
 }
 
 data Search {
+  on: Text?,      // see each record with the address that it had on this day
   scan: Bool,     // read every record, even if an index could answer
   explain: Bool,  // say on standard error how the search is answered
 }
@@ -77,6 +78,7 @@ data Generate {
 // A unique index can't be switched on, since records share this many of its keys.
 data Blocked { conflicts: Size }
 
+Search is cli.Cli { on as "--on DATE" }
 Options is cli.Cli { store as "-s --store DIR", command as "COMMAND" }
 
 fn run(folder: Path, command: Command) {
@@ -133,16 +135,21 @@ fn print_matches(folder: Path, texts: [Text], options: Search) {
   // A search never queues for a turn.
   claim never uses io.lock
 
-  // An index is searched in the snapshot, and for the conditions, that it was chosen for.
-  claim before search.by_index(view, lookup, conditions, _) {
-    any search.plan(catalog, planned_for) returned chosen {
-      identical(catalog, view.catalog) and planned_for == conditions and chosen == lookup
+  // An index is searched in the snapshot, and for the conditions and the day, that it was chosen
+  // for.
+  claim before search.by_index(view, lookup, conditions, day, _) {
+    any search.plan(catalog, planned_for, planned_day) returned chosen {
+      identical(catalog, view.catalog)
+        and planned_for == conditions
+        and planned_day == day
+        and chosen == lookup
     }
   }
 
   conditions = texts.map(text => query.parse_condition(as_typed(text)))
+  day = options.on.map(text => stays.parse_day(text))
   view = store.snapshot(folder)
-  plan = if options.scan { none } else { search.plan(view.catalog, conditions) }
+  plan = if options.scan { none } else { search.plan(view.catalog, conditions, day) }
   if options.explain {
     io.print_error(
       if plan is some(lookup) { "by index {lookup.index_name}" } else { "by a full scan" }
@@ -150,9 +157,9 @@ fn print_matches(folder: Path, texts: [Text], options: Search) {
   }
 
   io.with_stdout(add => if plan is some(lookup) {
-    search.by_index(view, lookup, conditions, (id, row) => add(record.line(id, row)))
+    search.by_index(view, lookup, conditions, day, (id, row) => add(record.line(id, row)))
   } else {
-    search.full_scan(view, conditions, (id, row) => add(record.line(id, row)))
+    search.full_scan(view, conditions, day, (id, row) => add(record.line(id, row)))
   })
 }
 

@@ -138,6 +138,32 @@ test "a search prints the records that meet every condition, by id" with scenari
   })
 }
 
+test "a search on a day sees the stay that covers it, and today's other values" with scenarios {
+  with_registry(() => {
+    _ = output_of("apply", "move\t1\tOak\t9999-12-31\nmove\t1\tAsh\t2010-01-01\nset\t1\tname=Bo\n")
+    (day, stay) = each(
+      ("2010-01-01", "Ash\t2010-01-01"),
+      ("2020-02-28", "Ash\t2010-01-01"),
+      ("2020-02-29", "1 Elm St\t2020-02-29"),
+      ("9999-12-30", "1 Elm St\t2020-02-29"),
+      ("9999-12-31", "Oak\t9999-12-31"),
+    )
+
+    expect output_of("search --on {day}") == "1\tBo\tN1\t1990-12-31\t{stay}\n"
+    expect output_of("search --on {day} name=Ada") == ""
+    expect output_of("search --on {day} address=Ash").is_empty() != stay.starts_with("Ash")
+    expect output_of("search --on 2009-12-31") == ""
+  })
+}
+
+test "a search on a day that doesn't exist is refused" with scenarios {
+  with_registry(() => {
+    day = each("2021-02-29", "", "2020-01-01..", "today")
+    expect run_command("search --explain --on '{day}'")
+      == refusal("expected a date such as 1990-12-31, and not \"{day}\"")
+  })
+}
+
 test "a build stops after some steps, and another run continues it" with scenarios {
   with_registry(() => {
     _ = output_of("apply", output_of("generate 5"))

@@ -8,12 +8,12 @@ pub type Id = Int where it >= 1
 // it's stored that way too, ahead of any past stays. So a scan never has to decode one.
 pub type Row = List<u8>
 
-pub table Field | is_date: Bool {
-  name          | false
-  national_id   | false
-  born          | true
-  address       | false
-  moved_in      | true
+pub table Field | is_date: Bool | is_of_stay: Bool {
+  name          | false         | false
+  national_id   | false         | false
+  born          | true          | false
+  address       | false         | true
+  moved_in      | true          | true
 }
 
 // A request that the registry turns down, with the reason in the user's words.

@@ -1,10 +1,11 @@
-// Finds the records that meet some conditions, and passes them on in the order of their ids.
+// Finds the records that meet some conditions, and passes them on in the order of their ids. If
+// there's a day, each record is seen during the stay that covers it.
 import ./damage { IndexDamaged, Spoiled }
 import ./layout { are_by_id, entry_for, id_of }
 import ./pages { Pages }
 import ./query { Condition, Range, meets_all }
 import ./record { Field, Id }
-import ./stays
+import ./stays { Day, seen_on }
 import ./store { Catalog, Snapshot }
 import ./tree { Contents, Cursor, Tree }
 
@@ -12,13 +13,14 @@ import ./tree { Contents, Cursor, Tree }
 pub data Lookup { index_name: Text, entries: Tree, range: Range }
 
 // Chooses the ready index that the conditions narrow the most. None means a full scan.
-pub fn plan(catalog: Catalog, conditions: [Condition]) -> Lookup? {
+pub fn plan(catalog: Catalog, conditions: [Condition], day: Day?) -> Lookup? {
   // A search never reads an index that's still being built. The name, the tree and the range are
   // all of one index, and the range has that index's entry for every record that matches.
   claim if result is some(lookup) {
     catalog.indexes.get(lookup.index_name) is some(index)
       and index.status is :ready(entries)
       and entries == lookup.entries
+      and (day is none or index.definition.covers_every_day())
       and lookup.range.misses_no_match(index.definition.fields, conditions)
   }
 
@@ -27,6 +29,7 @@ pub fn plan(catalog: Catalog, conditions: [Condition]) -> Lookup? {
   claim if result is none {
     every _, index in catalog.indexes {
       index.status is :building(_)
+        or (day is not none and not index.definition.covers_every_day())
         or every each in conditions { each.field != index.definition.fields[0] }
     }
   }
@@ -34,6 +37,7 @@ pub fn plan(catalog: Catalog, conditions: [Condition]) -> Lookup? {
   var best: Lookup? = none
   for name, index in catalog.indexes {
     :ready(entries) = index.status else continue
+    if day is not none and not index.definition.covers_every_day() { continue }
     range = query.range_in(index.definition.fields, conditions) else continue
     if best is some(lookup) and lookup.range.fields_used >= range.fields_used { continue }
     best = Lookup { index_name: name, entries, range }
@@ -43,28 +47,34 @@ pub fn plan(catalog: Catalog, conditions: [Condition]) -> Lookup? {
 }
 
 // A search by an index and a full scan make the same two claims, so they find the same records.
-spec fn is_match(id: Int, row: [u8], stored: Contents, conditions: [Condition]) -> Bool {
-  meets_all(conditions, row) and any key, value in stored { id_of(key) == id and value == row }
+spec fn is_match(id: Int, row: [u8], stored: Contents, conditions: [Condition], day: Day?) -> Bool {
+  meets_all(conditions, row)
+    and any key, value in stored { id_of(key) == id and seen_on(value, day) == row }
 }
 
-spec fn has_passed_on_every_match(stored: Contents, conditions: [Condition]) -> Bool {
-  every key, value in stored {
-    if meets_all(conditions, value) {
-      any pass_on(id, row, _) returned _ { id == id_of(key) and row == value }
-    }
+// If the record matches, it has been passed on.
+spec fn is_dealt_with(id: Int, value: [u8], conditions: [Condition], day: Day?) -> Bool {
+  if seen_on(value, day) is some(seen) and meets_all(conditions, seen) {
+    any pass_on(passed, row, _) returned _ { passed == id and row == seen }
   }
 }
 
-// The range is one from `plan`, for an index that has the entry of each record.
+spec fn has_passed_on_every_match(stored: Contents, conditions: [Condition], day: Day?) -> Bool {
+  every key, value in stored { is_dealt_with(id_of(key), value, conditions, day) }
+}
+
+// The range is one from `plan`, for an index that has the entry of each record as it was that day.
 spec fn is_fit_for(
   lookup: Lookup,
   entries: Contents,
   stored: Contents,
   conditions: [Condition],
+  day: Day?,
 ) -> Bool {
   any fields: List<Field> {
-    lookup.range.misses_no_match(fields, conditions) and every key, row in stored {
-      1 <= id_of(key) <= Int.max_value() and entries.has(entry_for(fields, id_of(key), row))
+    lookup.range.misses_no_match(fields, conditions) and every key, value in stored {
+      1 <= id_of(key) <= Int.max_value()
+        and if seen_on(value, day) is some(row) { entries.has(entry_for(fields, id_of(key), row)) }
     }
   }
 }
@@ -72,15 +82,33 @@ spec fn is_fit_for(
 // Claims can't name the calls of `found` itself.
 fn pass_on<E>(id: Id, row: [u8], found: fn(Id, [u8]) fails E) { found(id, row) }
 
+// Passes the record on if it matches, as it's seen on the day.
+fn consider<E>(
+  id: Id,
+  stored: [u8],
+  conditions: [Condition],
+  day: Day?,
+  found: fn(Id, [u8]) fails E,
+) {
+  row = stays.row_in(stored)
+  if day is some(on) and on[..] < stays.first_day(row) {
+    then = stays.past_row(stored, on) else return
+    if query.matches(conditions, then) { pass_on(id, then, found) }
+  } else if query.matches(conditions, row) {
+    pass_on(id, row, found)
+  }
+}
+
 pub fn by_index<E>(
   view: Snapshot,
   lookup: Lookup,
   conditions: [Condition],
+  day: Day?,
   found: fn(Id, [u8]) fails E,
 ) {
   claim before pass_on(id, row, _) {
     every stored: Contents {
-      if view.catalog.records.holds(stored) { is_match(id, row, stored, conditions) }
+      if view.catalog.records.holds(stored) { is_match(id, row, stored, conditions, day) }
     }
   }
 
@@ -90,8 +118,8 @@ pub fn by_index<E>(
           and view.catalog.records.holds(stored)
           and are_by_id(stored)
           and lookup.entries.holds(entries)
-          and is_fit_for(lookup, entries, stored, conditions) {
-        has_passed_on_every_match(stored, conditions)
+          and is_fit_for(lookup, entries, stored, conditions, day) {
+        has_passed_on_every_match(stored, conditions, day)
       }
     }
   }
@@ -116,19 +144,18 @@ pub fn by_index<E>(
     invariant every stored: Contents {
       if view.catalog.records.holds(stored) and are_by_id(stored) {
         every key, value in stored {
-          if (any done in ids[..at] { done == id_of(key) }) and meets_all(conditions, value) {
-            any pass_on(passed, row, _) returned _ { passed == id_of(key) and row == value }
+          if (any done in ids[..at] { done == id_of(key) }) {
+            is_dealt_with(id_of(key), value, conditions, day)
           }
         }
       }
     }
 
-    found_record = view.indexed_record(edit records, id) catch Spoiled(spoiled) {
+    person = view.indexed_record(edit records, id) catch Spoiled(spoiled) {
       fail spoiled.in_index(lookup.index_name)
     }
 
-    row = stays.row_in(found_record)
-    if query.matches(conditions, row) { pass_on(id, row, found) }
+    consider(id, person, conditions, day, found)
   }
 }
 
@@ -160,16 +187,21 @@ fn ids_in_range(pages: Pages, lookup: Lookup) -> List<Id> {
   ids
 }
 
-pub fn full_scan<E>(view: Snapshot, conditions: [Condition], found: fn(Id, [u8]) fails E) {
+pub fn full_scan<E>(
+  view: Snapshot,
+  conditions: [Condition],
+  day: Day?,
+  found: fn(Id, [u8]) fails E,
+) {
   claim before pass_on(id, row, _) {
     every stored: Contents {
-      if view.catalog.records.holds(stored) { is_match(id, row, stored, conditions) }
+      if view.catalog.records.holds(stored) { is_match(id, row, stored, conditions, day) }
     }
   }
 
   claim every stored: Contents {
     if succeeds and view.catalog.records.holds(stored) {
-      has_passed_on_every_match(stored, conditions)
+      has_passed_on_every_match(stored, conditions, day)
     }
   }
 
@@ -181,15 +213,12 @@ pub fn full_scan<E>(view: Snapshot, conditions: [Condition], found: fn(Id, [u8])
     invariant every stored: Contents {
       if view.catalog.records.holds(stored) {
         records.is_right(stored) and every key, value in stored {
-          if meets_all(conditions, value) and not records.goal.is_reached_by(key) {
-            any pass_on(id, row, _) returned _ { id == id_of(key) and row == value }
-          }
+          records.goal.is_reached_by(key) or is_dealt_with(id_of(key), value, conditions, day)
         }
       }
     }
 
-    row = stays.row_in(records.value())
-    if query.matches(conditions, row) { pass_on(record.id_in(records.key()), row, found) }
+    consider(record.id_in(records.key()), records.value(), conditions, day, found)
     records.advance(view.pages) catch Spoiled(spoiled) { fail spoiled.in_records() }
   }
 }

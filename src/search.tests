@@ -123,11 +123,11 @@ fn World.check_search(edit self, definition: Definition) {
   conditions = texts.map(text => query.parse_condition(text))
   view = store.snapshot("db")
   var scanned = List<Text>(), looked_up = List<Text>()
-  full_scan(view, conditions, (id, row) => scanned.push("{id} {row.utf8_lossy()}"))
+  full_scan(view, conditions, none, (id, row) => scanned.push("{id} {row.utf8_lossy()}"))
   expect scanned == lines and view.catalog.record_count == @model.size
 
-  if plan(view.catalog, conditions) is some(lookup) {
-    by_index(view, lookup, conditions, (id, row) => looked_up.push("{id} {row.utf8_lossy()}"))
+  if plan(view.catalog, conditions, none) is some(lookup) {
+    by_index(view, lookup, conditions, none, (id, row) => looked_up.push("{id} {row.utf8_lossy()}"))
     expect looked_up == lines
   }
 }

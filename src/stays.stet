@@ -1,18 +1,26 @@
 // Where a person has lived. The present stay is the end of the record's row, and the past ones are
 // stored after it, a line to each. So a record that has never moved is stored as just its row.
 import time
-import ./record { Field, Row }
+import ./record { Field, Row, refused }
 
 // An address, a tab and the first day, as they are at the end of a row.
 pub type Stay = List<u8>
 
-// A date that has passed `Field.check`. These sort in the order of time.
+// A date as YYYY-MM-DD. These sort in the order of time.
 pub type Day = List<u8>
 
 // The past stays are in the order of their first days, and all begin before the present one.
 pub data Record { row: Row, past: List<Stay> = [] }
 
 const date_size = 10
+
+pub fn parse_day(text: Str) -> Day {
+  if time.Date.parse(text) is none {
+    fail refused("expected a date such as 1990-12-31, and not \"{text}\"")
+  }
+
+  text.bytes
+}
 
 pub fn stay_at(address: Str, day: [u8]) -> Stay { concat([address, "\t", day]) }
 
@@ -77,6 +85,20 @@ pub fn past_in(stored: [u8]) -> List<Stay> {
 
   lines = stored.cut('\n').1 else return []
   lines.split('\n').map(line => copy line)
+}
+
+// The row as a search sees it: as it is now, or during the stay that covers the day, if one does.
+pub spec fn seen_on(stored: [u8], day: Day?) -> [u8]? {
+  row = row_of(stored)
+  on = day else return row
+  if not on.less(first_day(row)) { return row }
+  during(row, try past_of(stored).last_where(stay => not on.less(first_day(stay))))
+}
+
+// Returns the row as it was on a day before its present stay, or none if no stay had begun by then.
+pub fn past_row(stored: [u8], day: [u8]) -> Row? {
+  past = past_in(stored)
+  during(row_in(stored), try past.last_where(stay => first_day(stay) <= day))
 }
 
 // The stays as `history` prints them.
