@@ -12,14 +12,37 @@ with Fs, Disk, FileInfo, FileControl = FakeDisk.new()
 
 // With so few values, records often share them. Some begin with others, and one is empty.
 const words: List<Text> = ["", "a", "a b", "ab", "é"]
-const dates: List<Text> = ["0000-01-01", "1999-12-31", "2000-01-01", "9999-12-31"]
+const dates: List<Text> = ["0000-01-01", "1999-12-31", "2000-01-01", "2000-03-01", "9999-12-31"]
 const ids: List<Int> = [1, 2, 3, 4, 5, 6, 7, 8, 9, 255, 256, 257, 1 << 40, Int.max_value()]
 
-// Each record's values, by its id.
-type Model = Map<Int, List<Text>>
+const days_between: List<Text> = ["0000-01-02", "1999-12-30", "2000-02-29", "9999-12-30"]
+
+// The values before `address`, and the address of each stay by its first day.
+data Person { values: List<Text>, homes: Map<Text, Text> = Map() }
+
+type Model = Map<Int, Person>
+
+// Returns the five values on the day, or with no day, those of the present stay.
+fn Person.on(self, day: Text?) -> List<Text>? {
+  began = @homes.keys().filter(first => day is none or day is some(last) and first <= last).sorted()
+  first = try began.last()
+  @values + [copy @homes[first], copy first]
+}
+
+fn Person.now(self) -> List<Text> { @on(none) else panic("a record has a stay") }
+
+// Returns whether the correction is allowed.
+fn Person.correct(edit self, values: [Text]) -> Bool {
+  if @homes.size > 0 { _ = @homes.swap_remove(@now()[4]) }
+  is_allowed = @homes.all((first, _) => first < values[4])
+  @values = values[..3]
+  @homes[values[4]] = values[3]
+  is_allowed
+}
 
 type World {
   rng: random.Rng,
+  has_moves: Bool,
   model: Model = Map(),
   definitions: List<Definition> = [],
   enforced: List<Definition> = [],  // the unique indexes that have been switched on
@@ -33,41 +56,70 @@ fn World.value_for(edit self, field: Field) -> Text {
 
 // Returns the ids of the records that have the same values for the fields, in groups.
 fn conflicts_in(model: Model, fields: [Field]) -> List<List<Int>> {
-  groups = model.keys().sorted().group_by(id => {
-    fields.map(field => copy (model.get(id) else [])[Int(field)])
-  })
+  groups =
+    model.keys().sorted().group_by(id => { fields.map(field => copy model[id].now()[Int(field)]) })
 
   groups.values().filter(group => group.size > 1).sorted()
 }
 
-// Makes a random change in `model`, and returns its line.
-fn World.random_line(edit self, edit model: Model) -> Text {
+// Makes a random change in `model`, and returns its line and whether its stays allow it.
+fn World.random_line(edit self, edit model: Model) -> (Text, Bool) {
   id = @pick(ids)
-  if @rng.below(4) == 0 {
+  percent_moving = if model.has(id) { 70 } else { 5 }
+  if @has_moves and @rng.below(100) < percent_moving {
+    @random_move(edit model, id)
+  } else if @rng.below(4) == 0 {
     _ = model.swap_remove(id)
-    "delete\t{id}"
+    ("delete\t{id}", true)
   } else if model.has(id) and @rng.below(2) == 0 {
     field = @pick(Field.all)
-    value = @value_for(field)
-    model.get_or_insert(id, [])[Int(field)] = value
-    "set\t{id}\t{field.name}={value}"
+    var values = model[id].now()
+    values[Int(field)] = @value_for(field)
+    ("set\t{id}\t{field.name}={values[Int(field)]}", model[id].correct(values))
   } else {
     values = Field.all.map(field => @value_for(field))
-    model[id] = values
-    "put\t{id}\t{values.join("\t")}"
+    ("put\t{id}\t{values.join("\t")}", model.get_or_insert(id, Person { values }).correct(values))
   }
+}
+
+fn World.random_move(edit self, edit model: Model, id: Int) -> (Text, Bool) {
+  (address, day, is_undoing) = (@pick(words), @pick(dates), @rng.below(4) == 0)
+  line = if is_undoing { "unmove\t{id}\t{day}" } else { "move\t{id}\t{address}\t{day}" }
+  edit person = model.get(id) else return (line, false)
+  if is_undoing {
+    return (line, person.homes.size > 1 and person.homes.swap_remove(day) is not none)
+  }
+
+  person.homes[day] = address
+  (line, true)
 }
 
 fn World.update(edit self) {
   var changes = List<change.Change>(), proposed = copy @model, accepted = 0, is_refused = false
-  for _ in 0..=@rng.below(5) {
-    changes.push(change.parse_line(@random_line(edit proposed)))
-    if @enforced.any(each => conflicts_in(proposed, each.fields).size > 0) { is_refused = true }
+  for _ in 0..=@rng.below(if @has_moves { 10 } else { 5 }) {
+    (line, is_allowed) = @random_line(edit proposed)
+    changes.push(change.parse_line(line))
+    if not is_allowed or @enforced.any(each => conflicts_in(proposed, each.fields).size > 0) {
+      is_refused = true
+    }
+
     if not is_refused { (@model, accepted) = (copy proposed, accepted + 1) }
   }
 
   outcome = update.apply("db", changes)
   expect outcome.saved == accepted and (outcome.refusal is not none) == is_refused
+  @check_stays()
+}
+
+fn World.check_stays(self) {
+  view = store.snapshot("db")
+  var records = view.catalog.records.cursor(view.pages)
+  for id, person in @model {
+    expect records.find(view.pages, record.key_of(id))
+    lines = stays.decode(records.value()).history().utf8_lossy()
+    expect lines.lines().map(line => "{line[..10]} {line.cut('\t').1 else "?"}")
+      == person.homes.map((first, address) => "{first} {address}").sorted()
+  }
 }
 
 fn World.create_index(edit self, name: Str, is_unique: Bool) {
@@ -109,35 +161,40 @@ fn World.build_step(edit self, definition: Definition) -> Bool {
   true
 }
 
-// Searches by some of the index's fields, both ways.
+// Searches by some of the index's fields, now and on some day.
 fn World.check_search(edit self, definition: Definition) {
-  var texts = List<Text>(), expected = @model.keys().sorted()
+  @check_search_on(definition, none)
+  @check_search_on(definition, @pick(dates + days_between))
+}
+
+// Searches both ways.
+fn World.check_search_on(edit self, definition: Definition, on: Text?) {
+  var texts = List<Text>()
+  var expected = @model.keys().sorted().filter_map(id => (id, try @model[id].on(on)))
   for field in definition.fields[..1 + @rng.below(definition.fields.size)] {
     low = @value_for(field)
     high = if field is :born | :moved_in { [low, @value_for(field)].max() else low } else { low }
     texts.push(if low == high { "{field.name}={low}" } else { "{field.name}={low}..{high}" })
-    expected.retain(id => @model.get(id) is some(values) and low <= values[Int(field)] <= high)
+    expected.retain(((_, values)) => low <= values[Int(field)] <= high)
   }
 
-  lines = expected.map(id => "{id} {(@model.get(id) else []).join("\t")}")
+  lines = expected.map(((id, values)) => "{id} {values.join("\t")}")
+  day = on.map(text => stays.parse_day(text))
   conditions = texts.map(text => query.parse_condition(text))
   view = store.snapshot("db")
   var scanned = List<Text>(), looked_up = List<Text>()
-  full_scan(view, conditions, none, (id, row) => scanned.push("{id} {row.utf8_lossy()}"))
+  full_scan(view, conditions, day, (id, row) => scanned.push("{id} {row.utf8_lossy()}"))
   expect scanned == lines and view.catalog.record_count == @model.size
 
-  if plan(view.catalog, conditions, none) is some(lookup) {
-    by_index(view, lookup, conditions, none, (id, row) => looked_up.push("{id} {row.utf8_lossy()}"))
+  if plan(view.catalog, conditions, day) is some(lookup) {
+    by_index(view, lookup, conditions, day, (id, row) => looked_up.push("{id} {row.utf8_lossy()}"))
     expect looked_up == lines
   }
 }
 
-test "searches, conflicts and refusals agree with a plain map before, during and after builds" (
-  seed: Int,
-) {
-  set_time_limit(120s)
+fn compare_with_model(seed: Int, has_moves: Bool) {
   store.create("db", page_size: 128)
-  var world = World { rng: random.new(seed) }
+  var world = World { rng: random.new(seed), has_moves }
   for _ in 0..world.rng.below(8) { world.update() }
   world.create_index("first", is_unique: false)
   world.create_index("second", is_unique: true)
@@ -157,4 +214,16 @@ test "searches, conflicts and refusals agree with a plain map before, during and
   }
 
   verify.check("db")
+}
+
+test "searches, conflicts and refusals agree with a plain map before, during and after builds" (
+  seed: Int,
+) {
+  set_time_limit(120s)
+  compare_with_model(seed, has_moves: false)
+}
+
+test "they agree while people move, and so do their stays" (seed: Int) {
+  set_time_limit(120s)
+  compare_with_model(seed, has_moves: true)
 }
