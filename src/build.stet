@@ -9,7 +9,6 @@ import ./pacer { Pacer }
 import ./pages { Pages }
 import ./record { refused }
 import ./sorter { FanIn, Merge, Runs, StepSize }
-import ./stays
 import ./store { Snapshot, Turn }
 import ./tree { Contents, Tree, has_same_effect }
 
@@ -239,7 +238,8 @@ fn advance(edit turn: Turn, definition: Definition, take build: Build, limits: L
   build.switch_if_allowed()
 }
 
-// Returns the entries of the next records, and moves the scan past them.
+// Returns the entries of the next records, and moves the scan past them. It takes all of a record's
+// entries or none, so the last record can take it over the limit.
 fn scan_on(edit scan: Scan, turn: Turn, definition: Definition, limit: StepSize) -> List<List<u8>> {
   spec start = old scan.passed
   require scan.passed <= scan.last
@@ -247,13 +247,13 @@ fn scan_on(edit scan: Scan, turn: Turn, definition: Definition, limit: StepSize)
   // The scan moves only past records whose entries it has taken, and takes no others.
   claim every stored: Contents {
     if succeeds and turn.catalog.records.holds(stored) and are_by_id(stored) {
-      are_entries_of(result, definition.fields, stored, start, scan.passed)
+      are_entries_of(result, definition, stored, start, scan.passed)
     }
   }
 
   // It never goes back or changes its end, and it gets to the end unless the step is full.
   claim scan.last == old scan.last and start <= scan.passed
-  claim if succeeds { scan.passed == scan.last or result.size == limit }
+  claim if succeeds { scan.passed == scan.last or result.size >= limit }
 
   var entries = List<List<u8>>()
   if scan.passed == scan.last { return entries }
@@ -267,23 +267,23 @@ fn scan_on(edit scan: Scan, turn: Turn, definition: Definition, limit: StepSize)
           and (every key, _ in stored {
             records.goal.is_reached_by(key) == (id_of(key) > scan.passed)
           })
-          and are_entries_of(entries, definition.fields, stored, start, scan.passed)
+          and are_entries_of(entries, definition, stored, start, scan.passed)
       }
     }
 
-    if entries.size == limit { return entries }
+    if entries.size >= limit { return entries }
     id = record.id_in(records.key())
-    entries.push(definition.entry(id, stays.row_in(records.value())))
+    entries += definition.entries_in(id, records.value())
     scan.passed = id
     records.advance(turn.pages)
   }
 
   prove every stored: Contents {
     if turn.catalog.records.holds(stored) and are_by_id(stored) {
-      are_entries_of(entries, definition.fields, stored, start, scan.last)
+      are_entries_of(entries, definition, stored, start, scan.last)
     }
   } by {
-    layout.gap_has_no_entries(entries, definition.fields, stored, start, scan.passed, scan.last)
+    layout.gap_has_no_entries(entries, definition, stored, start, scan.passed, scan.last)
   }
 
   scan.passed = scan.last

@@ -75,6 +75,27 @@ test "a record that changes behind the scan isn't left under its old key" {
   expect finish() == ["Ash 40", "Elm 10", "Fir 50", "Oak 20", "Yew 30"]
 }
 
+fn save(line: Str) {
+  expect update.apply("db", [change.parse_line(line)]).saved == 1
+}
+
+test "a build takes in past stays, whether they come behind the scan or ahead of it" {
+  start_half_scanned()
+  for id in [10, 40] {
+    for stay in ["Oak\t2010-01-01", "Elm\t2020-01-01", "Ash\t1990-01-01"] {
+      save("move\t{id}\t{stay}")
+    }
+  }
+
+  // Two stays at Elm share an entry, which lasts until both are gone.
+  expect waiting() == 2
+  save("unmove\t10\t2000-01-01")
+  expect finish()
+    == ["Ash 10", "Ash 40", "Elm 10", "Elm 20", "Elm 30", "Elm 40", "Oak 10", "Oak 40"]
+  for line in ["unmove\t10\t2020-01-01", "move\t10\tFir\t1990-01-01", "delete\t40"] { save(line) }
+  expect finish() == ["Elm 20", "Elm 30", "Fir 10", "Oak 10"]
+}
+
 test "a build ends even if each step is followed by more updates than its size" {
   start_half_scanned()
   var last: Progress? = none, rounds = 0

@@ -1,10 +1,10 @@
 // What an index is, how far its build has come, and where an update's entries have to go.
 import ./catch_up { Backlog }
 import ./change { Revision }
-import ./layout { entry_for, id_of, key_for, key_of_entry }
+import ./layout { entry_for, id_of, is_an_entry, key_for, key_of_entry }
 import ./record { Field, Id }
 import ./sorter { Merge, Runs }
-import ./stays { Record }
+import ./stays { Record, Stay }
 import ./tree { Edit, Tree, is_present_after }
 
 pub type Fields = List<Field> where it.size > 0
@@ -56,8 +56,13 @@ pub fn Build.switch_if_allowed(take self) -> Status {
   }
 }
 
+fn Definition.has_stay_field(self) -> Bool { @fields.any(field => field.is_of_stay) }
+
+// Whether a past stay has an entry of its own. In a unique index, that would pass for a duplicate.
+pub fn Definition.takes_past_stays(self) -> Bool { @has_stay_field() and not @is_unique }
+
 // Whether the index has the entry of each record as it was on any day.
-pub fn Definition.covers_every_day(self) -> Bool { not @fields.any(field => field.is_of_stay) }
+pub fn Definition.covers_every_day(self) -> Bool { @takes_past_stays() or not @has_stay_field() }
 
 // The record's values for the index, each followed by a zero. No value has one, so keys sort by
 // their first field, then by their second, and so on.
@@ -74,12 +79,30 @@ pub fn Definition.key(self, row: [u8]) -> List<u8> {
 }
 
 // An entry is a key followed by an id, so two records never have the same one.
-pub fn Definition.entry(self, id: Id, row: [u8]) -> List<u8> {
+fn Definition.entry(self, id: Id, row: [u8]) -> List<u8> {
   claim result == entry_for(@fields, id, row) and id_of(result) == id
 
   var entry = @key(row)
   entry.put_be64(u64(id))
   entry
+}
+
+// Returns all of a record's entries, in order. Stays that have the same key share one.
+pub fn Definition.entries(self, id: Id, row: [u8], past: [Stay]) -> List<List<u8>> {
+  claim every entry: List<u8> { result.has(entry) == is_an_entry(self, id, row, past, entry) }
+  claim every entry in result { id_of(entry) == id }
+  claim result.is_sorted()
+
+  var entries: List<List<u8>> = [@entry(id, row)]
+  if past.is_empty() or not @takes_past_stays() { return entries }
+  for stay in past { entries.push(@entry(id, stays.during(row, stay))) }
+  entries.sort()
+  entries.dedup()
+  entries
+}
+
+pub fn Definition.entries_in(self, id: Id, stored: [u8]) -> List<List<u8>> {
+  @entries(id, stays.row_in(stored), stays.past_in(stored))
 }
 
 pub fn key_in(entry: [u8]) -> [u8] {
@@ -107,12 +130,12 @@ spec fn Index.has_scan_yet_to_reach(self, id: Id) -> Bool {
     and id <= scan.last
 }
 
-// Whether this is the entry that the record has, if there is such a record.
+// Whether this is an entry that the record has, if there is such a record.
 spec fn Definition.is_entry_of(self, id: Id, person: Record?, entry: [u8]) -> Bool {
-  person is some(known) and entry == entry_for(@fields, id, known.row)
+  person is some(known) and is_an_entry(self, id, known.row, known.past, entry)
 }
 
-// After the edits, the record is under its new key and under no other. If the scan will meet it,
+// After the edits, the record is under its new keys and under no other. If the scan will meet it,
 // it's left to the scan.
 spec fn Index.is_told_of(self, revision: Revision, edits: [Edit]) -> Bool {
   every entry: List<u8> {
@@ -157,7 +180,7 @@ fn Index.edits_for_one(self, revision: Revision) -> List<Edit> {
   // What the scan will meet is left to the scan.
   claim if @has_scan_yet_to_reach(revision.id) { result.is_empty() }
 
-  // Any other record ends up under its new key, and under no other.
+  // Any other record ends up under its new keys, and under no other.
   claim if not @has_scan_yet_to_reach(revision.id) {
     every entry: List<u8> {
       is_present_after(result, entry, @definition.is_entry_of(revision.id, revision.before, entry))
@@ -169,16 +192,28 @@ fn Index.edits_for_one(self, revision: Revision) -> List<Edit> {
 
   var edits = List<Edit>()
   if not @needs_telling(revision.id) { return edits }
-  old_entry = @definition.entry_of(revision.id, revision.before)
-  new_entry = @definition.entry_of(revision.id, revision.after)
-  if old_entry == new_entry { return edits }
-  if old_entry is some(key) { edits.push(Edit { key, value: none }) }
-  if new_entry is some(key) { edits.push(Edit { key, value: [] }) }
+  old_entries = @definition.entries_of(revision.id, revision.before)
+  new_entries = @definition.entries_of(revision.id, revision.after)
+  for key in old_entries {
+    if not is_among(new_entries, key) { edits.push(Edit { key, value: none }) }
+  }
+
+  for key in new_entries {
+    if not is_among(old_entries, key) { edits.push(Edit { key, value: [] }) }
+  }
+
   edits
 }
 
-fn Definition.entry_of(self, id: Id, person: Record?) -> List<u8>? {
-  person.map(known => @entry(id, known.row))
+fn Definition.entries_of(self, id: Id, person: Record?) -> List<List<u8>> {
+  if person is some(known) { @entries(id, known.row, known.past) } else { [] }
+}
+
+fn is_among(entries: [List<u8>], entry: [u8]) -> Bool {
+  proved require entries.is_sorted()
+  claim result == entries.has(entry)
+
+  entries.get(entries.partition_point(each => each[..] < entry)) == entry
 }
 
 pub fn Index.trees(self) -> List<Tree> {

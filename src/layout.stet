@@ -1,6 +1,8 @@
 // What an index's entries are, in the words that claims use. None of this is compiled, and the code
 // that makes an entry is proved to agree with it.
+import ./index { Definition }
 import ./record { Field }
+import ./stays { during, past_of, row_of }
 import ./tree { Contents }
 
 // The record's values for the fields, each followed by a zero.
@@ -14,6 +16,21 @@ pub spec fn entry_for(fields: [Field], id: Int, row: [u8]) -> [u8] {
   claim if id < 1 << 64 { id_of(result) == id }
 
   key_for(fields, row) + big_endian_bytes(id, 8)
+}
+
+// A record has an entry for its row, and if the index takes them, one for each past stay.
+pub spec fn is_an_entry(
+  definition: Definition,
+  id: Int,
+  row: [u8],
+  past: [[u8]],
+  entry: [u8],
+) -> Bool {
+  require id >= 0
+
+  entry == entry_for(definition.fields, id, row)
+    or (definition.takes_past_stays()
+      and any stay in past { entry == entry_for(definition.fields, id, during(row, stay)) })
 }
 
 // The id at the end of an entry, or in the key that a record is stored under.
@@ -31,34 +48,32 @@ pub spec fn are_by_id(records: Contents) -> Bool {
 // These are the entries of just the records whose ids are above `passed`, up to `last`.
 pub spec fn are_entries_of(
   entries: [List<u8>],
-  fields: [Field],
+  definition: Definition,
   records: Contents,
   passed: Int,
   last: Int,
 ) -> Bool {
   opaque
 
-  (every key, row in records {
-    if passed < id_of(key) <= last { entries.has(entry_for(fields, id_of(key), row)) }
-  })
-    and every entry in entries {
-      any key, row in records {
-        passed < id_of(key) <= last and entry == entry_for(fields, id_of(key), row)
-      }
+  every entry: List<u8> {
+    entries.has(entry) == any key, value in records {
+      passed < id_of(key) <= last
+        and is_an_entry(definition, id_of(key), row_of(value), past_of(value), entry)
     }
+  }
 }
 
 pub proof fn gap_has_no_entries(
   entries: [List<u8>],
-  fields: [Field],
+  definition: Definition,
   records: Contents,
   passed: Int,
   last: Int,
   further: Int,
 ) {
-  require are_entries_of(entries, fields, records, passed, last), last <= further
+  require are_entries_of(entries, definition, records, passed, last), last <= further
   require every key, _ in records { not (last < id_of(key) <= further) }
-  claim are_entries_of(entries, fields, records, passed, further)
+  claim are_entries_of(entries, definition, records, passed, further)
 }
 
 pub proof fn keys_sort_as_ids(a: [u8], b: [u8]) {

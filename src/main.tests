@@ -228,6 +228,54 @@ test "searches switch to an index only once it has caught up" with scenarios {
   })
 }
 
+test "a search on a day passes over only a unique index on a stay's values" with scenarios {
+  with_registry(() => {
+    _ = output_of("move 1 Oak 2024-03-01")
+    _ = output_of("index create only address moved_in --unique")
+    _ = output_of("index build only")
+    search = "search --explain --on 2021-01-01 'address=1 Elm St' moved_in=.. name=Ada"
+    expect run_command(search) == CommandResult { stdout: "1\t{ada}\n", stderr: "by a full scan\n" }
+    _ = output_of("index create other {each("address", "moved_in", "name", "name --unique")}")
+    _ = output_of("index build other")
+    expect run_command(search) == CommandResult { stdout: "1\t{ada}\n", stderr: "by index other\n" }
+    expect run_command("{search} --scan").stderr == "by a full scan\n"
+  })
+}
+
+test "stays are corrected, listed and searched as the ticket's example has it" with scenarios {
+  scenarios.run(main, autostart: false, () => {
+    (berg, dahl, ek) =
+      ("1\tAda Berg\tN1\t1980-01-02", "2\tBo Dahl\tN2\t1975-03-04", "3\tCy Ek\tN3\t1990-07-08")
+    holm = berg.replace("Berg", "Holm")
+    first_lines: List<Text> = [
+      "put\t{berg}\t1 Elm St\t2010-05-01\n",
+      "put\t{dahl}\t2 Oak St\t2012-06-01\n",
+      "put\t{ek}\t1 Elm St\t2016-03-01\n",
+      "move\t1\t9 Quay St\t2016-03-01\n",
+      "move\t1\t1 Elm St\t2020-01-01\n",
+      "move\t2\t5 Mill St\t2021-01-01\n",
+      "move\t2\t1 Elm Street\t2015-01-01\n",
+      "move\t2\t1 Elm St\t2015-01-01\n",
+    ]
+
+    expect output_of("init") == "" and output_of("apply", first_lines.join("")) == "saved 8\n"
+    expect output_of("index create home address moved_in") == ""
+    expect output_of("index build home --step-size 1") == "index home on address, moved_in: ready\n"
+    expect run_command("search 'address=1 Elm St' --on 2016-02-29 --explain") == CommandResult {
+      stdout: "{berg}\t1 Elm St\t2010-05-01\n{dahl}\t1 Elm St\t2015-01-01\n",
+      stderr: "by index home\n",
+    }
+
+    lines = "unmove\t2\t2021-01-01\nput\t{holm}\t1 Elm St\t2020-02-01\nset\t1\tmoved_in=2016-03-01\ndelete\t3\n"
+    result = run_command("apply", input: lines)
+    expect (result.exit_code, result.stdout) == (1, "saved 2\n")
+    expect output_of("history 1")
+      == "2010-05-01..2016-02-29\t1 Elm St\n2016-03-01..2020-01-31\t9 Quay St\n2020-02-01..\t1 Elm St\n"
+    expect output_of("search 'address=1 Elm St'")
+      == "{holm}\t1 Elm St\t2020-02-01\n{dahl}\t1 Elm St\t2015-01-01\n{ek}\t1 Elm St\t2016-03-01\n"
+  })
+}
+
 test "a unique index reports its conflicts, and is switched on once they're corrected"
     with scenarios {
   with_registry(() => {

@@ -134,8 +134,10 @@ pub fn by_index<E>(
     fail spoiled.in_index(lookup.index_name)
   }
 
-  // In this order, each page of records is read at most once.
+  // In this order, each page of records is read at most once. Several of a record's stays may be
+  // in the range, and it's judged once, by the stay that covers the day.
   ids.sort_by_int(id => id)
+  ids.dedup()
   var records = view.catalog.records.cursor(view.pages) catch Spoiled(spoiled) {
     fail spoiled.in_records()
   }

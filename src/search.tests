@@ -186,7 +186,15 @@ fn World.check_search_on(edit self, definition: Definition, on: Text?) {
   full_scan(view, conditions, day, (id, row) => scanned.push("{id} {row.utf8_lossy()}"))
   expect scanned == lines and view.catalog.record_count == @model.size
 
-  if plan(view.catalog, conditions, day) is some(lookup) {
+  chosen = plan(view.catalog, conditions, day)
+  may_pass_over = on is not none
+    and definition.is_unique
+    and definition.fields.any(field => field is :address | :moved_in)
+  if view.catalog.indexes[definition.name].status is :ready(_) and not may_pass_over {
+    expect chosen is not none
+  }
+
+  if chosen is some(lookup) {
     by_index(view, lookup, conditions, day, (id, row) => looked_up.push("{id} {row.utf8_lossy()}"))
     expect looked_up == lines
   }

@@ -6,7 +6,6 @@ import ./catch_up { Backlog }
 import ./damage { Damaged, IndexDamaged, Spoiled }
 import ./index { Index, Stage }
 import ./sorter { Merge }
-import ./stays
 import ./store { Snapshot }
 import ./tree { Tree }
 import ./record
@@ -88,7 +87,7 @@ fn check_pages(view: Snapshot) {
   }
 }
 
-// With its catch-up file merged in, an index has to have an entry for each record but those that
+// With its catch-up file merged in, an index has to have the entries of each record but those that
 // its scan will still meet. The entries and the records are in different orders, and comparing sums
 // of hashes needs no sort.
 fn check_entries(view: Snapshot, index: Index, files: CatchUpFiles) {
@@ -96,7 +95,9 @@ fn check_entries(view: Snapshot, index: Index, files: CatchUpFiles) {
   walk_records(view, (key, stored) => {
     id = record.id_in(key)
     if index.needs_telling(id) {
-      expected = expected +% xxh.xxh64(index.definition.entry(id, stays.row_in(stored)))
+      for entry in index.definition.entries_in(id, stored) {
+        expected = expected +% xxh.xxh64(entry)
+      }
     }
   })
 
