@@ -63,6 +63,7 @@ pub fn drop(folder: Path, name: Str) {
     any store.begin(_) returned begun {
       turn.catalog.records == begun.catalog.records
         and turn.catalog.record_count == begun.catalog.record_count
+        and turn.catalog.past_stay_count == begun.catalog.past_stay_count
         and every other: Text {
           turn.catalog.indexes.get(other)
             == if other == name { none } else { begun.catalog.indexes.get(other) }
@@ -101,7 +102,8 @@ pub fn step(folder: Path, name: Str, limits: Limits, take pacer: Pacer = Pacer()
   var turn = store.begin(folder)
   var index = find(turn, name)
   if index.status is :building(build) {
-    step_size = pacer.next_size(build, turn.catalog.record_count, limits.step_size)
+    step_size =
+      pacer.next_size(build, turn.catalog.most_entries(index.definition), limits.step_size)
     paced = Limits { ..limits, step_size }
     index.status = advance(edit turn, index.definition, build, paced) catch Spoiled(spoiled) {
       fail spoiled.in_index(name)

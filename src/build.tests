@@ -108,7 +108,7 @@ test "a build ends even if each step is followed by more updates than its size" 
 }
 
 // Where a steady stream of updates falls, among a few records and one with a far higher id.
-type Traffic = rising | falling | above_all | behind_scan | replacing_oldest
+type Traffic = rising | falling | above_all | behind_scan | replacing_oldest | moving
 type Rate = Int where 1 <= it <= 4
 
 const far_id = 1_000_000
@@ -121,6 +121,12 @@ fn Traffic.lines(self, number: Int) -> List<Text> {
     :above_all => [put_line(far_id + 1 + number, "Oak")]
     :behind_scan => [put_line(1 + number % 9, "Oak {number}")]
     :replacing_oldest => [put_line(100 + number, "Oak"), "delete\t{80 + number}"]
+    :moving => {
+      id = 1 + number / 2
+      year = 1000 + number % 2 * 10
+      [put_line(id, "Elm")]
+        + List.filled_by(2, at => "move\t{id}\tOak {year + at}\t{year + at}-01-01")
+    }
   }
 }
 
@@ -160,6 +166,22 @@ test "the scan and the merge keep to their step size if no records are added" (s
         expect (last?.index.describe() else "").contains("{stage} {done} ")
       }
     }
+  }
+}
+
+test "a step of the scan counts past stays, and doesn't grow because of them" {
+  store.create("db")
+  for id in 1..=12 {
+    move(id, "Elm")
+    for year in 1990..1993 { save("move\t{id}\tOak {year}\t{year}-01-01") }
+  }
+
+  create("db", Definition { name: "home", fields: [:address] })
+  step_size = each(5, 8)
+  var last: Progress? = none
+  for done in 2..12 by 2 {
+    last = step_after(last, Limits { step_size: step_size })
+    expect (last?.index.describe() else "").contains("past id {done} ")
   }
 }
 

@@ -56,7 +56,7 @@ data Create {
 
 data Pace {
   steps: Count?,              // stop after N steps
-  step_size: Count = 20_000,  // how many records or entries a step handles
+  step_size: Count = 20_000,  // how many index entries a step handles
   pause: Duration = 0s,       // how long to rest between steps
 }
 

@@ -5,26 +5,26 @@ import ./sorter { StepSize }
 
 pub type Pacer {
   seen: Backlog? = none,  // the catch-up file as it was at the last step
-  records_left: Int = 0,  // of as many as there were at the first step, those not yet scanned
+  entries_left: Int = 0,  // of as many as there could be at the first step, those not yet scanned
   extra: Int = 0,         // how much larger the steps have become
 }
 
 pub fn Pacer.new() -> Pacer { Pacer {} }
 
-// Returns how many records or entries the build's next step is to take.
-pub fn Pacer.next_size(edit self, build: Build, record_count: Size, asked: StepSize) -> StepSize {
+// Returns how many entries the build's next step is to take.
+pub fn Pacer.next_size(edit self, build: Build, most_entries: Size, asked: StepSize) -> StepSize {
   var arrivals = 0
   if @seen is some(earlier) and earlier.file_number == build.backlog.file_number {
     arrivals = build.backlog.added - earlier.added
   } else {
-    self = Pacer { records_left: record_count }
+    self = Pacer { entries_left: most_entries }
   }
 
   @seen = build.backlog
   if build.stage is :scanning(_, runs) and runs.merging is none {
-    // A scan that should have ended by now is chasing new records.
-    if @records_left < 0 { @extra += asked }
-    @records_left -= asked
+    // A scan that should have ended by now is chasing new records or stays.
+    if @entries_left < 0 { @extra += asked }
+    @entries_left -= asked
   }
 
   min(asked + @extra + if build.stage is :catching_up(_) { arrivals } else { 0 }, Size.largest())

@@ -10,7 +10,7 @@ import system { Disk }
 import ./byte_locks
 import ./catch_up { Backlog }
 import ./damage { Damaged, Spoiled }
-import ./index { Index }
+import ./index { Definition, Index }
 import ./pages { PageSize, Pages }
 import ./record { Id, refused }
 import ./space { Extent, Space }
@@ -21,6 +21,12 @@ pub data Catalog {
   records: Tree = Tree {},
   record_count: Size = 0,
   indexes: Map<Text, Index> = Map(),
+  past_stay_count: Size = 0,
+}
+
+// The most entries that the records could give an index.
+pub fn Catalog.most_entries(self, definition: Definition) -> Size {
+  @record_count + if definition.takes_past_stays() { @past_stay_count } else { 0 }
 }
 
 // Returns the catch-up files of the indexes that are being built.

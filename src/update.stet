@@ -264,6 +264,8 @@ fn write_records(edit turn: store.Turn, revisions: [Revision]) {
   turn.catalog.records.apply(edit turn.pages, edits)
   turn.catalog.record_count += revisions.count(revision => revision.before is none)
   turn.catalog.record_count -= revisions.count(revision => revision.after is none)
+  turn.catalog.past_stay_count += revisions.sum(revision => revision.after?.past.size else 0)
+  turn.catalog.past_stay_count -= revisions.sum(revision => revision.before?.past.size else 0)
 }
 
 fn write_indexes(edit turn: store.Turn, revisions: [Revision]) {
