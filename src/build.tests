@@ -280,17 +280,17 @@ test "whatever fails, a step that comes to a duplicate is whole, and lasts" {
 }
 
 // Reads all that the owner has in the snapshot.
-fn keys_of(owner: Owner, view: Snapshot) -> List<List<u8>> {
-  var keys = List<List<u8>>()
+fn contents_of(owner: Owner, view: Snapshot) -> List<(List<u8>, List<u8>)> {
+  var contents = List<(List<u8>, List<u8>)>()
   for each in owner.trees(view) {
     var cursor = each.cursor(view.pages)
     while cursor.has_entry() {
-      keys.push(copy cursor.key())
+      contents.push((copy cursor.key(), copy cursor.value()))
       cursor.advance(view.pages)
     }
   }
 
-  keys
+  contents
 }
 
 // Writes over each page that a later update could be given.
@@ -319,7 +319,7 @@ fn expect_no_page_is_lost() {
 // page was given away that something else has, or that a running search can see.
 fn expect_harmless_drops(dropped: [Owner], damaged: [Block], is_searching: Bool) {
   folder = spoiling.folder
-  expected = Owner.all.map(owner => keys_of(owner, store.snapshot(folder)))
+  expected = Owner.all.map(owner => contents_of(owner, store.snapshot(folder)))
   var search = if is_searching { store.snapshot(folder) } else { none }
   for block in damaged { spoiling.flip(block) }
   for owner in dropped {
@@ -329,11 +329,11 @@ fn expect_harmless_drops(dropped: [Owner], damaged: [Block], is_searching: Bool)
 
   for block in damaged { spoiling.flip(block) }
   if search.take() is some(view) {
-    expect Owner.all.map(owner => keys_of(owner, view)) == expected
+    expect Owner.all.map(owner => contents_of(owner, view)) == expected
   }
 
   for at, owner in Owner.all {
-    expect keys_of(owner, store.snapshot(folder))
+    expect contents_of(owner, store.snapshot(folder))
       == if dropped.has(owner) { [] } else { expected[at] }
   }
 

@@ -897,6 +897,9 @@ fn with_files(files: Files, scene: fn()) {
 // Between them, these read each kind of tree and the catch-up file, wherever the program does.
 const damage_finders: List<Text> = [
   "get 5",
+  "history 3",
+  "search --on 1995-01-01",
+  "search --on 1995-01-01 national_id=N5",
   "search",
   "search national_id=N1",
   "search national_id=N9",
@@ -907,6 +910,8 @@ const damage_finders: List<Text> = [
   "put 10 Cy N10 2000-01-01 Pine 2000-01-01",
   "index build home --step-size 1",
   "set 1 address=Ash national_id=N0",
+  "move 5 Gum 2010-01-01",
+  "unmove 3 1990-01-01",
   "delete 9",
   "index build home",
 ]

@@ -37,7 +37,7 @@ pub fn finish_build(name: Str) {
 }
 
 // Has nine records, of which 1 and 2 share an address until home is ready. It also has a unique
-// index, who, that's ready.
+// index, who, that's ready. Records 3 and 5 have a past stay.
 pub fn make_registry(point: Point) {
   store.create(folder, page_size)
   for at, address in ["Ash", "Ash", "Elm", "Fir", "Oak", "Yew"] { put(at + 1, address) }
@@ -45,6 +45,10 @@ pub fn make_registry(point: Point) {
   for id in 7..=9 { put(id, "Zed {id}") }
   build.create(folder, Definition { name: "who", fields: [:national_id], is_unique: true })
   finish_build("who")
+  for id in [3, 5] {
+    save("move\t{id}\tAsh Street, Upper Wensleydale\t1990-01-01")
+  }
+
   for step in 0..point.steps {
     if step == Point.blocked.steps { put(2, "Bay") }
     _ = build.step(folder, "home", build.Limits { step_size: 2, fan_in: 2 })

@@ -87,6 +87,18 @@ pub fn past_in(stored: [u8]) -> List<Stay> {
   lines.split('\n').map(line => copy line)
 }
 
+// Whether each past stay has an address and a date, and begins before the next stay.
+pub fn are_sound(row: [u8], past: [Stay]) -> Bool {
+  var next_day = first_day(row)
+  for stay in reverse past {
+    day = stay.cut('\t').1 else return false
+    if time.Date.parse(day) is none or day >= next_day { return false }
+    next_day = day
+  }
+
+  true
+}
+
 // The row as a search sees it: as it is now, or during the stay that covers the day, if one does.
 pub spec fn seen_on(stored: [u8], day: Day?) -> [u8]? {
   row = row_of(stored)

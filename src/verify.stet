@@ -6,6 +6,7 @@ import ./catch_up { Backlog }
 import ./damage { Damaged, IndexDamaged, Spoiled }
 import ./index { Index, Stage }
 import ./sorter { Merge }
+import ./stays
 import ./store { Snapshot }
 import ./tree { Tree }
 import ./record
@@ -44,10 +45,7 @@ fn check_snapshot(view: Snapshot, files: CatchUpFiles) {
     fail Damaged { what: "the file of pages is cut short" }
   }
 
-  var count = 0
-  walk_records(view, (_, _) => count += 1)
-  if count != view.catalog.record_count { fail Damaged { what: "the count of records is wrong" } }
-
+  check_records(view)
   check_pages(view)
   for name, index in view.catalog.indexes {
     {
@@ -56,6 +54,24 @@ fn check_snapshot(view: Snapshot, files: CatchUpFiles) {
     } catch Spoiled(spoiled) {
       fail spoiled.in_index(name)
     }
+  }
+}
+
+fn check_records(view: Snapshot) {
+  var count = 0, past_stay_count = 0
+  walk_records(view, (key, stored) => {
+    past = stays.past_in(stored)
+    if past.size > 0 and not stays.are_sound(stays.row_in(stored), past) {
+      fail Damaged { what: "record {record.id_in(key)} has a bad past stay" }
+    }
+
+    count += 1
+    past_stay_count += past.size
+  })
+
+  if count != view.catalog.record_count { fail Damaged { what: "the count of records is wrong" } }
+  if past_stay_count != view.catalog.past_stay_count {
+    fail Damaged { what: "the count of past stays is wrong" }
   }
 }
 
@@ -174,7 +190,7 @@ fn sum_of_shared_keys(view: Snapshot, entries: Tree) -> u64 {
   sum
 }
 
-fn walk_records(view: Snapshot, visit: fn([u8], [u8])) {
+fn walk_records<E>(view: Snapshot, visit: fn([u8], [u8]) fails E) {
   walk(view, view.catalog.records, visit) catch Spoiled(spoiled) { fail spoiled.in_records() }
 }
 

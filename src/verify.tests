@@ -31,6 +31,35 @@ test "an entry that's left under an old key is found" {
   expect check("db") fails IndexDamaged { name: "home", what: mismatch }
 }
 
+// Gives record 1 two past stays, and then stores these lines in their place.
+fn replace_past_stays(lines: Str) {
+  make_registry()
+  moves = ["move\t1\tAsh\t1980-01-01", "move\t1\tOak\t1990-01-01"]
+  _ = update.apply("db", moves.map(line => change.parse_line(line)))
+  check("db")
+  var turn = store.begin("db")
+  value = concat([row, "\n", lines])
+  turn.catalog.records.apply(edit turn.pages, [Edit { key: record.key_of(1), value }])
+  turn.commit()
+}
+
+test "a past stay that's malformed or out of order is damage to the records" {
+  second =
+    each("Oak\t1980-01-01", "Oak\t1979-01-01", "Oak\t2000-01-01", "Oak\t1990-02-30", "Oak", "")
+  replace_past_stays("Ash\t1980-01-01\n{second}")
+  expect check("db") fails Damaged { what: "record 1 has a bad past stay" }
+}
+
+test "a past stay that has been lost isn't blamed on an index" {
+  replace_past_stays("Ash\t1980-01-01")
+  expect check("db") fails Damaged { what: "the count of past stays is wrong" }
+}
+
+test "an index that disagrees with a past stay is found" {
+  replace_past_stays("Ash\t1980-01-01\nYew\t1990-01-01")
+  expect check("db") fails IndexDamaged { name: "home", what: mismatch }
+}
+
 test "a page that has leaked, or is in use and retired too, is found" {
   make_registry()
   var turn = store.begin("db")
