@@ -275,7 +275,7 @@ fn scan_on(edit scan: Scan, turn: Turn, definition: Definition, limit: StepSize)
 
     if entries.size >= limit { return entries }
     id = record.id_in(records.key())
-    entries += definition.entries_in(id, records.value())
+    definition.add_entries(edit entries, id, records.value())
     scan.passed = id
     records.advance(turn.pages)
   }

@@ -4,7 +4,7 @@ import ./change { Revision }
 import ./layout { entry_for, id_of, is_an_entry, key_for, key_of_entry }
 import ./record { Field, Id }
 import ./sorter { Merge, Runs }
-import ./stays { Record, Stay }
+import ./stays { Record, Stay, past_of, row_of }
 import ./tree { Edit, Tree, is_present_after }
 
 pub type Fields = List<Field> where it.size > 0
@@ -88,7 +88,7 @@ fn Definition.entry(self, id: Id, row: [u8]) -> List<u8> {
 }
 
 // Returns all of a record's entries, in order. Stays that have the same key share one.
-pub fn Definition.entries(self, id: Id, row: [u8], past: [Stay]) -> List<List<u8>> {
+fn Definition.entries(self, id: Id, row: [u8], past: [Stay]) -> List<List<u8>> {
   claim every entry: List<u8> { result.has(entry) == is_an_entry(self, id, row, past, entry) }
   claim every entry in result { id_of(entry) == id }
   claim result.is_sorted()
@@ -101,8 +101,19 @@ pub fn Definition.entries(self, id: Id, row: [u8], past: [Stay]) -> List<List<u8
   entries
 }
 
-pub fn Definition.entries_in(self, id: Id, stored: [u8]) -> List<List<u8>> {
-  @entries(id, stays.row_in(stored), stays.past_in(stored))
+// Adds the entries of a record as it's stored. Most have just one, which needs no list of its own.
+pub fn Definition.add_entries(self, edit entries: List<List<u8>>, id: Id, stored: [u8]) {
+  claim every entry: List<u8> {
+    entries.has(entry)
+      == ((old entries).has(entry) or is_an_entry(self, id, row_of(stored), past_of(stored), entry))
+  }
+
+  row = stays.row_in(stored)
+  if stays.has_past(stored) and @takes_past_stays() {
+    entries += @entries(id, row, stays.past_in(stored))
+  } else {
+    entries.push(@entry(id, row))
+  }
 }
 
 pub fn key_in(entry: [u8]) -> [u8] {

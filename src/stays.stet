@@ -1,5 +1,6 @@
 // Where a person has lived. The present stay is the end of the record's row, and the past ones are
-// stored after it, a line to each. So a record that has never moved is stored as just its row.
+// stored after it, a line to each. A record that has never moved is stored as just its row, with no
+// newline at the end, so its last byte is enough to tell.
 import time
 import ./record { Field, Row, refused }
 
@@ -47,20 +48,23 @@ pub fn find(past: [Stay], day: [u8]) -> Size? {
   if at < past.size and first_day(past[at]) == day { at } else { none }
 }
 
-pub spec fn Record.encoded(self) -> [u8] { @row + lines_of(@past) }
+pub spec fn Record.encoded(self) -> [u8] {
+  if @past.is_empty() { @row } else { @row + ['\n'] + lines_of(@past) }
+}
 
 spec fn lines_of(past: [Stay]) -> [u8] {
   last = past.last() else return []
-  lines_of(past[..past.size - 1]) + ['\n'] + last
+  lines_of(past[..past.size - 1]) + last + ['\n']
 }
 
 pub fn Record.encode(self) -> List<u8> {
   claim result == @encoded()
 
   var stored = copy @row
+  if @past.size > 0 { stored.push('\n') }
   for stay in @past {
-    stored.push('\n')
     stored.extend(stay)
+    stored.push('\n')
   }
 
   stored
@@ -68,23 +72,27 @@ pub fn Record.encode(self) -> List<u8> {
 
 pub fn decode(stored: [u8]) -> Record { Record { row: row_in(stored), past: past_in(stored) } }
 
-pub spec fn row_of(stored: [u8]) -> [u8] { stored.cut('\n').0 }
+pub spec fn row_of(stored: [u8]) -> [u8] {
+  if stored.last() == '\n' { stored.cut('\n').0 } else { stored }
+}
 
 pub spec fn past_of(stored: [u8]) -> [[u8]] {
-  if stored.cut('\n').1 is some(lines) { lines.parts('\n') } else { [] }
+  if stored.last() == '\n' { stored[..stored.size - 1].parts('\n')[1..] } else { [] }
 }
+
+pub fn has_past(stored: [u8]) -> Bool { stored.last() == '\n' }
 
 pub fn row_in(stored: [u8]) -> [u8] {
   claim result == row_of(stored)
 
-  stored.cut('\n').0
+  if has_past(stored) { stored.cut('\n').0 } else { stored }
 }
 
 pub fn past_in(stored: [u8]) -> List<Stay> {
   claim result == past_of(stored)
 
-  lines = stored.cut('\n').1 else return []
-  lines.split('\n').map(line => copy line)
+  if not has_past(stored) { return [] }
+  stored[..stored.size - 1].split('\n').list()[1..].map(line => copy line)
 }
 
 // Whether each past stay has an address and a date, and begins before the next stay.

@@ -107,14 +107,12 @@ fn check_pages(view: Snapshot) {
 // its scan will still meet. The entries and the records are in different orders, and comparing sums
 // of hashes needs no sort.
 fn check_entries(view: Snapshot, index: Index, files: CatchUpFiles) {
-  var expected = u64(0)
+  var expected = u64(0), its_entries = List<List<u8>>()
   walk_records(view, (key, stored) => {
     id = record.id_in(key)
-    if index.needs_telling(id) {
-      for entry in index.definition.entries_in(id, stored) {
-        expected = expected +% xxh.xxh64(entry)
-      }
-    }
+    if not index.needs_telling(id) { return }
+    index.definition.add_entries(edit its_entries, id, stored)
+    while its_entries.pop() is some(entry) { expected = expected +% xxh.xxh64(entry) }
   })
 
   actual = match index.status {

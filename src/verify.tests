@@ -38,7 +38,7 @@ fn replace_past_stays(lines: Str) {
   _ = update.apply("db", moves.map(line => change.parse_line(line)))
   check("db")
   var turn = store.begin("db")
-  value = concat([row, "\n", lines])
+  value = concat([row, "\n", lines, "\n"])
   turn.catalog.records.apply(edit turn.pages, [Edit { key: record.key_of(1), value }])
   turn.commit()
 }
