@@ -458,6 +458,63 @@ test "a unique index isn't switched on over a conflict, whatever fails" with sce
   })
 }
 
+// Gives records 1 to 3 a past stay at Ash each, and has an index on their six stays that has had
+// this many steps of three. The fourth step switches it on.
+fn start_build_with_moves(steps: Int) {
+  for id in 1..=3 {
+    _ = output_of("apply", "put\t{id}\t{ada}\nmove\t{id}\tAsh\t2000-01-01\n")
+  }
+
+  _ = output_of("index create home address")
+  _ = output_of("index build home --step-size 3 --steps {steps}")
+  expect output_of("status").ends_with(": ready\n") == (steps == 4)
+}
+
+test "after any fault, no past stay is lost, and the index finds each on its days" with scenarios {
+  set_time_limit(120s)
+  with_registry(() => {
+    start_build_with_moves(each(1..=4))
+    moves = "move\t1\tOak\t2010-01-01\nmove\t3\tOak\t2010-01-01\n"
+    moved = simulate(() => {
+      result = run_command("apply", input: moves)
+      _ = run_command("index build home --step-size 3 --steps 1")
+      result
+    })
+
+    power_loss()
+    expect output_of("verify") == "ok\n"
+    expect_build_finishes()
+    with_oak = "2000-01-01..2009-12-31\tAsh\n2010-01-01..2020-02-28\tOak\n2020-02-29..\t1 Elm St\n"
+    without = "2000-01-01..2020-02-28\tAsh\n2020-02-29..\t1 Elm St\n"
+    var at_ash = ""
+    for id in 1..=3 {
+      history = output_of("history {id}")
+      is_saved = id != 2 and (moved.exit_code == 0 or history.contains("Oak"))
+      expect history == if is_saved { with_oak } else { without }
+      if not is_saved { at_ash.add("{id}\tAda\tN1\t1990-12-31\tAsh\t2000-01-01\n") }
+    }
+
+    expect run_command("search address=Ash --on 2015-01-01 --explain")
+      == CommandResult { stdout: at_ash, stderr: "by index home\n" }
+  })
+}
+
+test "a move and another command at once act as if one ran after the other" with scenarios {
+  set_time_limit(120s)
+  with_registry(() => {
+    start_build_with_moves(each(1, 3))
+    other = each(
+      "move 1 Fir 2010-01-01",
+      "unmove 1 2020-02-29",
+      "set 1 moved_in=2005-01-01",
+      "index build home --step-size 3 --steps 1",
+      "search address=Ash --on 2015-01-01",
+    )
+
+    check_concurrent("move 1 Oak 2010-01-01", other, reads: ["history 1", "status", "verify"])
+  })
+}
+
 table Concurrent | arguments: Str {
   move           | "set 1 address=Oak moved_in=2027-01-09"
   move_in_too    | "set 2 address=Oak moved_in=2027-01-09"
