@@ -7,7 +7,7 @@ set -eu
 "$PROGRAM" apply < records > /dev/null
 "$PROGRAM" index create home address
 
-for command in apply 'get 1' search 'generate 3' status verify 'index build home'; do
+for command in apply 'get 1' 'history 1' search 'generate 3' status verify 'index build home'; do
   code=0
   "$PROGRAM" $command < records > /dev/full 2> /dev/null || code=$?
   test "$code" = 4 || { echo "$command exited with $code" >&2; exit 1; }
