@@ -62,7 +62,11 @@ fn Definition.has_stay_field(self) -> Bool { @fields.any(field => field.is_of_st
 pub fn Definition.takes_past_stays(self) -> Bool { @has_stay_field() and not @is_unique }
 
 // Whether the index has the entry of each record as it was on any day.
-pub fn Definition.covers_every_day(self) -> Bool { @takes_past_stays() or not @has_stay_field() }
+pub fn Definition.covers_every_day(self) -> Bool {
+  claim result == not (@is_unique and (@fields.has(:address) or @fields.has(:moved_in)))
+
+  @takes_past_stays() or not @has_stay_field()
+}
 
 // The record's values for the index, each followed by a zero. No value has one, so keys sort by
 // their first field, then by their second, and so on.
@@ -201,23 +205,58 @@ fn Index.edits_for_one(self, revision: Revision) -> List<Edit> {
 
   claim every each in result { id_of(each.key) == revision.id }
 
-  var edits = List<Edit>()
-  if not @needs_telling(revision.id) { return edits }
+  if not @needs_telling(revision.id) { return [] }
   old_entries = @definition.entries_of(revision.id, revision.before)
   new_entries = @definition.entries_of(revision.id, revision.after)
-  for key in old_entries {
-    if not is_among(new_entries, key) { edits.push(Edit { key, value: none }) }
-  }
-
-  for key in new_entries {
-    if not is_among(old_entries, key) { edits.push(Edit { key, value: [] }) }
-  }
-
-  edits
+  edits_between(old_entries, new_entries)
 }
 
 fn Definition.entries_of(self, id: Id, person: Record?) -> List<List<u8>> {
+  claim every entry: List<u8> { result.has(entry) == @is_entry_of(id, person, entry) }
+  claim result.is_sorted() and every entry in result { id_of(entry) == id }
+
   if person is some(known) { @entries(id, known.row, known.past) } else { [] }
+}
+
+// An entry that's in both lists gets no edit, so a move adds little to the catch-up file.
+fn edits_between(before: [List<u8>], after: [List<u8>]) -> List<Edit> {
+  proved require before.is_sorted() and after.is_sorted()
+  claim every entry: List<u8> {
+    is_present_after(result, entry, before.has(entry)) == after.has(entry)
+  }
+
+  claim every each in result { before.has(each.key) != after.has(each.key) }
+
+  var edits = List<Edit>()
+  for at, key in before {
+    invariant every each in edits {
+      before.has(each.key) and not after.has(each.key) and each.value is none
+    }
+
+    invariant every done in before[..at] {
+      after.has(done) or any each in edits { each.key == done }
+    }
+
+    if not is_among(after, key) { edits.push(Edit { key, value: none }) }
+  }
+
+  for at, key in after {
+    invariant every each in edits {
+      before.has(each.key) != after.has(each.key) and (each.value is none) == before.has(each.key)
+    }
+
+    invariant every done in before {
+      after.has(done) or any each in edits { each.key == done }
+    }
+
+    invariant every done in after[..at] {
+      before.has(done) or any each in edits { each.key == done }
+    }
+
+    if not is_among(before, key) { edits.push(Edit { key, value: [] }) }
+  }
+
+  edits
 }
 
 fn is_among(entries: [List<u8>], entry: [u8]) -> Bool {

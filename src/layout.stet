@@ -2,7 +2,7 @@
 // that makes an entry is proved to agree with it.
 import ./index { Definition }
 import ./record { Field }
-import ./stays { during, past_of, row_of }
+import ./stays { Day, past_of, row_during, row_of, seen_on }
 import ./tree { Contents }
 
 // The record's values for the fields, each followed by a zero.
@@ -29,8 +29,42 @@ pub spec fn is_an_entry(
   require id >= 0
 
   entry == entry_for(definition.fields, id, row)
-    or (definition.takes_past_stays()
-      and any stay in past { entry == entry_for(definition.fields, id, during(row, stay)) })
+    or (definition.takes_past_stays() and any stay in past {
+      entry == entry_for(definition.fields, id, row_during(row, stay))
+    })
+}
+
+// So if an index has all of a record's entries, it has the one for the record as it was on any day
+// that it may be searched for.
+pub proof fn seen_row_has_an_entry(definition: Definition, id: Int, stored: [u8], day: Day?) {
+  require id >= 0, day is none or definition.covers_every_day()
+  claim if seen_on(stored, day) is some(seen) {
+    is_an_entry(
+      definition,
+      id,
+      row_of(stored),
+      past_of(stored),
+      entry_for(definition.fields, id, seen),
+    )
+  }
+
+  if not definition.takes_past_stays() and day is not none {
+    prove every stay in past_of(stored) {
+      key_for(definition.fields, row_during(row_of(stored), stay))
+        == key_for(definition.fields, row_of(stored))
+    } by {
+      key_ignores_the_stay(definition.fields, row_of(stored), stay)
+    }
+  }
+}
+
+proof fn key_ignores_the_stay(fields: [Field], row: [u8], stay: [u8]) {
+  require every field in fields { not field.is_of_stay }
+  claim key_for(fields, row_during(row, stay)) == key_for(fields, row)
+  decreases fields.size
+
+  stays.only_the_stay_differs(row, stay)
+  if fields.size > 0 { key_ignores_the_stay(fields[..fields.size - 1], row, stay) }
 }
 
 // The id at the end of an entry, or in the key that a record is stored under.

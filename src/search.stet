@@ -4,7 +4,7 @@ import ./damage { IndexDamaged, Spoiled }
 import ./layout { are_by_id, entry_for, id_of }
 import ./pages { Pages }
 import ./query { Condition, Range, meets_all }
-import ./record { Field, Id }
+import ./record { Field, Id, Row }
 import ./stays { Day, seen_on }
 import ./store { Catalog, Snapshot }
 import ./tree { Contents, Cursor, Tree }
@@ -54,8 +54,10 @@ spec fn is_match(id: Int, row: [u8], stored: Contents, conditions: [Condition], 
 
 // If the record matches, it has been passed on.
 spec fn is_dealt_with(id: Int, value: [u8], conditions: [Condition], day: Day?) -> Bool {
-  if seen_on(value, day) is some(seen) and meets_all(conditions, seen) {
-    any pass_on(passed, row, _) returned _ { passed == id and row == seen }
+  every seen: Row {
+    if seen_on(value, day) == seen and meets_all(conditions, seen) {
+      any pass_on(passed, row, _) returned _ { passed == id and row == seen }
+    }
   }
 }
 
@@ -63,7 +65,13 @@ spec fn has_passed_on_every_match(stored: Contents, conditions: [Condition], day
   every key, value in stored { is_dealt_with(id_of(key), value, conditions, day) }
 }
 
-// The range is one from `plan`, for an index that has the entry of each record as it was that day.
+// Only lower ids have been passed on, so nobody is found twice, or at two addresses.
+spec fn is_past_all_found(id: Int) -> Bool {
+  every pass_on(earlier, _, _) returned _ { earlier < id }
+}
+
+// The range is one from `plan`, for an index that has the entry of each record as it was that
+// day. `layout.seen_row_has_an_entry` shows that it does if it has all of each record's entries.
 spec fn is_fit_for(
   lookup: Lookup,
   entries: Contents,
@@ -73,8 +81,9 @@ spec fn is_fit_for(
 ) -> Bool {
   any fields: List<Field> {
     lookup.range.misses_no_match(fields, conditions) and every key, value in stored {
-      1 <= id_of(key) <= Int.max_value()
-        and if seen_on(value, day) is some(row) { entries.has(entry_for(fields, id_of(key), row)) }
+      1 <= id_of(key) <= Int.max_value() and every row: Row {
+        seen_on(value, day) != row or entries.has(entry_for(fields, id_of(key), row))
+      }
     }
   }
 }
@@ -91,7 +100,7 @@ fn consider<E>(
   found: fn(Id, [u8]) fails E,
 ) {
   row = stays.row_in(stored)
-  if day is some(on) and on[..] < stays.first_day(row) {
+  if day is some(on) and on[..] < stays.moved_in(row) {
     then = stays.past_row(stored, on) else return
     if query.matches(conditions, then) { pass_on(id, then, found) }
   } else if query.matches(conditions, row) {
@@ -124,25 +133,27 @@ pub fn by_index<E>(
     }
   }
 
+  claim before pass_on(id, _, _) { is_past_all_found(id) }
+
   // The index is blamed only if it can't be read, or has a record that isn't there.
   claim if fails IndexDamaged(damage) {
     damage.name == lookup.index_name
       and (ids_in_range failed Spoiled(_) or Cursor.find returned false)
   }
 
-  var ids = ids_in_range(view.pages, lookup) catch Spoiled(spoiled) {
+  in_range = ids_in_range(view.pages, lookup) catch Spoiled(spoiled) {
     fail spoiled.in_index(lookup.index_name)
   }
 
   // In this order, each page of records is read at most once. Several of a record's stays may be
   // in the range, and it's judged once, by the stay that covers the day.
-  ids.sort_by_int(id => id)
-  ids.dedup()
+  ids = each_once(in_range)
   var records = view.catalog.records.cursor(view.pages) catch Spoiled(spoiled) {
     fail spoiled.in_records()
   }
 
   for at, id in ids {
+    invariant every later in ids[at..] { is_past_all_found(later) }
     invariant every stored: Contents {
       if view.catalog.records.holds(stored) and are_by_id(stored) {
         every key, value in stored {
@@ -159,6 +170,17 @@ pub fn by_index<E>(
 
     consider(id, person, conditions, day, found)
   }
+}
+
+fn each_once(take ids: List<Id>) -> List<Id> {
+  claim every id in old ids { result.has(id) }
+  claim every later in 0..result.size {
+    every at in 0..later { result[at] < result[later] }
+  }
+
+  ids.sort_by_int(id => id)
+  ids.dedup()
+  ids
 }
 
 fn ids_in_range(pages: Pages, lookup: Lookup) -> List<Id> {
@@ -207,11 +229,25 @@ pub fn full_scan<E>(
     }
   }
 
+  claim before pass_on(id, _, _) {
+    every stored: Contents {
+      if view.catalog.records.holds(stored) and are_by_id(stored) { is_past_all_found(id) }
+    }
+  }
+
   var records = view.catalog.records.cursor(view.pages) catch Spoiled(spoiled) {
     fail spoiled.in_records()
   }
 
   while records.has_entry() {
+    invariant every stored: Contents {
+      if view.catalog.records.holds(stored) and are_by_id(stored) {
+        every key, _ in stored {
+          not records.goal.is_reached_by(key) or is_past_all_found(id_of(key))
+        }
+      }
+    }
+
     invariant every stored: Contents {
       if view.catalog.records.holds(stored) {
         records.is_right(stored) and every key, value in stored {

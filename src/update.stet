@@ -1,6 +1,6 @@
 // Saves ordinary updates, many to a commit.
 import ./catch_up { Backlog }
-import ./change { Change, Revision }
+import ./change { Change, Revision, is_orderly }
 import ./damage { IndexDamaged, Spoiled }
 import ./index { Index }
 import ./pages { Pages }
@@ -179,6 +179,18 @@ fn Batch.new(catalog: Catalog, pages: Pages) -> Batch {
 // A change that's refused has no effect on the batch.
 fn Batch.add(edit self, pages: Pages, change: Change) {
   claim if succeeds or fails Refused(_) { @follows(old self) }
+
+  // The record's stays are changed as the change says, and no past one is lost.
+  claim if succeeds {
+    any Batch.load(loaded, _, id) returned _ {
+      id == change.id
+        and loaded.revisions.get(id) is some(was)
+        and @revisions.get(id) is some(now)
+        and if is_orderly(was.after) {
+          change.is_made(was.after, now.after) and change.loses_no_stay(was.after, now.after)
+        }
+    }
+  }
 
   @load(pages, change.id) catch Spoiled(spoiled) { fail spoiled.in_records() }
   spec was = @revisions
