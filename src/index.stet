@@ -245,10 +245,6 @@ fn edits_between(before: [List<u8>], after: [List<u8>]) -> List<Edit> {
       before.has(each.key) != after.has(each.key) and (each.value is none) == before.has(each.key)
     }
 
-    invariant every done in before {
-      after.has(done) or any each in edits { each.key == done }
-    }
-
     invariant every done in after[..at] {
       before.has(done) or any each in edits { each.key == done }
     }

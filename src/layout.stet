@@ -63,7 +63,6 @@ proof fn key_ignores_the_stay(fields: [Field], row: [u8], stay: [u8]) {
   claim key_for(fields, row_during(row, stay)) == key_for(fields, row)
   decreases fields.size
 
-  stays.only_the_stay_differs(row, stay)
   if fields.size > 0 { key_ignores_the_stay(fields[..fields.size - 1], row, stay) }
 }
 

@@ -153,7 +153,6 @@ pub fn by_index<E>(
   }
 
   for at, id in ids {
-    invariant every later in ids[at..] { is_past_all_found(later) }
     invariant every stored: Contents {
       if view.catalog.records.holds(stored) and are_by_id(stored) {
         every key, value in stored {

@@ -175,10 +175,7 @@ pub proof fn reads_back(person: Record) {
   require not person.row.has('\n'), every stay in person.past { not stay.has('\n') }
   claim row_of(person.encoded()) == person.row and past_of(person.encoded()) == person.past
 
-  if person.past.size > 0 {
-    cut_join(person.row, '\n', lines_of(person.past))
-    lines_read_back(person.row, person.past)
-  }
+  if person.past.size > 0 { lines_read_back(person.row, person.past) }
 }
 
 proof fn lines_read_back(row: [u8], past: [Stay]) {
@@ -189,14 +186,7 @@ proof fn lines_read_back(row: [u8], past: [Stay]) {
 
   decreases past.size
 
-  if past.last() is some(last) {
-    earlier = row + ['\n'] + lines_of(past[..past.size - 1])
-    lines_read_back(row, past[..past.size - 1])
-    parts_join(earlier[..earlier.size - 1], '\n', last)
-    prove stored[..stored.size - 1] == earlier[..earlier.size - 1] + ['\n'] + last
-  } else {
-    parts_one(row, '\n')
-  }
+  if past.last() is some(last) { lines_read_back(row, past[..past.size - 1]) }
 }
 
 pub spec fn row_of(stored: [u8]) -> [u8] {
