@@ -147,7 +147,9 @@ test "a build ends, wherever its updates fall and however they outnumber its ste
     _ = update.apply("db", lines.join([]).map(line => change.parse_line(line)))
     last = step_after(last, limits)
     steps += 1
-    expect steps < 500
+
+    // A move's update brings two or three entries, where the others bring one.
+    expect steps < if traffic is :moving { 1000 } else { 500 }
   }
 
   verify.check("db")
