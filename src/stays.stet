@@ -43,12 +43,8 @@ pub spec fn stay_of(row: [u8]) -> [u8] {
 pub fn present_stay(row: [u8]) -> [u8] {
   claim result == stay_of(row)
 
-  row[
-    Field.name.value_in(row).size
-      + Field.national_id.value_in(row).size
-      + Field.born.value_in(row).size
-      + 3..
-  ]
+  (name, national_id) = (Field.name.value_in(row), Field.national_id.value_in(row))
+  row[name.size + national_id.size + Field.born.value_in(row).size + 3..]
 }
 
 pub fn moved_in(row: [u8]) -> [u8] { first_day(present_stay(row)) }
