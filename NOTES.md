@@ -14,12 +14,24 @@
 8. I'm told to drop an index only when that index is damaged.
 9. A past stay keeps its address and first day, through any kill, until I `move` or `unmove` on that
    day or delete its record.
+10. Once an index with `--skip-empty` is ready, no two records that have all its fields filled in
+    share their values.
+11. A record with one of that index's fields empty never blocks it, and never causes a refusal by it.
 
 ## Other rules
 - An id is a whole number from 1 to 2^63 - 1. A value is UTF-8 of any length, with no character
   below the space. A date is YYYY-MM-DD.
 - An index can be on any fields, including either date: `born` or `moved_in`.
-- Values are compared byte for byte. An empty one counts like any other, even in a unique index.
+- Values are compared byte for byte. An empty one counts like any other, even in a unique index,
+  unless that was created with `--skip-empty`.
+- An index with `--skip-empty` ignores a record while any of its fields has no characters at all in
+  the present values. A space is a value. The change that fills the last one is judged like any
+  other, and emptying one frees the old values.
+- A record is ignored only in judging duplicates. It still has its entry, so the index answers the
+  same searches as any unique one, even for an empty value, and the entry counts in a step's size.
+- `--skip-empty` without `--unique` exits with 2. The choice is part of the index, so creating it
+  again with the other choice is refused. `status` and `index build` put ` (skips empty values)`
+  after its fields.
 - `put` replaces a record that's there. Deleting a missing record succeeds, and `set` on one is refused.
 - A record has one or more stays, and no two begin on the same day. The latest is the present stay,
   even if it's dated in the future. Neighboring stays at one address remain separate.
@@ -51,7 +63,8 @@
   to the size of the rest.
 - A step's size counts entries and not bytes, so with very long values it needs a smaller
   `--step-size` to stay quick and small. A record has one entry, or up to one for each stay if the
-  index includes `address` or `moved_in` and isn't unique. A step of the scan takes whole records.
+  index includes `address` or `moved_in` and isn't unique. A step of the scan takes whole records,
+  and stops at the first that brings it to its size.
 - `init` and `index create` do nothing if the same thing is there already. `init` fails if the
   folder has a `state` but can't be opened as a registry.
 - Writers get their turns in the order that they asked, so an update waits for at most one step of
