@@ -177,6 +177,7 @@ fn advance(edit turn: Turn, definition: Definition, take build: Build, limits: L
     after scan_on(_, _, _, _) returned entries { Runs.add(entries: entries) returned _ }
   }
 
+  claim before scan_on(_, _, _, limit) { limit == limits.step_size }
   claim before Runs.final_merge(_) {
     any scan_on(scan, _, _, _) returned _ { scan.passed == scan.last }
   }
@@ -240,6 +241,11 @@ fn advance(edit turn: Turn, definition: Definition, take build: Build, limits: L
   build.switch_if_allowed()
 }
 
+// How many of the entries are of records that come before this one.
+spec fn count_before(entries: [List<u8>], id: Int) -> Int {
+  entries.count(entry => id_of(entry) < id)
+}
+
 // Returns the entries of the next records, and moves the scan past them. It takes all of a record's
 // entries or none, so the last record can take it over the limit.
 fn scan_on(edit scan: Scan, turn: Turn, definition: Definition, limit: StepSize) -> List<List<u8>> {
@@ -257,12 +263,28 @@ fn scan_on(edit scan: Scan, turn: Turn, definition: Definition, limit: StepSize)
   claim scan.last == old scan.last and start <= scan.passed
   claim if succeeds { scan.passed == scan.last or result.size >= limit }
 
+  // It stops at the first record that brings it to its size: each was taken while there was still
+  // room, and unless the scan is over, it's left at the last of them.
+  claim if succeeds {
+    (every entry in result { count_before(result, id_of(entry)) < limit })
+      and (scan.passed == scan.last or count_before(result, scan.passed) < limit)
+  }
+
+  // So if each record has one entry, no step takes more than its size.
+  claim if succeeds and not definition.takes_past_stays() { result.size <= limit }
+
   var entries = List<List<u8>>()
   if scan.passed == scan.last { return entries }
 
   var records = turn.catalog.records.cursor(turn.pages, record.key_of(scan.passed + 1))
   while records.has_entry() and scan.will_meet(record.id_in(records.key())) {
     invariant start <= scan.passed
+    invariant every entry in entries { id_of(entry) <= scan.passed }
+    invariant every id: Int {
+      if id <= scan.passed { count_before(entries, id) < limit }
+    }
+
+    invariant definition.takes_past_stays() or entries.size <= limit
     invariant every stored: Contents {
       if turn.catalog.records.holds(stored) and are_by_id(stored) {
         records.is_right(stored)

@@ -187,6 +187,30 @@ test "a step of the scan counts past stays, and doesn't grow because of them" {
   }
 }
 
+type PastStayCount = Int where 0 <= it <= 5
+
+test "a step of the scan stops at the first record that brings it to its size" (
+  past_stays: [PastStayCount; 6],
+  step_size: Rate,
+) {
+  store.create("db")
+  for at, count in past_stays {
+    move(10 * (at + 1), "Elm")
+    for year in 1990..1990 + count { save("move\t{10 * (at + 1)}\tOak {year}\t{year}-01-01") }
+  }
+
+  create("db", Definition { name: "home", fields: [:address] })
+  var taken = 0
+  for at, count in past_stays[..5] {
+    taken += 1 + count
+    if taken < step_size { continue }
+    expect step("db", "home", Limits { step_size }).index
+      .describe()
+      .contains("past id {10 * (at + 1)} of 60")
+    taken = 0
+  }
+}
+
 type RecordCount = Int where 0 <= it <= 40
 
 test "each step of a build changes how it's described" (records: RecordCount, step_size: Rate) {

@@ -112,6 +112,11 @@ pub fn Definition.add_entries(self, edit entries: List<List<u8>>, id: Id, stored
       == ((old entries).has(entry) or is_an_entry(self, id, row_of(stored), past_of(stored), entry))
   }
 
+  // They go on the end, and there's just one unless past stays have their own.
+  claim (old entries).is_prefix_of(entries)
+    and every entry in entries[(old entries).size..] { id_of(entry) == id }
+  claim @takes_past_stays() or entries.size == old entries.size + 1
+
   row = stays.row_in(stored)
   if stays.has_past(stored) and @takes_past_stays() {
     entries += @entries(id, row, stays.past_in(stored))
