@@ -193,16 +193,16 @@ fn advance(edit turn: Turn, definition: Definition, take build: Build, limits: L
   // switch goes by what that leaves on record.
   claim if succeeds and definition.is_unique and (old build).stage is :merging(merge) {
     any Merge.step(_, _, _) returned merged {
-      any duplicates.note_merged(keys, _, previous, given) returned _ {
-        previous == merge.last and given == merged and goes_by(result, keys)
+      any duplicates.note_merged(keys, _, judge, previous, given) returned _ {
+        judge == definition and previous == merge.last and given == merged and goes_by(result, keys)
       }
     }
   }
 
   claim if succeeds and definition.is_unique and (old build).stage is :catching_up(_) {
     any Tree.apply(entries, _, edits) returned _ {
-      any duplicates.recheck(keys, _, judged, made) returned _ {
-        judged == entries and made == edits and goes_by(result, keys)
+      any duplicates.recheck(keys, _, judge, judged, made) returned _ {
+        judge == definition and judged == entries and made == edits and goes_by(result, keys)
       }
     }
   }
@@ -223,7 +223,7 @@ fn advance(edit turn: Turn, definition: Definition, take build: Build, limits: L
       previous = copy merge.last
       merged = merge.step(edit turn.pages, limits.step_size)
       if definition.is_unique {
-        duplicates.note_merged(edit build.duplicates, edit turn.pages, previous, merged)
+        duplicates.note_merged(edit build.duplicates, edit turn.pages, definition, previous, merged)
       }
 
       if merge.is_done() { build.stage = :catching_up(merge.output) }
@@ -232,7 +232,7 @@ fn advance(edit turn: Turn, definition: Definition, take build: Build, limits: L
       edits = tree.net_effect(build.backlog.take_oldest(turn.folder, limits.step_size))
       entries.apply(edit turn.pages, edits)
       if definition.is_unique {
-        duplicates.recheck(edit build.duplicates, edit turn.pages, entries, edits)
+        duplicates.recheck(edit build.duplicates, edit turn.pages, definition, entries, edits)
       }
     }
   }

@@ -1,9 +1,10 @@
-// The keys that several records share, while a unique index is being built.
+// The keys that several records share, while a unique index is being built. One that the index
+// ignores is left out.
 //
 // The scan's entries are from different moments, so two that share a key are only suspects. Each
 // key that the catch-up file touches is judged again, and so the set is exact once that is empty.
-import ./index
-import ./layout { have_keys, id_of, is_key, key_of_entry }
+import ./index { Definition }
+import ./layout { have_keys, id_of, is_ignored, is_key, key_of_entry }
 import ./pages { Pages }
 import ./record { Id }
 import ./tree { Contents, Cursor, Edit, Tree, is_present_after }
@@ -19,9 +20,17 @@ pub spec fn is_shared(entries: Contents, key: [u8]) -> Bool {
   }
 }
 
-// The same, of a list.
+spec fn is_duplicate(definition: Definition, entries: Contents, key: [u8]) -> Bool {
+  is_shared(entries, key) and not is_ignored(definition, key)
+}
+
+// The same two, of a list.
 spec fn is_shared_in(entries: [List<u8>], key: [u8]) -> Bool {
   entries.count(entry => key_of_entry(entry) == key) >= 2
+}
+
+spec fn is_duplicate_in(definition: Definition, entries: [List<u8>], key: [u8]) -> Bool {
+  is_shared_in(entries, key) and not is_ignored(definition, key)
 }
 
 spec fn are_sorted_entries(entries: [List<u8>], field_count: Int) -> Bool {
@@ -42,9 +51,15 @@ spec fn is_output(all: [List<u8>], previous: List<u8>?, merged: [Edit]) -> Bool 
     and every at, each in merged { all[earlier + at] == each.key }
 }
 
-// If the keys on record were just those that the output shared before this step, then the edits
-// make them just those that it shares with `count` more entries.
-spec fn keep_record_exact(edits: [Edit], previous: List<u8>?, merged: [Edit], count: Int) -> Bool {
+// If the keys on record were just the output's duplicates before this step, then the edits make
+// them just those that it has with `count` more entries.
+spec fn keep_record_exact(
+  definition: Definition,
+  edits: [Edit],
+  previous: List<u8>?,
+  merged: [Edit],
+  count: Int,
+) -> Bool {
   require 0 <= count <= merged.size
 
   every all: List<List<u8>> {
@@ -52,8 +67,8 @@ spec fn keep_record_exact(edits: [Edit], previous: List<u8>?, merged: [Edit], co
       earlier = all.size - merged.size
       if are_sorted_entries(all, field_count) and is_output(all, previous, merged) {
         every key: List<u8> {
-          is_present_after(edits, key, is_shared_in(all[..earlier], key))
-            == is_shared_in(all[..earlier + count], key)
+          is_present_after(edits, key, is_duplicate_in(definition, all[..earlier], key))
+            == is_duplicate_in(definition, all[..earlier + count], key)
         }
       }
     }
@@ -61,16 +76,22 @@ spec fn keep_record_exact(edits: [Edit], previous: List<u8>?, merged: [Edit], co
 }
 
 // Adds the keys that neighbors share among the merge's next entries, which follow `previous`.
-pub fn note_merged(edit keys: Tree, edit pages: Pages, previous: List<u8>?, merged: [Edit]) {
+pub fn note_merged(
+  edit keys: Tree,
+  edit pages: Pages,
+  definition: Definition,
+  previous: List<u8>?,
+  merged: [Edit],
+) {
   claim if succeeds {
     any Tree.apply(applied, _, edits) returned _ {
-      applied == keys and keep_record_exact(edits, previous, merged, merged.size)
+      applied == keys and keep_record_exact(definition, edits, previous, merged, merged.size)
     }
   }
 
   var edits = List<Edit>()
   for at, each in merged {
-    invariant keep_record_exact(edits, previous, merged, at)
+    invariant keep_record_exact(definition, edits, previous, merged, at)
 
     prove every all: List<List<u8>> {
       every field_count: Int {
@@ -84,7 +105,9 @@ pub fn note_merged(edit keys: Tree, edit pages: Pages, previous: List<u8>?, merg
 
     neighbor: [u8] = if at > 0 { merged[at - 1].key } else { previous else continue }
     key = index.key_in(each.key)
-    if key == index.key_in(neighbor) { edits.push(Edit { key, value: [] }) }
+    if key == index.key_in(neighbor) and not definition.ignores(key) {
+      edits.push(Edit { key, value: [] })
+    }
   }
 
   keys.apply(edit pages, tree.net_effect(edits))
@@ -123,8 +146,15 @@ spec fn are_of_entries(made: [Edit], field_count: Int) -> Bool {
 }
 
 // Judges the keys of the edits again, now that they have been made in `entries`.
-pub fn recheck(edit keys: Tree, edit pages: Pages, entries: Tree, made: [Edit]) {
-  // A key that an edit touched is on record exactly if it's shared now. Any other stays as it was.
+pub fn recheck(
+  edit keys: Tree,
+  edit pages: Pages,
+  definition: Definition,
+  entries: Tree,
+  made: [Edit],
+) {
+  // A key that an edit touched is on record exactly if it's a duplicate now. Any other stays as it
+  // was.
   claim if succeeds {
     any Tree.apply(applied, _, edits) returned _ {
       applied == keys and every stored: Contents {
@@ -132,7 +162,7 @@ pub fn recheck(edit keys: Tree, edit pages: Pages, entries: Tree, made: [Edit]) 
           if entries.holds(stored)
               and have_keys(stored, field_count)
               and are_of_entries(made, field_count) {
-            judge_again(edits, made, stored)
+            judge_again(definition, edits, made, stored)
           }
         }
       }
@@ -146,33 +176,41 @@ pub fn recheck(edit keys: Tree, edit pages: Pages, entries: Tree, made: [Edit]) 
         if entries.holds(stored)
             and have_keys(stored, field_count)
             and are_of_entries(made, field_count) {
-          judge_again(edits, made[..at], stored)
+          judge_again(definition, edits, made[..at], stored)
         }
       }
     }
 
     key = index.key_in(each.key)
-    edits.push(Edit {
-      key,
-      value: if has_two_holders(edit cursor, pages, key) { List<u8>() } else { none },
-    })
+    is_conflict = not definition.ignores(key) and has_two_holders(edit cursor, pages, key)
+    edits.push(Edit { key, value: if is_conflict { List<u8>() } else { none } })
   }
 
   keys.apply(edit pages, tree.net_effect(edits))
 }
 
-// After the edits, each key that `made` touched is on record exactly if it's shared.
-spec fn judge_again(edits: [Edit], made: [Edit], entries: Contents) -> Bool {
+// After the edits, each key that `made` touched is on record exactly if it's a duplicate.
+spec fn judge_again(
+  definition: Definition,
+  edits: [Edit],
+  made: [Edit],
+  entries: Contents,
+) -> Bool {
   every key: List<u8> {
     every was_on_record: Bool {
       is_present_after(edits, key, was_on_record)
-        == if is_touched(key, made) { is_shared(entries, key) } else { was_on_record }
+        == if is_touched(key, made) {
+          is_duplicate(definition, entries, key)
+        } else {
+          was_on_record
+        }
     }
   }
 }
 
-// So if the keys on record were just those that were shared before a step, they are after it.
+// So if the keys on record were just the duplicates before a step, they are after it.
 pub proof fn rechecking_is_enough(
+  definition: Definition,
   before: Contents,
   made: [Edit],
   after: Contents,
@@ -183,8 +221,9 @@ pub proof fn rechecking_is_enough(
     after.has(entry) == is_present_after(made, entry, before.has(entry))
   }
 
-  require judge_again(edits, made, after)
-  claim is_present_after(edits, key, is_shared(before, key)) == is_shared(after, key)
+  require judge_again(definition, edits, made, after)
+  claim is_present_after(edits, key, is_duplicate(definition, before, key))
+    == is_duplicate(definition, after, key)
 }
 
 fn has_two_holders(edit entries: Cursor, pages: Pages, key: [u8]) -> Bool {

@@ -1,21 +1,28 @@
 // What an index is, how far its build has come, and where an update's entries have to go.
 import ./catch_up { Backlog }
 import ./change { Revision }
-import ./layout { entry_for, id_of, is_an_entry, key_for, key_of_entry }
+import ./layout { entry_for, id_of, is_an_entry, is_ignored, key_for, key_of_entry }
 import ./record { Field, Id }
 import ./sorter { Merge, Runs }
 import ./stays { Record, Stay, past_of, row_of }
 import ./tree { Edit, Tree, is_present_after }
 
 pub type Fields = List<Field> where it.size > 0
-pub data Definition { name: Text, fields: Fields, is_unique: Bool = false }
+
+pub data Definition {
+  name: Text,
+  fields: Fields,
+  is_unique: Bool = false,
+  skips_empty: Bool = false,  // a record with an empty field is no duplicate of any other
+}
 
 pub data Index { definition: Definition, status: Status }
 
 // A search can only get at an index's tree once it's ready.
 pub type Status = building(Build) | ready(Tree)
 
-// `duplicates` has the keys that several of the merged entries share, if the index is unique.
+// `duplicates` has the keys that several of the merged entries share, if the index is unique and
+// doesn't ignore them.
 pub data Build { stage: Stage, backlog: Backlog, duplicates: Tree = Tree {} }
 
 // The scan sorts what it meets into runs, the runs are merged into one tree, and then the
@@ -80,6 +87,14 @@ pub fn Definition.key(self, row: [u8]) -> List<u8> {
   }
 
   key
+}
+
+// Whether any number of records may share the key, even though the index is unique. They still have
+// their entries, so that a search finds them.
+pub fn Definition.ignores(self, key: [u8]) -> Bool {
+  claim result == is_ignored(self, key)
+
+  @skips_empty and (key.first() == 0 or key.contains([0, 0]))
 }
 
 // An entry is a key followed by an id, so two records never have the same one.
@@ -280,13 +295,15 @@ pub fn Index.trees(self) -> List<Tree> {
 
 pub fn Index.describe(self) -> Text {
   fields = @definition.fields.map(field => "{field.name}").join(", ")
+  kind = if @definition.is_unique { "unique index" } else { "index" }
+  skipping = if @definition.skips_empty { " (skips empty values)" } else { "" }
   progress = match @status {
     :ready(_) => "ready"
     :building(build) if build.is_blocked() => "blocked by conflicting records"
     :building(build) => "{build.stage.describe()}; {build.backlog.waiting()} to catch up"
   }
 
-  "{if @definition.is_unique { "unique " } else { "" }}index {@definition.name} on {fields}: {progress}"
+  "{kind} {@definition.name} on {fields}{skipping}: {progress}"
 }
 
 fn Stage.describe(self) -> Text {

@@ -11,6 +11,13 @@ pub spec fn key_for(fields: [Field], row: [u8]) -> [u8] {
   key_for(fields[..fields.size - 1], row) + last.value_of(row) + [0]
 }
 
+// An empty value leaves its zero at the start of the key, or just after another.
+pub spec fn is_ignored(definition: Definition, key: [u8]) -> Bool {
+  opaque
+
+  definition.skips_empty and (key.first() == 0 or key.contains([0, 0]))
+}
+
 pub spec fn entry_for(fields: [Field], id: Int, row: [u8]) -> [u8] {
   require id >= 0
   claim if id < 1 << 64 { id_of(result) == id }

@@ -51,8 +51,9 @@ type Count = Int where 1 <= it <= 1 << 56  // as far as a Size goes
 type FieldNames = List<Text> where it.size > 0
 
 data Create {
-  unique: Bool,  // no two records may have the same values for the fields
-}
+  unique: Bool,      // no two records may have the same values for the fields
+  skip_empty: Bool,  // with --unique, ignore a record while any of the fields is empty in it
+} where unique or not skip_empty, "--skip-empty needs --unique"
 
 data Pace {
   steps: Count?,              // stop after N steps
@@ -95,7 +96,12 @@ fn run(folder: Path, command: Command) {
     :search(conditions, options) => print_matches(folder, conditions, options)
     :index(:create(name, field_names, options)) => {
       fields = field_names.map(each => record.parse_field(each))
-      build.create(folder, Definition { name, fields, is_unique: options.unique })
+      build.create(folder, Definition {
+        name,
+        fields,
+        is_unique: options.unique,
+        skips_empty: options.skip_empty,
+      })
     }
     :index(:build(name, pace)) => build_index(folder, name, pace)
     :index(:drop(name)) => build.drop(folder, name)

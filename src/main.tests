@@ -350,6 +350,73 @@ test "a unique index judges only present stays" with scenarios {
   })
 }
 
+test "a unique index skips people who have no number yet, and judges them once they do"
+    with scenarios {
+  scenarios.run(main, autostart: false, () => {
+    (ann, di) = (
+      "1\tAnn Lee\tA1\t1980-05-01\t1 Elm St\t2010-01-01\n",
+      "4\tDi Fox\tA1\t1975-07-07\t3 Ash St\t2001-09-01\n",
+    )
+    bo = "2\tBo Lee\t\t2026-12-20\t1 Elm St\t2026-12-20\n"
+    cy = "3\tCy Roy\t\t1991-03-04\t2 Oak St\t2027-01-02\n"
+    ed = "5\tEd Kay\t \t1960-02-29\t4 Yew St\t1999-04-01\n"
+    flo = "6\tFlo Orr\t \t1962-10-10\t4 Yew St\t1999-04-01\n"
+    expect output_of("init") == ""
+    expect output_of("apply", "put\t{ann}put\t{bo}put\t{cy}put\t{di}put\t{ed}put\t{flo}")
+      == "saved 6\n"
+    expect output_of("index create who national_id --unique --skip-empty") == ""
+    blocked = run_command("index build who")
+    expect blocked.exit_code == 3
+    expect blocked.stdout
+      == "2 records have national_id= \n{ed}{flo}2 records have national_id=A1\n{ann}{di}"
+
+    expect output_of("apply", "set\t4\tnational_id=\nset\t6\tnational_id=\n") == "saved 2\n"
+    expect output_of("index build who")
+      == "unique index who on national_id (skips empty values): ready\n"
+
+    lines: List<Text> = [
+      "put\t7\tGil Roy\t\t2027-01-05\t2 Oak St\t2027-01-05\n",
+      "set\t2\tnational_id=B2\n",
+      "set\t1\tnational_id=\n",
+      "set\t3\tnational_id=A1\n",
+      "set\t7\tnational_id=B2\n",
+      "delete\t3\n",
+    ]
+
+    expect run_command("apply", input: lines.join("")) == CommandResult {
+      ..refusal("line 5: record 2 already has national_id=B2, and index who is unique"),
+      stdout: "saved 4\n",
+    }
+
+    expect run_command("search national_id=A1 --explain") == CommandResult {
+      stdout: "3\tCy Roy\tA1\t1991-03-04\t2 Oak St\t2027-01-02\n",
+      stderr: "by index who\n",
+    }
+
+    expect output_of("search national_id=").lines().map(line => line[..1]) == ["1", "4", "6", "7"]
+    expect output_of("verify") == "ok\n"
+  })
+}
+
+test "--skip-empty needs --unique, and is saved with the index" with scenarios {
+  with_registry(() => {
+    alone = run_command("index create who national_id --skip-empty")
+    expect alone.exit_code == 2 and alone.stderr.contains("--skip-empty needs --unique")
+    expect output_of("status") == "1 record\n"
+
+    (chosen, other, label) =
+      each(("--skip-empty", "", " (skips empty values)"), ("", "--skip-empty", ""))
+    create = "index create who national_id name --unique"
+    _ = output_of("{create} {chosen}")
+    progress = output_of("index build who --steps 1")
+    expect progress
+      == "unique index who on national_id, name{label}: merging, 0 entries written; 0 to catch up\n"
+    expect output_of("{create} {chosen}") == ""
+    expect run_command("{create} {other}") == refusal("there's a different index named who")
+    expect output_of("status") == "1 record\n{progress}"
+  })
+}
+
 // Has three records for the scan and three for the catch-up file, and a unique index that has had
 // this many steps of two. The sixth step switches it on.
 fn start_build(steps: Int) {

@@ -5,7 +5,7 @@ import ./change { Revision }
 import ./damage { Spoiled }
 import ./duplicates
 import ./index { Definition }
-import ./layout { have_keys, id_of, is_key, key_for, key_of_entry }
+import ./layout { have_keys, id_of, is_ignored, is_key, key_for, key_of_entry }
 import ./pages { Pages }
 import ./record { Field, Id, Refused, refused }
 import ./stays { row_of }
@@ -13,7 +13,8 @@ import ./tree { Contents, Cursor, Tree }
 
 pub type Revised = Map<Id, Revision>
 
-// `changed` has the batch's own changes, with none for a key that has been given up.
+// `changed` has the batch's own changes, with none for a key that has been given up. A key that the
+// index ignores can have many holders, and is never looked up.
 pub type UniqueKeys {
   pub readonly definition: Definition,
   pub readonly entries: Cursor,
@@ -32,22 +33,25 @@ pub spec fn has_key(fields: [Field], row: [u8]?, key: [u8]) -> Bool {
   row is some(values) and key_for(fields, values) == key
 }
 
-// No other record has the row's values for the fields.
+// The index ignores the row's values for its fields, or no other record has them.
 pub spec fn is_free_for(
   id: Id,
   row: [u8],
-  fields: [Field],
+  definition: Definition,
   stored: Contents,
   revised: Revised,
 ) -> Bool {
-  every other: Id {
-    other == id or not has_key(fields, row_now(stored, revised, other), key_for(fields, row))
+  key = key_for(definition.fields, row)
+  is_ignored(definition, key) or every other: Id {
+    other == id or not has_key(definition.fields, row_now(stored, revised, other), key)
   }
 }
 
-pub spec fn is_unique(fields: [Field], stored: Contents, revised: Revised) -> Bool {
+pub spec fn is_unique(definition: Definition, stored: Contents, revised: Revised) -> Bool {
   every id: Id {
-    if row_now(stored, revised, id) is some(row) { is_free_for(id, row, fields, stored, revised) }
+    if row_now(stored, revised, id) is some(row) {
+      is_free_for(id, row, definition, stored, revised)
+    }
   }
 }
 
@@ -65,19 +69,20 @@ pub spec fn UniqueKeys.has_answered_truly(self, stored: Contents) -> Bool {
   answers_truly(@entries.tree, @definition.fields, stored)
 }
 
-// There's no duplicate, `changed` names the holder of each of its keys, and no other key has
-// changed hands.
+// There's no duplicate. Ignored keys aside, `changed` names the holder of each of its keys, and no
+// other key has changed hands.
 pub spec fn UniqueKeys.is_current(self, stored: Contents, revised: Revised) -> Bool {
   opaque
 
-  is_unique(@definition.fields, stored, revised) and every id: Id {
+  is_unique(@definition, stored, revised) and every id: Id {
     every key: List<u8> {
-      has_key(@definition.fields, row_now(stored, revised, id), key)
-        == if @changed.get(key) is some(holder) {
-          holder == id
-        } else {
-          has_key(@definition.fields, stored_row(stored, id), key)
-        }
+      is_ignored(@definition, key)
+        or has_key(@definition.fields, row_now(stored, revised, id), key)
+          == if @changed.get(key) is some(holder) {
+            holder == id
+          } else {
+            has_key(@definition.fields, stored_row(stored, id), key)
+          }
     }
   }
 }
@@ -143,7 +148,7 @@ fn expect_free_in_all(edit all: List<UniqueKeys>, pages: Pages, id: Id, row: [u8
         if (old all)[at].is_current(stored, revised) {
           all[at].is_current(stored, revised)
             and if succeeds and (old all)[at].has_answered_truly(stored) {
-              is_free_for(id, row, all[at].definition.fields, stored, revised)
+              is_free_for(id, row, all[at].definition, stored, revised)
             }
         }
       }
@@ -158,7 +163,7 @@ fn expect_free_in_all(edit all: List<UniqueKeys>, pages: Pages, id: Id, row: [u8
           if (old all)[at].is_current(stored, revised) {
             all[at].is_current(stored, revised)
               and if at < next and (old all)[at].has_answered_truly(stored) {
-                is_free_for(id, row, all[at].definition.fields, stored, revised)
+                is_free_for(id, row, all[at].definition, stored, revised)
               }
           }
         }
@@ -170,16 +175,15 @@ fn expect_free_in_all(edit all: List<UniqueKeys>, pages: Pages, id: Id, row: [u8
 }
 
 fn UniqueKeys.expect_free(edit self, pages: Pages, id: Id, row: [u8]) {
-  // The row is refused exactly if another record has its key, whether in the store or in the batch.
+  // The row is refused exactly if its key isn't ignored and another record has it, whether in the
+  // store or in the batch.
   claim every stored: Contents {
     every revised: Revised {
       if (old self).is_current(stored, revised) {
         @is_current(stored, revised)
           and if (old self).has_answered_truly(stored) {
-            (if succeeds { is_free_for(id, row, @definition.fields, stored, revised) })
-              and if fails Refused(_) {
-                not is_free_for(id, row, @definition.fields, stored, revised)
-              }
+            (if succeeds { is_free_for(id, row, @definition, stored, revised) })
+              and if fails Refused(_) { not is_free_for(id, row, @definition, stored, revised) }
           }
       }
     }
@@ -188,6 +192,7 @@ fn UniqueKeys.expect_free(edit self, pages: Pages, id: Id, row: [u8]) {
   claim @is_for(old @definition, old @entries.tree)
 
   key = @definition.key(row)
+  if @definition.ignores(key) { return }
   if @holder(pages, key) is some(holder) and holder != id {
     values = @definition.describe_key(key)
     fail refused("record {holder} already has {values}, and index {@definition.name} is unique")
@@ -231,9 +236,7 @@ spec fn UniqueKeys.follows(self, earlier: UniqueKeys, id: Id, before: [u8]?, aft
       every now: Revised {
         if earlier.is_current(stored, was)
             and is_one_change(stored, was, now, id, before, after)
-            and (if after is some(row) {
-              is_free_for(id, row, earlier.definition.fields, stored, was)
-            }) {
+            and (if after is some(row) { is_free_for(id, row, earlier.definition, stored, was) }) {
           @is_current(stored, now)
         }
       }
@@ -256,16 +259,17 @@ fn UniqueKeys.note(edit self, id: Id, before: [u8]?, after: [u8]?) {
 }
 
 pub proof fn fresh_is_current(keys: UniqueKeys, stored: Contents, revised: Revised) {
-  require keys.is_fresh(), revised.is_empty(), is_stored_unique(keys.definition.fields, stored)
+  require keys.is_fresh(), revised.is_empty(), is_stored_unique(keys.definition, stored)
   claim keys.is_current(stored, revised)
 }
 
-// No two stored records have the same values for the fields.
-pub spec fn is_stored_unique(fields: [Field], stored: Contents) -> Bool {
+// No two stored records have the same values for the fields, unless the index ignores those.
+pub spec fn is_stored_unique(definition: Definition, stored: Contents) -> Bool {
   opaque
 
+  fields = definition.fields
   every id: Id {
-    if stored_row(stored, id) is some(row) {
+    if stored_row(stored, id) is some(row) and not is_ignored(definition, key_for(fields, row)) {
       every other: Id {
         other == id or not has_key(fields, stored_row(stored, other), key_for(fields, row))
       }
@@ -279,12 +283,18 @@ pub proof fn only_rows_matter(keys: UniqueKeys, stored: Contents, was: Revised, 
   claim keys.is_current(stored, now)
 }
 
-// No revised record shares its key with another, or with a record that's left as it is.
-pub spec fn add_no_duplicate(revisions: [Revision], fields: [Field], stored: Contents) -> Bool {
+// No revised record shares its key with another, or with a record that's left as it is, unless the
+// index ignores that key.
+pub spec fn add_no_duplicate(
+  revisions: [Revision],
+  definition: Definition,
+  stored: Contents,
+) -> Bool {
   opaque
 
+  fields = definition.fields
   every revision in revisions {
-    if revision.after?.row is some(row) {
+    if revision.after?.row is some(row) and not is_ignored(definition, key_for(fields, row)) {
       (every other in revisions {
         other.id == revision.id or not has_key(fields, other.after?.row, key_for(fields, row))
       })
@@ -308,7 +318,7 @@ pub proof fn current_adds_no_duplicate(
     revision.id == id and (revision.after?.row == stored_row(stored, id) or revisions.has(revision))
   }
 
-  claim add_no_duplicate(revisions, keys.definition.fields, stored)
+  claim add_no_duplicate(revisions, keys.definition, stored)
 
   prove every id: Id {
     (any other in revisions { other.id == id })

@@ -66,9 +66,9 @@ spec fn are_fit_to_write(revisions: [Revision], catalog: Catalog) -> Bool {
         and every _, index in catalog.indexes {
           if index.definition.is_unique
               and index.status is :ready(entries)
-              and is_stored_unique(index.definition.fields, stored)
+              and is_stored_unique(index.definition, stored)
               and answers_truly(entries, index.definition.fields, stored) {
-            add_no_duplicate(revisions, index.definition.fields, stored)
+            add_no_duplicate(revisions, index.definition, stored)
           }
         }
     }
@@ -85,9 +85,7 @@ fn judge(catalog: Catalog, pages: Pages, changes: [Change]) -> (Outcome, List<Re
   spec fresh = batch
   prove every stored: Contents {
     every keys in batch.unique_keys {
-      if is_stored_unique(keys.definition.fields, stored) {
-        keys.is_current(stored, batch.revisions)
-      }
+      if is_stored_unique(keys.definition, stored) { keys.is_current(stored, batch.revisions) }
     }
   } by {
     uniqueness.fresh_is_current(keys, stored, batch.revisions)
@@ -109,7 +107,7 @@ fn judge(catalog: Catalog, pages: Pages, changes: [Change]) -> (Outcome, List<Re
   prove every stored: Contents {
     every keys in batch.unique_keys {
       if batch.has_rows_of(stored) and keys.is_current(stored, batch.revisions) {
-        add_no_duplicate(revisions, keys.definition.fields, stored)
+        add_no_duplicate(revisions, keys.definition, stored)
       }
     }
   } by {

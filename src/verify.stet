@@ -4,7 +4,7 @@ import io
 import xxh
 import ./catch_up { Backlog }
 import ./damage { Damaged, IndexDamaged, Spoiled }
-import ./index { Index, Stage }
+import ./index { Definition, Index, Stage }
 import ./sorter { Merge }
 import ./stays
 import ./store { Snapshot }
@@ -160,8 +160,8 @@ fn sum_of_keys(view: Snapshot, tree: Tree, first: [u8] = []) -> u64 {
   sum
 }
 
-// The duplicates on record have to be the keys that the merged entries share. An index that's ready
-// has none.
+// The duplicates on record have to be the keys that the merged entries share, but for those that
+// the index ignores. An index that's ready has none.
 fn check_duplicates(view: Snapshot, index: Index) {
   (merged, on_record) = match index.status {
     :ready(entries) => (entries, Tree {})
@@ -172,17 +172,17 @@ fn check_duplicates(view: Snapshot, index: Index) {
     }
   }
 
-  if sum_of_shared_keys(view, merged) != sum_of_keys(view, on_record) {
+  if sum_of_duplicates(view, index.definition, merged) != sum_of_keys(view, on_record) {
     fail Spoiled { what: "it's wrong about its duplicates" }
   }
 }
 
-fn sum_of_shared_keys(view: Snapshot, entries: Tree) -> u64 {
+fn sum_of_duplicates(view: Snapshot, definition: Definition, entries: Tree) -> u64 {
   var sum = u64(0), key = List<u8>(), holders = 0
   walk(view, entries, (entry, _) => {
     if index.key_in(entry) != key { (key, holders) = (copy index.key_in(entry), 0) }
     holders += 1
-    if holders == 2 { sum = sum +% xxh.xxh64(key) }
+    if holders == 2 and not definition.ignores(key) { sum = sum +% xxh.xxh64(key) }
   })
 
   sum
