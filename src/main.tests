@@ -417,6 +417,81 @@ test "--skip-empty needs --unique, and is saved with the index" with scenarios {
   })
 }
 
+// Gives records 2 and 3 Ada's values, but no number, and declares an index that skips them.
+fn start_skipping(fields: Str = "national_id") {
+  unnumbered = ada.replace("N1", "")
+  _ = output_of("apply", "put\t2\t{unnumbered}\nput\t3\t{unnumbered}\n")
+  _ = output_of("index create who {fields} --unique --skip-empty")
+}
+
+test "a record is judged from when its last empty field is filled, at whichever step"
+    with scenarios {
+  with_registry(() => {
+    start_skipping(each("national_id name", "name national_id"))
+    _ = output_of("set 3 name=")
+    steps = each(1..=7)
+    is_ready = output_of("index build who --step-size 1 --steps {steps}").ends_with(": ready\n")
+    _ = output_of("set 3 national_id=N1")
+    expect run_command("set 3 name=Ada").exit_code == if is_ready { 1 } else { 0 }
+    if not is_ready {
+      expect run_command("index build who").stdout.ends_with("\n1\t{ada}\n3\t{ada}\n")
+    }
+
+    _ = output_of("set 1 {each("name", "national_id")}=")
+    _ = output_of("set 3 name=Ada")
+    expect output_of("index build who").ends_with(": ready\n") and output_of("verify") == "ok\n"
+  })
+}
+
+test "a search by an index finds the records that it ignores" with scenarios {
+  with_registry(() => {
+    start_skipping("national_id name")
+    _ = output_of("set 3 national_id=N1 name=")
+    _ = output_of("index build who")
+    (conditions, ids) =
+      each(("national_id=N1", "13"), ("national_id=", "2"), ("national_id=N1 name=", "3"))
+    found = run_command("search --explain {conditions} {each("", "--on 2021-01-01")}")
+    expect found.stderr == "by index who\n"
+    expect found.stdout.lines().map(line => line[..1]).join("") == ids
+  })
+}
+
+test "only the present stay decides whether an address is empty" with scenarios {
+  with_registry(() => {
+    _ = output_of("apply", "move\t1\t\t2024-03-01\nput\t2\t{ada}\nmove\t2\t\t2010-01-01\n")
+    _ = output_of("index create home address --unique --skip-empty")
+    expect output_of("index build home").ends_with(": ready\n")
+    expect run_command("unmove 1 2024-03-01")
+      == refusal("record 2 already has address=1 Elm St, and index home is unique")
+    _ = output_of("unmove 2 2020-02-29")
+    expect output_of("unmove 1 2024-03-01") == "" and output_of("verify") == "ok\n"
+  })
+}
+
+test "an index without --skip-empty counts empty values, even beside one with it" with scenarios {
+  with_registry(() => {
+    start_skipping()
+    _ = output_of("index create strict national_id --unique")
+    _ = output_of("index build who")
+    expect run_command("index build strict").stdout.starts_with("2 records have national_id=\n2\t")
+    _ = output_of("delete 3")
+    _ = output_of("index build strict")
+    expect run_command("set 1 national_id=")
+      == refusal("record 2 already has national_id=, and index strict is unique")
+  })
+}
+
+test "filling in a number beside another command acts as if one ran after the other"
+    with scenarios {
+  set_time_limit(120s)
+  with_registry(() => {
+    start_skipping()
+    _ = output_of("index build who --steps {each(1, 2)}")
+    other = each("set 3 national_id=N1", "set 1 national_id=", "index build who --steps 1")
+    check_concurrent("set 2 national_id=N1", other, reads: ["search", "status", "verify"])
+  })
+}
+
 // Has three records for the scan and three for the catch-up file, and a unique index that has had
 // this many steps of two. The sixth step switches it on.
 fn start_build(steps: Int) {

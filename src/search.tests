@@ -43,6 +43,7 @@ fn Person.correct(edit self, values: [Text]) -> Bool {
 type World {
   rng: random.Rng,
   has_moves: Bool,
+  skips_empty: Bool,  // the unique index does, and more values are empty
   model: Model = Map(),
   definitions: List<Definition> = [],
   enforced: List<Definition> = [],  // the unique indexes that have been switched on
@@ -51,14 +52,22 @@ type World {
 fn World.pick<T: Copy + Owned>(edit self, items: [T]) -> T { items[@rng.below(items.size)] }
 
 fn World.value_for(edit self, field: Field) -> Text {
-  if field is :born | :moved_in { @pick(dates) } else { @pick(words) }
+  if field is :born | :moved_in { return @pick(dates) }
+  if @skips_empty and @rng.below(3) == 0 { @pick(["", "", " "]) } else { @pick(words) }
 }
 
-// Returns the ids of the records that have the same values for the fields, in groups.
-fn conflicts_in(model: Model, fields: [Field]) -> List<List<Int>> {
-  groups =
-    model.keys().sorted().group_by(id => { fields.map(field => copy model[id].now()[Int(field)]) })
+fn Person.values_for(self, fields: [Field]) -> List<Text> {
+  fields.map(field => copy @now()[Int(field)])
+}
 
+// Returns the ids of the records that have the same values for the index's fields, in groups.
+fn conflicts_in(model: Model, definition: Definition) -> List<List<Int>> {
+  var judged = model.keys().sorted()
+  if definition.skips_empty {
+    judged.retain(id => model[id].values_for(definition.fields).all(value => value != ""))
+  }
+
+  groups = judged.group_by(id => model[id].values_for(definition.fields))
   groups.values().filter(group => group.size > 1).sorted()
 }
 
@@ -99,7 +108,7 @@ fn World.update(edit self) {
   for _ in 0..=@rng.below(if @has_moves { 10 } else { 5 }) {
     (line, is_allowed) = @random_line(edit proposed)
     changes.push(change.parse_line(line))
-    if not is_allowed or @enforced.any(each => conflicts_in(proposed, each.fields).size > 0) {
+    if not is_allowed or @enforced.any(each => conflicts_in(proposed, each).size > 0) {
       is_refused = true
     }
 
@@ -123,7 +132,8 @@ fn World.check_stays(self) {
 }
 
 fn World.create_index(edit self, name: Str, is_unique: Bool) {
-  definition = Definition { name, fields: @rng.sample(Field.all, 1 + @rng.below(3)), is_unique }
+  fields = @rng.sample(Field.all, 1 + @rng.below(3))
+  definition = Definition { name, fields, is_unique, skips_empty: is_unique and @skips_empty }
   build.create("db", definition)
   @definitions.push(definition)
 }
@@ -132,7 +142,7 @@ fn World.create_index(edit self, name: Str, is_unique: Bool) {
 fn World.build_step(edit self, definition: Definition) -> Bool {
   limits = build.Limits { step_size: 1 + @rng.below(4), fan_in: 2 }
   progress = build.step("db", definition.name, limits)
-  expected = if definition.is_unique { conflicts_in(@model, definition.fields) } else { [] }
+  expected = if definition.is_unique { conflicts_in(@model, definition) } else { [] }
   if progress.blocked_at is some(view) {
     :building(Build {
       stage: :catching_up(entries),
@@ -200,9 +210,9 @@ fn World.check_search_on(edit self, definition: Definition, on: Text?) {
   }
 }
 
-fn compare_with_model(seed: Int, has_moves: Bool) {
+fn compare_with_model(seed: Int, has_moves: Bool, skips_empty: Bool = false) {
   store.create("db", page_size: 128)
-  var world = World { rng: random.new(seed), has_moves }
+  var world = World { rng: random.new(seed), has_moves, skips_empty }
   for _ in 0..world.rng.below(8) { world.update() }
   world.create_index("first", is_unique: false)
   world.create_index("second", is_unique: true)
@@ -234,4 +244,9 @@ test "searches, conflicts and refusals agree with a plain map before, during and
 test "they agree while people move, and so do their stays" (seed: Int) {
   set_time_limit(120s)
   compare_with_model(seed, has_moves: true)
+}
+
+test "they agree if the unique index skips empty values" (seed: Int, has_moves: Bool) {
+  set_time_limit(120s)
+  compare_with_model(seed, has_moves, skips_empty: true)
 }
