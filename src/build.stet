@@ -96,6 +96,11 @@ pub fn step(folder: Path, name: Str, limits: Limits, take pacer: Pacer = Pacer()
     }
   }
 
+  // The step goes by the definition that was saved with the index.
+  claim before advance(turn, definition, _, _) {
+    turn.catalog.indexes.get(name)?.definition == definition
+  }
+
   // Only this index is blamed, and never for what its scan met in the records.
   claim if fails IndexDamaged(damage) { damage.name == name and scan_on never failed _ }
 

@@ -75,6 +75,13 @@ spec fn keep_record_exact(
   }
 }
 
+// Only a key on record blocks a build or is reported, so an ignored record does neither.
+spec fn add_no_ignored_key(definition: Definition, edits: [Edit]) -> Bool {
+  every key: List<u8> {
+    not (is_ignored(definition, key) and is_present_after(edits, key, false))
+  }
+}
+
 // Adds the keys that neighbors share among the merge's next entries, which follow `previous`.
 pub fn note_merged(
   edit keys: Tree,
@@ -88,6 +95,8 @@ pub fn note_merged(
       applied == keys and keep_record_exact(definition, edits, previous, merged, merged.size)
     }
   }
+
+  claim before Tree.apply(_, _, edits) { add_no_ignored_key(definition, edits) }
 
   var edits = List<Edit>()
   for at, each in merged {
@@ -168,6 +177,8 @@ pub fn recheck(
       }
     }
   }
+
+  claim before Tree.apply(_, _, edits) { add_no_ignored_key(definition, edits) }
 
   var cursor = entries.cursor(pages), edits = List<Edit>()
   for at, each in made {

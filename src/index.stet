@@ -94,7 +94,12 @@ pub fn Definition.key(self, row: [u8]) -> List<u8> {
 pub fn Definition.ignores(self, key: [u8]) -> Bool {
   claim result == is_ignored(self, key)
 
-  @skips_empty and (key.first() == 0 or key.contains([0, 0]))
+  if not @skips_empty { return false }
+  for at, byte in key {
+    if byte == 0 and (at == 0 or key[at - 1] == 0) { return true }
+  }
+
+  false
 }
 
 // An entry is a key followed by an id, so two records never have the same one.

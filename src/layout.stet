@@ -11,11 +11,38 @@ pub spec fn key_for(fields: [Field], row: [u8]) -> [u8] {
   key_for(fields[..fields.size - 1], row) + last.value_of(row) + [0]
 }
 
-// An empty value leaves its zero at the start of the key, or just after another.
 pub spec fn is_ignored(definition: Definition, key: [u8]) -> Bool {
   opaque
 
-  definition.skips_empty and (key.first() == 0 or key.contains([0, 0]))
+  definition.skips_empty and has_empty_value(key)
+}
+
+// An empty value leaves its zero at the start of the key, or just after another.
+spec fn has_empty_value(key: [u8]) -> Bool {
+  any at in 0..key.size { key[at] == 0 and (at == 0 or key[at - 1] == 0) }
+}
+
+// An index ignores a record's key exactly if it skips empty values, and one of its fields has no
+// characters at all.
+pub proof fn ignores_just_empty_fields(definition: Definition, row: [u8]) {
+  require not row.has(0)
+  claim is_ignored(definition, key_for(definition.fields, row))
+    == (definition.skips_empty
+      and any field in definition.fields { field.value_of(row).is_empty() })
+
+  key_shows_empty_fields(definition.fields, row)
+}
+
+proof fn key_shows_empty_fields(fields: [Field], row: [u8]) {
+  require not row.has(0)
+  claim has_empty_value(key_for(fields, row))
+    == any field in fields { field.value_of(row).is_empty() }
+  decreases fields.size
+
+  if fields.last() is some(last) {
+    key_shows_empty_fields(fields[..fields.size - 1], row)
+    record.value_has_no_zero(last, row)
+  }
 }
 
 pub spec fn entry_for(fields: [Field], id: Int, row: [u8]) -> [u8] {

@@ -136,6 +136,13 @@ pub fn move_keys(edit all: List<UniqueKeys>, pages: Pages, id: Id, before: [u8]?
     }
   }
 
+  // A change is refused only for an index that doesn't ignore its row.
+  claim if fails {
+    after is some(row) and any keys in all {
+      not is_ignored(keys.definition, key_for(keys.definition.fields, row))
+    }
+  }
+
   if after is some(row) { expect_free_in_all(edit all, pages, id, row) }
   note_in_all(edit all, id, before, after)
 }
@@ -152,6 +159,12 @@ fn expect_free_in_all(edit all: List<UniqueKeys>, pages: Pages, id: Id, row: [u8
             }
         }
       }
+    }
+  }
+
+  claim if fails {
+    any keys in all {
+      not is_ignored(keys.definition, key_for(keys.definition.fields, row))
     }
   }
 
@@ -189,6 +202,8 @@ fn UniqueKeys.expect_free(edit self, pages: Pages, id: Id, row: [u8]) {
     }
   }
 
+  // Whatever the index holds, it never turns away a row that it ignores.
+  claim if is_ignored(@definition, key_for(@definition.fields, row)) { succeeds }
   claim @is_for(old @definition, old @entries.tree)
 
   key = @definition.key(row)
