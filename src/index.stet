@@ -270,6 +270,7 @@ fn edits_between(before: [List<u8>], after: [List<u8>]) -> List<Edit> {
       before.has(each.key) != after.has(each.key) and (each.value is none) == before.has(each.key)
     }
 
+    // As with the removals above, each new entry so far has its edit.
     invariant every done in after[..at] {
       before.has(done) or any each in edits { each.key == done }
     }

@@ -39,10 +39,7 @@ proof fn key_shows_empty_fields(fields: [Field], row: [u8]) {
     == any field in fields { field.value_of(row).is_empty() }
   decreases fields.size
 
-  if fields.last() is some(last) {
-    key_shows_empty_fields(fields[..fields.size - 1], row)
-    record.value_has_no_zero(last, row)
-  }
+  if fields.last() is some(last) { key_shows_empty_fields(fields[..fields.size - 1], row) }
 }
 
 pub spec fn entry_for(fields: [Field], id: Int, row: [u8]) -> [u8] {
