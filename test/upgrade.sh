@@ -38,3 +38,32 @@ expect_found home 1 Oak 2027-01-08
 expect_found home 4 '405 Dock St, Frome' 2027-01-08
 expect_found home 4 '4 New St' 2027-01-09
 test "$("$PROGRAM" verify)" = ok
+
+# This one is from before there was --skip-empty. Record 1 has no national id, the unique index who
+# is ready, and the unique index called, on name, is being built.
+rm -r registry.db
+base64 -d << 'END' | tar -xzf -
+H4sIAAAAAAACA+3ZT0gUURwH8DdbrQ4ahAfdWNQ9eAhi1vfHGRG7uGHQxT8HO1X42hlcaW11dodNOqUTQceCUIgg+iNq3USKLitd
+8uClg3nTqxiJ0EEsqFlzYMElEHLK+n4YmPeG38w85stvYBjbGhjM5uzRuHmtmRwS6mmldHdP9+93x0wXnAq9RTBGKKPMECSmkwA4
+2Zy0YzHyn7JL8k/KXDKlOcOa8fvzNw6UP2tt0UmMIv9A8x9xLMc6pP4/YP6cc+QfdP7ek8j9ifyFru/LXwjkH4Sbzx9lXeP48kdr
+/fN2hZvKX518+KZ+q/8Y6T9NTrmXa+fv35v5umiez6cyY8+W5lYWdl7cfh0f62m/calQv+GOhs/eujv7bedEKLo+X/kpEhlfpeeS
+dR+K9bIw+FK5kJTptGX+PHemfTxfE34w/X7hTJ/7XX1lxB9vvyXe9daeKGUuWkGiU7Z0ItG1YsmdpsZ3V77Ii08Ly8WVh/futHcD
+WVilSrmVhZToZmLiZKSXhAj8qv+H5YCVDbz/Rdn3v3cI/R+A6g5T+mOFVCUy/gTNAgAAAAAAAPDPqPS//Rs6TKmqrK2Naoxrgqmd
+6SGVU041yrzNrws1JjJqFy8t7JbXSwrxSAEAAAAAAAD+Oqo/UEhVF/cn+PkPAAAAAAAAAAAAAAAAAAAAAHAU/AADavk0AFAAAA==
+END
+
+# Fails unless the command exits with this code.
+expect_exit() {
+  code=$1
+  shift
+  if "$PROGRAM" "$@" > printed 2>&1; then exit 1; else test $? = "$code"; fi
+}
+
+"$PROGRAM" index create who national_id --unique
+expect_exit 1 index create who national_id --unique --skip-empty
+"$PROGRAM" status | grep -qx 'unique index who on national_id: ready'
+expect_exit 1 set 2 national_id=
+for id in 1 2; do "$PROGRAM" set "$id" name=; done
+expect_exit 3 index build called
+grep -qx '2 records have name=' printed
+test "$("$PROGRAM" verify)" = ok
