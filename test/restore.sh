@@ -1,0 +1,48 @@
+#!/bin/sh
+# Puts a backup in a registry's place while it's being written to.
+set -eu
+
+sums() { (cd "$1" && cksum $(ls -A)); }
+
+wait_for() { until "$@"; do sleep 0.01; done; }
+
+has_scanned() { "$PROGRAM" status | grep -q 'past id [1-9]'; }
+
+# The writer has to stop, and leave the backup, which is now at registry.db, as it was.
+expect_stopped() {
+  if wait "$writer"; then exit 1; else test $? = 4; fi
+  grep -q '^registry: the registry was moved or replaced' error
+  sums registry.db | cmp - backup.sums
+  test "$("$PROGRAM" verify)" = ok
+}
+
+"$PROGRAM" init
+"$PROGRAM" generate 1000000 | "$PROGRAM" apply > /dev/null
+"$PROGRAM" index create home address moved_in
+"$PROGRAM" generate 1000000 --changes 1000000 > changes
+cp -r registry.db backup
+sums backup > backup.sums
+
+"$PROGRAM" apply < changes > saved 2> error &
+writer=$!
+wait_for test -s saved
+mv registry.db old
+mv backup registry.db
+expect_stopped
+
+# The first has just the changes that were reported as saved.
+test "$("$PROGRAM" -s old verify)" = ok
+cp -r registry.db replay
+head -n "$(awk 'END { print $2 }' saved)" changes | "$PROGRAM" -s replay apply > /dev/null
+test "$("$PROGRAM" -s old search | cksum)" = "$("$PROGRAM" -s replay search | cksum)"
+
+# A link is switched to the backup during a build.
+mv registry.db backup
+ln -s old registry.db
+"$PROGRAM" index build home --step-size 100 2> error &
+writer=$!
+wait_for has_scanned
+ln -s backup link
+mv -T link registry.db
+expect_stopped
+test "$("$PROGRAM" -s old verify)" = ok
