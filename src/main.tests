@@ -1,11 +1,13 @@
 // These tests run the real main on a simulated machine.
+import file_details
 import io
 import sim
 import system { FakeDisk }
 import tasks
 import server/scenarios {
-  CommandResult, becomes_true, check_all_or_nothing, check_concurrent, power_loss, run_command,
-  read_file, read_file_bytes, remove_file, set_disk_fault, start_command, wait, write_file,
+  CommandResult, becomes_true, check_all_or_nothing, check_concurrent, main_host, power_loss,
+  run_command, read_file, read_file_bytes, remove_file, set_disk_fault, start_command, wait,
+  write_file,
 }
 import ./change
 import ./spoiling { Owner, Point }
@@ -1219,5 +1221,111 @@ test "whatever fails, a sound index isn't blamed" with scenarios {
     command =
       each("set 1 address=Oak", "index build home --steps 1", "search address=Oak", "verify")
     expect not simulate(() => run_command(command)).stderr.contains("damaged")
+  })
+}
+
+// The files in a folder of the simulated machine, or none if it isn't there.
+fn files_in(folder: Path) -> Files? {
+  main_host().run_function(() => if io.exists(folder) {
+    io.list_names(folder).map(name => (copy name, io.read("{folder}/{name}")))
+  } else {
+    none
+  })
+}
+
+// How many commits a registry has had.
+fn commits_in(folder: Path) -> Int {
+  main_host().run_function(() => store.snapshot(folder).pages.next_generation - 1)
+}
+
+// How the registry at registry.db gives way to the one at next. It ends up at first.
+type Swap = renamed | relinked | moved_away
+
+// Makes next, which is at another stage of the same build, and has other records.
+fn Swap.prepare(self) {
+  for (name, contents) in files_in("registry.db") else [] { write_file("next/{name}", contents) }
+  _ = output_of("-s next apply", "set\t1\taddress=Elm\nput\t9\t{ada}\n")
+  if self is :relinked {
+    main_host().run_function(() => {
+      io.rename("registry.db", "first")
+      file_details.make_symlink("first", "registry.db")
+    })
+  }
+}
+
+fn Swap.make(self) {
+  main_host().run_function(() => if self is :relinked {
+    file_details.make_symlink("next", "link")
+    io.rename("link", "registry.db")
+  } else {
+    io.rename("registry.db", "first")
+    if self is :renamed { io.rename("next", "registry.db") }
+  })
+}
+
+// Runs a command, and runs `second` once it has begun, while it's paused before one of its later
+// file operations. The test is run again for each of them.
+fn once_begun<T: Owned>(command: Str, input: Str, second: fn() -> T) -> (CommandResult, T?) {
+  last_tried = 110
+  operation = each(2..=last_tried)
+  outcome = sim.pause_at_file_operation(
+    operation,
+    1h,
+    () => run_command(command, input: input),
+    _ => second(),
+  )
+
+  if operation == last_tried { expect outcome.1 is none }
+  outcome
+}
+
+const moved_message = "registry: the registry was moved or replaced\n"
+
+// Each is run after this many of start_build's steps, and makes this many commits.
+table Writer | arguments: Str                             | steps: Int | commits: Int {
+  update     | "set 1 address=Oak"                        | 1          | 1
+  batches    | "apply --batch 1"                          | 1          | 2
+  create     | "index create people name"                 | 1          | 1
+  scan       | "index build home --step-size 1 --steps 2" | 0          | 2
+  switch     | "index build home --step-size 2"           | 4          | 2
+  drop       | "index drop home"                          | 1          | 1
+}
+
+test "whenever its registry is replaced, a writer spares the newcomer, and begins nothing more"
+    with scenarios {
+  set_time_limit(120s)
+  with_registry(() => {
+    (writer, swap) = (each(Writer.all), each(Swap.all))
+    start_build(writer.steps)
+    swap.prepare()
+    (newcomer, at_start) = (files_in("next"), commits_in("registry.db"))
+    (result, some(at_swap)) = once_begun(writer.arguments, "delete\t1\ndelete\t2\n", () => {
+      swap.make()
+      commits_in("first")
+    }) else return
+
+    expect files_in("registry.db") == if swap is :moved_away { none } else { newcomer }
+    expect output_of("-s first verify") == "ok\n"
+    at_end = commits_in("first")
+    expect at_end <= at_swap + 1
+    if result.exit_code != 0 or at_swap < at_start + writer.commits {
+      expect (result.exit_code, result.stderr) == (4, moved_message)
+    }
+
+    if writer is :batches {
+      expect result.stdout == ["", "saved 1\n", "saved 1\nsaved 2\n"][at_end - at_start]
+    }
+  })
+}
+
+test "whenever its registry is replaced, a reader sees only the one that it began on"
+    with scenarios {
+  set_time_limit(120s)
+  with_registry(() => {
+    (reader, swap) = (each("get 1", "history 1", "search", "status", "verify"), each(Swap.all))
+    start_build(1)
+    swap.prepare()
+    expected = run_command(reader)
+    expect once_begun(reader, "", () => swap.make()).0 == expected
   })
 }
