@@ -1329,3 +1329,23 @@ test "whenever its registry is replaced, a reader sees only the one that it bega
     expect once_begun(reader, "", () => swap.make()).0 == expected
   })
 }
+
+test "a store that ends in /. is written as the ticket's example has it" with scenarios {
+  scenarios.run(main, autostart: false, () => {
+    berg = "1\tAda Berg\tN1\t1980-01-02\t1 Elm St\t2010-05-01\n"
+    dahl = "2\tBo Dahl\tN2\t1975-03-04\t2 Oak St\t2012-06-01\n"
+    ek = "3\tCy Ek\tN3\t1990-07-08\t1 Elm St\t2015-01-01\n"
+    expect output_of("-s town/. init") == ""
+    expect output_of("-s town/. apply", "put\t{berg}put\t{dahl}put\t{ek}") == "saved 3\n"
+    expect output_of("-s town/. index create gåta address") == ""
+    expect output_of("-s town/. set 2 'address=1 Elm St'") == ""
+    expect output_of("-s town/. index build gåta --step-size 1") == "index gåta on address: ready\n"
+    expect run_command("-s town search 'address=1 Elm St' --explain") == CommandResult {
+      stdout: berg + dahl.replace("2 Oak", "1 Elm") + ek,
+      stderr: "by index gåta\n",
+    }
+
+    expect output_of("-s town/./. index drop gåta") == ""
+    expect output_of("-s town status") == "3 records\n"
+  })
+}
