@@ -1349,3 +1349,35 @@ test "a store that ends in /. is written as the ticket's example has it" with sc
     expect output_of("-s town status") == "3 records\n"
   })
 }
+
+test "each command does the same, however its store is spelled" with scenarios {
+  scenarios.run(main, autostart: false, () => {
+    spelling = each("town/", "town/.", "town/./", "town/./.", "town//.", "./town/.", "/here/town/.")
+    commands: List<Text> = [
+      "status",
+      "delete 1",
+      "init",
+      "init",
+      "apply",
+      "index create home address",
+      "put 2 Bo N2 2001-01-01 Oak 2020-01-01",
+      "set 1 name=Cy",
+      "move 1 Ash 2010-01-01",
+      "unmove 1 2020-02-29",
+      "verify",
+      "index build home",
+      "search address=Ash --explain",
+      "get 1",
+      "history 1",
+      "delete 2",
+      "index drop home",
+      "status",
+    ]
+
+    for command in commands {
+      expect run_command("-s {spelling} {command}", input: "put\t1\t{ada}\n")
+        == run_command("-s plain {command}", input: "put\t1\t{ada}\n")
+      expect files_in("town") == files_in("plain")
+    }
+  })
+}
