@@ -17,6 +17,7 @@
 10. Once an index with `--skip-empty` is ready, no two records that have all its fields filled in
     share their values.
 11. A record with one of that index's fields empty never blocks it, and never causes a refusal by it.
+12. A command never changes a registry other than the one that it began on.
 
 ## Other rules
 - An id is a whole number from 1 to 2^63 - 1. A value is UTF-8 of any length, with no character
@@ -72,6 +73,12 @@
 - A writer that's suspended during its turn, as by Ctrl-Z, holds up other writers until it's resumed
   or killed. Searches go on. One that's suspended while it waits is passed over, which adds half a
   second to each turn.
+- A command begins on the registry that's at its path when it starts, even an `apply` that has no
+  input yet. If there's none, `apply` looks again when its input comes. A reader stays with that one.
+- A registry counts as moved or replaced once the path leads elsewhere, the folder's real path has
+  changed, or it has another file of pages. A writer then begins no other step or batch. It exits
+  with 4 and says so, even if the one that it was on was its last, and was saved.
+- `--store DIR/.` means the same as `--store DIR`.
 - The file of pages never shrinks, though free pages are reused. A running search keeps the pages of
   its snapshot from being reused.
 - `verify` compares an unfinished index, with its catch-up file, to the records that its scan won't

@@ -8,6 +8,7 @@ import ./layout { are_by_id, are_entries_of, entry_for, id_of }
 import ./pacer { Pacer }
 import ./pages { Pages }
 import ./record { refused }
+import ./site { Site }
 import ./sorter { FanIn, Merge, Runs, StepSize }
 import ./store { Snapshot, Turn }
 import ./tree { Contents, Tree, has_same_effect }
@@ -20,8 +21,8 @@ pub data Progress { index: Index, blocked_at: Snapshot?, pacer: Pacer }
 
 // Declares the index. From this commit on, updates are routed for it. Declaring it again in the
 // same way does nothing.
-pub fn create(folder: Path, definition: Definition) {
-  var turn = store.begin(folder)
+pub fn create(site: Site, definition: Definition) {
+  var turn = store.begin(site)
   if turn.catalog.indexes.get(definition.name) is some(existing) {
     if existing.definition == definition { return }
     fail refused("there's a different index named {definition.name}")
@@ -34,7 +35,7 @@ pub fn create(folder: Path, definition: Definition) {
   last = last_key.map(key => Int(record.id_in(key))) else 0
   build = Build {
     stage: :scanning(Scan { last }, Runs {}),
-    backlog: Backlog.create(folder, turn.pages.next_generation),
+    backlog: Backlog.create(site.folder, turn.pages.next_generation),
   }
 
   turn.catalog.indexes[definition.name] = Index { definition, status: :building(build) }
@@ -42,7 +43,7 @@ pub fn create(folder: Path, definition: Definition) {
 }
 
 // Removes the index, even if it can't be read. The commit then finds its pages by elimination.
-pub fn drop(folder: Path, name: Str) {
+pub fn drop(site: Site, name: Str) {
   // Once it has a turn, nothing that it finds in a tree keeps it from committing.
   claim after store.begin(_) returned begun {
     not begun.catalog.indexes.has(name) or Turn.commit called
@@ -71,7 +72,7 @@ pub fn drop(folder: Path, name: Str) {
     }
   }
 
-  var turn = store.begin(folder)
+  var turn = store.begin(site)
 
   // An earlier drop may have been killed between its commit and removing the catch-up file.
   if not turn.catalog.indexes.has(name) { remove_unused_files(turn) }
@@ -85,7 +86,7 @@ pub fn drop(folder: Path, name: Str) {
 }
 
 // Takes the build's next step, if it has one. `pacer` is from the caller's last step.
-pub fn step(folder: Path, name: Str, limits: Limits, take pacer: Pacer = Pacer()) -> Progress {
+pub fn step(site: Site, name: Str, limits: Limits, take pacer: Pacer = Pacer()) -> Progress {
   // A step that's reported has been committed.
   claim if succeeds {
     after advance(_, _, _, _) returned status {
@@ -104,7 +105,7 @@ pub fn step(folder: Path, name: Str, limits: Limits, take pacer: Pacer = Pacer()
   // Only this index is blamed, and never for what its scan met in the records.
   claim if fails IndexDamaged(damage) { damage.name == name and scan_on never failed _ }
 
-  var turn = store.begin(folder)
+  var turn = store.begin(site)
   var index = find(turn, name)
   if index.status is :building(build) {
     step_size =
@@ -120,7 +121,7 @@ pub fn step(folder: Path, name: Str, limits: Limits, take pacer: Pacer = Pacer()
 
   if index.status is :ready(_) { remove_unused_files(turn) }
   is_blocked = index.status is :building(left) and left.is_blocked()
-  Progress { index, blocked_at: if is_blocked { store.snapshot(folder) } else { none }, pacer }
+  Progress { index, blocked_at: if is_blocked { store.snapshot(site.folder) } else { none }, pacer }
 }
 
 fn find(turn: Turn, name: Str) -> Index {

@@ -15,25 +15,25 @@ fn put_line(id: Int, address: Str) -> Text {
 }
 
 fn move(id: Int, address: Str, folder: Path = "db") {
-  expect update.apply(folder, [change.parse_line(put_line(id, address))]).saved == 1
+  expect update.apply(site.open(folder), [change.parse_line(put_line(id, address))]).saved == 1
 }
 
 // Has the records 10, 20, 30 and 40, and a scan that has passed the first two.
 fn start_half_scanned() {
-  store.create("db", page_size: 64)
+  store.create(site.make("db"), page_size: 64)
   for id in [10, 20, 30, 40] { move(id, "Elm") }
-  create("db", Definition { name: "home", fields: [:address] })
-  expect step("db", "home", Limits { step_size: 2 }).index.describe()
+  create(site.open("db"), Definition { name: "home", fields: [:address] })
+  expect step(site.open("db"), "home", Limits { step_size: 2 }).index.describe()
     == "index home on address: scanning, past id 20 of 40; 0 to catch up"
 }
 
 // Takes a step as one `index build` does, after the step that gave `last`.
 fn step_after(last: Progress?, limits: Limits) -> Progress {
-  step("db", "home", limits, last?.pacer else Pacer())
+  step(site.open("db"), "home", limits, last?.pacer else Pacer())
 }
 
 fn waiting() -> Int {
-  view = store.snapshot("db")
+  view = store.snapshot(site.open_to_read("db"))
   some(Index { status: :building(build), .. }) = view.catalog.indexes.get("home") else {
     panic("the index isn't being built")
   }
@@ -44,8 +44,9 @@ fn waiting() -> Int {
 // Finishes the build, and returns the index's entries.
 fn finish() -> List<Text> {
   loop {
-    :ready(entries) = step("db", "home", Limits { step_size: 2 }).index.status else continue
-    view = store.snapshot("db")
+    :ready(entries) =
+      step(site.open("db"), "home", Limits { step_size: 2 }).index.status else continue
+    view = store.snapshot(site.open_to_read("db"))
     var cursor = entries.cursor(view.pages), listed = List<Text>()
     while cursor.has_entry() {
       listed.push("{cursor.key().cut(0).0.utf8_lossy()} {record.id_in(cursor.key())}")
@@ -76,7 +77,7 @@ test "a record that changes behind the scan isn't left under its old key" {
 }
 
 fn save(line: Str) {
-  expect update.apply("db", [change.parse_line(line)]).saved == 1
+  expect update.apply(site.open("db"), [change.parse_line(line)]).saved == 1
 }
 
 test "a build takes in past stays, whether they come behind the scan or ahead of it" {
@@ -137,14 +138,14 @@ test "a build ends, wherever its updates fall and however they outnumber its ste
   merges_runs_early: Bool,
 ) {
   set_time_limit(120s)
-  store.create("db")
+  store.create(site.make("db"))
   for id in [10, 20, 30, 40, far_id] { move(id, "Elm") }
-  create("db", Definition { name: "home", fields: [:address] })
+  create(site.open("db"), Definition { name: "home", fields: [:address] })
   limits = Limits { step_size, fan_in: if merges_runs_early { 4 } else { 256 } }
   var last: Progress? = none, steps = 0
   while last?.index.status is not some(:ready(_)) {
     lines = List.filled_by(updates_per_step, at => traffic.lines(steps * updates_per_step + at))
-    _ = update.apply("db", lines.join([]).map(line => change.parse_line(line)))
+    _ = update.apply(site.open("db"), lines.join([]).map(line => change.parse_line(line)))
     last = step_after(last, limits)
     steps += 1
 
@@ -152,13 +153,13 @@ test "a build ends, wherever its updates fall and however they outnumber its ste
     expect steps < if traffic is :moving { 1000 } else { 500 }
   }
 
-  verify.check("db")
+  verify.check(site.open_to_read("db"))
 }
 
 test "the scan and the merge keep to their step size if no records are added" (step_size: Rate) {
-  store.create("db")
+  store.create(site.make("db"))
   for id in 1..=9 { move(id, "Elm") }
-  create("db", Definition { name: "home", fields: [:address] })
+  create(site.open("db"), Definition { name: "home", fields: [:address] })
   var last: Progress? = none
   for stage in ["past id", "merging,"] {
     for done in step_size..9 + step_size by step_size {
@@ -172,13 +173,13 @@ test "the scan and the merge keep to their step size if no records are added" (s
 }
 
 test "a step of the scan counts past stays, and doesn't grow because of them" {
-  store.create("db")
+  store.create(site.make("db"))
   for id in 1..=12 {
     move(id, "Elm")
     for year in 1990..1993 { save("move\t{id}\tOak {year}\t{year}-01-01") }
   }
 
-  create("db", Definition { name: "home", fields: [:address] })
+  create(site.open("db"), Definition { name: "home", fields: [:address] })
   step_size = each(5, 8)
   var last: Progress? = none
   for done in 2..12 by 2 {
@@ -193,18 +194,18 @@ test "a step of the scan stops at the first record that brings it to its size" (
   past_stays: [PastStayCount; 6],
   step_size: Rate,
 ) {
-  store.create("db")
+  store.create(site.make("db"))
   for at, count in past_stays {
     move(10 * (at + 1), "Elm")
     for year in 1990..1990 + count { save("move\t{10 * (at + 1)}\tOak {year}\t{year}-01-01") }
   }
 
-  create("db", Definition { name: "home", fields: [:address] })
+  create(site.open("db"), Definition { name: "home", fields: [:address] })
   var taken = 0
   for at, count in past_stays[..5] {
     taken += 1 + count
     if taken < step_size { continue }
-    expect step("db", "home", Limits { step_size }).index
+    expect step(site.open("db"), "home", Limits { step_size }).index
       .describe()
       .contains("past id {10 * (at + 1)} of 60")
     taken = 0
@@ -214,13 +215,13 @@ test "a step of the scan stops at the first record that brings it to its size" (
 type RecordCount = Int where 0 <= it <= 40
 
 test "each step of a build changes how it's described" (records: RecordCount, step_size: Rate) {
-  store.create("db")
+  store.create(site.make("db"))
   for id in 1..=records { move(id, "Elm") }
-  create("db", Definition { name: "home", fields: [:address] })
+  create(site.open("db"), Definition { name: "home", fields: [:address] })
   for id in 1..=5 { move(records + id, "Oak") }
   var before = ""
   loop {
-    progress = step("db", "home", Limits { step_size, fan_in: 2 })
+    progress = step(site.open("db"), "home", Limits { step_size, fan_in: 2 })
     home = progress.index
     expect home.describe() != before
     before = home.describe()
@@ -231,12 +232,12 @@ test "each step of a build changes how it's described" (records: RecordCount, st
 test "an index can be dropped partway, and its name can't be given to another till then" {
   start_half_scanned()
   other = Definition { name: "home", fields: [:name] }
-  expect create("db", other) fails Refused { .. }
-  drop("db", "home")
-  verify.check("db")
+  expect create(site.open("db"), other) fails Refused { .. }
+  drop(site.open("db"), "home")
+  verify.check(site.open_to_read("db"))
   expect io.list_names("db") == ["pages", "queue", "state"]
-  expect drop("db", "home") fails Refused { .. }
-  create("db", other)
+  expect drop(site.open("db"), "home") fails Refused { .. }
+  create(site.open("db"), other)
   expect finish() == ["Ada 10", "Ada 20", "Ada 30", "Ada 40"]
 }
 
@@ -253,18 +254,22 @@ test "the largest step size has room for new arrivals on top" {
 
 // Has four records, of which two share an address. Its unique index is built one entry to a step.
 fn take_steps(folder: Path, count: Int) {
-  store.create(folder, page_size: 64)
+  store.create(site.make(folder), page_size: 64)
   for (id, address) in [(1, "Oak"), (2, "Elm"), (3, "Ash"), (4, "Elm")] {
     move(id, address, folder)
   }
 
-  create(folder, Definition { name: "home", fields: [:address], is_unique: true })
+  create(site.open(folder), Definition { name: "home", fields: [:address], is_unique: true })
   for _ in 0..count { take_small_step(folder) }
 }
 
-fn take_small_step(folder: Path) { _ = step(folder, "home", Limits { step_size: 1, fan_in: 2 }) }
+fn take_small_step(folder: Path) {
+  _ = step(site.open(folder), "home", Limits { step_size: 1, fan_in: 2 })
+}
 
-fn home_in(folder: Path) -> Index? { store.snapshot(folder).catalog.indexes.get("home") }
+fn home_in(folder: Path) -> Index? {
+  store.snapshot(site.open_to_read(folder)).catalog.indexes.get("home")
+}
 
 // Takes the step after the first `count` under faults, and then cuts the power.
 fn expect_step_is_whole_and_lasts(count: Int) {
@@ -286,7 +291,7 @@ fn expect_step_is_whole_and_lasts(count: Int) {
 
   Disk.restart(0)  // All that wasn't synced is lost.
   if has_finished or home_in("db") != before { expect home_in("db") == home_in("undisturbed") }
-  verify.check("db")
+  verify.check(site.open_to_read("db"))
 }
 
 // A command merges runs during its scan only once it has 256, so main's tests never get there.
@@ -321,7 +326,8 @@ fn contents_of(owner: Owner, view: Snapshot) -> List<(List<u8>, List<u8>)> {
 
 // Writes over each page that a later update could be given.
 fn overwrite_free_pages() {
-  var turn = store.begin(spoiling.folder)
+  db = site.open(spoiling.folder)
+  var turn = store.begin(db)
   for extent in turn.pages.space.free {
     junk = "?".repeat((extent.end - extent.start) * spoiling.page_size)
     turn.pages.file.write_at(extent.start * spoiling.page_size, junk)
@@ -336,7 +342,8 @@ fn expect_no_page_is_lost() {
     .flat_map(owner => owner.blocks())
     .sum(block => block.size.ceil_div(spoiling.page_size))
 
-  turn = store.begin(spoiling.folder)
+  db = site.open(spoiling.folder)
+  turn = store.begin(db)
   space = turn.pages.space
   expect used + space.free.sum(extent => extent.end - extent.start) == space.page_count
 }
@@ -345,11 +352,11 @@ fn expect_no_page_is_lost() {
 // page was given away that something else has, or that a running search can see.
 fn expect_harmless_drops(dropped: [Owner], damaged: [Block], is_searching: Bool) {
   folder = spoiling.folder
-  expected = Owner.all.map(owner => contents_of(owner, store.snapshot(folder)))
-  var search = if is_searching { store.snapshot(folder) } else { none }
+  expected = Owner.all.map(owner => contents_of(owner, store.snapshot(site.open_to_read(folder))))
+  var search = if is_searching { store.snapshot(site.open_to_read(folder)) } else { none }
   for block in damaged { spoiling.flip(block) }
   for owner in dropped {
-    drop(folder, owner.name)
+    drop(site.open(folder), owner.name)
     overwrite_free_pages()
   }
 
@@ -359,16 +366,16 @@ fn expect_harmless_drops(dropped: [Owner], damaged: [Block], is_searching: Bool)
   }
 
   for at, owner in Owner.all {
-    expect contents_of(owner, store.snapshot(folder))
+    expect contents_of(owner, store.snapshot(site.open_to_read(folder)))
       == if dropped.has(owner) { [] } else { expected[at] }
   }
 
-  verify.check(folder)
+  verify.check(site.open_to_read(folder))
   spoiling.save("delete\t2")
   expect_no_page_is_lost()
-  create(folder, spoiling.home)
+  create(site.open(folder), spoiling.home)
   spoiling.finish_build("home")
-  verify.check(folder)
+  verify.check(site.open_to_read(folder))
 }
 
 test "an index can be dropped whichever of its pages is damaged, beside any damaged root" {
@@ -400,7 +407,7 @@ test "whatever pages are damaged, indexes can be dropped in any order, and harm 
 test "the last drop of a damaged index frees the pages of both" {
   spoiling.make_registry(each(Point.all))
   for owner in [Owner.home, :who] { spoiling.flip(owner.blocks()[0]) }
-  for name in each(["home", "who"], ["who", "home"]) { drop(spoiling.folder, name) }
+  for name in each(["home", "who"], ["who", "home"]) { drop(site.open(spoiling.folder), name) }
   expect_no_page_is_lost()
 }
 
@@ -408,7 +415,7 @@ test "dropping a sound index frees its pages without reading any other tree" {
   spoiling.make_registry(each(Point.all))
   roots = [Owner.records, :who].map(owner => owner.blocks()[0])
   for root in roots { spoiling.flip(root) }
-  drop(spoiling.folder, "home")
+  drop(site.open(spoiling.folder), "home")
   for root in roots { spoiling.flip(root) }
   expect_no_page_is_lost()
 }

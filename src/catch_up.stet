@@ -22,9 +22,9 @@ pub data Backlog {
   merged: Size = 0,
 }
 
-pub fn Backlog.create(folder: Path, file_number: Size) -> Backlog {
+pub fn Backlog.create(folder: io.Folder, file_number: Size) -> Backlog {
   backlog = Backlog { file_number }
-  io.save("{folder}/{backlog.file_name()}", [])
+  folder.save(backlog.file_name(), [])
   backlog
 }
 
@@ -32,7 +32,7 @@ pub fn Backlog.waiting(self) -> Int { @added - @merged }
 
 pub fn Backlog.file_name(self) -> Text { "{prefix}{@file_number}" }
 
-pub fn Backlog.append(edit self, folder: Path, edits: [Edit]) {
+pub fn Backlog.append(edit self, folder: io.Folder, edits: [Edit]) {
   claim if succeeds and edits.size > 0 { io.File.write_at returned _ }
   claim if succeeds {
     after io.File.write_at(written, _, _) returned _ {
@@ -51,7 +51,7 @@ pub fn Backlog.append(edit self, folder: Path, edits: [Edit]) {
     frames.extend(body)
   }
 
-  file = store.open_committed("{folder}/{@file_name()}", @end) catch failure {
+  file = store.open_committed(folder, @file_name(), @end) catch failure {
     match failure {
       Damaged(cut_short) => fail Spoiled { what: cut_short.what }
       io.Error(error) => if error.reason is :missing { fail @missing() } else { fail error }
@@ -64,14 +64,14 @@ pub fn Backlog.append(edit self, folder: Path, edits: [Edit]) {
   @added += edits.size
 }
 
-pub fn Backlog.open(self, folder: Path) -> io.File {
-  io.open("{folder}/{@file_name()}") catch io.Error { reason: :missing, .. } { fail @missing() }
+pub fn Backlog.open(self, folder: io.Folder) -> io.File {
+  folder.open(@file_name()) catch io.Error { reason: :missing, .. } { fail @missing() }
 }
 
 pub fn Backlog.missing(self) -> Spoiled { Spoiled { what: "{@file_name()} is missing" } }
 
 // Returns the oldest entries that are waiting, up to `limit` of them, and counts them as merged.
-pub fn Backlog.take_oldest(edit self, folder: Path, limit: Int) -> List<Edit> {
+pub fn Backlog.take_oldest(edit self, folder: io.Folder, limit: Int) -> List<Edit> {
   claim if succeeds {
     @merged == old @merged + result.size and @added == old @added
   }
@@ -113,9 +113,9 @@ fn read_frame(edit reader: io.Reader) -> List<u8>? {
 }
 
 // Removes the files of builds that have ended, including any that a kill left behind.
-pub fn remove_all_but(folder: Path, kept: [Backlog]) {
-  for name in io.list_names(folder) {
+pub fn remove_all_but(folder: io.Folder, kept: [Backlog]) {
+  for name in folder.list_names() {
     is_ours = name.strip_prefix(prefix) is some(number) and number.parse_digits(10) is not none
-    if is_ours and not kept.any(each => each.file_name() == name) { io.remove("{folder}/{name}") }
+    if is_ours and not kept.any(each => each.file_name() == name) { folder.remove(name) }
   }
 }

@@ -3,6 +3,7 @@ import io
 import tasks
 import ./change { Change }
 import ./record { Refused, refused }
+import ./site { Site }
 import ./update
 
 pub type BatchSize = Size where it >= 1
@@ -14,11 +15,11 @@ const linger = 50ms
 data Gathered { changes: List<Change> = [], refusal: Refused? = none }
 
 // Prints `saved N` whenever the first N lines are durable, and stops at a line that's refused.
-pub fn apply_input(folder: Path, batch_size: BatchSize) {
-  var input = io.stdin(), saved = 0
+pub fn apply_input(site: Site, edit input: io.Reader, batch_size: BatchSize) {
+  var saved = 0
   while input.fill(1) > 0 {
     gathered = gather(edit input, batch_size)
-    outcome = update.apply(folder, gathered.changes)
+    outcome = update.apply(site, gathered.changes)
     saved += outcome.saved
     if outcome.saved > 0 { io.write_stdout("saved {saved}\n") }
     if (outcome.refusal else gathered.refusal) is some(refusal) {

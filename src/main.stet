@@ -1,7 +1,7 @@
 // The command line, and the exit code for each way that a command can end.
 import cli
 import io
-import system
+import system { Disk }
 import tasks
 import ./build
 import ./change { Change }
@@ -14,6 +14,7 @@ import ./pacer { Pacer }
 import ./query
 import ./record { Id, Refused, refused }
 import ./search
+import ./site { Moved, Site }
 import ./stays { Record }
 import ./store
 import ./update
@@ -82,32 +83,66 @@ data Blocked { conflicts: Size }
 Search is cli.Cli { on as "--on DATE" }
 Options is cli.Cli { store as "-s --store DIR", command as "COMMAND" }
 
-fn run(folder: Path, command: Command) {
+fn run(path: Path, command: Command) {
+  // A command opens one registry, and reaches its files only through that open folder.
+  claim site.make.calls.size + site.open_to_read.calls.size <= 1
+  claim before site.open(_) {
+    site.open never returned _ and site.make never called and site.open_to_read never called
+  }
+
+  claim never uses files except [
+    site.make,
+    site.open,
+    site.open_to_read,
+    Site.expect_in_place,
+    io.Folder.exists,
+    io.Folder.list_names,
+    io.Folder.lock,
+    io.Folder.open,
+    io.Folder.open_to_write,
+    io.Folder.read,
+    io.Folder.remove,
+    io.Folder.save,
+    io.Folder.sync,
+    io.File.into_reader,
+    io.File.reader,
+    io.File.read_exact,
+    io.File.size,
+    io.File.sync,
+    io.File.write_at,
+    io.Reader.fill,
+    Disk.is_locked,
+    Disk.lock,
+    Disk.truncate_and_reopen,
+  ]
+
   match command {
-    :init => store.create(folder)
-    :put(id, values) => change_one(folder, id, "put", values)
-    :set(id, assignments) => change_one(folder, id, "set", assignments)
-    :delete(id) => change_one(folder, id, "delete", [])
-    :move(id, address, date) => change_one(folder, id, "move", [address, date])
-    :unmove(id, date) => change_one(folder, id, "unmove", [date])
-    :apply(options) => feed.apply_input(folder, options.batch)
-    :get(id) => print_bytes(record.line(id, read_record(folder, id).row))
-    :history(id) => print_bytes(read_record(folder, id).history())
-    :search(conditions, options) => print_matches(folder, conditions, options)
+    :init => site.make(path).write(here => store.create(here))
+    :put(id, values) => change_one(path, id, "put", values)
+    :set(id, assignments) => change_one(path, id, "set", assignments)
+    :delete(id) => change_one(path, id, "delete", [])
+    :move(id, address, date) => change_one(path, id, "move", [address, date])
+    :unmove(id, date) => change_one(path, id, "unmove", [date])
+    :apply(options) => apply_input(path, options.batch)
+    :get(id) => print_bytes(record.line(id, read_record(path, id).row))
+    :history(id) => print_bytes(read_record(path, id).history())
+    :search(conditions, options) => print_matches(path, conditions, options)
     :index(:create(name, field_names, options)) => {
       fields = field_names.map(each => record.parse_field(each))
-      build.create(folder, Definition {
+      definition = Definition {
         name,
         fields,
         is_unique: options.unique,
         skips_empty: options.skip_empty,
-      })
+      }
+
+      site.open(path).write(here => build.create(here, definition))
     }
-    :index(:build(name, pace)) => build_index(folder, name, pace)
-    :index(:drop(name)) => build.drop(folder, name)
-    :status => print_status(folder)
+    :index(:build(name, pace)) => site.open(path).write(here => build_index(here, name, pace))
+    :index(:drop(name)) => site.open(path).write(here => build.drop(here, name))
+    :status => print_status(path)
     :verify => {
-      verify.check(folder)
+      verify.check(site.open_to_read(path))
       print_line("ok")
     }
     :generate(last_id, options) => generate(last_id, options)
@@ -120,14 +155,27 @@ fn as_typed(argument: Str) -> Text {
   system.raw_name_bytes(argument).into_text() else fail refused("an argument isn't UTF-8")
 }
 
-fn change_one(folder: Path, id: Id, verb: Str, values: [Text]) {
+fn change_one(path: Path, id: Id, verb: Str, values: [Text]) {
   texts = values.map(value => as_typed(value))
   action = change.parse_action(verb, texts.map(text => text[..]))
-  if update.apply(folder, [Change { id, action }]).refusal is some(refusal) { fail refusal }
+  site.open(path).write(here => {
+    if update.apply(here, [Change { id, action }]).refusal is some(refusal) { fail refusal }
+  })
 }
 
-fn read_record(folder: Path, id: Id) -> Record {
-  view = store.snapshot(folder)
+fn apply_input(path: Path, batch_size: feed.BatchSize) {
+  var input = io.stdin()
+  opened = site.open(path) catch Refused(_) {
+    // There's no registry yet, and none is needed until there's some input.
+    if input.fill(1) == 0 { return }
+    site.open(path)
+  }
+
+  opened.write(here => feed.apply_input(here, edit input, batch_size))
+}
+
+fn read_record(path: Path, id: Id) -> Record {
+  view = store.snapshot(site.open_to_read(path))
   {
     var cursor = view.catalog.records.cursor(view.pages)
     if not cursor.find(view.pages, record.key_of(id)) { fail refused("there's no record {id}") }
@@ -137,9 +185,10 @@ fn read_record(folder: Path, id: Id) -> Record {
   }
 }
 
-fn print_matches(folder: Path, texts: [Text], options: Search) {
+fn print_matches(path: Path, texts: [Text], options: Search) {
   // A search never queues for a turn.
   claim never uses io.lock
+  claim never uses io.Folder.lock
 
   // An index is searched in the snapshot, and for the conditions and the day, that it was chosen
   // for.
@@ -154,7 +203,7 @@ fn print_matches(folder: Path, texts: [Text], options: Search) {
 
   conditions = texts.map(text => query.parse_condition(as_typed(text)))
   day = options.on.map(text => stays.parse_day(text))
-  view = store.snapshot(folder)
+  view = store.snapshot(site.open_to_read(path))
   plan = if options.scan { none } else { search.plan(view.catalog, conditions, day) }
   if options.explain {
     io.print_error(
@@ -169,11 +218,11 @@ fn print_matches(folder: Path, texts: [Text], options: Search) {
   })
 }
 
-fn build_index(folder: Path, name: Str, pace: Pace) {
+fn build_index(here: Site, name: Str, pace: Pace) {
   limits = build.Limits { step_size: pace.step_size }
   var pacer = Pacer(), steps = 0
   loop {
-    progress = build.step(folder, name, limits, pacer)
+    progress = build.step(here, name, limits, pacer)
     steps += 1
     if progress.blocked_at is some(view) {
       conflicts = print_conflicts(view, progress.index) catch Spoiled(spoiled) {
@@ -215,8 +264,8 @@ fn print_conflicts(view: store.Snapshot, index: Index) -> Size {
   count
 }
 
-fn print_status(folder: Path) {
-  view = store.snapshot(folder)
+fn print_status(path: Path) {
+  view = store.snapshot(site.open_to_read(path))
   print_line(view.catalog.record_count.with_noun("record", "records"))
   for _, index in view.catalog.indexes { print_line(index.describe()) }
 }
@@ -249,6 +298,7 @@ fn main() -> u8 {
         conflicts = blocked.conflicts.with_noun("conflict", "conflicts")
         report(3, "the index is blocked by {conflicts}: correct the records, and build it again")
       }
+      Moved(_) => report(4, "the registry was moved or replaced")
       io.Error(error) => report(4, "{error}")
       Damaged(damage) => report(4, "the registry is damaged: {damage.what}")
       IndexDamaged(IndexDamaged { name, what }) => {

@@ -1235,7 +1235,8 @@ fn files_in(folder: Path) -> Files? {
 
 // How many commits a registry has had.
 fn commits_in(folder: Path) -> Int {
-  main_host().run_function(() => store.snapshot(folder).pages.next_generation - 1)
+  main_host()
+    .run_function(() => store.snapshot(site.open_to_read(folder)).pages.next_generation - 1)
 }
 
 // How the registry at registry.db gives way to the one at next. It ends up at first.
@@ -1297,6 +1298,12 @@ test "whenever its registry is replaced, a writer spares the newcomer, and begin
   with_registry(() => {
     (writer, swap) = (each(Writer.all), each(Swap.all))
     start_build(writer.steps)
+
+    // What an unfinished commit left makes the writer cut these files, and open them again.
+    for path in ["registry.db/pages", catch_up_file] {
+      write_file(path, concat([read_file_bytes(path) else panic("it's there"), "left over"]))
+    }
+
     swap.prepare()
     (newcomer, at_start) = (files_in("next"), commits_in("registry.db"))
     (result, some(at_swap)) = once_begun(writer.arguments, "delete\t1\ndelete\t2\n", () => {
@@ -1327,6 +1334,63 @@ test "whenever its registry is replaced, a reader sees only the one that it bega
     swap.prepare()
     expected = run_command(reader)
     expect once_begun(reader, "", () => swap.make()).0 == expected
+  })
+}
+
+test "an apply that's waiting for input stays with the registry that it began on" with scenarios {
+  with_registry(() => {
+    Swap.renamed.prepare()
+    (newcomer, feeder) = (files_in("next"), start_command("apply"))
+    wait(1s)
+    match each("folder", "removed", "files") {
+      "folder" => Swap.renamed.make()
+      "removed" => main_host().run_function(() => {
+        io.remove_tree("registry.db")
+        io.rename("next", "registry.db")
+      })
+      else => main_host().run_function(
+        () => for name in io.list_names("next") { io.rename("next/{name}", "registry.db/{name}") }
+      )
+    }
+
+    feeder.type_text(each("delete\t1\n", ""))
+    feeder.close_input()
+    expect feeder.wait_for_exit(1s) == 4
+    expect (feeder.stdout(), feeder.stderr()) == ("", moved_message)
+    expect files_in("registry.db") == newcomer
+  })
+}
+
+test "apply needs no registry until it has some input" with scenarios {
+  scenarios.run(main, autostart: false, () => {
+    expect output_of("apply") == ""
+    expect run_command("apply", input: "delete\t1\n")
+      == refusal("there's no registry there: run init first")
+
+    feeder = start_command("apply")
+    wait(1s)
+    _ = output_of("init")
+    feeder.type_text("put\t1\t{ada}\n")
+    feeder.close_input()
+    expect feeder.wait_for_exit(1s) == 0 and output_of("get 1") == "1\t{ada}\n"
+  })
+}
+
+test "whenever its new folder is replaced, init spares the newcomer" with scenarios {
+  scenarios.run(main, autostart: false, () => {
+    _ = output_of("-s next init")
+    _ = output_of("-s next apply", "put\t1\t{ada}\n")
+    newcomer = files_in("next")
+    (result, some(true)) = once_begun("init", "", () => {
+      is_made = files_in("registry.db") is not none
+      if is_made { Swap.renamed.make() }
+      is_made
+    }) else return
+
+    expect files_in("registry.db") == newcomer
+    if result.exit_code != 0 {
+      expect (result.exit_code, result.stderr) == (4, moved_message)
+    }
   })
 }
 

@@ -4,6 +4,7 @@ import ./build
 import ./change
 import ./index { Definition }
 import ./pages { Block }
+import ./site
 import ./store
 import ./tree { Tree }
 import ./update
@@ -24,7 +25,7 @@ pub table Point | steps: Int | progress: Str {
 }
 
 pub fn save(line: Str) {
-  expect update.apply(folder, [change.parse_line(line)]).saved == 1
+  expect update.apply(site.open(folder), [change.parse_line(line)]).saved == 1
 }
 
 // An address is long enough that its entry has a leaf to itself, so even two need a branch.
@@ -33,17 +34,23 @@ fn put(id: Int, address: Str) {
 }
 
 pub fn finish_build(name: Str) {
-  while build.step(folder, name, build.Limits { step_size: 99 }).index.status is :building(_) {}
+  while build.step(site.open(folder), name, build.Limits { step_size: 99 }).index.status
+    is :building(_) {}
 }
 
 // Has nine records, of which 1 and 2 share an address until home is ready. It also has a unique
 // index, who, that's ready. Records 3 and 5 have a past stay.
 pub fn make_registry(point: Point) {
-  store.create(folder, page_size)
+  store.create(site.make(folder), page_size)
   for at, address in ["Ash", "Ash", "Elm", "Fir", "Oak", "Yew"] { put(at + 1, address) }
-  build.create(folder, home)
+  build.create(site.open(folder), home)
   for id in 7..=9 { put(id, "Zed {id}") }
-  build.create(folder, Definition { name: "who", fields: [:national_id], is_unique: true })
+  build.create(site.open(folder), Definition {
+    name: "who",
+    fields: [:national_id],
+    is_unique: true,
+  })
+
   finish_build("who")
   for id in [3, 5] {
     save("move\t{id}\tAsh Street, Upper Wensleydale\t1990-01-01")
@@ -51,12 +58,11 @@ pub fn make_registry(point: Point) {
 
   for step in 0..point.steps {
     if step == Point.blocked.steps { put(2, "Bay") }
-    _ = build.step(folder, "home", build.Limits { step_size: 2, fan_in: 2 })
+    _ = build.step(site.open(folder), "home", build.Limits { step_size: 2, fan_in: 2 })
   }
 
-  expect (store.snapshot(folder).catalog.indexes.get("home")?.describe() else "").contains(
-    point.progress
-  )
+  expect (store.snapshot(site.open_to_read(folder)).catalog.indexes.get("home")?.describe()
+    else "").contains(point.progress)
 }
 
 pub type Owner = records | home | who
@@ -68,7 +74,7 @@ pub fn Owner.trees(self, view: store.Snapshot) -> List<Tree> {
 
 // The owner's blocks, beginning with a root.
 pub fn Owner.blocks(self) -> List<Block> {
-  view = store.snapshot(folder)
+  view = store.snapshot(site.open_to_read(folder))
   @trees(view).flat_map(tree => tree.blocks(view.pages))
 }
 

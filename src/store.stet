@@ -12,7 +12,8 @@ import ./catch_up { Backlog }
 import ./damage { Damaged, Spoiled }
 import ./index { Definition, Index }
 import ./pages { PageSize, Pages }
-import ./record { Id, refused }
+import ./record { Id }
+import ./site { Site }
 import ./space { Extent, Space }
 import ./tree { Contents, Cursor, Tree }
 import ./turns
@@ -56,18 +57,23 @@ State is Bytes { is_saved = true }
 pub type Snapshot { pub readonly catalog: Catalog, pub readonly pages: Pages }
 
 // The right to change the registry, until this is dropped. Nothing is saved before `commit`.
-pub type Turn { pub readonly folder: Path, pub catalog: Catalog, pub pages: Pages, lock: io.Lock }
+pub type Turn {
+  pub readonly folder: read io.Folder,
+  pub catalog: Catalog,
+  pub pages: Pages,
+  lock: io.Lock,
+}
 
 // Does nothing if the registry is there already.
-pub fn create(folder: Path, page_size: PageSize = 4096) {
-  io.make_folders(folder)
-  _lock = turns.wait(folder)
-  if io.exists("{folder}/state") {
+pub fn create(site: Site, page_size: PageSize = 4096) {
+  folder = site.folder
+  _lock = wait_for_turn(site)
+  if folder.exists("state") {
     _ = snapshot(folder)  // This fails if what's there isn't a registry.
-    return io.sync(folder)
+    return folder.sync()
   }
 
-  if io.open_to_write("{folder}/pages").size() > 0 {
+  if folder.open_to_write("pages").size() > 0 {
     fail Damaged { what: "it has a file of pages but no state" }
   }
 
@@ -75,9 +81,8 @@ pub fn create(folder: Path, page_size: PageSize = 4096) {
 }
 
 // A reader locks the byte of `pages` whose offset is its generation.
-pub fn snapshot(folder: Path) -> Snapshot {
-  expect_registry(folder)
-  file = io.open("{folder}/pages")
+pub fn snapshot(folder: io.Folder) -> Snapshot {
+  file = folder.open("pages")
 
   // Until ours is known, lock every generation that it could be, or a writer could reuse its pages.
   earliest = load_state(folder).generation
@@ -107,15 +112,26 @@ pub fn Snapshot.indexed_record(self, edit records: Cursor, id: Id) -> List<u8> {
   copy records.value()
 }
 
-pub fn begin(folder: Path) -> Turn {
-  expect_registry(folder)
-  lock = turns.wait(folder)
+fn wait_for_turn(site: Site) -> io.Lock {
+  lock = turns.wait(site.folder)
+  site.expect_in_place()
+  lock
+}
+
+pub fn begin(site: Site) -> Turn {
+  // No step or batch begins on a registry that was moved while the writer waited, or before that.
+  claim if succeeds {
+    turns.wait returned _ and after turns.wait(_) returned _ { Site.expect_in_place returned _ }
+  }
+
+  folder = site.folder
+  lock = wait_for_turn(site)
 
   // The last writer may have been killed just after its rename. Until that's durable, a power cut
   // can bring back the state before it, whose pages this turn is about to reuse.
-  io.sync(folder)
+  folder.sync()
   state = load_state(folder)
-  file = open_committed("{folder}/pages", state.space.page_count * state.page_size)
+  file = open_committed(folder, "pages", state.space.page_count * state.page_size)
   var pages = pages_of(file, state)
   pages.space.reclaim(byte_locks.held(pages.file, 0, state.generation))
   Turn { folder, catalog: state.catalog, pages, lock }
@@ -176,20 +192,15 @@ fn retire_strays(edit pages: Pages, catalog: Catalog) {
 
 // Opens a file to write, and cuts off what an unfinished commit left after its first `size` bytes.
 // Writing over that isn't enough: if its sync failed, no later sync would save that space.
-pub fn open_committed(path: Path, size: Size) -> io.File {
-  file = io.open_to_write(path, create: false)
+pub fn open_committed(folder: io.Folder, name: Str, size: Size) -> io.File {
+  file = folder.open_to_write(name, create: false)
   if file.size() < size { fail Damaged { what: "{file.name} is cut short" } }
   if file.size() == size { return file }
 
-  name = copy file.name
   match Disk.truncate_and_reopen(file.into_handle(), size) {
-    :ok(handle) => io.File.of(handle, name)
-    :failed(reason) => fail io.error(path, reason)
+    :ok(handle) => io.File.of(handle, folder.name_of(name))
+    :failed(reason) => fail folder.error(name, reason)
   }
-}
-
-fn expect_registry(folder: Path) {
-  if not io.exists("{folder}/state") { fail refused("there's no registry there: run init first") }
 }
 
 fn pages_of(take file: io.File, state: State) -> Pages {
@@ -201,15 +212,15 @@ fn pages_of(take file: io.File, state: State) -> Pages {
   }
 }
 
-fn save_state(folder: Path, state: State) {
-  claim if succeeds { io.save(durable: true) returned _ }
+fn save_state(folder: io.Folder, state: State) {
+  claim if succeeds { io.Folder.save(durable: true) returned _ }
 
   body = bytes.encode(state)
-  io.save("{folder}/state", concat([crc.crc32c(0, body).le_bytes(), body]))
+  folder.save("state", concat([crc.crc32c(0, body).le_bytes(), body]))
 }
 
-fn load_state(folder: Path) -> State {
-  saved = io.read("{folder}/state")
+fn load_state(folder: io.Folder) -> State {
+  saved = folder.read("state")
   if saved.size < 4 or saved.le32(0) != crc.crc32c(0, saved[4..]) {
     fail Damaged { what: "the state has the wrong checksum" }
   }

@@ -8,7 +8,10 @@ with Fs, Disk, FileInfo, FileControl = FakeDisk.new()
 
 fn rename_everyone(name: Str) {
   row = copy "{name}\tN\t2000-01-01\tElm St\t2000-01-01".bytes
-  _ = update.apply("db", List.filled_by(10, i => Change { id: i + 1, action: :put(row) }))
+  _ = update.apply(
+    site.open("db"),
+    List.filled_by(10, i => Change { id: i + 1, action: :put(row) }),
+  )
 }
 
 fn names_in(view: Snapshot) -> Set<List<u8>> {
@@ -22,12 +25,12 @@ fn names_in(view: Snapshot) -> Set<List<u8>> {
 }
 
 test "a snapshot outlasts later commits, and its pages are reused once it's dropped" {
-  create("db", page_size: 100)
+  create(site.make("db"), page_size: 100)
   rename_everyone("Ada")
-  view = snapshot("db")
+  view = snapshot(site.open_to_read("db"))
   for round in 0..5 { rename_everyone("Bo{round}") }
   expect names_in(view).keys() == [copy "Ada".bytes]
-  expect names_in(snapshot("db")).keys() == [copy "Bo4".bytes]
+  expect names_in(snapshot(site.open_to_read("db"))).keys() == [copy "Bo4".bytes]
 
   _ = take view
   size = io.open("db/pages").size()
@@ -36,24 +39,24 @@ test "a snapshot outlasts later commits, and its pages are reused once it's drop
 }
 
 test "a slow reader holds only the pages of its own snapshot" {
-  create("db", page_size: 100)
+  create(site.make("db"), page_size: 100)
   rename_everyone("Ada")
   size = io.open("db/pages").size()
-  view = snapshot("db")
+  view = snapshot(site.open_to_read("db"))
   for round in 0..30 { rename_everyone("B{round}") }
   expect io.open("db/pages").size() <= 3 * size
   expect names_in(view).keys() == [copy "Ada".bytes]
 }
 
 test "a second init keeps the records, and a lost or damaged state isn't replaced" {
-  expect snapshot("db") fails Refused { .. }
-  create("db")
+  expect site.open_to_read("db") fails Refused { .. }
+  create(site.make("db"))
   rename_everyone("Ada")
-  create("db")
-  expect snapshot("db").catalog.record_count == 10
+  create(site.make("db"))
+  expect snapshot(site.open_to_read("db")).catalog.record_count == 10
 
   io.open_to_write("db/state").write_at(9, "??")
-  expect snapshot("db") fails Damaged { .. }
+  expect snapshot(site.open_to_read("db")) fails Damaged { .. }
   io.remove("db/state")
-  expect create("db") fails Damaged { .. }
+  expect create(site.make("db")) fails Damaged { .. }
 }

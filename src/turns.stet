@@ -11,20 +11,20 @@ import ./byte_locks
 const patience = 250ms
 
 // Returns the lock on the folder. The place in the queue is given up then.
-pub fn wait(folder: Path) -> io.Lock {
-  queue = io.open_to_write("{folder}/queue", durable: false)
+pub fn wait(folder: io.Folder) -> io.Lock {
+  queue = folder.open_to_write("queue", durable: false)
   place = join(queue)
   joined = Clock.monotonic()
   var ahead_when_free: List<Size>? = none
   while not reaches_front(queue, place, joined) {
     // If the turn is free twice and nobody ahead has moved, they're suspended, and it goes to us.
-    lock = io.lock("{folder}/", 0s) catch io.Error { reason: :busy, .. } { continue }
+    lock = folder.lock(0s) catch io.Error { reason: :busy, .. } { continue }
     ahead = byte_locks.held(queue, 0, place)
     if ahead_when_free == ahead { return lock }
     ahead_when_free = ahead
   }
 
-  io.lock("{folder}/")
+  folder.lock()
 }
 
 fn join(queue: io.File) -> Size {

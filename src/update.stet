@@ -1,10 +1,12 @@
 // Saves ordinary updates, many to a commit.
+import io
 import ./catch_up { Backlog }
 import ./change { Change, Revision, is_orderly }
 import ./damage { IndexDamaged, Spoiled }
 import ./index { Index }
 import ./pages { Pages }
 import ./record { Id, Refused }
+import ./site { Site }
 import ./stays { Record, past_of, row_of }
 import ./store { Catalog }
 import ./tree { Contents, Cursor, Edit, Tree }
@@ -22,7 +24,7 @@ type Batch { records: Cursor, unique_keys: List<UniqueKeys>, revisions: Revised 
 
 // Makes the changes in order, up to the first that's refused. Each sees the ones before it, so the
 // result doesn't depend on how a stream of changes is cut into batches.
-pub fn apply(folder: Path, changes: [Change]) -> Outcome {
+pub fn apply(site: Site, changes: [Change]) -> Outcome {
   // Records are never committed without their indexes having been told of the same revisions.
   claim before store.Turn.commit(_) {
     any write_records(_, written) returned _ { write_indexes(revisions: written) returned _ }
@@ -42,7 +44,7 @@ pub fn apply(folder: Path, changes: [Change]) -> Outcome {
   // No index is blamed if a record couldn't be read or written.
   claim if fails IndexDamaged(_) { Batch.load never failed _ and write_records never failed _ }
 
-  var turn = store.begin(folder)
+  var turn = store.begin(site)
   (outcome, revisions) = judge(turn.catalog, turn.pages, changes)
   if revisions.is_empty() { return outcome }
 
@@ -293,7 +295,7 @@ fn write_indexes(edit turn: store.Turn, revisions: [Revision]) {
   }
 }
 
-fn write_index(edit index: Index, edit pages: Pages, folder: Path, revisions: [Revision]) {
+fn write_index(edit index: Index, edit pages: Pages, folder: io.Folder, revisions: [Revision]) {
   proved require revisions.all_distinct(revision => revision.id)
 
   // A ready index gets the right edits in its tree, and any other gets them in its catch-up file.

@@ -14,7 +14,7 @@ import ./record
 // The catch-up files of a snapshot, by their numbers. One that has been lost is left out.
 type CatchUpFiles = Map<Size, io.File>
 
-pub fn check(folder: Path) {
+pub fn check(folder: io.Folder) {
   loop {
     view = store.snapshot(folder)
     files = open_catch_up_files(folder, view) else continue
@@ -24,7 +24,7 @@ pub fn check(folder: Path) {
 
 // A snapshot doesn't keep a catch-up file from being removed, but an open one can still be read.
 // Returns none if a build has ended since the snapshot, and its file has gone with it.
-fn open_catch_up_files(folder: Path, view: Snapshot) -> CatchUpFiles? {
+fn open_catch_up_files(folder: io.Folder, view: Snapshot) -> CatchUpFiles? {
   var files = CatchUpFiles()
   for backlog in view.catalog.backlogs() {
     files[backlog.file_number] = backlog.open(folder) catch Spoiled(_) {

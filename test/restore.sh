@@ -46,3 +46,13 @@ ln -s backup link
 mv -T link registry.db
 expect_stopped
 test "$("$PROGRAM" -s old verify)" = ok
+
+# The writer is inside the folder, so its path still leads there after the move.
+rm registry.db
+mv old registry.db
+(cd registry.db && exec "$PROGRAM" -s . apply) < changes > saved-inside 2> error &
+writer=$!
+wait_for test -s saved-inside
+mv registry.db old
+mv backup registry.db
+expect_stopped
