@@ -56,3 +56,15 @@ wait_for test -s saved-inside
 mv registry.db old
 mv backup registry.db
 expect_stopped
+
+# README.md's way to take a backup gives a sound one, beside an apply and a build that never rest.
+"$PROGRAM" apply --batch 100 < changes > saved-beside &
+writer=$!
+"$PROGRAM" index build home --step-size 100 &
+builder=$!
+trap 'kill "$writer" "$builder"' EXIT
+wait_for test -s saved-beside
+for copy in 1 2 3; do
+  flock registry.db cp -r registry.db "copy-$copy"
+  test "$("$PROGRAM" -s "copy-$copy" verify)" = ok
+done
