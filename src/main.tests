@@ -1445,3 +1445,25 @@ test "each command does the same, however its store is spelled" with scenarios {
     }
   })
 }
+
+test "an earlier update doesn't overwrite a later one while a waiting writer is suspended"
+    with scenarios {
+  with_registry(() => {
+    set_disk_fault(:slow(Duration.from_ms(each(400, 450, 500))))
+    long_turn = start_command("index create home address moved_in")
+    wait(200ms)
+    suspended = start_command("delete 9")
+    wait(100ms)
+    suspended.signal(:stop)
+    writers = ["First", "Second", "Third"].map(address => {
+      writer = start_command("set 1 address={address}")
+      wait(200ms)
+      writer
+    })
+
+    expect long_turn.wait_for_exit(1m) == 0 and writers.all(writer => writer.wait_for_exit(1m) == 0)
+    expect output_of("get 1").contains("\tThird\t")
+    suspended.signal(:cont)
+    expect suspended.wait_for_exit(1m) == 0
+  })
+}
