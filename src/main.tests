@@ -5,9 +5,9 @@ import sim
 import system { FakeDisk }
 import tasks
 import server/scenarios {
-  CommandResult, becomes_true, check_all_or_nothing, check_concurrent, main_host, power_loss,
-  run_command, read_file, read_file_bytes, remove_file, set_disk_fault, start_command, wait,
-  write_file,
+  CommandResult, HostProcess, becomes_true, check_all_or_nothing, check_concurrent, main_host,
+  power_loss, run_command, read_file, read_file_bytes, remove_file, set_disk_fault, start_command,
+  wait, write_file,
 }
 import ./change
 import ./spoiling { Owner, Point }
@@ -1465,5 +1465,57 @@ test "an earlier update doesn't overwrite a later one while a waiting writer is 
     expect output_of("get 1").contains("\tThird\t")
     suspended.signal(:cont)
     expect suspended.wait_for_exit(1m) == 0
+  })
+}
+
+// Takes the writers' lock, as a long step or a backup does.
+fn hold_turn() -> io.Lock { main_host().run_function(() => io.lock("registry.db/")) }
+
+// Starts a writer that leaves its number in `turns_taken`.
+fn start_numbered(number: Int) -> HostProcess { start_command("index create {number} name") }
+
+// `status` lists indexes in the order that they were created.
+fn turns_taken() -> List<Int> {
+  output_of("status")
+    .lines()
+    .filter_map(line => (try line.strip_prefix("index ")).cut(' ').0.to_int())
+}
+
+// What happens to a writer while it waits. One that naps is resumed before the turn is free.
+type Fate = runs | naps | suspended | killed
+
+test "running writers keep their order, whatever happens to the others in the queue" (
+  fates: [Fate; 7],
+  pauses: [u8; 7],
+) with scenarios {
+  set_time_limit(120s)
+  with_registry(() => {
+    long_turn = hold_turn()
+    var writers = List<HostProcess>()
+    for number, fate in fates {
+      writers.push(start_numbered(number))
+      wait(20ms)
+      if fate is not :runs {
+        writers[number].signal(if fate is :killed { :kill } else { :stop })
+      }
+
+      wait(Duration.from_ms(pauses[number]))
+    }
+
+    for number, fate in fates {
+      if fate is :naps { writers[number].signal(:cont) }
+    }
+
+    wait(20ms)
+    _ = take long_turn
+    numbers = List.filled_by(fates.size, number => Int(number))
+    running = numbers.filter(number => fates[number] is :runs | :naps)
+    expect running.all(number => writers[number].wait_for_exit(5s) == 0)
+    expect turns_taken() == running
+
+    for number in numbers.filter(number => fates[number] is :suspended) {
+      writers[number].signal(:cont)
+      expect writers[number].wait_for_exit(5s) == 0 and turns_taken().last() == number
+    }
   })
 }
