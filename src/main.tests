@@ -1519,3 +1519,20 @@ test "running writers keep their order, whatever happens to the others in the qu
     }
   })
 }
+
+// Returns how many file operations each writer takes, on average, to get through a queue this long.
+fn work_per_writer(count: Size) -> Int {
+  long_turn = hold_turn()
+  writers = List.filled_by(count, number => start_command("set 1 name={number}"))
+  wait(20ms)
+  at_release = sim.file_operations()
+  _ = take long_turn
+  expect writers.all(writer => writer.wait_for_exit(1m) == 0)
+  (sim.file_operations() - at_release) / count
+}
+
+test "in a queue that's eight times as long, each writer does at most twice the work"
+    with scenarios {
+  set_time_limit(120s)
+  with_registry(() => expect work_per_writer(200) <= 2 * work_per_writer(25))
+}
