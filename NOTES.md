@@ -18,6 +18,7 @@
     share their values.
 11. A record with one of that index's fields empty never blocks it, and never causes a refusal by it.
 12. A command never changes a registry other than the one that it began on.
+13. Running writers get their turns in the order that they asked, and never two at once.
 
 ## Other rules
 - An id is a whole number from 1 to 2^63 - 1. A value is UTF-8 of any length, with no character
@@ -68,11 +69,13 @@
   and stops at the first that brings it to its size.
 - `init` and `index create` do nothing if the same thing is there already. `init` fails if the
   folder has a `state` but can't be opened as a registry.
-- Writers get their turns in the order that they asked, so an update waits for at most one step of
-  each build.
+- An update waits for at most one step of each build. A burst of updates takes only a few times as
+  long as the same ones would one after another.
 - A writer that's suspended during its turn, as by Ctrl-Z, holds up other writers until it's resumed
-  or killed. Searches go on. One that's suspended while it waits is passed over, which adds half a
-  second to each turn.
+  or killed. Searches go on. One that's suspended while it waits is passed over, after a delay that
+  the queue suffers once. When it's resumed, it goes ahead of all who asked later and still wait,
+  and for a second it passes nobody over, since they may have been suspended with it.
+- The writer at the front of the queue says on standard error if it has waited there for 10 s.
 - A command begins on the registry that's at its path when it starts, even an `apply` that has no
   input yet. If there's none, `apply` looks again when its input comes. A reader stays with that one.
 - A registry counts as moved or replaced once the path leads elsewhere, the folder's real path has

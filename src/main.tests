@@ -11,6 +11,17 @@ import server/scenarios {
 }
 import ./change
 import ./spoiling { Owner, Point }
+import ./turns { Nap }
+
+type TaskNap {}
+
+TaskNap is Nap {
+  fn sleep(self, time: Duration) -> Nap.sleep {
+    if tasks.sleep(time) is :woke { :woke } else { :canceled }
+  }
+}
+
+with Nap = TaskNap {}
 
 const ada = "Ada\tN1\t1990-12-31\t1 Elm St\t2020-02-29"
 
@@ -1535,4 +1546,68 @@ test "in a queue that's eight times as long, each writer does at most twice the 
     with scenarios {
   set_time_limit(120s)
   with_registry(() => expect work_per_writer(200) <= 2 * work_per_writer(25))
+}
+
+test "writers that were passed over keep their places, in whichever order they're resumed"
+    with scenarios {
+  with_registry(() => {
+    long_turn = hold_turn()
+    writers = List.filled_by(4, number => {
+      writer = start_numbered(number)
+      wait(20ms)
+      writer
+    })
+
+    for writer in writers[..3] { writer.signal(:stop) }
+    _ = take long_turn
+    expect writers[3].wait_for_exit(2s) == 0
+    for number in each([0, 1, 2], [2, 1, 0], [1, 2, 0]) {
+      writers[number].signal(:cont)
+      wait(10ms)
+    }
+
+    last = start_numbered(4)
+    expect last.wait_for_exit(5s) == 0 and turns_taken() == [3, 0, 1, 2, 4]
+  })
+}
+
+test "a suspended writer holds up the queue only once, and a killed one not at all" with scenarios {
+  with_registry(() => {
+    long_turn = hold_turn()
+    waiter = start_command("delete 1")
+    wait(20ms)
+    is_killed = each(true, false)
+    waiter.signal(if is_killed { :kill } else { :stop })
+    _ = take long_turn
+    expect start_numbered(0).wait_for_exit(if is_killed { 100ms } else { 1.1s }) == 0
+    expect start_numbered(1).wait_for_exit(100ms) == 0
+    waiter.signal(:kill)
+  })
+}
+
+test "writers are served in order, whatever was left in the queue's file" (junk: List<u8>)
+    with scenarios {
+  with_registry(() => {
+    never_expiring = concat([u64(0).le_bytes(), u64(Int.max_value()).le_bytes()])
+    write_file("registry.db/queue", concat([never_expiring, junk]))
+    long_turn = hold_turn()
+    writers = List.filled_by(3, number => {
+      wait(20ms)
+      start_numbered(number)
+    })
+
+    _ = take long_turn
+    expect writers.all(writer => writer.wait_for_exit(200ms) == 0) and turns_taken() == [0, 1, 2]
+  })
+}
+
+test "a writer that's kept waiting for long says so once, and still gets its turn" with scenarios {
+  with_registry(() => {
+    long_turn = hold_turn()
+    waiter = start_command("delete 1")
+    expect waiter.wait_for_exit(1m) is none
+    _ = take long_turn
+    expect waiter.wait_for_exit(1s) == 0
+    expect waiter.stderr() == "waiting for the lock on registry.db, which another process has\n"
+  })
 }

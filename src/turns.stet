@@ -1,54 +1,118 @@
 // Gives writers their turns in the order that they asked.
 //
 // The lock on the folder is what keeps them apart, but it has no queue, so a build that asked again
-// as soon as it had finished a step would nearly always win. So each writer first takes a place, by
-// locking a byte of `queue` above all the others, and waits until no lower one is locked.
+// as soon as it had finished a step would nearly always win. So a writer that has to wait puts a
+// ticket in the file `queue`, and nobody tries the lock while a running writer has an earlier one.
+import clock { Timer }
 import io
-import tasks
-import ./byte_locks
+import ./tickets { Micros, Ticket }
 
-// A writer that's running takes a free turn well within this time.
-const patience = 250ms
+// A writer that wakes this much too late is taken to be suspended.
+const patience: Micros = 1_000_000
 
-// Returns the lock on the folder. The place in the queue is given up then.
-pub fn wait(folder: io.Folder) -> io.Lock {
-  queue = folder.open_to_write("queue", durable: false)
-  place = join(queue)
-  joined = Clock.monotonic()
-  var ahead_when_free: List<Size>? = none
-  while not reaches_front(queue, place, joined) {
-    // If the turn is free twice and nobody ahead has moved, they're suspended, and it goes to us.
-    lock = folder.lock(0s) catch io.Error { reason: :busy, .. } { continue }
-    ahead = byte_locks.held(queue, 0, place)
-    if ahead_when_free == ahead { return lock }
-    ahead_when_free = ahead
-  }
+// How long a writer sleeps for each one that's ahead of it. Few turns are shorter than this.
+const short_turn: Micros = 1_000
 
-  folder.lock()
+// The writer at the front of the queue says so if it's kept waiting for this long.
+const long_turn: Micros = 10_000_000
+
+// How a waiting writer sleeps. It's a port since simulated processes share a core, and can't block.
+pub port Nap {
+  sleep(time: Duration) within forever -> woke
 }
 
-fn join(queue: io.File) -> Size {
+// A long `tasks.sleep` makes the runtime start a thread, which wakes every 5 ms while the writer
+// waits for a processor. Among thousands of writers, those threads leave no time for anything else.
+type BlockingNap {}
+
+BlockingNap is Nap {
+  fn sleep(self, time: Duration) -> Nap.sleep {
+    Timer.block_core(time)
+    :woke
+  }
+}
+
+default Nap = BlockingNap {}
+
+// The seat only settles a tie.
+data Place { asked: Micros, seat: Size }
+Place is Ordered
+
+// Returns the lock on the folder.
+pub fn wait(folder: io.Folder) -> io.Lock {
+  claim if succeeds { io.Folder.lock(shared: false) returned _ }
+  claim before io.Folder.lock(_, _, _) { last count_ahead returned 0 }
+
+  asked = Clock.monotonic_micros()
+  queue = tickets.open(folder)
+  var ahead = count_ahead(folder, queue, Place { asked, seat: Size.largest() }, asked)
+  if ahead == 0 and try_lock(folder) is some(lock) { return lock }
+
+  seat = tickets.take_seat(folder, queue, asked)
+  place = Place { asked, seat: seat.number }
+  var now = asked, pace = Pace { since: asked }, trusts_all_until = 0
   loop {
-    var end = 1
-    while byte_locks.is_any_held(queue, end, byte_locks.limit) { end *= 2 }
-    place = byte_locks.held(queue, 0, end).last().map(last => last + 1) else 0
-    byte_locks.set(queue, place, place + 1, :exclusive) catch io.Error { reason: :busy, .. } {
-      continue
+    pause = pace.next_pause(folder, ahead, now)
+    due = now + pause
+    seat.write(queue, Ticket { asked, expires: Clock.monotonic_micros() + pause + patience })
+    if Nap.sleep(1us * pause) is not :woke { fail queue.error(:canceled) }
+
+    // Whatever held this writer up, such as Ctrl-Z on a script, may have held up those ahead too.
+    now = Clock.monotonic_micros()
+    if now - due >= patience / 2 { trusts_all_until = now + patience }
+
+    ahead = count_ahead(folder, queue, place, if now < trusts_all_until { 0 } else { now })
+    if ahead == 0 and try_lock(folder) is some(lock) {
+      seat.leave(queue)
+      return lock
+    }
+  }
+}
+
+fn try_lock(folder: io.Folder) -> io.Lock? {
+  folder.lock(0s) catch io.Error { reason: :busy, .. } { none }
+}
+
+// Returns how many writers have an earlier place, and a ticket that's still valid at `now`. It's
+// enough to know that the first is alive, so this may count others that aren't.
+fn count_ahead(folder: io.Folder, queue: io.File, own: Place, now: Micros) -> Size {
+  // Nobody who asked earlier is passed over, unless their ticket has expired or been removed.
+  claim if succeeds and result == 0 {
+    last tickets.read_all returned all and every seat in 0..all.seat_count() {
+      all.at(seat).asked >= own.asked or all.at(seat).expires <= now
+    }
+  }
+
+  loop {
+    all = tickets.read_all(queue)
+    var count = 0, first = own
+    for seat in 0..all.seat_count() {
+      invariant count > 0 or every earlier in 0..seat {
+        all.at(earlier).asked >= own.asked or all.at(earlier).expires <= now
+      }
+
+      Ticket { asked, expires } = all.at(seat)
+      place = Place { asked, seat }
+      if expires > now and place < own { (count, first) = (count + 1, min(first, place)) }
     }
 
-    return place
+    if count == 0 { return 0 }
+    abandoned = tickets.try_seat(folder, first.seat) else return count
+    abandoned.leave(queue)
   }
 }
 
-// Gives up after `patience`. The longer a writer has waited, the less often it looks.
-fn reaches_front(queue: io.File, place: Size, joined: MonotonicTime) -> Bool {
-  deadline = Clock.monotonic() + patience
-  while byte_locks.is_any_held(queue, 0, place) {
-    now = Clock.monotonic()
-    if now >= deadline { return false }
-    pause = max(1ms, min((now - joined) / 1000, 50ms))
-    if tasks.sleep(pause) is not :woke { fail queue.error(:canceled) }
+// How many writers have been ahead of this one, and since when.
+type Pace { ahead: Size = 0, since: Micros, has_warned: Bool = false }
+
+// A writer looks less often the further back it is, so a long queue is hardly more work than a
+// short one. It also slows down while the queue stands still.
+fn Pace.next_pause(edit self, folder: io.Folder, ahead: Size, now: Micros) -> Micros {
+  if ahead != @ahead { (@ahead, @since) = (ahead, now) }
+  if ahead == 0 and now - @since >= long_turn and not @has_warned {
+    Log.line("waiting for the lock on {folder.name}, which another process has")
+    @has_warned = true
   }
 
-  true
+  max(max(ahead, 1) * short_turn, min((now - @since) / 1000, 50 * short_turn))
 }
