@@ -1611,3 +1611,14 @@ test "a writer that's kept waiting for long says so once, and still gets its tur
     expect waiter.stderr() == "waiting for the lock on registry.db, which another process has\n"
   })
 }
+
+// In an argument, this stands for the byte 0xe5, which is å in Latin-1.
+const latin_name = "h\u{10fee5}me"
+
+test "an index's name has to be UTF-8" with scenarios {
+  with_registry(() => {
+    before = files_in("registry.db")
+    expect run_command("index create {latin_name} address") == refusal("an argument isn't UTF-8")
+    expect files_in("registry.db") == before
+  })
+}
