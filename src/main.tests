@@ -1622,3 +1622,33 @@ test "an index's name has to be UTF-8" with scenarios {
     expect files_in("registry.db") == before
   })
 }
+
+// These are å in UTF-8, each of its halves, å in Latin-1, U+FFFD, and a real character that's also
+// the stand-in for a bad byte.
+const name_parts: List<List<u8>> = [
+  [0xc3, 0xa5],
+  [0xc3],
+  [0xa5],
+  [0xe5],
+  [0xef, 0xbf, 0xbd],
+  [0xf4, 0x8f, 0xbb, 0xa5],
+]
+
+test "whatever its bytes, an index's name is printed as it was typed, or else refused"
+    with scenarios {
+  with_registry(() => {
+    typed = concat(["h", each(name_parts), each(name_parts)])
+    argument = system.decode_file_name(typed)
+    created = run_command("index create {argument} address")
+    if typed.utf8() is some(name) {
+      ready = "index {name} on address: ready\n"
+      expect created.exit_code == 0 and output_of("index build {argument}") == ready
+      expect output_of("status") == "1 record\n{ready}"
+      _ = output_of("index drop {argument}")
+    } else {
+      expect created == refusal("an argument isn't UTF-8")
+    }
+
+    expect output_of("status") == "1 record\n"
+  })
+}
