@@ -23,6 +23,8 @@
 ## Other rules
 - An id is a whole number from 1 to 2^63 - 1. A value is UTF-8 of any length, with no character
   below the space. A date is YYYY-MM-DD.
+- An index's name is one word of UTF-8, and creating one with other bytes is refused with 1. An index
+  that an older program gave such a name can still be built and dropped by it.
 - An index can be on any fields, including either date: `born` or `moved_in`.
 - Values are compared byte for byte. An empty one counts like any other, even in a unique index,
   unless that was created with `--skip-empty`.

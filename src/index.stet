@@ -1,4 +1,5 @@
 // What an index is, how far its build has come, and where an update's entries have to go.
+import system
 import ./catch_up { Backlog }
 import ./change { Revision }
 import ./layout { entry_for, id_of, is_an_entry, is_ignored, key_for, key_of_entry }
@@ -300,6 +301,8 @@ pub fn Index.trees(self) -> List<Tree> {
 }
 
 pub fn Index.describe(self) -> Text {
+  // The name has an argument's escapes. An older program may have saved one that isn't UTF-8.
+  name = system.raw_name_bytes(@definition.name).into_text() else @definition.name
   fields = @definition.fields.map(field => "{field.name}").join(", ")
   kind = if @definition.is_unique { "unique index" } else { "index" }
   skipping = if @definition.skips_empty { " (skips empty values)" } else { "" }
@@ -309,7 +312,7 @@ pub fn Index.describe(self) -> Text {
     :building(build) => "{build.stage.describe()}; {build.backlog.waiting()} to catch up"
   }
 
-  "{kind} {@definition.name} on {fields}{skipping}: {progress}"
+  "{kind} {name} on {fields}{skipping}: {progress}"
 }
 
 fn Stage.describe(self) -> Text {

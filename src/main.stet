@@ -128,6 +128,7 @@ fn run(path: Path, command: Command) {
     :history(id) => print_bytes(read_record(path, id).history())
     :search(conditions, options) => print_matches(path, conditions, options)
     :index(:create(name, field_names, options)) => {
+      _ = as_typed(name)  // It's saved as an argument, since that's how build and drop look it up.
       fields = field_names.map(each => record.parse_field(each))
       definition = Definition {
         name,

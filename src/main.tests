@@ -1652,3 +1652,16 @@ test "whatever its bytes, an index's name is printed as it was typed, or else re
     expect output_of("status") == "1 record\n"
   })
 }
+
+test "an index that already has a name that isn't UTF-8 can be built and dropped" with scenarios {
+  files = with Fs, Disk, FileInfo, FileControl = FakeDisk.new() {
+    store.create(site.make(spoiling.folder))
+    build.create(site.open(spoiling.folder), Definition { name: latin_name, fields: [:address] })
+    registry_files()
+  }
+
+  with_files(files, () => {
+    expect output_of("index build {latin_name}").ends_with(": ready\n")
+    expect output_of("index drop {latin_name}") == "" and output_of("status") == "0 records\n"
+  })
+}
