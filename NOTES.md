@@ -1,5 +1,9 @@
 # Notes
 
+## Open questions
+- Should a writer exit with 4 if its registry is moved during its last step or batch, which it then
+  finishes? It does, since 0 would be taken to mean that the change is in the newcomer.
+
 ## Rules that must always hold
 1. A search, on any day or none, returns the same records as a full scan on that day, before, during
    and after a build. It never has one person at two addresses.

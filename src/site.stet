@@ -1,7 +1,7 @@
 // Keeps a command to the registry that it began on.
 //
 // A path can come to lead elsewhere at any moment, as when a backup is moved into place. So a
-// command opens the folder once, and reaches each file through that. No other module has the path.
+// command opens the folder once, and reaches each file through that.
 import io
 import ./record { refused }
 
