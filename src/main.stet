@@ -86,10 +86,8 @@ Options is cli.Cli { store as "-s --store DIR", command as "COMMAND" }
 fn run(path: Path, command: Command) {
   // A command opens one registry, and reaches its files only through that open folder.
   claim site.make.calls.size + site.open_to_read.calls.size <= 1
-  claim before site.open(_) {
-    site.open never returned _ and site.make never called and site.open_to_read never called
-  }
-
+  claim site.open never called or (site.make never called and site.open_to_read never called)
+  claim before site.open(_) { site.open never returned _ }
   claim never uses files except [
     site.make,
     site.open,
