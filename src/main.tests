@@ -6,44 +6,25 @@ import system { FakeDisk }
 import tasks
 import server/scenarios {
   CommandResult, HostProcess, becomes_true, check_all_or_nothing, check_concurrent, main_host,
-  power_loss, run_command, read_file, read_file_bytes, remove_file, set_disk_fault, start_command,
+  power_loss, read_file, read_file_bytes, remove_file, run_command, set_disk_fault, start_command,
   wait, write_file,
 }
+import ./build
 import ./change
+import ./index { Definition }
+import ./site
 import ./spoiling { Owner, Point }
-import ./turns { Nap }
-
-type TaskNap {}
-
-TaskNap is Nap {
-  fn sleep(self, time: Duration) -> Nap.sleep {
-    if tasks.sleep(time) is :woke { :woke } else { :canceled }
-  }
+import ./store
+import ./testing/machine {
+  Files, ada, files_in, index_damage, interrupt, once_begun, output_at_once, output_of, refusal,
+  registry_damage, with_files, with_machine, with_registry,
 }
-
-with Nap = TaskNap {}
-
-const ada = "Ada\tN1\t1990-12-31\t1 Elm St\t2020-02-29"
-
-// Runs a command that has to succeed, and returns what it printed.
-fn output_of(arguments: Str, input: Str = "") -> Text {
-  result = run_command(arguments, input: input)
-  expect (result.exit_code, result.stderr) == (0, "")
-  result.stdout
+import ./testing/under_way {
+  Concurrent, catch_up_file, expect_build_finishes, start_build, status_after,
 }
+import ./turns
 
-fn refusal(reason: Str) -> CommandResult {
-  CommandResult { exit_code: 1, stderr: "registry: {reason}\n" }
-}
-
-// Runs the scene on a registry that holds Ada, as record 1.
-fn with_registry(scene: fn()) {
-  scenarios.run(main, autostart: false, () => {
-    _ = output_of("init")
-    _ = output_of("put 1 Ada N1 1990-12-31 '1 Elm St' 2020-02-29")
-    scene()
-  })
-}
+with turns
 
 test "a record is saved, changed and removed" with scenarios {
   with_registry(() => {
@@ -103,7 +84,7 @@ test "whatever fails, a move or an unmove is saved whole or not at all" with sce
 }
 
 test "generate prints lines that can be read as changes" with scenarios {
-  scenarios.run(main, autostart: false, () => {
+  with_machine(() => {
     records = run_command("generate 20").stdout.lines().map(line => change.parse_line(line))
     expect records.map(each => Int(each.id)) == List.filled_by(20, i => i + 1)
 
@@ -256,7 +237,7 @@ test "a search on a day passes over only a unique index on a stay's values" with
 }
 
 test "stays are corrected, listed and searched as the ticket's example has it" with scenarios {
-  scenarios.run(main, autostart: false, () => {
+  with_machine(() => {
     (berg, dahl, ek) =
       ("1\tAda Berg\tN1\t1980-01-02", "2\tBo Dahl\tN2\t1975-03-04", "3\tCy Ek\tN3\t1990-07-08")
     holm = berg.replace("Berg", "Holm")
@@ -365,7 +346,7 @@ test "a unique index judges only present stays" with scenarios {
 
 test "a unique index skips people who have no number yet, and judges them once they do"
     with scenarios {
-  scenarios.run(main, autostart: false, () => {
+  with_machine(() => {
     (ann, di) = (
       "1\tAnn Lee\tA1\t1980-05-01\t1 Elm St\t2010-01-01\n",
       "4\tDi Fox\tA1\t1975-07-07\t3 Ash St\t2001-09-01\n",
@@ -505,40 +486,6 @@ test "filling in a number beside another command acts as if one ran after the ot
   })
 }
 
-// Has three records for the scan and three for the catch-up file, and a unique index that has had
-// this many steps of two. The sixth step switches it on.
-fn start_build(steps: Int) {
-  records = output_of("generate 6").lines().map(line => "{line}\n")
-  _ = output_of("apply", records[..3].join(""))
-  _ = output_of("index create home address moved_in --unique")
-  _ = output_of("apply", records[3..].join(""))
-  if steps > 0 {
-    _ = output_of("index build home --step-size 2 --steps {steps}")
-  }
-
-  expect output_of("status") == status_after(steps)
-}
-
-// What `status` prints after this many of start_build's steps, with `extra` more catch-up entries.
-fn status_after(steps: Int, extra: Int = 0) -> Text {
-  stage = match steps {
-    0 => "scanning, past id 0 of 3"
-    1 => "scanning, past id 2 of 3"
-    2 => "merging, 0 entries written"
-    3 => "merging, 2 entries written"
-    else => "merged"
-  }
-
-  waiting = 3 + extra - 2 * max(steps - 4, 0)
-  progress = if waiting > 0 { "{stage}; {waiting} to catch up" } else { "ready" }
-  "6 records\nunique index home on address, moved_in: {progress}\n"
-}
-
-fn expect_build_finishes() {
-  expect output_of("index build home").ends_with(": ready\n")
-  expect output_of("verify") == "ok\n"
-}
-
 test "whatever fails, an update reaches both the record and the catch-up file, or neither"
     with scenarios {
   with_registry(() => {
@@ -548,7 +495,7 @@ test "whatever fails, an update reaches both the record and the catch-up file, o
 }
 
 test "whatever fails, init leaves a registry that can be made again" with scenarios {
-  scenarios.run(main, autostart: false, () => check_all_or_nothing("init", reads: ["status"]))
+  with_machine(() => check_all_or_nothing("init", reads: ["status"]))
 }
 
 test "after any fault, a build continues and no saved update is lost" with scenarios {
@@ -670,15 +617,6 @@ test "a move and another command at once act as if one ran after the other" with
   })
 }
 
-table Concurrent | arguments: Str {
-  move           | "set 1 address=Oak moved_in=2027-01-09"
-  move_in_too    | "set 2 address=Oak moved_in=2027-01-09"
-  build_step     | "index build home --steps 1 --step-size 2"
-  create         | "index create people name"
-  drop           | "index drop home"
-  search         | "search address=Oak"
-}
-
 test "two commands at once act as if one ran after the other" (
   first: Concurrent,
   second: Concurrent,
@@ -708,25 +646,6 @@ test "a search sees one moment, however many commits come while it runs" with sc
     names = found.lines().map(line => "{line.split('\t').get(1) else "?"}")
     expect names == ["Ada", "Ada"] or names == ["Di", "Di"]
   })
-}
-
-// Runs `first`, and runs `second` while that's paused before one of its file operations. The test
-// is run again for each of them.
-fn interrupt(first: Str, second: fn()) -> CommandResult {
-  last_tried = 90
-  operation = each(1..=last_tried)
-  (result, interruption) =
-    sim.pause_at_file_operation(operation, 1h, () => run_command(first), _ => second())
-
-  if operation == last_tried { expect interruption is none }
-  result
-}
-
-// Starts a command, and returns what it printed, which it has to do without being held up.
-fn output_at_once(arguments: Str) -> Text {
-  command = start_command(arguments)
-  expect command.wait_for_exit(1s) == 0
-  command.stdout()
 }
 
 test "a search waits for nobody, wherever a writer or the switch has stopped" with scenarios {
@@ -931,15 +850,12 @@ test "verify finds a file of pages that has lost only free pages" with scenarios
 }
 
 test "init doesn't take someone else's file for a registry" with scenarios {
-  scenarios.run(main, autostart: false, () => {
+  with_machine(() => {
     write_file("registry.db/state", "Ohio\n")
     expect run_command("init").exit_code == 4
     expect read_file("registry.db/state") == "Ohio\n"
   })
 }
-
-// It's named after the commit that created start_build's index.
-const catch_up_file = "registry.db/catch-up-3"
 
 test "verify finds a catch-up file that's changed, cut short or gone, and drop clears it"
     with scenarios {
@@ -992,7 +908,7 @@ fn spoil_large_registry(at: Size) {
 const in_index = 167_944
 
 test "an index whose root is damaged can be dropped, and then updates go on" with scenarios {
-  scenarios.run(main, autostart: false, () => {
+  with_machine(() => {
     _ = output_of("init")
     spoil_large_registry(in_index)
     expect run_command("set 7 'address=1 New St'").exit_code == 4
@@ -1046,19 +962,8 @@ test "the drop of a damaged index and another writer act as if one ran after the
   })
 }
 
-fn registry_damage(detail: Str) -> CommandResult {
-  CommandResult { exit_code: 4, stderr: "registry: the registry is damaged: {detail}\n" }
-}
-
-fn index_damage(name: Str, detail: Str) -> CommandResult {
-  CommandResult {
-    exit_code: 4,
-    stderr: "registry: index {name} is damaged: {detail}. Run index drop {name}, which loses no record\n",
-  }
-}
-
 test "a damaged index is named, and damaged records aren't blamed on it" with scenarios {
-  scenarios.run(main, autostart: false, () => {
+  with_machine(() => {
     _ = output_of("init")
     (at, expected) = each(
       (in_index, index_damage("home", "page 41 has the wrong checksum")),
@@ -1072,7 +977,7 @@ test "a damaged index is named, and damaged records aren't blamed on it" with sc
 }
 
 test "a spoiled catch-up file is blamed on its index" with scenarios {
-  scenarios.run(main, autostart: false, () => {
+  with_machine(() => {
     rows = [
       "1\tAda Berg\tN1\t1980-01-02\t1 Elm St\t2010-05-01\n",
       "2\tBo Dahl\tN2\t1975-03-04\t2 Oak St\t2012-06-01\n",
@@ -1092,18 +997,9 @@ test "a spoiled catch-up file is blamed on its index" with scenarios {
   })
 }
 
-type Files = List<(Text, List<u8>)>
-
 // The files of the registry that a test has made on its own disk.
 fn registry_files() -> Files {
   io.list_names(spoiling.folder).map(name => (copy name, io.read("{spoiling.folder}/{name}")))
-}
-
-fn with_files(files: Files, scene: fn()) {
-  scenarios.run(main, autostart: false, () => {
-    for (name, contents) in files { write_file("registry.db/{name}", contents) }
-    scene()
-  })
 }
 
 // Between them, these read each kind of tree and the catch-up file, wherever the program does.
@@ -1235,15 +1131,6 @@ test "whatever fails, a sound index isn't blamed" with scenarios {
   })
 }
 
-// The files in a folder of the simulated machine, or none if it isn't there.
-fn files_in(folder: Path) -> Files? {
-  main_host().run_function(() => if io.exists(folder) {
-    io.list_names(folder).map(name => (copy name, io.read("{folder}/{name}")))
-  } else {
-    none
-  })
-}
-
 // How many commits a registry has had.
 fn commits_in(folder: Path) -> Int {
   main_host()
@@ -1273,22 +1160,6 @@ fn Swap.make(self) {
     io.rename("registry.db", "first")
     if self is :renamed { io.rename("next", "registry.db") }
   })
-}
-
-// Runs a command, and runs `second` once it has begun, while it's paused before one of its later
-// file operations. The test is run again for each of them.
-fn once_begun<T: Owned>(command: Str, input: Str, second: fn() -> T) -> (CommandResult, T?) {
-  last_tried = 110
-  operation = each(2..=last_tried)
-  outcome = sim.pause_at_file_operation(
-    operation,
-    1h,
-    () => run_command(command, input: input),
-    _ => second(),
-  )
-
-  if operation == last_tried { expect outcome.1 is none }
-  outcome
 }
 
 const moved_message = "registry: the registry was moved or replaced\n"
@@ -1373,7 +1244,7 @@ test "an apply that's waiting for input stays with the registry that it began on
 }
 
 test "apply needs no registry until it has some input" with scenarios {
-  scenarios.run(main, autostart: false, () => {
+  with_machine(() => {
     expect output_of("apply") == ""
     expect run_command("apply", input: "delete\t1\n")
       == refusal("there's no registry there: run init first")
@@ -1388,7 +1259,7 @@ test "apply needs no registry until it has some input" with scenarios {
 }
 
 test "whenever its new folder is replaced, init spares the newcomer" with scenarios {
-  scenarios.run(main, autostart: false, () => {
+  with_machine(() => {
     _ = output_of("-s next init")
     _ = output_of("-s next apply", "put\t1\t{ada}\n")
     newcomer = files_in("next")
@@ -1406,7 +1277,7 @@ test "whenever its new folder is replaced, init spares the newcomer" with scenar
 }
 
 test "a store that ends in /. is written as the ticket's example has it" with scenarios {
-  scenarios.run(main, autostart: false, () => {
+  with_machine(() => {
     berg = "1\tAda Berg\tN1\t1980-01-02\t1 Elm St\t2010-05-01\n"
     dahl = "2\tBo Dahl\tN2\t1975-03-04\t2 Oak St\t2012-06-01\n"
     ek = "3\tCy Ek\tN3\t1990-07-08\t1 Elm St\t2015-01-01\n"
@@ -1426,7 +1297,7 @@ test "a store that ends in /. is written as the ticket's example has it" with sc
 }
 
 test "each command does the same, however its store is spelled" with scenarios {
-  scenarios.run(main, autostart: false, () => {
+  with_machine(() => {
     spelling = each("town/", "town/.", "town/./", "town/./.", "town//.", "./town/.", "/here/town/.")
     commands: List<Text> = [
       "status",

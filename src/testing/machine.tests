@@ -1,0 +1,94 @@
+// What the tests in src/scenes share. They run the real main on a simulated machine.
+import io
+import sim
+import server/scenarios { CommandResult, main_host, run_command, start_command, write_file }
+import ../main
+
+pub const ada = "Ada\tN1\t1990-12-31\t1 Elm St\t2020-02-29"
+
+pub type Files = List<(Text, List<u8>)>
+
+// Runs the scene on a machine that has the program, and no registry yet.
+pub fn with_machine(scene: fn()) { scenarios.run(main.main, autostart: false, scene) }
+
+// Runs the scene on a registry that holds Ada, as record 1.
+pub fn with_registry(scene: fn()) {
+  with_machine(() => {
+    _ = output_of("init")
+    _ = output_of("put 1 Ada N1 1990-12-31 '1 Elm St' 2020-02-29")
+    scene()
+  })
+}
+
+pub fn with_files(files: Files, scene: fn()) {
+  with_machine(() => {
+    for (name, contents) in files { write_file("registry.db/{name}", contents) }
+    scene()
+  })
+}
+
+// Runs a command that has to succeed, and returns what it printed.
+pub fn output_of(arguments: Str, input: Str = "") -> Text {
+  result = run_command(arguments, input: input)
+  expect (result.exit_code, result.stderr) == (0, "")
+  result.stdout
+}
+
+// Starts a command, and returns what it printed, which it has to do without being held up.
+pub fn output_at_once(arguments: Str) -> Text {
+  command = start_command(arguments)
+  expect command.wait_for_exit(1s) == 0
+  command.stdout()
+}
+
+pub fn refusal(reason: Str) -> CommandResult {
+  CommandResult { exit_code: 1, stderr: "registry: {reason}\n" }
+}
+
+pub fn registry_damage(detail: Str) -> CommandResult {
+  CommandResult { exit_code: 4, stderr: "registry: the registry is damaged: {detail}\n" }
+}
+
+pub fn index_damage(name: Str, detail: Str) -> CommandResult {
+  CommandResult {
+    exit_code: 4,
+    stderr: "registry: index {name} is damaged: {detail}. Run index drop {name}, which loses no record\n",
+  }
+}
+
+// The files in a folder of the simulated machine, or none if it isn't there.
+pub fn files_in(folder: Path) -> Files? {
+  main_host().run_function(() => if io.exists(folder) {
+    io.list_names(folder).map(name => (copy name, io.read("{folder}/{name}")))
+  } else {
+    none
+  })
+}
+
+// Runs `first`, and runs `second` while that's paused before one of its file operations. The test
+// is run again for each of them.
+pub fn interrupt(first: Str, second: fn()) -> CommandResult {
+  last_tried = 90
+  operation = each(1..=last_tried)
+  (result, interruption) =
+    sim.pause_at_file_operation(operation, 1h, () => run_command(first), _ => second())
+
+  if operation == last_tried { expect interruption is none }
+  result
+}
+
+// Runs a command, and runs `second` once it has begun, while it's paused before one of its later
+// file operations. The test is run again for each of them.
+pub fn once_begun<T: Owned>(command: Str, input: Str, second: fn() -> T) -> (CommandResult, T?) {
+  last_tried = 110
+  operation = each(2..=last_tried)
+  outcome = sim.pause_at_file_operation(
+    operation,
+    1h,
+    () => run_command(command, input: input),
+    _ => second(),
+  )
+
+  if operation == last_tried { expect outcome.1 is none }
+  outcome
+}
