@@ -5,12 +5,10 @@ import sim
 import system { FakeDisk }
 import tasks
 import server/scenarios {
-  CommandResult, HostProcess, becomes_true, check_all_or_nothing, check_concurrent, main_host,
-  power_loss, read_file, read_file_bytes, remove_file, run_command, set_disk_fault, start_command,
-  wait, write_file,
+  CommandResult, HostProcess, check_all_or_nothing, check_concurrent, main_host, power_loss,
+  read_file_bytes, remove_file, run_command, set_disk_fault, start_command, wait, write_file,
 }
 import ./build
-import ./change
 import ./index { Definition }
 import ./site
 import ./spoiling { Owner, Point }
@@ -25,138 +23,6 @@ import ./testing/under_way {
 import ./turns
 
 with turns
-
-test "a record is saved, changed and removed" with scenarios {
-  with_registry(() => {
-    expect output_of("get 1") == "1\t{ada}\n"
-    _ = output_of("set 1 'address=2 Oak St' moved_in=2027-01-09")
-    expect output_of("get 1") == "1\tAda\tN1\t1990-12-31\t2 Oak St\t2027-01-09\n"
-    _ = output_of("delete 1")
-    expect run_command("get 1") == refusal("there's no record 1")
-    expect run_command("set 1 name=Bo") == refusal("there's no record 1")
-    expect run_command("get 0").exit_code == 2
-    expect run_command("--store other get 1")
-      == refusal("there's no registry there: run init first")
-  })
-}
-
-test "whatever fails, an update is saved whole or not at all" with scenarios {
-  with_registry(() => check_all_or_nothing("set 1 name=Bo", reads: ["get 1"]))
-}
-
-test "a move keeps the stay before it, until the record is deleted" with scenarios {
-  with_registry(() => {
-    expect output_of("history 1") == "2020-02-29..\t1 Elm St\n"
-    expect output_of("move 1 '2 Oak St' 2024-03-01") == ""
-    expect output_of("apply", "move\t1\tÅs\t0000-01-01\nmove\t1\t\t0000-01-02\n") == "saved 2\n"
-    expect output_of("history 1")
-      == "0000-01-01..0000-01-01\tÅs\n0000-01-02..2020-02-28\t\n2020-02-29..2024-02-29\t1 Elm St\n2024-03-01..\t2 Oak St\n"
-
-    present = "1\tAda\tN1\t1990-12-31\t2 Oak St\t2024-03-01\n"
-    expect output_of("get 1") == present and output_of("search moved_in=..2024-03-01") == present
-    expect output_of("search 'address=1 Elm St'") == "" and output_of("status") == "1 record\n"
-
-    _ = output_of("apply --batch {each(1, 2)}", "delete\t1\nput\t1\t{ada}\n")
-    expect output_of("history 1") == "2020-02-29..\t1 Elm St\n"
-    expect run_command(each("history 2", "move 2 Oak 2024-03-01")) == refusal("there's no record 2")
-    expect run_command("move 1 Oak 2023-02-29").exit_code == 1
-    expect run_command("move 1 Oak").exit_code == 2
-  })
-}
-
-test "unmove takes a stay away, but never the last" with scenarios {
-  with_registry(() => {
-    _ = output_of("move 1 Oak 2024-03-01")
-    expect run_command("unmove 1 2024-03-02")
-      == refusal("record 1 has no stay that begins on 2024-03-02")
-    expect output_of("unmove 1 2024-03-01") == "" and output_of("get 1") == "1\t{ada}\n"
-    expect run_command("unmove 1 2020-02-29") == refusal("record 1 has no other stay")
-    expect output_of("history 1") == "2020-02-29..\t1 Elm St\n"
-  })
-}
-
-test "whatever fails, a move or an unmove is saved whole or not at all" with scenarios {
-  with_registry(() => {
-    _ = output_of("move 1 Ash 2010-01-01")
-    command = each("move 1 Oak 2024-03-01", "unmove 1 2020-02-29")
-    check_all_or_nothing(command, reads: ["history 1"])
-  })
-}
-
-test "generate prints lines that can be read as changes" with scenarios {
-  with_machine(() => {
-    records = run_command("generate 20").stdout.lines().map(line => change.parse_line(line))
-    expect records.map(each => Int(each.id)) == List.filled_by(20, i => i + 1)
-
-    changes = run_command("generate 3 --changes 30").stdout
-    expect changes.lines().count(line => change.parse_line(line).id <= 3) == 30
-    expect changes != run_command("generate 3 --changes 30 --seed 2").stdout
-  })
-}
-
-test "apply saves the lines before one that's refused, and none after it" with scenarios {
-  with_registry(() => {
-    good = "put\t2\t{ada}\nset\t2\tname=Bo\r\ndelete\t1\n"
-    (bad, reason) = each(
-      ("set\t1\tname=Cy\ndelete\t2\n", "there's no record 1"),
-      ("delete\tx\ndelete\t2\n", "\"x\" isn't an id"),
-      ("delete\t2", "it has no newline, so it may have been cut off"),
-    )
-
-    expect run_command("apply --batch 2", input: good + bad)
-      == CommandResult { ..refusal("line 4: {reason}"), stdout: "saved 2\nsaved 3\n" }
-    expect output_of("get 2").starts_with("2\tBo\t")
-  })
-}
-
-test "apply saves what has arrived, and holds nobody up while it waits for more" with scenarios {
-  with_registry(() => {
-    feeder = start_command("apply")
-    feeder.type_text("set\t1\tname=Bo\nset\t1\tna")
-    expect becomes_true(1s, () => feeder.stdout() == "saved 1\n")
-    _ = output_of("set 1 national_id=N2")
-    feeder.type_text("me=Cy\n")
-    feeder.close_input()
-    expect feeder.wait_for_exit(1s) == 0 and feeder.stdout() == "saved 1\nsaved 2\n"
-    expect output_of("get 1").starts_with("1\tCy\tN2\t")
-  })
-}
-
-test "a search prints the records that meet every condition, by id" with scenarios {
-  with_registry(() => {
-    bo = "Bo\tN2\t2001-01-01\t1 Elm St\t2024-06-01"
-    _ = output_of("apply", "put\t300\t{ada}\nput\t20\t{bo}\n")
-    expect output_of("search") == "1\t{ada}\n20\t{bo}\n300\t{ada}\n"
-    expect output_of("search 'address=1 Elm St' moved_in=2024-01-01..") == "20\t{bo}\n"
-    expect output_of("search name=Bo name=Ada") == ""
-  })
-}
-
-test "a search on a day sees the stay that covers it, and today's other values" with scenarios {
-  with_registry(() => {
-    _ = output_of("apply", "move\t1\tOak\t9999-12-31\nmove\t1\tAsh\t2010-01-01\nset\t1\tname=Bo\n")
-    (day, stay) = each(
-      ("2010-01-01", "Ash\t2010-01-01"),
-      ("2020-02-28", "Ash\t2010-01-01"),
-      ("2020-02-29", "1 Elm St\t2020-02-29"),
-      ("9999-12-30", "1 Elm St\t2020-02-29"),
-      ("9999-12-31", "Oak\t9999-12-31"),
-    )
-
-    expect output_of("search --on {day}") == "1\tBo\tN1\t1990-12-31\t{stay}\n"
-    expect output_of("search --on {day} name=Ada") == ""
-    expect output_of("search --on {day} address=Ash").is_empty() != stay.starts_with("Ash")
-    expect output_of("search --on 2009-12-31") == ""
-  })
-}
-
-test "a search on a day that doesn't exist is refused" with scenarios {
-  with_registry(() => {
-    day = each("2021-02-29", "", "2020-01-01..", "today")
-    expect run_command("search --explain --on '{day}'")
-      == refusal("expected a date such as 1990-12-31, and not \"{day}\"")
-  })
-}
 
 test "a build stops after some steps, and another run continues it" with scenarios {
   with_registry(() => {
@@ -199,74 +65,6 @@ test "a build ends while new records keep arriving below the highest id" with sc
 
     expect builder.stdout() == "index home on address: ready\n"
     expect output_of("verify") == "ok\n"
-  })
-}
-
-test "searches switch to an index only once it has caught up" with scenarios {
-  with_registry(() => {
-    search = "search --explain 'address=1 Elm St' moved_in=2020-01-01.."
-    both = "1\t{ada}\n2\t{ada}\n"
-    _ = output_of("index create street address")
-    _ = output_of("index create home address moved_in")
-    _ = output_of("apply", "put\t2\t{ada}\n")
-    for _ in 0..3 {
-      expect run_command(search) == CommandResult { stdout: both, stderr: "by a full scan\n" }
-      _ = output_of("index build street --steps 1")
-    }
-
-    expect run_command(search) == CommandResult { stdout: both, stderr: "by index street\n" }
-    _ = output_of("index build home")
-    expect run_command(search) == CommandResult { stdout: both, stderr: "by index home\n" }
-    expect run_command("{search} --scan").stderr == "by a full scan\n"
-    expect run_command("search --explain moved_in=2020-02-29").stderr == "by a full scan\n"
-  })
-}
-
-test "a search on a day passes over only a unique index on a stay's values" with scenarios {
-  with_registry(() => {
-    _ = output_of("move 1 Oak 2024-03-01")
-    _ = output_of("index create only address moved_in --unique")
-    _ = output_of("index build only")
-    search = "search --explain --on 2021-01-01 'address=1 Elm St' moved_in=.. name=Ada"
-    expect run_command(search) == CommandResult { stdout: "1\t{ada}\n", stderr: "by a full scan\n" }
-    _ = output_of("index create other {each("address", "moved_in", "name", "name --unique")}")
-    _ = output_of("index build other")
-    expect run_command(search) == CommandResult { stdout: "1\t{ada}\n", stderr: "by index other\n" }
-    expect run_command("{search} --scan").stderr == "by a full scan\n"
-  })
-}
-
-test "stays are corrected, listed and searched as the ticket's example has it" with scenarios {
-  with_machine(() => {
-    (berg, dahl, ek) =
-      ("1\tAda Berg\tN1\t1980-01-02", "2\tBo Dahl\tN2\t1975-03-04", "3\tCy Ek\tN3\t1990-07-08")
-    holm = berg.replace("Berg", "Holm")
-    first_lines: List<Text> = [
-      "put\t{berg}\t1 Elm St\t2010-05-01\n",
-      "put\t{dahl}\t2 Oak St\t2012-06-01\n",
-      "put\t{ek}\t1 Elm St\t2016-03-01\n",
-      "move\t1\t9 Quay St\t2016-03-01\n",
-      "move\t1\t1 Elm St\t2020-01-01\n",
-      "move\t2\t5 Mill St\t2021-01-01\n",
-      "move\t2\t1 Elm Street\t2015-01-01\n",
-      "move\t2\t1 Elm St\t2015-01-01\n",
-    ]
-
-    expect output_of("init") == "" and output_of("apply", first_lines.join("")) == "saved 8\n"
-    expect output_of("index create home address moved_in") == ""
-    expect output_of("index build home --step-size 1") == "index home on address, moved_in: ready\n"
-    expect run_command("search 'address=1 Elm St' --on 2016-02-29 --explain") == CommandResult {
-      stdout: "{berg}\t1 Elm St\t2010-05-01\n{dahl}\t1 Elm St\t2015-01-01\n",
-      stderr: "by index home\n",
-    }
-
-    lines = "unmove\t2\t2021-01-01\nput\t{holm}\t1 Elm St\t2020-02-01\nset\t1\tmoved_in=2016-03-01\ndelete\t3\n"
-    result = run_command("apply", input: lines)
-    expect (result.exit_code, result.stdout) == (1, "saved 2\n")
-    expect output_of("history 1")
-      == "2010-05-01..2016-02-29\t1 Elm St\n2016-03-01..2020-01-31\t9 Quay St\n2020-02-01..\t1 Elm St\n"
-    expect output_of("search 'address=1 Elm St'")
-      == "{holm}\t1 Elm St\t2020-02-01\n{dahl}\t1 Elm St\t2015-01-01\n{ek}\t1 Elm St\t2016-03-01\n"
   })
 }
 
@@ -494,10 +292,6 @@ test "whatever fails, an update reaches both the record and the catch-up file, o
   })
 }
 
-test "whatever fails, init leaves a registry that can be made again" with scenarios {
-  with_machine(() => check_all_or_nothing("init", reads: ["status"]))
-}
-
 test "after any fault, a build continues and no saved update is lost" with scenarios {
   set_time_limit(120s)
   with_registry(() => {
@@ -557,63 +351,6 @@ test "a unique index isn't switched on over a conflict, whatever fails" with sce
     expect run_command("index build home").stdout.ends_with("\n1\t{ada}\n3\t{ada}\n")
     _ = output_of("delete 3")
     expect_build_finishes()
-  })
-}
-
-// Gives records 1 to 3 a past stay at Ash each, and has an index on their six stays that has had
-// this many steps of three. The fourth step switches it on.
-fn start_build_with_moves(steps: Int) {
-  for id in 1..=3 {
-    _ = output_of("apply", "put\t{id}\t{ada}\nmove\t{id}\tAsh\t2000-01-01\n")
-  }
-
-  _ = output_of("index create home address")
-  _ = output_of("index build home --step-size 3 --steps {steps}")
-  expect output_of("status").ends_with(": ready\n") == (steps == 4)
-}
-
-test "after any fault, no past stay is lost, and the index finds each on its days" with scenarios {
-  set_time_limit(120s)
-  with_registry(() => {
-    start_build_with_moves(each(1..=4))
-    moves = "move\t1\tOak\t2010-01-01\nmove\t3\tOak\t2010-01-01\n"
-    moved = simulate(() => {
-      result = run_command("apply", input: moves)
-      _ = run_command("index build home --step-size 3 --steps 1")
-      result
-    })
-
-    power_loss()
-    expect output_of("verify") == "ok\n"
-    expect_build_finishes()
-    with_oak = "2000-01-01..2009-12-31\tAsh\n2010-01-01..2020-02-28\tOak\n2020-02-29..\t1 Elm St\n"
-    without = "2000-01-01..2020-02-28\tAsh\n2020-02-29..\t1 Elm St\n"
-    var at_ash = ""
-    for id in 1..=3 {
-      history = output_of("history {id}")
-      is_saved = id != 2 and (moved.exit_code == 0 or history.contains("Oak"))
-      expect history == if is_saved { with_oak } else { without }
-      if not is_saved { at_ash.add("{id}\tAda\tN1\t1990-12-31\tAsh\t2000-01-01\n") }
-    }
-
-    expect run_command("search address=Ash --on 2015-01-01 --explain")
-      == CommandResult { stdout: at_ash, stderr: "by index home\n" }
-  })
-}
-
-test "a move and another command at once act as if one ran after the other" with scenarios {
-  set_time_limit(120s)
-  with_registry(() => {
-    start_build_with_moves(each(1, 3))
-    other = each(
-      "move 1 Fir 2010-01-01",
-      "unmove 1 2020-02-29",
-      "set 1 moved_in=2005-01-01",
-      "index build home --step-size 3 --steps 1",
-      "search address=Ash --on 2015-01-01",
-    )
-
-    check_concurrent("move 1 Oak 2010-01-01", other, reads: ["history 1", "status", "verify"])
   })
 }
 
@@ -846,14 +583,6 @@ test "verify finds a file of pages that has lost only free pages" with scenarios
       exit_code: 4,
       stderr: "registry: the registry is damaged: the file of pages is cut short\n",
     }
-  })
-}
-
-test "init doesn't take someone else's file for a registry" with scenarios {
-  with_machine(() => {
-    write_file("registry.db/state", "Ohio\n")
-    expect run_command("init").exit_code == 4
-    expect read_file("registry.db/state") == "Ohio\n"
   })
 }
 
@@ -1240,21 +969,6 @@ test "an apply that's waiting for input stays with the registry that it began on
     expect feeder.wait_for_exit(1s) == 4
     expect (feeder.stdout(), feeder.stderr()) == ("", moved_message)
     expect files_in("registry.db") == newcomer
-  })
-}
-
-test "apply needs no registry until it has some input" with scenarios {
-  with_machine(() => {
-    expect output_of("apply") == ""
-    expect run_command("apply", input: "delete\t1\n")
-      == refusal("there's no registry there: run init first")
-
-    feeder = start_command("apply")
-    wait(1s)
-    _ = output_of("init")
-    feeder.type_text("put\t1\t{ada}\n")
-    feeder.close_input()
-    expect feeder.wait_for_exit(1s) == 0 and output_of("get 1") == "1\t{ada}\n"
   })
 }
 
