@@ -5,8 +5,8 @@ import sim
 import system { FakeDisk }
 import tasks
 import server/scenarios {
-  CommandResult, HostProcess, check_all_or_nothing, check_concurrent, main_host, power_loss,
-  read_file_bytes, remove_file, run_command, set_disk_fault, start_command, wait, write_file,
+  CommandResult, HostProcess, check_all_or_nothing, check_concurrent, main_host, read_file_bytes,
+  remove_file, run_command, set_disk_fault, start_command, wait, write_file,
 }
 import ./build
 import ./index { Definition }
@@ -17,342 +17,10 @@ import ./testing/machine {
   Files, ada, files_in, index_damage, interrupt, once_begun, output_at_once, output_of, refusal,
   registry_damage, with_files, with_machine, with_registry,
 }
-import ./testing/under_way {
-  Concurrent, catch_up_file, expect_build_finishes, start_build, status_after,
-}
+import ./testing/under_way { Concurrent, catch_up_file, start_build, status_after }
 import ./turns
 
 with turns
-
-test "a build stops after some steps, and another run continues it" with scenarios {
-  with_registry(() => {
-    _ = output_of("apply", output_of("generate 5"))
-    _ = output_of("index create home address moved_in")
-    _ = output_of("index build home --steps 2 --step-size 2")
-    _ = output_of("delete 1")
-    expect output_of("status")
-      == "4 records\nindex home on address, moved_in: scanning, past id 4 of 5; 1 to catch up\n"
-    expect output_of("index build home") == "index home on address, moved_in: ready\n"
-
-    _ = output_of("index drop home")
-    expect run_command("index build home") == refusal("there's no index named home")
-    expect run_command("index create home age").exit_code == 1
-    expect run_command("index create home").exit_code == 2
-    expect run_command("index build home --steps 0").exit_code == 2
-  })
-}
-
-test "status shows progress while the scan merges its runs" with scenarios {
-  with_registry(() => {
-    _ = output_of("apply", output_of("generate 260"))
-    _ = output_of("index create home address")
-    expect output_of("index build home --step-size 1 --steps 259")
-      == "index home on address: scanning, past id 256 of 260, merging its runs, 3 entries written; 0 to catch up\n"
-  })
-}
-
-test "a build ends while new records keep arriving below the highest id" with scenarios {
-  with_registry(() => {
-    _ = output_of("apply", "put\t2\t{ada}\nput\t9000000000\t{ada}\n")
-    _ = output_of("index create home address")
-    builder = start_command("index build home --step-size 1 --pause 1m")
-    var round = 0
-    while builder.wait_for_exit(1m) is none {
-      round += 1
-      expect round < 100
-      _ = output_of("apply", "put\t{2 * round + 1}\t{ada}\nput\t{2 * round + 2}\t{ada}\n")
-    }
-
-    expect builder.stdout() == "index home on address: ready\n"
-    expect output_of("verify") == "ok\n"
-  })
-}
-
-test "a unique index reports its conflicts, and is switched on once they're corrected"
-    with scenarios {
-  with_registry(() => {
-    _ = output_of("apply", "put\t2\t{ada}\nput\t3\t{ada}\n")
-    _ = output_of("index create who national_id born --unique")
-    expect run_command("index build who --step-size {each(1, 2, 100)}") == CommandResult {
-      exit_code: 3,
-      stdout: "3 records have national_id=N1, born=1990-12-31\n1\t{ada}\n2\t{ada}\n3\t{ada}\n",
-      stderr: "registry: the index is blocked by 1 conflict: correct the records, and build it again\n",
-    }
-
-    expect output_of("status").ends_with(": blocked by conflicting records\n")
-    expect run_command("search --explain national_id=N1").stderr == "by a full scan\n"
-    _ = output_of("delete 1")
-    expect run_command("index build who").stdout.ends_with("31\n2\t{ada}\n3\t{ada}\n")
-    _ = output_of("set 3 national_id=N3")
-    expect output_of("index build who") == "unique index who on national_id, born: ready\n"
-  })
-}
-
-test "a duplicate blocks only if it's still there, at whichever step it came and went"
-    with scenarios {
-  with_registry(() => {
-    _ = output_of("apply", output_of("generate 3"))
-    _ = output_of("set 1 national_id=N1")
-    _ = output_of("set 3 national_id=N1")
-    _ = output_of("index create who national_id --unique")
-    _ = run_command("index build who --step-size 1 --steps {each(1..=7)}")
-    _ = output_of("set {each(1, 3)} national_id=N2")
-    if each(true, false) {
-      expect output_of("index build who --step-size 1").ends_with(": ready\n")
-    } else {
-      _ = output_of("set 2 national_id=N2")
-      expect run_command("index build who --step-size 1").stdout
-        .starts_with("2 records have national_id=N2\n")
-    }
-  })
-}
-
-test "a unique index that's ready refuses a duplicate, but lets a key change hands" with scenarios {
-  with_registry(() => {
-    _ = output_of("index create who national_id --unique")
-    _ = output_of("index build who")
-    expect run_command("apply", input: "put\t2\t{ada}\n")
-      == refusal("line 1: record 1 already has national_id=N1, and index who is unique")
-
-    lines = "set\t1\tnational_id=N9\nput\t2\t{ada}\nset\t2\tname=Bo\nput\t3\t{ada}\n"
-    result = run_command("apply --batch {each(1, 10)}", input: lines)
-    expect result.stdout.ends_with("saved 3\n") and result.stderr.contains("line 4: record 2 ")
-    expect output_of("search national_id=N1").lines().size == 1
-  })
-}
-
-test "a unique index judges only present stays" with scenarios {
-  with_registry(() => {
-    _ = output_of("apply", "move\t1\tOak\t2024-03-01\nput\t2\t{ada}\n")
-    _ = output_of("index create home address --unique")
-    expect output_of("index build home").ends_with(": ready\n")
-    _ = output_of("move 2 Oak 2010-01-01")
-    before = output_of("history 1") + output_of("history 2")
-    expect run_command("unmove 1 2024-03-01")
-      == refusal("record 2 already has address=1 Elm St, and index home is unique")
-    expect run_command(
-      each("move 2 Oak 2025-01-01", "move 2 Oak 2020-02-29", "unmove 2 2020-02-29")
-    ) == refusal("record 1 already has address=Oak, and index home is unique")
-
-    // A line that's refused leaves no trace in a record that the batch does save.
-    expect run_command("apply", input: "set\t2\tname=Bo\nmove\t2\tOak\t2025-01-01\n").stdout
-      == "saved 1\n"
-    expect output_of("history 1") + output_of("history 2") == before
-    expect output_of("verify") == "ok\n"
-  })
-}
-
-test "a unique index skips people who have no number yet, and judges them once they do"
-    with scenarios {
-  with_machine(() => {
-    (ann, di) = (
-      "1\tAnn Lee\tA1\t1980-05-01\t1 Elm St\t2010-01-01\n",
-      "4\tDi Fox\tA1\t1975-07-07\t3 Ash St\t2001-09-01\n",
-    )
-    bo = "2\tBo Lee\t\t2026-12-20\t1 Elm St\t2026-12-20\n"
-    cy = "3\tCy Roy\t\t1991-03-04\t2 Oak St\t2027-01-02\n"
-    ed = "5\tEd Kay\t \t1960-02-29\t4 Yew St\t1999-04-01\n"
-    flo = "6\tFlo Orr\t \t1962-10-10\t4 Yew St\t1999-04-01\n"
-    expect output_of("init") == ""
-    expect output_of("apply", "put\t{ann}put\t{bo}put\t{cy}put\t{di}put\t{ed}put\t{flo}")
-      == "saved 6\n"
-    expect output_of("index create who national_id --unique --skip-empty") == ""
-    blocked = run_command("index build who")
-    expect blocked.exit_code == 3
-    expect blocked.stdout
-      == "2 records have national_id= \n{ed}{flo}2 records have national_id=A1\n{ann}{di}"
-
-    expect output_of("apply", "set\t4\tnational_id=\nset\t6\tnational_id=\n") == "saved 2\n"
-    expect output_of("index build who")
-      == "unique index who on national_id (skips empty values): ready\n"
-
-    lines: List<Text> = [
-      "put\t7\tGil Roy\t\t2027-01-05\t2 Oak St\t2027-01-05\n",
-      "set\t2\tnational_id=B2\n",
-      "set\t1\tnational_id=\n",
-      "set\t3\tnational_id=A1\n",
-      "set\t7\tnational_id=B2\n",
-      "delete\t3\n",
-    ]
-
-    expect run_command("apply", input: lines.join("")) == CommandResult {
-      ..refusal("line 5: record 2 already has national_id=B2, and index who is unique"),
-      stdout: "saved 4\n",
-    }
-
-    expect run_command("search national_id=A1 --explain") == CommandResult {
-      stdout: "3\tCy Roy\tA1\t1991-03-04\t2 Oak St\t2027-01-02\n",
-      stderr: "by index who\n",
-    }
-
-    expect output_of("search national_id=").lines().map(line => line[..1]) == ["1", "4", "6", "7"]
-    expect output_of("verify") == "ok\n"
-  })
-}
-
-test "--skip-empty needs --unique, and is saved with the index" with scenarios {
-  with_registry(() => {
-    alone = run_command("index create who national_id --skip-empty")
-    expect alone.exit_code == 2 and alone.stderr.contains("--skip-empty needs --unique")
-    expect output_of("status") == "1 record\n"
-
-    (chosen, other, label) =
-      each(("--skip-empty", "", " (skips empty values)"), ("", "--skip-empty", ""))
-    create = "index create who national_id name --unique"
-    _ = output_of("{create} {chosen}")
-    progress = output_of("index build who --steps 1")
-    expect progress
-      == "unique index who on national_id, name{label}: merging, 0 entries written; 0 to catch up\n"
-    expect output_of("{create} {chosen}") == ""
-    expect run_command("{create} {other}") == refusal("there's a different index named who")
-    expect output_of("status") == "1 record\n{progress}"
-  })
-}
-
-// Gives records 2 and 3 Ada's values, but no number, and declares an index that skips them.
-fn start_skipping(fields: Str = "national_id") {
-  unnumbered = ada.replace("N1", "")
-  _ = output_of("apply", "put\t2\t{unnumbered}\nput\t3\t{unnumbered}\n")
-  _ = output_of("index create who {fields} --unique --skip-empty")
-}
-
-test "a record is judged from when its last empty field is filled, at whichever step"
-    with scenarios {
-  with_registry(() => {
-    start_skipping(each("national_id name", "name national_id"))
-    _ = output_of("set 3 name=")
-    steps = each(1..=7)
-    is_ready = output_of("index build who --step-size 1 --steps {steps}").ends_with(": ready\n")
-    _ = output_of("set 3 national_id=N1")
-    expect run_command("set 3 name=Ada").exit_code == if is_ready { 1 } else { 0 }
-    if not is_ready {
-      expect run_command("index build who").stdout.ends_with("\n1\t{ada}\n3\t{ada}\n")
-    }
-
-    _ = output_of("set 1 {each("name", "national_id")}=")
-    _ = output_of("set 3 name=Ada")
-    expect output_of("index build who").ends_with(": ready\n") and output_of("verify") == "ok\n"
-  })
-}
-
-test "a search by an index finds the records that it ignores" with scenarios {
-  with_registry(() => {
-    start_skipping("national_id name")
-    _ = output_of("set 3 national_id=N1 name=")
-    _ = output_of("index build who")
-    (conditions, ids) =
-      each(("national_id=N1", "13"), ("national_id=", "2"), ("national_id=N1 name=", "3"))
-    found = run_command("search --explain {conditions} {each("", "--on 2021-01-01")}")
-    expect found.stderr == "by index who\n"
-    expect found.stdout.lines().map(line => line[..1]).join("") == ids
-  })
-}
-
-test "only the present stay decides whether an address is empty" with scenarios {
-  with_registry(() => {
-    _ = output_of("apply", "move\t1\t\t2024-03-01\nput\t2\t{ada}\nmove\t2\t\t2010-01-01\n")
-    _ = output_of("index create home address --unique --skip-empty")
-    expect output_of("index build home").ends_with(": ready\n")
-    expect run_command("unmove 1 2024-03-01")
-      == refusal("record 2 already has address=1 Elm St, and index home is unique")
-    _ = output_of("unmove 2 2020-02-29")
-    expect output_of("unmove 1 2024-03-01") == "" and output_of("verify") == "ok\n"
-  })
-}
-
-test "an index without --skip-empty counts empty values, even beside one with it" with scenarios {
-  with_registry(() => {
-    start_skipping()
-    _ = output_of("index create strict national_id --unique")
-    _ = output_of("index build who")
-    expect run_command("index build strict").stdout.starts_with("2 records have national_id=\n2\t")
-    _ = output_of("delete 3")
-    _ = output_of("index build strict")
-    expect run_command("set 1 national_id=")
-      == refusal("record 2 already has national_id=, and index strict is unique")
-  })
-}
-
-test "filling in a number beside another command acts as if one ran after the other"
-    with scenarios {
-  set_time_limit(120s)
-  with_registry(() => {
-    start_skipping()
-    _ = output_of("index build who --steps {each(1, 2)}")
-    other = each("set 3 national_id=N1", "set 1 national_id=", "index build who --steps 1")
-    check_concurrent("set 2 national_id=N1", other, reads: ["search", "status", "verify"])
-  })
-}
-
-test "whatever fails, an update reaches both the record and the catch-up file, or neither"
-    with scenarios {
-  with_registry(() => {
-    start_build(1)
-    check_all_or_nothing("set 1 address=Oak", reads: ["search", "status", "verify"])
-  })
-}
-
-test "after any fault, a build continues and no saved update is lost" with scenarios {
-  set_time_limit(120s)
-  with_registry(() => {
-    steps = each(0..=5)
-    start_build(steps)
-    (moved, stepped) = simulate(() => {
-      first = run_command("set 1 address=Oak")
-      (first, run_command("index build home --step-size 2 --steps 1"))
-    })
-
-    // If the scan had passed record 1, moving it made two catch-up entries.
-    extra = if steps > 0 and output_of("get 1").contains("\tOak\t") { 2 } else { 0 }
-    status = output_of("status")
-    if stepped.exit_code == 0 or status != status_after(steps, extra) {
-      expect status == status_after(steps + 1, extra)
-    }
-
-    // The next writer reuses pages, so it mustn't build on anything that isn't durable.
-    _ = output_of("set 2 address=Ash")
-    power_loss()
-    expect output_of("verify") == "ok\n"
-    if stepped.exit_code == 0 and steps < 2 {
-      expect output_of("status").contains(["past id 2 of 3", "merging, 0"][steps])
-    }
-
-    expect_build_finishes()
-    expect output_of("search address=Ash").starts_with("2\t")
-    expect output_of("search address=Oak") == output_of("search address=Oak --scan")
-    if moved.exit_code == 0 { expect output_of("search address=Oak").starts_with("1\t") }
-  })
-}
-
-// No writer comes before the power cut here, since its syncs would cover for one that's missing.
-test "whatever fails, a step of any stage is whole, and lasts if it was reported" with scenarios {
-  set_time_limit(120s)
-  with_registry(() => {
-    steps = each(0..=5)
-    start_build(steps)
-    stepped = simulate(() => run_command("index build home --step-size 2 --steps 1"))
-    power_loss()
-    status = output_of("status")
-    if stepped.exit_code == 0 or status != status_after(steps) {
-      expect status == status_after(steps + 1)
-    }
-
-    expect output_of("verify") == "ok\n"
-    expect_build_finishes()
-  })
-}
-
-test "a unique index isn't switched on over a conflict, whatever fails" with scenarios {
-  set_time_limit(120s)
-  with_registry(() => {
-    start_build(2)
-    _ = output_of("apply", "put\t1\t{ada}\nput\t3\t{ada}\n")
-    _ = simulate(() => run_command("index build home --step-size 3"))
-    expect run_command("index build home").stdout.ends_with("\n1\t{ada}\n3\t{ada}\n")
-    _ = output_of("delete 3")
-    expect_build_finishes()
-  })
-}
 
 test "two commands at once act as if one ran after the other" (
   first: Concurrent,
@@ -515,25 +183,6 @@ test "whichever waiting writers are suspended, the others all get a turn" (are_s
   })
 }
 
-test "a conflict that's corrected while it's being reported is reported as it was, or not at all"
-    with scenarios {
-  with_registry(() => {
-    _ = output_of("apply", "put\t2\t{ada}\n")
-    _ = output_of("index create who national_id --unique")
-    expect run_command("index build who").exit_code == 3
-    check_concurrent("index build who", each("delete 2", "set 2 national_id=N2"), reads: ["search"])
-  })
-}
-
-test "of two updates at once that want the same unique key, only one gets it" with scenarios {
-  with_registry(() => {
-    start_build(6)
-    check_concurrent(Concurrent.move.arguments, Concurrent.move_in_too.arguments, reads: [
-      "search", "verify",
-    ])
-  })
-}
-
 test "two builds and two writers at once leave an index that matches the records" with scenarios {
   set_time_limit(120s)
   with_registry(() => {
@@ -550,14 +199,6 @@ test "two builds and two writers at once leave an index that matches the records
     expect output_of("verify") == "ok\n"
     found = run_command("search address=Oak --explain")
     expect found.stdout.lines().size == 2 and found.stderr == "by index home\n"
-  })
-}
-
-test "creating an index again doesn't restart its build" with scenarios {
-  with_registry(() => {
-    start_build(1)
-    _ = output_of("index create home address moved_in --unique")
-    expect output_of("status").contains("past id 2 of 3")
   })
 }
 

@@ -1,0 +1,117 @@
+// A build goes on from where it stopped, whatever stopped it.
+import server/scenarios { check_all_or_nothing, power_loss, run_command, start_command }
+import ../testing/machine { ada, output_of, refusal, with_registry }
+import ../testing/under_way { expect_build_finishes, start_build, status_after }
+import ../turns
+
+with turns
+
+test "a build stops after some steps, and another run continues it" with scenarios {
+  with_registry(() => {
+    _ = output_of("apply", output_of("generate 5"))
+    _ = output_of("index create home address moved_in")
+    _ = output_of("index build home --steps 2 --step-size 2")
+    _ = output_of("delete 1")
+    expect output_of("status")
+      == "4 records\nindex home on address, moved_in: scanning, past id 4 of 5; 1 to catch up\n"
+    expect output_of("index build home") == "index home on address, moved_in: ready\n"
+
+    _ = output_of("index drop home")
+    expect run_command("index build home") == refusal("there's no index named home")
+    expect run_command("index create home age").exit_code == 1
+    expect run_command("index create home").exit_code == 2
+    expect run_command("index build home --steps 0").exit_code == 2
+  })
+}
+
+test "creating an index again doesn't restart its build" with scenarios {
+  with_registry(() => {
+    start_build(1)
+    _ = output_of("index create home address moved_in --unique")
+    expect output_of("status").contains("past id 2 of 3")
+  })
+}
+
+test "status shows progress while the scan merges its runs" with scenarios {
+  with_registry(() => {
+    _ = output_of("apply", output_of("generate 260"))
+    _ = output_of("index create home address")
+    expect output_of("index build home --step-size 1 --steps 259")
+      == "index home on address: scanning, past id 256 of 260, merging its runs, 3 entries written; 0 to catch up\n"
+  })
+}
+
+test "a build ends while new records keep arriving below the highest id" with scenarios {
+  with_registry(() => {
+    _ = output_of("apply", "put\t2\t{ada}\nput\t9000000000\t{ada}\n")
+    _ = output_of("index create home address")
+    builder = start_command("index build home --step-size 1 --pause 1m")
+    var round = 0
+    while builder.wait_for_exit(1m) is none {
+      round += 1
+      expect round < 100
+      _ = output_of("apply", "put\t{2 * round + 1}\t{ada}\nput\t{2 * round + 2}\t{ada}\n")
+    }
+
+    expect builder.stdout() == "index home on address: ready\n"
+    expect output_of("verify") == "ok\n"
+  })
+}
+
+test "whatever fails, an update reaches both the record and the catch-up file, or neither"
+    with scenarios {
+  with_registry(() => {
+    start_build(1)
+    check_all_or_nothing("set 1 address=Oak", reads: ["search", "status", "verify"])
+  })
+}
+
+test "after any fault, a build continues and no saved update is lost" with scenarios {
+  set_time_limit(120s)
+  with_registry(() => {
+    steps = each(0..=5)
+    start_build(steps)
+    (moved, stepped) = simulate(() => {
+      first = run_command("set 1 address=Oak")
+      (first, run_command("index build home --step-size 2 --steps 1"))
+    })
+
+    // If the scan had passed record 1, moving it made two catch-up entries.
+    extra = if steps > 0 and output_of("get 1").contains("\tOak\t") { 2 } else { 0 }
+    status = output_of("status")
+    if stepped.exit_code == 0 or status != status_after(steps, extra) {
+      expect status == status_after(steps + 1, extra)
+    }
+
+    // The next writer reuses pages, so it mustn't build on anything that isn't durable.
+    _ = output_of("set 2 address=Ash")
+    power_loss()
+    expect output_of("verify") == "ok\n"
+    if stepped.exit_code == 0 and steps < 2 {
+      expect output_of("status").contains(["past id 2 of 3", "merging, 0"][steps])
+    }
+
+    expect_build_finishes()
+    expect output_of("search address=Ash").starts_with("2\t")
+    expect output_of("search address=Oak") == output_of("search address=Oak --scan")
+    if moved.exit_code == 0 { expect output_of("search address=Oak").starts_with("1\t") }
+  })
+}
+
+// No writer comes before the power cut here, since its syncs would cover for one that's missing.
+test "whatever fails, a step of any stage is whole, and lasts if it was reported" with scenarios {
+  set_time_limit(120s)
+  with_registry(() => {
+    steps = each(0..=5)
+    start_build(steps)
+    stepped = simulate(() => run_command("index build home --step-size 2 --steps 1"))
+    power_loss()
+    status = output_of("status")
+    if stepped.exit_code == 0 or status != status_after(steps) {
+      expect status == status_after(steps + 1)
+    }
+
+    expect output_of("verify") == "ok\n"
+    expect_build_finishes()
+  })
+}
