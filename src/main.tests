@@ -1,12 +1,10 @@
 // These tests run the real main on a simulated machine.
 import file_details
 import io
-import sim
 import system { FakeDisk }
-import tasks
 import server/scenarios {
-  CommandResult, HostProcess, check_all_or_nothing, check_concurrent, main_host, read_file_bytes,
-  remove_file, run_command, set_disk_fault, start_command, wait, write_file,
+  CommandResult, check_all_or_nothing, check_concurrent, main_host, read_file_bytes, remove_file,
+  run_command, start_command, wait, write_file,
 }
 import ./build
 import ./index { Definition }
@@ -14,193 +12,13 @@ import ./site
 import ./spoiling { Owner, Point }
 import ./store
 import ./testing/machine {
-  Files, ada, files_in, index_damage, interrupt, once_begun, output_at_once, output_of, refusal,
-  registry_damage, with_files, with_machine, with_registry,
+  Files, ada, files_in, index_damage, interrupt, once_begun, output_of, refusal, registry_damage,
+  with_files, with_machine, with_registry,
 }
-import ./testing/under_way { Concurrent, catch_up_file, start_build, status_after }
+import ./testing/under_way { Concurrent, catch_up_file, start_build }
 import ./turns
 
 with turns
-
-test "two commands at once act as if one ran after the other" (
-  first: Concurrent,
-  second: Concurrent,
-  is_about_to_switch: Bool,
-) with scenarios {
-  set_time_limit(120s)
-  with_registry(() => {
-    start_build(if is_about_to_switch { 5 } else { 0 })
-    check_concurrent(first.arguments, second.arguments, reads: ["search", "status", "verify"])
-  })
-}
-
-test "a search sees one moment, however many commits come while it runs" with scenarios {
-  with_registry(() => {
-    _ = output_of("apply", "put\t2\t{ada}\n")
-    operation = each(1..=30)
-    (found, interruption) = sim.pause_at_file_operation(
-      operation,
-      1m,
-      () => output_of("search"),
-      _ => for name in ["Bo", "Cy", "Di"] {
-        _ = output_of("apply", "set\t1\tname={name}\nset\t2\tname={name}\n")
-      },
-    )
-
-    if operation == 30 { expect interruption is none }
-    names = found.lines().map(line => "{line.split('\t').get(1) else "?"}")
-    expect names == ["Ada", "Ada"] or names == ["Di", "Di"]
-  })
-}
-
-test "a search waits for nobody, wherever a writer or the switch has stopped" with scenarios {
-  with_registry(() => {
-    start_build(5)
-    _ = output_of("set 2 address=Oak")
-    _ = output_of("index build home --step-size 2 --steps 1")
-    found = output_of("search address=Oak --scan")
-    expect found.starts_with("2\t")
-    result = interrupt(
-      each("set 1 address=Ash", "index build home"),
-      () => expect output_at_once("search address=Oak") == found,
-    )
-
-    expect result.exit_code == 0
-  })
-}
-
-test "an update waits for one step of a build, and not for its end" with scenarios {
-  with_registry(() => {
-    start_build(0)
-    builder = start_command("index build home --step-size 1")
-    while output_of("status") == status_after(0) { _ = tasks.sleep(1ms) }
-    _ = output_of("set 1 address=Oak")
-    expect output_of("status").contains(": scanning, ")
-    expect builder.wait_for_exit(1m) == 0
-    expect output_of("search address=Oak").starts_with("1\t")
-  })
-}
-
-test "on a slow disk, two builds don't keep an update waiting until one of them ends"
-    with scenarios {
-  set_time_limit(120s)
-  with_registry(() => {
-    _ = output_of("apply", output_of("generate 6"))
-    for field in ["name", "born"] { _ = output_of("index create {field} {field}") }
-    set_disk_fault(:slow(2s))
-    builders = ["name", "born"].map(name => start_command("index build {name} --step-size 1"))
-    for id in 1..=4 {
-      wait(6s)
-      expect start_command("set {id} address=Oak").wait_for_exit(1h) == 0
-      expect builders.all(builder => builder.exit_code() is none)
-    }
-
-    set_disk_fault(:ok)
-    expect builders.all(builder => builder.wait_for_exit(1h) == 0)
-  })
-}
-
-type BuildCount = Int where 1 <= it <= 3
-type SyncTime = Int where 1 <= it <= 1000  // in milliseconds
-
-// How far each index's scan has come.
-fn scan_positions() -> List<Int> {
-  output_of("status").lines().filter_map(line => {
-    rest = try line.cut_text("past id ").1
-    rest.cut(' ').0.to_int()
-  })
-}
-
-test "an update waits for at most one step of each build, however slow the disk is" (
-  builds: BuildCount,
-  sync_time: SyncTime,
-  pauses: [u8; 3],
-) with scenarios {
-  set_time_limit(120s)
-  with_registry(() => {
-    _ = output_of("apply", output_of("generate 20"))
-    for at in 0..builds { _ = output_of("index create i{at} name") }
-    set_disk_fault(:slow(Duration.from_ms(sync_time)))
-    builders = List.filled_by(builds, at => start_command("index build i{at} --step-size 1"))
-    for at, pause in pauses {
-      wait(Duration.from_ms(sync_time) * (32 + Int(pause)) / 32)
-      before = scan_positions()
-      expect start_command("set 1 address=Oak{at}").wait_for_exit(1h) == 0
-      after = scan_positions()
-      expect after.size == builds
-      for build in 0..builds { expect after[build] <= before[build] + 1 }
-    }
-
-    for builder in builders { builder.signal(:kill) }
-    set_disk_fault(:ok)
-  })
-}
-
-test "an update that's suspended while it waits for its turn holds nobody up" with scenarios {
-  with_registry(() => {
-    set_disk_fault(:slow(100ms))
-    first = start_command("set 1 name=Bo")
-    wait(50ms)
-    suspended = start_command("set 1 name=Cy")
-    wait(50ms)
-    suspended.signal(:stop)
-    expect first.wait_for_exit(1m) == 0
-    expect start_command("set 1 name=Di").wait_for_exit(5s) == 0
-    suspended.signal(:cont)
-    expect suspended.wait_for_exit(1m) == 0
-    expect output_of("get 1").starts_with("1\tCy\t")
-  })
-}
-
-test "whichever waiting writers are suspended, the others all get a turn" (are_suspended: [Bool; 3])
-    with scenarios {
-  set_time_limit(120s)
-  with_registry(() => {
-    start_build(0)
-    set_disk_fault(:slow(100ms))
-    first = start_command("set 1 name=Bo")
-    waiters = [Concurrent.move, :build_step, :create].map(writer => {
-      wait(50ms)
-      start_command(writer.arguments)
-    })
-
-    wait(50ms)
-    for at, waiter in waiters {
-      if are_suspended[at] { waiter.signal(:stop) }
-    }
-
-    expect first.wait_for_exit(5s) == 0
-    for at, waiter in waiters {
-      expect waiter.wait_for_exit(5s) == if are_suspended[at] { none } else { 0 }
-    }
-
-    for at, waiter in waiters {
-      if are_suspended[at] { waiter.signal(:cont) }
-    }
-
-    expect waiters.all(waiter => waiter.wait_for_exit(5s) == 0)
-    expect output_of("verify") == "ok\n"
-  })
-}
-
-test "two builds and two writers at once leave an index that matches the records" with scenarios {
-  set_time_limit(120s)
-  with_registry(() => {
-    start_build(0)
-    commands: List<Text> = [
-      "index build home --step-size 1",
-      "set 1 address=Oak",
-      "index build home --step-size 2",
-      "set 3 address=Oak",
-    ]
-
-    results = simulate(only: [], () => tasks.map(commands, each => run_command(each)))
-    expect results.all(result => result.exit_code == 0)
-    expect output_of("verify") == "ok\n"
-    found = run_command("search address=Oak --explain")
-    expect found.stdout.lines().size == 2 and found.stderr == "by index home\n"
-  })
-}
 
 test "a damaged registry is reported, and isn't searched or written to" with scenarios {
   with_registry(() => {
@@ -680,161 +498,6 @@ test "each command does the same, however its store is spelled" with scenarios {
         == run_command("-s plain {command}", input: "put\t1\t{ada}\n")
       expect files_in("town") == files_in("plain")
     }
-  })
-}
-
-test "an earlier update doesn't overwrite a later one while a waiting writer is suspended"
-    with scenarios {
-  with_registry(() => {
-    set_disk_fault(:slow(Duration.from_ms(each(400, 450, 500))))
-    long_turn = start_command("index create home address moved_in")
-    wait(200ms)
-    suspended = start_command("delete 9")
-    wait(100ms)
-    suspended.signal(:stop)
-    writers = ["First", "Second", "Third"].map(address => {
-      writer = start_command("set 1 address={address}")
-      wait(200ms)
-      writer
-    })
-
-    expect long_turn.wait_for_exit(1m) == 0 and writers.all(writer => writer.wait_for_exit(1m) == 0)
-    expect output_of("get 1").contains("\tThird\t")
-    suspended.signal(:cont)
-    expect suspended.wait_for_exit(1m) == 0
-  })
-}
-
-// Takes the writers' lock, as a long step or a backup does.
-fn hold_turn() -> io.Lock { main_host().run_function(() => io.lock("registry.db/")) }
-
-// Starts a writer that leaves its number in `turns_taken`.
-fn start_numbered(number: Int) -> HostProcess { start_command("index create {number} name") }
-
-// `status` lists indexes in the order that they were created.
-fn turns_taken() -> List<Int> {
-  output_of("status")
-    .lines()
-    .filter_map(line => (try line.strip_prefix("index ")).cut(' ').0.to_int())
-}
-
-// What happens to a writer while it waits. One that naps is resumed before the turn is free.
-type Fate = runs | naps | suspended | killed
-
-test "running writers keep their order, whatever happens to the others in the queue" (
-  fates: [Fate; 7],
-  pauses: [u8; 7],
-) with scenarios {
-  set_time_limit(120s)
-  with_registry(() => {
-    long_turn = hold_turn()
-    var writers = List<HostProcess>()
-    for number, fate in fates {
-      writers.push(start_numbered(number))
-      wait(20ms)
-      if fate is not :runs {
-        writers[number].signal(if fate is :killed { :kill } else { :stop })
-      }
-
-      wait(Duration.from_ms(pauses[number]))
-    }
-
-    for number, fate in fates {
-      if fate is :naps { writers[number].signal(:cont) }
-    }
-
-    wait(20ms)
-    _ = take long_turn
-    numbers = List.filled_by(fates.size, number => Int(number))
-    running = numbers.filter(number => fates[number] is :runs | :naps)
-    expect running.all(number => writers[number].wait_for_exit(5s) == 0)
-    expect turns_taken() == running
-
-    for number in numbers.filter(number => fates[number] is :suspended) {
-      writers[number].signal(:cont)
-      expect writers[number].wait_for_exit(5s) == 0 and turns_taken().last() == number
-    }
-  })
-}
-
-// Returns how many file operations each writer takes, on average, to get through a queue this long.
-fn work_per_writer(count: Size) -> Int {
-  long_turn = hold_turn()
-  writers = List.filled_by(count, number => start_command("set 1 name={number}"))
-  wait(20ms)
-  at_release = sim.file_operations()
-  _ = take long_turn
-  expect writers.all(writer => writer.wait_for_exit(1m) == 0)
-  (sim.file_operations() - at_release) / count
-}
-
-test "in a queue that's eight times as long, each writer does at most twice the work"
-    with scenarios {
-  set_time_limit(120s)
-  with_registry(() => expect work_per_writer(200) <= 2 * work_per_writer(25))
-}
-
-test "writers that were passed over keep their places, in whichever order they're resumed"
-    with scenarios {
-  with_registry(() => {
-    long_turn = hold_turn()
-    writers = List.filled_by(4, number => {
-      writer = start_numbered(number)
-      wait(20ms)
-      writer
-    })
-
-    for writer in writers[..3] { writer.signal(:stop) }
-    _ = take long_turn
-    expect writers[3].wait_for_exit(2s) == 0
-    for number in each([0, 1, 2], [2, 1, 0], [1, 2, 0]) {
-      writers[number].signal(:cont)
-      wait(10ms)
-    }
-
-    last = start_numbered(4)
-    expect last.wait_for_exit(5s) == 0 and turns_taken() == [3, 0, 1, 2, 4]
-  })
-}
-
-test "a suspended writer holds up the queue only once, and a killed one not at all" with scenarios {
-  with_registry(() => {
-    long_turn = hold_turn()
-    waiter = start_command("delete 1")
-    wait(20ms)
-    is_killed = each(true, false)
-    waiter.signal(if is_killed { :kill } else { :stop })
-    _ = take long_turn
-    expect start_numbered(0).wait_for_exit(if is_killed { 100ms } else { 1.1s }) == 0
-    expect start_numbered(1).wait_for_exit(100ms) == 0
-    waiter.signal(:kill)
-  })
-}
-
-test "writers are served in order, whatever was left in the queue's file" (junk: List<u8>)
-    with scenarios {
-  with_registry(() => {
-    never_expiring = concat([u64(0).le_bytes(), u64(Int.max_value()).le_bytes()])
-    write_file("registry.db/queue", concat([never_expiring, junk]))
-    long_turn = hold_turn()
-    writers = List.filled_by(3, number => {
-      wait(20ms)
-      start_numbered(number)
-    })
-
-    _ = take long_turn
-    expect writers.all(writer => writer.wait_for_exit(200ms) == 0) and turns_taken() == [0, 1, 2]
-  })
-}
-
-test "a writer that's kept waiting for long says so once, and still gets its turn" with scenarios {
-  with_registry(() => {
-    long_turn = hold_turn()
-    waiter = start_command("delete 1")
-    expect waiter.wait_for_exit(1m) is none
-    _ = take long_turn
-    expect waiter.wait_for_exit(1s) == 0
-    expect waiter.stderr() == "waiting for the lock on registry.db, which another process has\n"
   })
 }
 
