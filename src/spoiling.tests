@@ -85,3 +85,8 @@ pub fn flip(block: Block) {
   bytes = file.read_exact(at, 1) else panic("the block is in the file")
   file.write_at(at, [~bytes[0]])
 }
+
+// The files of the registry that a test has made on its own disk.
+pub fn registry_files() -> List<(Text, List<u8>)> {
+  io.list_names(folder).map(name => (copy name, io.read("{folder}/{name}")))
+}
