@@ -15,7 +15,7 @@ test "two commands at once act as if one ran after the other" (
 ) with scenarios {
   set_time_limit(120s)
   with_registry(() => {
-    start_build(if is_about_to_switch { 5 } else { 0 })
+    start_build(if is_about_to_switch { :about_to_switch } else { :declared })
     check_concurrent(first.arguments, second.arguments, reads: ["search", "status", "verify"])
   })
 }
@@ -23,7 +23,7 @@ test "two commands at once act as if one ran after the other" (
 test "two builds and two writers at once leave an index that matches the records" with scenarios {
   set_time_limit(120s)
   with_registry(() => {
-    start_build(0)
+    start_build(:declared)
     commands: List<Text> = [
       "index build home --step-size 1",
       "set 1 address=Oak",
@@ -60,7 +60,7 @@ test "a search sees one moment, however many commits come while it runs" with sc
 
 test "a search waits for nobody, wherever a writer or the switch has stopped" with scenarios {
   with_registry(() => {
-    start_build(5)
+    start_build(:about_to_switch)
     _ = output_of("set 2 address=Oak")
     _ = output_of("index build home --step-size 2 --steps 1")
     found = output_of("search address=Oak --scan")

@@ -1,7 +1,7 @@
 // A build goes on from where it stopped, whatever stopped it.
 import server/scenarios { check_all_or_nothing, power_loss, run_command, start_command }
 import ../testing/machine { ada, output_of, refusal, with_registry }
-import ../testing/under_way { expect_build_finishes, start_build, status_after }
+import ../testing/under_way { expect_build_finishes, milestones, start_build, status_at }
 import ../turns
 
 with turns
@@ -26,7 +26,7 @@ test "a build stops after some steps, and another run continues it" with scenari
 
 test "creating an index again doesn't restart its build" with scenarios {
   with_registry(() => {
-    start_build(1)
+    start_build(:half_scanned)
     _ = output_of("index create home address moved_in --unique")
     expect output_of("status").contains("past id 2 of 3")
   })
@@ -61,7 +61,7 @@ test "a build ends while new records keep arriving below the highest id" with sc
 test "whatever fails, an update reaches both the record and the catch-up file, or neither"
     with scenarios {
   with_registry(() => {
-    start_build(1)
+    start_build(:half_scanned)
     check_all_or_nothing("set 1 address=Oak", reads: ["search", "status", "verify"])
   })
 }
@@ -69,32 +69,33 @@ test "whatever fails, an update reaches both the record and the catch-up file, o
 test "after any fault, a build continues and no saved update is lost" with scenarios {
   set_time_limit(120s)
   with_registry(() => {
-    steps = each(0..=5)
-    start_build(steps)
-    (moved, stepped) = simulate(() => {
+    milestone = each(milestones(:declared, :about_to_switch))
+    start_build(milestone)
+    (updated, stepped) = simulate(() => {
       first = run_command("set 1 address=Oak")
       (first, run_command("index build home --step-size 2 --steps 1"))
     })
 
-    // If the scan had passed record 1, moving it made two catch-up entries.
-    extra = if steps > 0 and output_of("get 1").contains("\tOak\t") { 2 } else { 0 }
+    // If the scan had passed record 1, its new address made two catch-up entries.
+    is_behind_scan = milestone is not :declared
+    extra = if is_behind_scan and output_of("get 1").contains("\tOak\t") { 2 } else { 0 }
     status = output_of("status")
-    if stepped.exit_code == 0 or status != status_after(steps, extra) {
-      expect status == status_after(steps + 1, extra)
+    if stepped.exit_code == 0 or status != status_at(milestone, extra) {
+      expect status == status_at(milestone.next(), extra)
     }
 
     // The next writer reuses pages, so it mustn't build on anything that isn't durable.
     _ = output_of("set 2 address=Ash")
     power_loss()
     expect output_of("verify") == "ok\n"
-    if stepped.exit_code == 0 and steps < 2 {
-      expect output_of("status").contains(["past id 2 of 3", "merging, 0"][steps])
+    if stepped.exit_code == 0 and milestone is :declared | :half_scanned {
+      expect output_of("status").contains(milestone.next().stage)
     }
 
     expect_build_finishes()
     expect output_of("search address=Ash").starts_with("2\t")
     expect output_of("search address=Oak") == output_of("search address=Oak --scan")
-    if moved.exit_code == 0 { expect output_of("search address=Oak").starts_with("1\t") }
+    if updated.exit_code == 0 { expect output_of("search address=Oak").starts_with("1\t") }
   })
 }
 
@@ -102,13 +103,13 @@ test "after any fault, a build continues and no saved update is lost" with scena
 test "whatever fails, a step of any stage is whole, and lasts if it was reported" with scenarios {
   set_time_limit(120s)
   with_registry(() => {
-    steps = each(0..=5)
-    start_build(steps)
+    milestone = each(milestones(:declared, :about_to_switch))
+    start_build(milestone)
     stepped = simulate(() => run_command("index build home --step-size 2 --steps 1"))
     power_loss()
     status = output_of("status")
-    if stepped.exit_code == 0 or status != status_after(steps) {
-      expect status == status_after(steps + 1)
+    if stepped.exit_code == 0 or status != status_at(milestone) {
+      expect status == status_at(milestone.next())
     }
 
     expect output_of("verify") == "ok\n"

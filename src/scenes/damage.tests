@@ -9,7 +9,7 @@ import ../spoiling { Owner, Point }
 import ../testing/machine {
   ada, index_damage, interrupt, output_of, registry_damage, with_files, with_machine, with_registry,
 }
-import ../testing/under_way { Concurrent, catch_up_file, start_build }
+import ../testing/under_way { Concurrent, Milestone, catch_up_file, milestones, start_build }
 import ../turns
 
 with turns
@@ -96,7 +96,7 @@ test "verify finds a file of pages that has lost only free pages" with scenarios
 test "verify finds a catch-up file that's changed, cut short or gone, and drop clears it"
     with scenarios {
   with_registry(() => {
-    start_build(each(1..=4))
+    start_build(each(milestones(:half_scanned, :merged)))
     _ = output_of("set 1 address=Oak")
     saved = read_file_bytes(catch_up_file) else panic("the build has a catch-up file")
     problem = match each("changed", "cut", "removed") {
@@ -124,7 +124,7 @@ test "verify finds a catch-up file that's changed, cut short or gone, and drop c
 test "verify isn't misled by a catch-up file that grows or is removed while it runs"
     with scenarios {
   with_registry(() => {
-    start_build(4)
+    start_build(:merged)
     _ = output_of("set 1 address=Oak")
     other = each("index build home", "index drop home", "set 2 address=Oak")
     check_concurrent("verify", other, reads: ["status"])
@@ -258,7 +258,7 @@ test "wherever the file of pages is cut short, no index is blamed" with scenario
 test "whatever fails, a sound index isn't blamed" with scenarios {
   set_time_limit(120s)
   with_registry(() => {
-    start_build(each(1, 5, 6))
+    start_build(each(Milestone.half_scanned, :about_to_switch, :ready))
     command =
       each("set 1 address=Oak", "index build home --steps 1", "search address=Oak", "verify")
     expect not simulate(() => run_command(command)).stderr.contains("damaged")
@@ -303,7 +303,7 @@ test "the drop of a damaged index and another writer act as if one ran after the
     with scenarios {
   with_registry(() => {
     start_with_damaged_branch()
-    other = each(Concurrent.move, :create, :drop)
+    other = each(Concurrent.set_address, :create, :drop)
     check_concurrent("index drop home", other.arguments, reads: ["search", "status", "verify"])
   })
 }

@@ -4,7 +4,7 @@ import sim
 import tasks
 import server/scenarios { HostProcess, main_host, set_disk_fault, start_command, wait, write_file }
 import ../testing/machine { output_of, with_registry }
-import ../testing/under_way { Concurrent, start_build, status_after }
+import ../testing/under_way { Concurrent, start_build, status_at }
 import ../turns
 
 with turns
@@ -49,9 +49,9 @@ fn work_per_writer(count: Size) -> Int {
 
 test "an update waits for one step of a build, and not for its end" with scenarios {
   with_registry(() => {
-    start_build(0)
+    start_build(:declared)
     builder = start_command("index build home --step-size 1")
-    while output_of("status") == status_after(0) { _ = tasks.sleep(1ms) }
+    while output_of("status") == status_at(:declared) { _ = tasks.sleep(1ms) }
     _ = output_of("set 1 address=Oak")
     expect output_of("status").contains(": scanning, ")
     expect builder.wait_for_exit(1m) == 0
@@ -192,10 +192,10 @@ test "whichever waiting writers are suspended, the others all get a turn" (are_s
     with scenarios {
   set_time_limit(120s)
   with_registry(() => {
-    start_build(0)
+    start_build(:declared)
     set_disk_fault(:slow(100ms))
     first = start_command("set 1 name=Bo")
-    waiters = [Concurrent.move, :build_step, :create].map(writer => {
+    waiters = [Concurrent.set_address, :build_step, :create].map(writer => {
       wait(50ms)
       start_command(writer.arguments)
     })

@@ -5,7 +5,7 @@ import server/scenarios { main_host, read_file_bytes, run_command, start_command
 import ../site
 import ../store
 import ../testing/machine { ada, files_in, once_begun, output_of, with_machine, with_registry }
-import ../testing/under_way { catch_up_file, start_build }
+import ../testing/under_way { Milestone, catch_up_file, start_build }
 import ../turns
 
 with turns
@@ -37,14 +37,14 @@ fn Swap.make(self) {
   })
 }
 
-// Each is run after this many of start_build's steps, and makes this many commits.
-table Writer | arguments: Str                             | steps: Int | commits: Int {
-  update     | "set 1 address=Oak"                        | 1          | 1
-  batches    | "apply --batch 1"                          | 1          | 2
-  create     | "index create people name"                 | 1          | 1
-  scan       | "index build home --step-size 1 --steps 2" | 0          | 2
-  switch     | "index build home --step-size 2"           | 4          | 2
-  drop       | "index drop home"                          | 1          | 1
+// Each is run at this milestone of the build, and makes this many commits.
+table Writer | arguments: Str                             | start: Milestone | commits: Int {
+  update     | "set 1 address=Oak"                        | :half_scanned    | 1
+  batches    | "apply --batch 1"                          | :half_scanned    | 2
+  create     | "index create people name"                 | :half_scanned    | 1
+  scan       | "index build home --step-size 1 --steps 2" | :declared        | 2
+  switch     | "index build home --step-size 2"           | :merged          | 2
+  drop       | "index drop home"                          | :half_scanned    | 1
 }
 
 // How many commits a registry has had.
@@ -58,7 +58,7 @@ test "whenever its registry is replaced, a writer spares the newcomer, and begin
   set_time_limit(120s)
   with_registry(() => {
     (writer, swap) = (each(Writer.all), each(Swap.all))
-    start_build(writer.steps)
+    start_build(writer.start)
 
     // What an unfinished commit left makes the writer cut these files, and open them again.
     for path in ["registry.db/pages", catch_up_file] {
@@ -91,7 +91,7 @@ test "whenever its registry is replaced, a reader sees only the one that it bega
   set_time_limit(120s)
   with_registry(() => {
     (reader, swap) = (each("get 1", "history 1", "search", "status", "verify"), each(Swap.all))
-    start_build(1)
+    start_build(:half_scanned)
     swap.prepare()
     expected = run_command(reader)
     expect once_begun(reader, "", () => swap.make()).0 == expected

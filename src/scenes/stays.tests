@@ -3,21 +3,21 @@ import server/scenarios {
   CommandResult, check_all_or_nothing, check_concurrent, power_loss, run_command,
 }
 import ../testing/machine { ada, output_of, refusal, with_machine, with_registry }
-import ../testing/under_way { expect_build_finishes }
+import ../testing/under_way { Milestone, expect_build_finishes, milestones }
 import ../turns
 
 with turns
 
-// Gives records 1 to 3 a past stay at Ash each, and has an index on their six stays that has had
-// this many steps of three. The fourth step switches it on.
-fn start_build_with_moves(steps: Int) {
+// Gives records 1 to 3 a past stay at Ash each, and builds an index on their six stays, three to a
+// step. It has nothing to catch up, so it's ready as soon as it's merged.
+fn start_build_with_moves(milestone: Milestone) {
   for id in 1..=3 {
     _ = output_of("apply", "put\t{id}\t{ada}\nmove\t{id}\tAsh\t2000-01-01\n")
   }
 
   _ = output_of("index create home address")
-  _ = output_of("index build home --step-size 3 --steps {steps}")
-  expect output_of("status").ends_with(": ready\n") == (steps == 4)
+  _ = output_of("index build home --step-size 3 --steps {milestone.steps()}")
+  expect output_of("status").ends_with(": ready\n") == (milestone is :merged)
 }
 
 test "a move keeps the stay before it, until the record is deleted" with scenarios {
@@ -96,7 +96,7 @@ test "whatever fails, a move or an unmove is saved whole or not at all" with sce
 test "after any fault, no past stay is lost, and the index finds each on its days" with scenarios {
   set_time_limit(120s)
   with_registry(() => {
-    start_build_with_moves(each(1..=4))
+    start_build_with_moves(each(milestones(:half_scanned, :merged)))
     moves = "move\t1\tOak\t2010-01-01\nmove\t3\tOak\t2010-01-01\n"
     moved = simulate(() => {
       result = run_command("apply", input: moves)
@@ -125,7 +125,7 @@ test "after any fault, no past stay is lost, and the index finds each on its day
 test "a move and another command at once act as if one ran after the other" with scenarios {
   set_time_limit(120s)
   with_registry(() => {
-    start_build_with_moves(each(1, 3))
+    start_build_with_moves(each(Milestone.half_scanned, :half_merged))
     other = each(
       "move 1 Fir 2010-01-01",
       "unmove 1 2020-02-29",

@@ -58,7 +58,7 @@ test "a conflict that's corrected while it's being reported is reported as it wa
 test "a unique index isn't switched on over a conflict, whatever fails" with scenarios {
   set_time_limit(120s)
   with_registry(() => {
-    start_build(2)
+    start_build(:scanned)
     _ = output_of("apply", "put\t1\t{ada}\nput\t3\t{ada}\n")
     _ = simulate(() => run_command("index build home --step-size 3"))
     expect run_command("index build home").stdout.ends_with("\n1\t{ada}\n3\t{ada}\n")
@@ -104,9 +104,8 @@ test "a unique index judges only present stays" with scenarios {
 
 test "of two updates at once that want the same unique key, only one gets it" with scenarios {
   with_registry(() => {
-    start_build(6)
-    check_concurrent(Concurrent.move.arguments, Concurrent.move_in_too.arguments, reads: [
-      "search", "verify",
-    ])
+    start_build(:ready)
+    (first, second) = (Concurrent.set_address, Concurrent.set_same_address)
+    check_concurrent(first.arguments, second.arguments, reads: ["search", "verify"])
   })
 }
