@@ -65,7 +65,7 @@ test "a search waits for nobody, wherever a writer or the switch has stopped" wi
     _ = output_of("index build home --step-size 2 --steps 1")
     found = output_of("search address=Oak --scan")
     expect found.starts_with("2\t")
-    result = interrupt(
+    (result, _) = interrupt(
       each("set 1 address=Ash", "index build home"),
       () => expect output_at_once("search address=Oak") == found,
     )

@@ -288,7 +288,7 @@ test "a search that's running isn't disturbed by the drop of a damaged index" wi
   with_registry(() => {
     start_with_damaged_branch()
     expected = output_of("search")
-    found = interrupt("search", () => {
+    (found, _) = interrupt("search", () => {
       _ = output_of("index drop home")
       for seed in 2..=3 {
         _ = output_of("apply", output_of("generate 4 --seed {seed}"))

@@ -4,7 +4,7 @@ import io
 import server/scenarios { main_host, read_file_bytes, run_command, start_command, wait, write_file }
 import ../site
 import ../store
-import ../testing/machine { ada, files_in, once_begun, output_of, with_machine, with_registry }
+import ../testing/machine { ada, files_in, interrupt, output_of, with_machine, with_registry }
 import ../testing/under_way { Milestone, catch_up_file, start_build }
 import ../turns
 
@@ -67,7 +67,8 @@ test "whenever its registry is replaced, a writer spares the newcomer, and begin
 
     swap.prepare()
     (newcomer, at_start) = (files_in("next"), commits_in("registry.db"))
-    (result, some(at_swap)) = once_begun(writer.arguments, "delete\t1\ndelete\t2\n", () => {
+    input = "delete\t1\ndelete\t2\n"
+    (result, some(at_swap)) = interrupt(writer.arguments, input, once_begun: true, () => {
       swap.make()
       commits_in("first")
     }) else return
@@ -94,7 +95,7 @@ test "whenever its registry is replaced, a reader sees only the one that it bega
     start_build(:half_scanned)
     swap.prepare()
     expected = run_command(reader)
-    expect once_begun(reader, "", () => swap.make()).0 == expected
+    expect interrupt(reader, once_begun: true, () => swap.make()).0 == expected
   })
 }
 
@@ -127,7 +128,7 @@ test "whenever its new folder is replaced, init spares the newcomer" with scenar
     _ = output_of("-s next init")
     _ = output_of("-s next apply", "put\t1\t{ada}\n")
     newcomer = files_in("next")
-    (result, some(true)) = once_begun("init", "", () => {
+    (result, some(true)) = interrupt("init", once_begun: true, () => {
       is_made = files_in("registry.db") is not none
       if is_made { Swap.renamed.make() }
       is_made

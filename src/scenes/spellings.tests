@@ -27,7 +27,7 @@ const name_parts: List<List<u8>> = [
   [0xf4, 0x8f, 0xbb, 0xa5],
 ]
 
-test "a store that ends in /. is written as the ticket's example has it" with scenarios {
+test "a store that ends in /. is made, written and indexed as the folder itself" with scenarios {
   with_machine(() => {
     berg = "1\tAda Berg\tN1\t1980-01-02\t1 Elm St\t2010-05-01\n"
     dahl = "2\tBo Dahl\tN2\t1975-03-04\t2 Oak St\t2012-06-01\n"

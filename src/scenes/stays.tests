@@ -51,7 +51,7 @@ test "unmove takes a stay away, but never the last" with scenarios {
   })
 }
 
-test "stays are corrected, listed and searched as the ticket's example has it" with scenarios {
+test "stays are corrected in a batch, listed by history and found by an index" with scenarios {
   with_machine(() => {
     (berg, dahl, ek) =
       ("1\tAda Berg\tN1\t1980-01-02", "2\tBo Dahl\tN2\t1975-03-04", "3\tCy Ek\tN3\t1990-07-08")

@@ -65,28 +65,22 @@ pub fn files_in(folder: Path) -> Files? {
   })
 }
 
-// Runs `first`, and runs `second` while that's paused before one of its file operations. The test
-// is run again for each of them.
-pub fn interrupt(first: Str, second: fn()) -> CommandResult {
-  last_tried = 90
-  operation = each(1..=last_tried)
-  (result, interruption) =
-    sim.pause_at_file_operation(operation, 1h, () => run_command(first), _ => second())
-
-  if operation == last_tried { expect interruption is none }
-  result
-}
-
-// Runs a command, and runs `second` once it has begun, while it's paused before one of its later
-// file operations. The test is run again for each of them.
-pub fn once_begun<T: Owned>(command: Str, input: Str, second: fn() -> T) -> (CommandResult, T?) {
-  last_tried = 110
-  operation = each(2..=last_tried)
+// Runs the command, and runs `meanwhile` while that's paused before one of its file operations. The
+// test is run again for each of them, or with `once_begun`, for each but the first. The second
+// result is none if the command ended before that operation.
+pub fn interrupt<T: Owned>(
+  command: Str,
+  input: Str = "",
+  once_begun: Bool = false,
+  meanwhile: fn() -> T,
+) -> (CommandResult, T?) {
+  (first_tried, last_tried) = (if once_begun { 2 } else { 1 }, 110)
+  operation = each(first_tried..=last_tried)
   outcome = sim.pause_at_file_operation(
     operation,
     1h,
     () => run_command(command, input: input),
-    _ => second(),
+    _ => meanwhile(),
   )
 
   if operation == last_tried { expect outcome.1 is none }
