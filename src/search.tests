@@ -2,12 +2,9 @@
 import random
 import system { FakeDisk }
 import ./build
-import ./change
 import ./duplicates
 import ./index { Build, Definition }
-import ./site
-import ./update
-import ./verify
+import ./testing/db
 
 with Fs, Disk, FileInfo, FileControl = FakeDisk.new()
 
@@ -105,10 +102,10 @@ fn World.random_move(edit self, edit model: Model, id: Int) -> (Text, Bool) {
 }
 
 fn World.update(edit self) {
-  var changes = List<change.Change>(), proposed = copy @model, accepted = 0, is_refused = false
+  var lines = List<Text>(), proposed = copy @model, accepted = 0, is_refused = false
   for _ in 0..=@rng.below(if @has_moves { 10 } else { 5 }) {
     (line, is_allowed) = @random_line(edit proposed)
-    changes.push(change.parse_line(line))
+    lines.push(line)
     if not is_allowed or @enforced.any(each => conflicts_in(proposed, each).size > 0) {
       is_refused = true
     }
@@ -116,13 +113,13 @@ fn World.update(edit self) {
     if not is_refused { (@model, accepted) = (copy proposed, accepted + 1) }
   }
 
-  outcome = update.apply(site.open("db"), changes)
+  outcome = db.apply(lines)
   expect outcome.saved == accepted and (outcome.refusal is not none) == is_refused
   @check_stays()
 }
 
 fn World.check_stays(self) {
-  view = store.snapshot(site.open_to_read("db"))
+  view = db.snapshot()
   var records = view.catalog.records.cursor(view.pages)
   for id, person in @model {
     expect records.find(view.pages, record.key_of(id))
@@ -135,14 +132,14 @@ fn World.check_stays(self) {
 fn World.create_index(edit self, name: Str, is_unique: Bool) {
   fields = @rng.sample(Field.all, 1 + @rng.below(3))
   definition = Definition { name, fields, is_unique, skips_empty: is_unique and @skips_empty }
-  build.create(site.open("db"), definition)
+  db.create_index(definition)
   @definitions.push(definition)
 }
 
 // Takes a step, and returns whether the index is ready. If it's blocked, may correct a conflict.
 fn World.build_step(edit self, definition: Definition) -> Bool {
   limits = build.Limits { step_size: 1 + @rng.below(4), fan_in: 2 }
-  progress = build.step(site.open("db"), definition.name, limits)
+  progress = db.step(definition.name, limits)
   expected = if definition.is_unique { conflicts_in(@model, definition) } else { [] }
   if progress.blocked_at is some(view) {
     :building(Build {
@@ -162,7 +159,7 @@ fn World.build_step(edit self, definition: Definition) -> Bool {
     if @rng.below(2) == 0 {
       id = @pick(@pick(expected))
       _ = @model.swap_remove(id)
-      _ = update.apply(site.open("db"), [change.parse_line("delete\t{id}")])
+      db.save("delete\t{id}")
     }
   }
 
@@ -192,7 +189,7 @@ fn World.check_search_on(edit self, definition: Definition, on: Text?) {
   lines = expected.map(((id, values)) => "{id} {values.join("\t")}")
   day = on.map(text => stays.parse_day(text))
   conditions = texts.map(text => query.parse_condition(text))
-  view = store.snapshot(site.open_to_read("db"))
+  view = db.snapshot()
   var scanned = List<Text>(), looked_up = List<Text>()
   full_scan(view, conditions, day, (id, row) => scanned.push("{id} {row.utf8_lossy()}"))
   expect scanned == lines and view.catalog.record_count == @model.size
@@ -212,7 +209,7 @@ fn World.check_search_on(edit self, definition: Definition, on: Text?) {
 }
 
 fn compare_with_model(seed: Int, has_moves: Bool, skips_empty: Bool = false) {
-  store.create(site.make("db"), page_size: 128)
+  db.init(page_size: 128)
   var world = World { rng: random.new(seed), has_moves, skips_empty }
   for _ in 0..world.rng.below(8) { world.update() }
   world.create_index("first", is_unique: false)
@@ -221,7 +218,7 @@ fn compare_with_model(seed: Int, has_moves: Bool, skips_empty: Bool = false) {
     definition = world.pick(copy world.definitions)
     if world.rng.below(3) == 0 { world.update() } else { _ = world.build_step(definition) }
     world.check_search(definition)
-    verify.check(site.open_to_read("db"))
+    db.check()
   }
 
   for definition in copy world.definitions {
@@ -232,7 +229,7 @@ fn compare_with_model(seed: Int, has_moves: Bool, skips_empty: Bool = false) {
     }
   }
 
-  verify.check(site.open_to_read("db"))
+  db.check()
 }
 
 test "searches, conflicts and refusals agree with a plain map before, during and after builds" (

@@ -5,10 +5,11 @@ import server/scenarios {
   CommandResult, check_all_or_nothing, check_concurrent, read_file_bytes, remove_file, run_command,
   write_file,
 }
-import ../spoiling { Owner, Point }
+import ../testing/db
 import ../testing/machine {
   ada, index_damage, interrupt, output_of, registry_damage, with_files, with_machine, with_registry,
 }
+import ../testing/spoiling { Owner, Point }
 import ../testing/under_way { Concurrent, Milestone, catch_up_file, milestones, start_build }
 import ../turns
 
@@ -173,7 +174,7 @@ test "whichever page is damaged, each command that meets it says whose it is" wi
     owner = each(Owner.all)
     block = each(owner.blocks())
     spoiling.flip(block)
-    (spoiling.registry_files(), report_for(owner, block.page))
+    (db.files(), report_for(owner, block.page))
   }
 
   with_files(files, () => {
@@ -199,7 +200,7 @@ test "verify reports the records, whatever index is damaged too" with scenarios 
     }
 
     spoiling.flip(block)
-    (spoiling.registry_files(), report_for(:records, block.page))
+    (db.files(), report_for(:records, block.page))
   }
 
   with_files(files, () => expect run_command("verify") == report)
@@ -217,7 +218,7 @@ test "whatever has happened to a catch-up file, each command that meets it blame
       else => io.remove(home_catch_up)
     }
 
-    spoiling.registry_files()
+    db.files()
   }
 
   with_files(files, () => {
@@ -237,9 +238,9 @@ test "wherever the file of pages is cut short, no index is blamed" with scenario
   set_time_limit(120s)
   files = with Fs, Disk, FileInfo, FileControl = FakeDisk.new() {
     spoiling.make_registry(:ready)
-    file = io.open_to_write("{spoiling.folder}/pages")
+    file = io.open_to_write("{db.folder}/pages")
     file.resize(each(0..file.size() / spoiling.page_size) * spoiling.page_size + 1)
-    spoiling.registry_files()
+    db.files()
   }
 
   with_files(

@@ -1,11 +1,8 @@
 // Odd spellings of the store's path, and odd bytes in an index's name.
 import system { FakeDisk }
 import server/scenarios { CommandResult, run_command }
-import ../build
 import ../index { Definition }
-import ../site
-import ../spoiling
-import ../store
+import ../testing/db
 import ../testing/machine {
   ada, files_in, output_of, refusal, with_files, with_machine, with_registry,
 }
@@ -108,9 +105,9 @@ test "whatever its bytes, an index's name is printed as it was typed, or else re
 
 test "an index that already has a name that isn't UTF-8 can be built and dropped" with scenarios {
   files = with Fs, Disk, FileInfo, FileControl = FakeDisk.new() {
-    store.create(site.make(spoiling.folder))
-    build.create(site.open(spoiling.folder), Definition { name: latin_name, fields: [:address] })
-    spoiling.registry_files()
+    db.init()
+    db.create_index(Definition { name: latin_name, fields: [:address] })
+    db.files()
   }
 
   with_files(files, () => {

@@ -3,10 +3,9 @@ import io
 import sim
 import server/scenarios { CommandResult, main_host, run_command, start_command, write_file }
 import ../main
+import ./db { Files }
 
 pub const ada = "Ada\tN1\t1990-12-31\t1 Elm St\t2020-02-29"
-
-pub type Files = List<(Text, List<u8>)>
 
 // Runs the scene on a machine that has the program, and no registry yet.
 pub fn with_machine(scene: fn()) { scenarios.run(main.main, autostart: false, scene) }
@@ -58,11 +57,7 @@ pub fn index_damage(name: Str, detail: Str) -> CommandResult {
 
 // The files in a folder of the simulated machine, or none if it isn't there.
 pub fn files_in(folder: Path) -> Files? {
-  main_host().run_function(() => if io.exists(folder) {
-    io.list_names(folder).map(name => (copy name, io.read("{folder}/{name}")))
-  } else {
-    none
-  })
+  main_host().run_function(() => if io.exists(folder) { db.files(folder) } else { none })
 }
 
 // Runs the command, and runs `meanwhile` while that's paused before one of its file operations. The

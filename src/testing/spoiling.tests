@@ -1,15 +1,12 @@
 // A small registry with deep trees, and ways to damage each part of it.
 import io
-import ./build
-import ./change
-import ./index { Definition }
-import ./pages { Block }
-import ./site
-import ./store
-import ./tree { Tree }
-import ./update
+import ../build
+import ../index { Definition }
+import ../pages { Block }
+import ../store
+import ../tree { Tree }
+import ./db
 
-pub const folder: Path = "registry.db"
 pub const page_size = 64
 
 pub const home = Definition { name: "home", fields: [:address], is_unique: true }
@@ -24,45 +21,29 @@ pub table Point | steps: Int | progress: Str {
   ready         | 11         | "ready"
 }
 
-pub fn save(line: Str) {
-  expect update.apply(site.open(folder), [change.parse_line(line)]).saved == 1
-}
-
 // An address is long enough that its entry has a leaf to itself, so even two need a branch.
-fn put(id: Int, address: Str) {
-  save("put\t{id}\tAda\tN{id}\t2000-01-01\t{address} Street, Upper Wensleydale\t2000-01-01")
-}
-
-pub fn finish_build(name: Str) {
-  while build.step(site.open(folder), name, build.Limits { step_size: 99 }).index.status
-    is :building(_) {}
-}
+fn put(id: Int, address: Str) { db.put(id, "{address} Street, Upper Wensleydale") }
 
 // Has nine records, of which 1 and 2 share an address until home is ready. It also has a unique
 // index, who, that's ready. Records 3 and 5 have a past stay.
 pub fn make_registry(point: Point) {
-  store.create(site.make(folder), page_size)
+  db.init(page_size)
   for at, address in ["Ash", "Ash", "Elm", "Fir", "Oak", "Yew"] { put(at + 1, address) }
-  build.create(site.open(folder), home)
+  db.create_index(home)
   for id in 7..=9 { put(id, "Zed {id}") }
-  build.create(site.open(folder), Definition {
-    name: "who",
-    fields: [:national_id],
-    is_unique: true,
-  })
+  db.create_index(Definition { name: "who", fields: [:national_id], is_unique: true })
 
-  finish_build("who")
+  db.finish_build("who")
   for id in [3, 5] {
-    save("move\t{id}\tAsh Street, Upper Wensleydale\t1990-01-01")
+    db.save("move\t{id}\tAsh Street, Upper Wensleydale\t1990-01-01")
   }
 
   for step in 0..point.steps {
     if step == Point.blocked.steps { put(2, "Bay") }
-    _ = build.step(site.open(folder), "home", build.Limits { step_size: 2, fan_in: 2 })
+    _ = db.step("home", build.Limits { step_size: 2, fan_in: 2 })
   }
 
-  expect (store.snapshot(site.open_to_read(folder)).catalog.indexes.get("home")?.describe()
-    else "").contains(point.progress)
+  expect db.status_of("home").contains(point.progress)
 }
 
 pub type Owner = records | home | who
@@ -74,19 +55,28 @@ pub fn Owner.trees(self, view: store.Snapshot) -> List<Tree> {
 
 // The owner's blocks, beginning with a root.
 pub fn Owner.blocks(self) -> List<Block> {
-  view = store.snapshot(site.open_to_read(folder))
+  view = db.snapshot()
   @trees(view).flat_map(tree => tree.blocks(view.pages))
+}
+
+// Reads all that the owner has in the snapshot.
+pub fn Owner.contents(self, view: store.Snapshot) -> List<(List<u8>, List<u8>)> {
+  var contents = List<(List<u8>, List<u8>)>()
+  for each in @trees(view) {
+    var cursor = each.cursor(view.pages)
+    while cursor.has_entry() {
+      contents.push((copy cursor.key(), copy cursor.value()))
+      cursor.advance(view.pages)
+    }
+  }
+
+  contents
 }
 
 // Damages the block, or undoes that.
 pub fn flip(block: Block) {
-  file = io.open_to_write("{folder}/pages")
+  file = io.open_to_write("{db.folder}/pages")
   at = block.page * page_size
   bytes = file.read_exact(at, 1) else panic("the block is in the file")
   file.write_at(at, [~bytes[0]])
-}
-
-// The files of the registry that a test has made on its own disk.
-pub fn registry_files() -> List<(Text, List<u8>)> {
-  io.list_names(folder).map(name => (copy name, io.read("{folder}/{name}")))
 }
