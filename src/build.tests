@@ -4,7 +4,8 @@ import system { FakeDisk }
 import ./pages { Block }
 import ./record { Refused }
 import ./testing/db
-import ./testing/spoiling { Owner, Point }
+import ./testing/half_built { Point }
+import ./testing/spoiling { Owner }
 
 with Fs, Disk, FileInfo, FileControl = FakeDisk.new()
 
@@ -220,22 +221,13 @@ test "the largest step size has room for new arrivals on top" {
   expect last?.index.status is some(:ready(_))
 }
 
-// Has four records, of which two share an address. Its unique index is built one entry to a step.
-fn take_steps(count: Int) {
-  db.init(page_size: 64)
-  for (id, address) in [(1, "Oak"), (2, "Elm"), (3, "Ash"), (4, "Elm")] { db.put(id, address) }
-
-  db.create_index(Definition { name: "home", fields: [:address], is_unique: true })
-  for _ in 0..count { take_small_step() }
-}
-
-fn take_small_step() { _ = db.step("home", Limits { step_size: 1, fan_in: 2 }) }
-
-// Takes the step after the first `count` under faults, and then cuts the power.
-fn expect_step_is_whole_and_lasts(count: Int) {
+// Takes the next step under faults, and then cuts the power.
+fn expect_step_is_whole_and_lasts(limits: Limits) {
+  files = db.files()
   undisturbed = with Fs, Disk, FileInfo, FileControl = FakeDisk.new() {
-    take_steps(count + 1)
-    db.index_named("home")
+    io.make_folders(db.folder)
+    for (name, contents) in files { io.save("{db.folder}/{name}", contents) }
+    db.step("home", limits).index
   }
 
   before = db.index_named("home")
@@ -249,7 +241,7 @@ fn expect_step_is_whole_and_lasts(count: Int) {
   has_finished = simulate(except: left_out, () => sim.with_crashes(() => {
     now = db.index_named("home") catch io.Error(_) { return false }
     if now != before { return false }
-    take_small_step() catch io.Error(_) { return false }
+    _ = db.step("home", limits) catch io.Error(_) { return false }
     true
   }))
 
@@ -261,28 +253,37 @@ fn expect_step_is_whole_and_lasts(count: Int) {
   db.check()
 }
 
-// A command merges runs during its scan only once it has 256, so main's tests never get there.
+// A command merges runs during its scan only once it has 256, so the scenes never get there.
 test "whatever fails, a step that merges runs during the scan is whole, and lasts" {
-  count = each(2, 3)
-  take_steps(count)
-  expect db.index_named("home").status is :building(Build { stage: :scanning(_, runs), .. })
-    and runs.merging is not none
-  expect_step_is_whole_and_lasts(count)
+  half_built.make(:scanning)
+
+  // The step is the first of that merge, or its last.
+  written = each(0, 2)
+  half_built.step_until(
+    "scanning, past id 4 of 6, merging its runs, {written} entries written; 3 to catch up"
+  )
+
+  expect_step_is_whole_and_lasts(half_built.small_steps)
 }
 
 test "whatever fails, a step that comes to a duplicate is whole, and lasts" {
-  take_steps(8)
-  expect db.index_named("home").status is :building(Build { stage: :merging(merge), .. })
-    and merge.last == concat(["Elm\u{0}", record.key_of(2)])
-  expect_step_is_whole_and_lasts(8)
+  half_built.make(:merging_runs)
+  half_built.step_until("merging, 0 entries written; 3 to catch up")
+
+  // This leaves the first of the two duplicates as the last entry that was merged.
+  one_entry = Limits { step_size: 1 }
+  _ = db.step("home", one_entry)
+  expect db.build_of("home").stage is :merging(merge)
+    and merge.last == concat([half_built.address("Ash"), "\u{0}", record.key_of(1)])
+  expect_step_is_whole_and_lasts(one_entry)
 }
 
 // Writes over each page that a later update could be given.
 fn overwrite_free_pages() {
   db.tamper(
     (edit turn) => for extent in turn.pages.space.free {
-      junk = "?".repeat((extent.end - extent.start) * spoiling.page_size)
-      turn.pages.file.write_at(extent.start * spoiling.page_size, junk)
+      junk = "?".repeat((extent.end - extent.start) * half_built.page_size)
+      turn.pages.file.write_at(extent.start * half_built.page_size, junk)
     }
   )
 }
@@ -291,7 +292,7 @@ fn overwrite_free_pages() {
 fn expect_no_page_is_lost() {
   used = Owner.all
     .flat_map(owner => owner.blocks())
-    .sum(block => block.size.ceil_div(spoiling.page_size))
+    .sum(block => block.size.ceil_div(half_built.page_size))
 
   here = db.open()
   turn = store.begin(here)
@@ -322,14 +323,14 @@ fn expect_harmless_drops(dropped: [Owner], damaged: [Block], is_searching: Bool)
   db.check()
   db.save("delete\t2")
   expect_no_page_is_lost()
-  db.create_index(spoiling.home)
+  db.create_index(half_built.home)
   db.finish_build("home")
   db.check()
 }
 
 test "an index can be dropped whichever of its pages is damaged, beside any damaged root" {
   set_time_limit(120s)
-  spoiling.make_registry(each(Point.all))
+  half_built.make(each(Point.all))
   var damaged: List<Block> = [each(Owner.home.blocks())]
   if each(true, false) { damaged.push(Owner.records.blocks()[0]) }
   if each(true, false) { damaged.push(Owner.who.blocks()[0]) }
@@ -342,7 +343,7 @@ test "whatever pages are damaged, indexes can be dropped in any order, and harm 
   is_searching: Bool,
 ) {
   set_time_limit(120s)
-  spoiling.make_registry(point)
+  half_built.make(point)
   var damaged = List<Block>()
   for (owner, at) in places {
     blocks = owner.blocks()
@@ -354,14 +355,14 @@ test "whatever pages are damaged, indexes can be dropped in any order, and harm 
 }
 
 test "the last drop of a damaged index frees the pages of both" {
-  spoiling.make_registry(each(Point.all))
+  half_built.make(each(Point.all))
   for owner in [Owner.home, :who] { spoiling.flip(owner.blocks()[0]) }
   for name in each(["home", "who"], ["who", "home"]) { db.drop_index(name) }
   expect_no_page_is_lost()
 }
 
 test "dropping a sound index frees its pages without reading any other tree" {
-  spoiling.make_registry(each(Point.all))
+  half_built.make(each(Point.all))
   roots = [Owner.records, :who].map(owner => owner.blocks()[0])
   for root in roots { spoiling.flip(root) }
   db.drop_index("home")

@@ -5,11 +5,13 @@ import ./damage { IndexDamaged }
 import ./index { Build, Definition }
 import ./pages { Pages }
 import ./testing/db
+import ./testing/half_built { Point }
 import ./tree { Edit }
 
 with Fs, Disk, FileInfo, FileControl = FakeDisk.new()
 
 const mismatch = "it doesn't match the records"
+const under_way: List<Point> = [:scanning, :merging_runs, :merging, :catching_up]
 
 fn make_registry() {
   db.init()
@@ -74,29 +76,6 @@ test "a changed byte is found" {
   expect db.check() fails Damaged { what: "page 0 has the wrong checksum" }
 }
 
-// Has five records, of which 1 and 2 live at one address, and a unique index on that. A step takes
-// one entry, so these many steps leave the build in each of its stages.
-table Point    | steps: Int | progress: Str {
-  scanning     | 1          | "scanning, past id 1 of 5"
-  merging_runs | 3          | "scanning, past id 2 of 5, merging its runs, 1 entries written"
-  merging      | 15         | "merging, 2 entries written"
-  catching_up  | 18         | "merged"
-}
-
-fn make_unfinished(point: Point) {
-  db.init()
-  for at, address in ["Ash", "Ash", "Elm", "Fir", "Oak"] { db.put(at + 1, "{address} St") }
-
-  db.create_index(Definition { name: "home", fields: [:address], is_unique: true })
-  db.put(6, "Yew St")
-  for _ in 0..point.steps {
-    _ = db.step("home", build.Limits { step_size: 1, fan_in: 2 })
-  }
-
-  expect db.status_of("home") == "unique index home on address: {point.progress}; 1 to catch up"
-  db.check()
-}
-
 // Commits a change to the build that no command would make.
 fn tamper_with_build(change_build: fn(edit Build, edit Pages) fails io.Error | Damaged | Spoiled) {
   db.tamper((edit turn) => {
@@ -105,18 +84,22 @@ fn tamper_with_build(change_build: fn(edit Build, edit Pages) fails io.Error | D
   })
 }
 
+test "at each stage of a build, a sound registry passes" {
+  half_built.make(each(Point.all))
+  expect db.check() succeeds
+}
+
 test "at each stage of a build, an entry that's left under an old key is found" {
-  make_unfinished(each(Point.all))
+  half_built.make(each(under_way))
   overwrite_first_record(db.row_of(1, "Oak St"))
   expect db.check() fails IndexDamaged { name: "home", what: mismatch }
 }
 
 test "a step that skips records, merged entries or catch-up entries is found" {
-  make_unfinished(each(Point.all))
+  half_built.make(each(under_way))
   tamper_with_build((edit unfinished, edit _pages) => match edit unfinished.stage {
-    :scanning(_, runs) if runs.merging?.0.last is not none => if edit runs.merging
-        is some(under_way) {
-      under_way.0.last = [255]
+    :scanning(_, runs) if runs.merging?.0.last is not none => {
+      if edit runs.merging is some(merging) { merging.0.last = [255] }
     }
     :scanning(scan, _) => scan.passed += 1
     :merging(merge) => merge.last = [255]
@@ -129,20 +112,19 @@ test "a step that skips records, merged entries or catch-up entries is found" {
 }
 
 test "a duplicate that isn't on record is found, and so is one on record that isn't real" {
-  make_unfinished(each(Point.merging, :catching_up))
-  wrong = each(
-    Edit { key: "Ash St\u{0}".bytes, value: none },
-    Edit { key: "Elm St\u{0}".bytes, value: [] },
-  )
+  half_built.make(each(Point.merging, :catching_up))
+  (shared, own) = ("{half_built.address("Ash")}\u{0}", "{half_built.address("Elm")}\u{0}")
+  wrong = each(Edit { key: shared.bytes, value: none }, Edit { key: own.bytes, value: [] })
 
-  tamper_with_build((edit unfinished, edit pages) => unfinished.duplicates.apply(edit pages, [
-    wrong,
-  ]))
+  tamper_with_build((edit unfinished, edit pages) => {
+    unfinished.duplicates.apply(edit pages, [wrong])
+  })
+
   expect db.check() fails IndexDamaged { name: "home", what: "it's wrong about its duplicates" }
 }
 
 test "a unique index that was switched on over a duplicate is found" {
-  make_unfinished(:catching_up)
+  half_built.make(:catching_up)
   tamper_with_build((edit unfinished, edit pages) => {
     replace(edit unfinished.duplicates, Tree {}).retire(edit pages)
   })
@@ -175,11 +157,14 @@ test "whatever has happened to a file, a registry that passes can be updated and
   at: u8,
 ) {
   set_time_limit(120s)
-  make_unfinished(point)
+  half_built.make(point)
 
   // This leaves free pages at the end of the file.
-  long = db.row_of(9, "Elm St").replace("Ada", "a".repeat(40_000))
-  for line in ["put\t9\t{long}", "delete\t9"] { db.save(line) }
+  long = db.row_of(10, "Elm St").replace("Ada", "a".repeat(40_000))
+  for line in ["put\t10\t{long}", "delete\t10"] { db.save(line) }
+  view = db.snapshot()
+  expect view.pages.space.retired.any(retired => retired.extent.end == view.pages.space.page_count)
+  _ = take view
 
   do_harm("{db.folder}/{each(io.list_names(db.folder))}", harm, at)
 
@@ -187,8 +172,8 @@ test "whatever has happened to a file, a registry that passes can be updated and
     db.save("delete\t1")
     db.finish_build("home")
     db.check()
-    expect db.snapshot().catalog.record_count == 5
+    expect db.snapshot().catalog.record_count == 8
   }
 
-  if passes(() => db.init()) { expect db.snapshot().catalog.record_count >= 5 }
+  if passes(() => db.init()) { expect db.snapshot().catalog.record_count >= 8 }
 }

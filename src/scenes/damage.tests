@@ -6,10 +6,11 @@ import server/scenarios {
   write_file,
 }
 import ../testing/db
+import ../testing/half_built { Point }
 import ../testing/machine {
   ada, index_damage, interrupt, output_of, registry_damage, with_files, with_machine, with_registry,
 }
-import ../testing/spoiling { Owner, Point }
+import ../testing/spoiling { Owner }
 import ../testing/under_way { Concurrent, Milestone, catch_up_file, milestones, start_build }
 import ../turns
 
@@ -170,7 +171,7 @@ test "a spoiled catch-up file is blamed on its index" with scenarios {
 test "whichever page is damaged, each command that meets it says whose it is" with scenarios {
   set_time_limit(120s)
   (files, report) = with Fs, Disk, FileInfo, FileControl = FakeDisk.new() {
-    spoiling.make_registry(each(Point.all))
+    half_built.make(each(Point.all))
     owner = each(Owner.all)
     block = each(owner.blocks())
     spoiling.flip(block)
@@ -191,7 +192,7 @@ test "whichever page is damaged, each command that meets it says whose it is" wi
 test "verify reports the records, whatever index is damaged too" with scenarios {
   set_time_limit(120s)
   (files, report) = with Fs, Disk, FileInfo, FileControl = FakeDisk.new() {
-    spoiling.make_registry(:merging)
+    half_built.make(:merging)
     block = each(Owner.records.blocks())
     match each("root", "leaf", "catch-up") {
       "root" => spoiling.flip(Owner.home.blocks()[0])
@@ -210,7 +211,7 @@ test "whatever has happened to a catch-up file, each command that meets it blame
     with scenarios {
   set_time_limit(120s)
   files = with Fs, Disk, FileInfo, FileControl = FakeDisk.new() {
-    spoiling.make_registry(each(Point.scanning, :merging, :catching_up))
+    half_built.make(each(Point.scanning, :merging, :catching_up))
     file = io.open_to_write(home_catch_up, create: false)
     match each("changed", "cut", "removed") {
       "changed" => file.write_at(file.size() - each(1, 20, 50, 55), "XXXX")
@@ -237,9 +238,9 @@ test "whatever has happened to a catch-up file, each command that meets it blame
 test "wherever the file of pages is cut short, no index is blamed" with scenarios {
   set_time_limit(120s)
   files = with Fs, Disk, FileInfo, FileControl = FakeDisk.new() {
-    spoiling.make_registry(:ready)
+    half_built.make(:ready)
     file = io.open_to_write("{db.folder}/pages")
-    file.resize(each(0..file.size() / spoiling.page_size) * spoiling.page_size + 1)
+    file.resize(each(0..file.size() / half_built.page_size) * half_built.page_size + 1)
     db.files()
   }
 
