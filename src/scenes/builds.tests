@@ -1,6 +1,8 @@
 // A build goes on from where it stopped, whatever stopped it.
-import server/scenarios { check_all_or_nothing, power_loss, run_command, start_command }
-import ../testing/machine { ada, output_of, refusal, with_registry }
+import server/scenarios {
+  CommandResult, check_all_or_nothing, power_loss, run_command, start_command,
+}
+import ../testing/machine { ada, output_of, refusal, with_machine, with_registry }
 import ../testing/under_way { expect_build_finishes, milestones, start_build, status_at }
 import ../turns
 
@@ -29,6 +31,37 @@ test "creating an index again doesn't restart its build" with scenarios {
     start_build(:half_scanned)
     _ = output_of("index create home address moved_in --unique")
     expect output_of("status").contains("past id 2 of 3")
+  })
+}
+
+test "a build takes in the saved changes on both sides of its scan, which correct a duplicate"
+    with scenarios {
+  with_machine(() => {
+    ek = "3\tCy Ek\tN1\t1990-07-08\t1 Elm St\t2015-01-01\n"
+    rows: List<Text> = [
+      "1\tAda Berg\tN1\t1980-01-02\t1 Elm St\t2010-05-01\n",
+      "2\tBo Dahl\tN2\t1975-03-04\t2 Oak St\t2012-06-01\n",
+      ek,
+      "4\tDi Fox\tN4\t1962-10-10\t3 Ash St\t2001-09-01\n",
+    ]
+
+    expect output_of("init") == ""
+    expect output_of("apply", rows.map(row => "put\t{row}").join("")) == "saved 4\n"
+    expect output_of("index create who national_id --unique") == ""
+    who = "unique index who on national_id"
+    expect output_of("index build who --step-size 2 --steps 1")
+      == "{who}: scanning, past id 2 of 4; 0 to catch up\n"
+
+    lines = "set\t1\tnational_id=N9\nset\t4\tnational_id=N8\ndelete\t2"
+    expect run_command("apply", input: lines) == CommandResult {
+      ..refusal("line 3: it has no newline, so it may have been cut off"),
+      stdout: "saved 2\n",
+    }
+
+    expect output_of("status") == "4 records\n{who}: scanning, past id 2 of 4; 2 to catch up\n"
+    expect output_of("index build who --step-size 1") == "{who}: ready\n"
+    expect run_command("search national_id=N1 born=..1990-07-08 --explain")
+      == CommandResult { stdout: ek, stderr: "by index who\n" }
   })
 }
 

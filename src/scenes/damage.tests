@@ -2,8 +2,8 @@
 import io
 import system { FakeDisk }
 import server/scenarios {
-  CommandResult, check_all_or_nothing, check_concurrent, read_file_bytes, remove_file, run_command,
-  write_file,
+  CommandResult, check_all_or_nothing, check_concurrent, main_host, read_file_bytes, remove_file,
+  run_command, write_file,
 }
 import ../testing/db
 import ../testing/half_built { Point }
@@ -11,7 +11,7 @@ import ../testing/machine {
   ada, index_damage, interrupt, output_of, registry_damage, with_files, with_machine, with_registry,
 }
 import ../testing/spoiling { Owner }
-import ../testing/under_way { Concurrent, Milestone, catch_up_file, milestones, start_build }
+import ../testing/under_way { Concurrent, Milestone, catch_up_name, milestones, start_build }
 import ../turns
 
 with turns
@@ -38,35 +38,35 @@ const damage_finders: List<Text> = [
   "index build home",
 ]
 
-// These bytes are in the root of spoil_large_registry's index.
-const in_index = 167_944
-
-// It's named after the commit that created make_registry's index home.
-const home_catch_up: Path = "registry.db/catch-up-7"
-
 fn report_for(owner: Owner, page: Int) -> CommandResult {
   detail = "page {page} has the wrong checksum"
   if owner is :records { registry_damage(detail) } else { index_damage(owner.name, detail) }
 }
 
-// Makes 1,000 records and an index on them, and writes over four bytes of the file of pages.
-fn spoil_large_registry(at: Size) {
+// Damages the root of the owner's first tree, which has to be a branch, and returns its page.
+fn spoil_root(owner: Owner) -> Int {
+  main_host().run_function(() => {
+    [root, _, ..] = owner.blocks() else panic("the root has children")
+    spoiling.flip(root)
+    root.page
+  })
+}
+
+// Makes 1,000 records, and an index on them that's ready.
+fn make_large_registry() {
+  _ = output_of("init")
   _ = output_of("apply", output_of("generate 1000"))
   _ = output_of("index create home address moved_in")
   _ = output_of("index build home")
-  pages = read_file_bytes("registry.db/pages") else panic("there's a file of pages")
-  write_file("registry.db/pages", concat([pages[..at], "XXXX", pages[at + 4..]]))
 }
 
-// Damages the last page that was written, which is the branch above a build's first run.
+// The addresses are so long that a build's first run has a branch, and that's damaged.
 fn start_with_damaged_branch() {
   street = "Elm St".repeat(300)
   _ = output_of("apply", output_of("generate 4").replace(" St", street))
   _ = output_of("index create home address")
   _ = output_of("index build home --steps 1")
-  pages = read_file_bytes("registry.db/pages") else panic("there's a file of pages")
-  at = pages.size - 4096
-  write_file("registry.db/pages", concat([pages[..at], "XXXX", pages[at + 4..]]))
+  _ = spoil_root(:home)
   expect run_command("verify").exit_code == 4
 }
 
@@ -100,23 +100,25 @@ test "verify finds a catch-up file that's changed, cut short or gone, and drop c
   with_registry(() => {
     start_build(each(milestones(:half_scanned, :merged)))
     _ = output_of("set 1 address=Oak")
-    saved = read_file_bytes(catch_up_file) else panic("the build has a catch-up file")
+    name = catch_up_name()
+    path = "registry.db/{name}"
+    saved = read_file_bytes(path) else panic("the build has a catch-up file")
     problem = match each("changed", "cut", "removed") {
       "changed" => {
-        write_file(catch_up_file, saved.replace(" St", " Rd"))
+        write_file(path, saved.replace(" St", " Rd"))
         "has a bad entry at byte 0"
       }
       "cut" => {
-        write_file(catch_up_file, saved[..saved.size - 1])
+        write_file(path, saved[..saved.size - 1])
         "is cut short"
       }
       else => {
-        remove_file(catch_up_file)
+        remove_file(path)
         "is missing"
       }
     }
 
-    expect run_command("verify") == index_damage("home", "catch-up-3 {problem}")
+    expect run_command("verify") == index_damage("home", "{name} {problem}")
     _ = output_of("index drop home")
     expect output_of("verify") == "ok\n"
     expect output_of("search address=Oak").starts_with("1\t")
@@ -135,13 +137,9 @@ test "verify isn't misled by a catch-up file that grows or is removed while it r
 
 test "a damaged index is named, and damaged records aren't blamed on it" with scenarios {
   with_machine(() => {
-    _ = output_of("init")
-    (at, expected) = each(
-      (in_index, index_damage("home", "page 41 has the wrong checksum")),
-      (77_832, registry_damage("page 19 has the wrong checksum")),
-    )
-
-    spoil_large_registry(at)
+    make_large_registry()
+    owner = each(Owner.home, :records)
+    expected = report_for(owner, spoil_root(owner))
     expect run_command("set 7 'address=1 New St'") == expected
     expect run_command("verify") == expected
   })
@@ -197,7 +195,7 @@ test "verify reports the records, whatever index is damaged too" with scenarios 
     match each("root", "leaf", "catch-up") {
       "root" => spoiling.flip(Owner.home.blocks()[0])
       "leaf" => spoiling.flip(Owner.who.blocks().last() else panic("it has entries"))
-      else => io.rename(home_catch_up, "elsewhere")
+      else => io.rename("{db.folder}/{db.catch_up_name("home")}", "elsewhere")
     }
 
     spoiling.flip(block)
@@ -210,16 +208,18 @@ test "verify reports the records, whatever index is damaged too" with scenarios 
 test "whatever has happened to a catch-up file, each command that meets it blames its index"
     with scenarios {
   set_time_limit(120s)
-  files = with Fs, Disk, FileInfo, FileControl = FakeDisk.new() {
+  (files, name) = with Fs, Disk, FileInfo, FileControl = FakeDisk.new() {
     half_built.make(each(Point.scanning, :merging, :catching_up))
-    file = io.open_to_write(home_catch_up, create: false)
+    file_name = db.catch_up_name("home")
+    path: Path = "{db.folder}/{file_name}"
+    file = io.open_to_write(path, create: false)
     match each("changed", "cut", "removed") {
       "changed" => file.write_at(file.size() - each(1, 20, 50, 55), "XXXX")
       "cut" => file.resize(each(0, 5, file.size() - 1))
-      else => io.remove(home_catch_up)
+      else => io.remove(path)
     }
 
-    db.files()
+    (db.files(), file_name)
   }
 
   with_files(files, () => {
@@ -227,7 +227,7 @@ test "whatever has happened to a catch-up file, each command that meets it blame
       result = run_command(command)
       if command == "delete 9" and result.exit_code == 0 { continue }  // It only adds to the file.
       detail = result.stderr.cut_text("damaged: ").1?.cut_text(". Run").0 else ""
-      expect detail.contains("catch-up-7 ") and result == index_damage("home", detail)
+      expect detail.contains("{name} ") and result == index_damage("home", detail)
     }
 
     _ = output_of("index drop home")
@@ -269,8 +269,8 @@ test "whatever fails, a sound index isn't blamed" with scenarios {
 
 test "an index whose root is damaged can be dropped, and then updates go on" with scenarios {
   with_machine(() => {
-    _ = output_of("init")
-    spoil_large_registry(in_index)
+    make_large_registry()
+    _ = spoil_root(:home)
     expect run_command("set 7 'address=1 New St'").exit_code == 4
     _ = output_of("index drop home")
     _ = output_of("set 7 'address=1 New St'")

@@ -5,7 +5,7 @@ import server/scenarios { main_host, read_file_bytes, run_command, start_command
 import ../site
 import ../store
 import ../testing/machine { ada, files_in, interrupt, output_of, with_machine, with_registry }
-import ../testing/under_way { Milestone, catch_up_file, start_build }
+import ../testing/under_way { Milestone, catch_up_name, start_build }
 import ../turns
 
 with turns
@@ -61,7 +61,8 @@ test "whenever its registry is replaced, a writer spares the newcomer, and begin
     start_build(writer.start)
 
     // What an unfinished commit left makes the writer cut these files, and open them again.
-    for path in ["registry.db/pages", catch_up_file] {
+    for name in ["pages", catch_up_name()] {
+      path = "registry.db/{name}"
       write_file(path, concat([read_file_bytes(path) else panic("it's there"), "left over"]))
     }
 

@@ -60,6 +60,9 @@ pub fn build_of(name: Str) -> Build {
 // The index's line in `status`.
 pub fn status_of(name: Str) -> Text { index_named(name).describe() }
 
+// The name of the index's catch-up file.
+pub fn catch_up_name(name: Str) -> Text { build_of(name).backlog.file_name() }
+
 // Commits a change that no command would make.
 pub fn tamper<E>(alter: fn(edit Turn) fails E) {
   here = open()

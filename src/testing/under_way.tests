@@ -1,4 +1,6 @@
 // A small build that's under way on the simulated machine, for scenes to disturb.
+import server/scenarios { main_host }
+import ./db
 import ./machine { output_of }
 
 // How far start_build's index has come. Each is one step of two entries after the one before.
@@ -46,6 +48,8 @@ pub fn expect_build_finishes() {
   expect output_of("verify") == "ok\n"
 }
 
+pub fn catch_up_name() -> Text { main_host().run_function(() => db.catch_up_name("home")) }
+
 // Commands to run beside others, during that build.
 pub table Concurrent | arguments: Str {
   set_address        | "set 1 address=Oak moved_in=2027-01-09"
@@ -55,6 +59,3 @@ pub table Concurrent | arguments: Str {
   drop               | "index drop home"
   search             | "search address=Oak"
 }
-
-// It's named after the commit that created start_build's index.
-pub const catch_up_file = "registry.db/catch-up-3"
