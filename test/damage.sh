@@ -1,6 +1,7 @@
 #!/bin/sh
 # Ruins two indexes on two million records, drops them, and builds them again in the same space.
 set -eu
+. "$(dirname "$0")/helpers.sh"
 
 size() { wc -c < registry.db/pages; }
 
@@ -12,9 +13,7 @@ build_both() {
 }
 
 expect_blame() {
-  code=0
-  "$PROGRAM" verify 2> error || code=$?
-  test "$code" = 4
+  expect_exit 4 "$PROGRAM" verify 2> error
   grep -q "^registry: index $1 is damaged: page .* index drop $1," error
 }
 
@@ -34,8 +33,8 @@ for name in home who; do
   "$PROGRAM" index drop "$name"
 done
 
-test "$("$PROGRAM" verify)" = ok
+expect_sound
 build_both
 test "$(size)" = "$end"
-test "$("$PROGRAM" verify)" = ok
+expect_sound
 test "$("$PROGRAM" search | cksum)" = "$records"

@@ -3,13 +3,9 @@
 # Kills have to fall in each stage of each build, no progress may be lost, and what's left has to
 # match what awk makes of the same changes.
 set -eu
+. "$(dirname "$0")/helpers.sh"
 export LC_ALL=C
 tab=$(printf '\t')
-
-fail() {
-  echo "$*" >&2
-  exit 1
-}
 
 # Sleeps for this many hundredths of a second.
 pause() { sleep "$(awk "BEGIN { print $1 / 100 }")"; }
@@ -43,12 +39,6 @@ stage_of() { progress "$1" | cut -d ' ' -f 1; }
 # Only the lines that weren't acknowledged are ever sent again, so a lost one would show.
 saved=0
 next_changes() { tail -n +$((saved + 1)) changes | head -n "$1" > next; }
-
-# Kills the process, and returns whether it was still running. If not, it has to have succeeded.
-was_killed() {
-  kill -KILL "$1" 2> /dev/null || true
-  if wait "$1" 2> /dev/null; then return 1; else test $? = 137 || fail "a command failed"; fi
-}
 
 # Fails if the index's progress went back in this round, which saved up to $2 changes. Those can add
 # two catch-up entries each. Otherwise returns whether it went forward.
@@ -86,8 +76,8 @@ kill_in_stage() {
     if was_killed "$who"; then who_killed=1; else who_killed=0; fi
     if was_killed "$writer"; then writer_kills=$((writer_kills + 1)); fi
 
-    saved=$((saved + $(awk '{ n = $2 } END { print n + 0 }' acknowledged)))
-    "$PROGRAM" verify > /dev/null
+    saved=$((saved + $(count_saved acknowledged)))
+    expect_sound
     advanced=0
     if has_advanced born "$count"; then born_kills=$((born_kills + born_killed)) advanced=1; fi
     if has_advanced who "$count"; then who_kills=$((who_kills + who_killed)) advanced=1; fi
@@ -137,8 +127,8 @@ while [ "$(stage_of born)" = 3 ]; do
   "$PROGRAM" index build born --step-size 2000 > /dev/null &
   born=$!
   pause "$round"
-  was_killed "$born" || true
-  "$PROGRAM" verify > /dev/null
+  stop "$born"
+  expect_sound
 done
 
 "$PROGRAM" index build born
@@ -148,8 +138,8 @@ awk -F '\t' '
   END { for (id in row) print row[id] }
 ' records changes | sort -n > expected
 "$PROGRAM" search --scan | cmp - expected
-"$PROGRAM" search born=.. --explain 2> plan | cmp - expected
-test "$(cat plan)" = "by index born"
+search_by 'index born' born=..
+cmp found expected
 
 # The report has to have the duplicates that are left, and none that were corrected.
 sort -t "$tab" -k 3,3 -k 1,1n expected | awk -F '\t' '
@@ -159,11 +149,11 @@ sort -t "$tab" -k 3,3 -k 1,1n expected | awk -F '\t' '
   END { report() }
 ' > conflicts
 test -s conflicts
-if "$PROGRAM" index build who > reported 2> /dev/null; then exit 1; else test $? = 3; fi
+expect_exit 3 "$PROGRAM" index build who > reported
 cmp reported conflicts
-"$PROGRAM" verify
+expect_sound
 
 awk -F '\t' 'NF > 1 { print "set\t" $1 "\tnational_id=own-" $1 }' reported | "$PROGRAM" apply
 "$PROGRAM" index build who
-"$PROGRAM" verify
+expect_sound
 test "$(echo registry.db/*)" = "registry.db/pages registry.db/queue registry.db/state"

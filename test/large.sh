@@ -1,6 +1,7 @@
 #!/bin/sh
 # Builds an index on two million records while they're being changed and searched.
 set -eu
+. "$(dirname "$0")/helpers.sh"
 
 "$PROGRAM" init
 "$PROGRAM" generate 2000000 | "$PROGRAM" apply | tail -n 1 | grep -qx 'saved 2000000'
@@ -14,31 +15,29 @@ trap 'kill "$builder" 2> /dev/null || true' EXIT
 for id in 1 999999 1500000 2000000; do
   "$PROGRAM" set "$id" 'address=1 New St' moved_in=2027-01-09
 done
-"$PROGRAM" search 'address=1 New St' moved_in=2027-01-01.. --explain > during 2> plan
-test "$(cat plan)" = "by a full scan"
-test "$(wc -l < during)" = 4
-kill -KILL "$builder"
-wait "$builder" || test $? = 137
+search_by 'a full scan' 'address=1 New St' moved_in=2027-01-01..
+test "$(wc -l < found)" = 4
+was_killed "$builder" || fail "the build ended too soon"
 trap - EXIT
 
 "$PROGRAM" generate 2000000 --changes 20000 | "$PROGRAM" apply --batch 500 > /dev/null &
 writer=$!
 "$PROGRAM" index build home
 wait "$writer"
-"$PROGRAM" verify
+expect_sound
 
 for address in '1 New St' '391 Mill St, Colne'; do
   "$PROGRAM" search "address=$address" moved_in=1980-01-01.. --scan > scanned
-  "$PROGRAM" search "address=$address" moved_in=1980-01-01.. --explain 2> plan | cmp - scanned
+  search_by 'index home' "address=$address" moved_in=1980-01-01..
+  cmp found scanned
   test -s scanned
-  test "$(cat plan)" = "by index home"
 done
 
-if "$PROGRAM" set 7 "name=$(printf '\377')" 2> error; then exit 1; fi
+expect_exit 1 "$PROGRAM" set 7 "name=$(printf '\377')" 2> error
 grep -q "isn't UTF-8" error
 
 # No value is too long, even for an index.
 long=$(head -c 3000000 /dev/zero | tr '\0' x)
 printf 'put\t7\tAda\tN7\t1990-01-01\t%s\t2020-01-01\n' "$long" | "$PROGRAM" apply > /dev/null
 test "$("$PROGRAM" get 7 | cut -f 5)" = "$long"
-"$PROGRAM" verify
+expect_sound

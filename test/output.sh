@@ -1,6 +1,7 @@
 #!/bin/sh
 # Each command that prints has to exit with 4 if its output can't be written.
 set -eu
+. "$(dirname "$0")/helpers.sh"
 
 "$PROGRAM" init
 "$PROGRAM" generate 3 > records
@@ -8,7 +9,5 @@ set -eu
 "$PROGRAM" index create home address
 
 for command in apply 'get 1' 'history 1' search 'generate 3' status verify 'index build home'; do
-  code=0
-  "$PROGRAM" $command < records > /dev/full 2> /dev/null || code=$?
-  test "$code" = 4 || { echo "$command exited with $code" >&2; exit 1; }
+  expect_exit 4 "$PROGRAM" $command < records > /dev/full
 done

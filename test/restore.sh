@@ -1,6 +1,7 @@
 #!/bin/sh
 # Puts a backup in a registry's place while it's being written to.
 set -eu
+. "$(dirname "$0")/helpers.sh"
 
 sums() { (cd "$1" && cksum $(ls -A)); }
 
@@ -10,10 +11,10 @@ has_scanned() { "$PROGRAM" status | grep -q 'past id [1-9]'; }
 
 # The writer has to stop, and leave the backup, which is now at registry.db, as it was.
 expect_stopped() {
-  if wait "$writer"; then exit 1; else test $? = 4; fi
+  expect_exit 4 wait "$writer"
   grep -q '^registry: the registry was moved or replaced' error
   sums registry.db | cmp - backup.sums
-  test "$("$PROGRAM" verify)" = ok
+  expect_sound
 }
 
 "$PROGRAM" init
@@ -31,9 +32,9 @@ mv backup registry.db
 expect_stopped
 
 # The first has just the changes that were reported as saved.
-test "$("$PROGRAM" -s old verify)" = ok
+expect_sound -s old
 cp -r registry.db replay
-head -n "$(awk 'END { print $2 }' saved)" changes | "$PROGRAM" -s replay apply > /dev/null
+head -n "$(count_saved saved)" changes | "$PROGRAM" -s replay apply > /dev/null
 test "$("$PROGRAM" -s old search | cksum)" = "$("$PROGRAM" -s replay search | cksum)"
 
 # A link is switched to the backup during a build.
@@ -45,7 +46,7 @@ wait_for has_scanned
 ln -s backup link
 mv -T link registry.db
 expect_stopped
-test "$("$PROGRAM" -s old verify)" = ok
+expect_sound -s old
 
 # The writer is inside the folder, so its path still leads there after the move.
 rm registry.db
@@ -66,5 +67,5 @@ trap 'kill "$writer" "$builder"' EXIT
 wait_for test -s saved-beside
 for copy in 1 2 3; do
   flock registry.db cp -r registry.db "copy-$copy"
-  test "$("$PROGRAM" -s "copy-$copy" verify)" = ok
+  expect_sound -s "copy-$copy"
 done

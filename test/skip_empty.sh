@@ -2,6 +2,7 @@
 # Builds a unique index on a million people, half of whom have no number, while more lose theirs and
 # get new ones. The build is killed on the way. Only the one real duplicate may block it.
 set -eu
+. "$(dirname "$0")/helpers.sh"
 export LC_ALL=C
 people=${PEOPLE:-1000000}
 
@@ -22,20 +23,19 @@ for round in 1 2 3; do
   "$PROGRAM" index build who --steps 10 --pause 50ms > /dev/null &
   builder=$!
   sleep "0.$round"
-  kill -KILL "$builder" 2> /dev/null || true
-  wait "$builder" 2> /dev/null || test $? = 137
+  stop "$builder"
 done
 wait "$writer"
 
-if "$PROGRAM" index build who > reported 2> /dev/null; then exit 1; else test $? = 3; fi
+expect_exit 3 "$PROGRAM" index build who > reported
 test "$(cut -f 1 reported)" = "$(printf '2 records have national_id=N10\n2\n10')"
-"$PROGRAM" verify
+expect_sound
 "$PROGRAM" set 2 national_id=
 test "$("$PROGRAM" index build who)" = 'unique index who on national_id (skips empty values): ready'
 
-if "$PROGRAM" set 2 national_id=N10 2> /dev/null; then exit 1; else test $? = 1; fi
-test "$("$PROGRAM" search national_id=N10 --explain 2> plan | cut -f 1)" = 10
-test "$(cat plan)" = "by index who"
+expect_exit 1 "$PROGRAM" set 2 national_id=N10
+search_by 'index who' national_id=N10
+test "$(cut -f 1 found)" = 10
 
 # As many lost their numbers as got one.
 "$PROGRAM" search national_id= --scan > scanned
@@ -44,4 +44,4 @@ test "$(wc -l < scanned)" = $((people / 2))
 
 # Everyone can lose their number, however many have none already.
 awk '{ print "set\t" $2 "\tnational_id=" }' records | "$PROGRAM" apply | tail -n 1 | grep -qx "saved $people"
-"$PROGRAM" verify
+expect_sound

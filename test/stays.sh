@@ -2,18 +2,13 @@
 # Moves everyone twice, the second time during a build, and kills both over and over with SIGKILL.
 # Searches on a day have to find what awk does. Then gives one person a hundred thousand stays.
 set -eu
+. "$(dirname "$0")/helpers.sh"
 export LC_ALL=C
 people=${PEOPLE:-1000000}
 address='391 Mill St, Colne'
 
 moves() {
   "$PROGRAM" generate "$people" --seed "$1" | awk -F '\t' -v OFS='\t' '{ print "move", $2, $6, $7 }'
-}
-
-# Kills the process. If it has ended already, it has to have succeeded.
-stop() {
-  kill -KILL "$1" 2> /dev/null || true
-  wait "$1" 2> /dev/null || test $? = 137
 }
 
 "$PROGRAM" init
@@ -35,12 +30,12 @@ for round in 1 2 3 4 5 6 7 8; do
   sleep "0.$round"
   stop "$builder"
   stop "$writer"
-  saved=$((saved + $(awk '{ n = $2 } END { print n + 0 }' acknowledged)))
+  saved=$((saved + $(count_saved acknowledged)))
 done
 
 tail -n +$((saved + 1)) second | "$PROGRAM" apply > /dev/null
 "$PROGRAM" index build home
-"$PROGRAM" verify
+expect_sound
 
 for day in 1960-01-01 2010-06-15 2027-01-09; do
   paste records first second | awk -F '\t' -v OFS='\t' -v day="$day" '{
@@ -49,8 +44,7 @@ for day in 1960-01-01 2010-06-15 2027-01-09; do
     if (began != "") print $2, $3, $4, $5, home, began
   }' > expected
   "$PROGRAM" search --on "$day" | cmp - expected
-  "$PROGRAM" search "address=$address" --on "$day" --explain > found 2> plan
-  test "$(cat plan)" = "by index home"
+  search_by 'index home' "address=$address" --on "$day"
   grep -F "$(printf '\t%s\t' "$address")" expected | cmp - found
 done
 
@@ -65,4 +59,4 @@ awk 'BEGIN {
 }' | "$PROGRAM" apply > /dev/null
 test "$("$PROGRAM" history 7 | wc -l)" = $((before + 100000))
 test "$("$PROGRAM" search 'address=324 Long St' --on 1001-01-31 | cut -f 1,6)" = "$(printf '7\t1001-01-25')"
-"$PROGRAM" verify
+expect_sound

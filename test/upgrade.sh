@@ -2,6 +2,7 @@
 # Opens a registry from before there were stays. It has four records, an index that's ready, and one
 # whose scan is halfway, with a change to record 1 in its catch-up file.
 set -eu
+. "$(dirname "$0")/helpers.sh"
 
 base64 -d << 'END' | tar -xzf -
 H4sIAAAAAAACA+3cS2gTQRgH8MmjrQsexIOmROkexAq67c4+s9RLa3yibUVUBK1usrONJG1qHpagF9NqBW8KgnjyUUE9eBHx
@@ -20,12 +21,11 @@ END
 
 # Fails unless this index finds just this record at this address on this day.
 expect_found() {
-  "$PROGRAM" search "address=$3" moved_in=.. --on "$4" --explain > found 2> plan
-  test "$(cat plan)" = "by index $1"
+  search_by "index $1" "address=$3" moved_in=.. --on "$4"
   test "$(cut -f 1 found)" = "$2"
 }
 
-test "$("$PROGRAM" verify)" = ok
+expect_sound
 "$PROGRAM" status | grep -q 'past id 2 of 4; 2 to catch up'
 test "$("$PROGRAM" history 1)" = "$(printf '1988-08-15..\tOak')"
 expect_found street 1 Oak 2000-01-01
@@ -37,7 +37,7 @@ expect_found street 1 Oak 2000-01-01
 expect_found home 1 Oak 2027-01-08
 expect_found home 4 '405 Dock St, Frome' 2027-01-08
 expect_found home 4 '4 New St' 2027-01-09
-test "$("$PROGRAM" verify)" = ok
+expect_sound
 
 # This one is from before there was --skip-empty. Record 1 has no national id, the unique index who
 # is ready, and the unique index called, on name, is being built.
@@ -52,18 +52,11 @@ WVilSrmVhZToZmLiZKSXhAj8qv+H5YCVDbz/Rdn3v3cI/R+A6g5T+mOFVCUy/gTNAgAAAAAAAPDPqPS/
 6SGVU041yrzNrws1JjJqFy8t7JbXSwrxSAEAAAAAAAD+Oqo/UEhVF/cn+PkPAAAAAAAAAAAAAAAAAAAAAHAU/AADavk0AFAAAA==
 END
 
-# Fails unless the command exits with this code.
-expect_exit() {
-  code=$1
-  shift
-  if "$PROGRAM" "$@" > printed 2>&1; then exit 1; else test $? = "$code"; fi
-}
-
 "$PROGRAM" index create who national_id --unique
-expect_exit 1 index create who national_id --unique --skip-empty
+expect_exit 1 "$PROGRAM" index create who national_id --unique --skip-empty
 "$PROGRAM" status | grep -qx 'unique index who on national_id: ready'
-expect_exit 1 set 2 national_id=
+expect_exit 1 "$PROGRAM" set 2 national_id=
 for id in 1 2; do "$PROGRAM" set "$id" name=; done
-expect_exit 3 index build called
+expect_exit 3 "$PROGRAM" index build called > printed
 grep -qx '2 records have name=' printed
-test "$("$PROGRAM" verify)" = ok
+expect_sound
