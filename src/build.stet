@@ -4,7 +4,7 @@ import ./catch_up { Backlog }
 import ./damage { IndexDamaged, Spoiled }
 import ./duplicates
 import ./index { Build, Definition, Index, Scan, Stage, Status }
-import ./layout { are_by_id, are_entries_of, entry_for, id_of }
+import ./entry_specs { are_by_id, are_entries_of, entry_for, id_of }
 import ./pacer { Pacer }
 import ./pages { Pages }
 import ./record { refused }
@@ -313,7 +313,7 @@ fn scan_on(edit scan: Scan, turn: Turn, definition: Definition, limit: StepSize)
       are_entries_of(entries, definition, stored, start, scan.last)
     }
   } by {
-    layout.gap_has_no_entries(entries, definition, stored, start, scan.passed, scan.last)
+    entry_specs.gap_has_no_entries(entries, definition, stored, start, scan.passed, scan.last)
   }
 
   scan.passed = scan.last

@@ -4,7 +4,7 @@
 // The scan's entries are from different moments, so two that share a key are only suspects. Each
 // key that the catch-up file touches is judged again, and so the set is exact once that is empty.
 import ./index { Definition }
-import ./layout { have_keys, id_of, is_ignored, is_key, key_of_entry }
+import ./entry_specs { have_keys, id_of, is_ignored, is_key, key_of_entry }
 import ./pages { Pages }
 import ./record { Id }
 import ./tree { Contents, Cursor, Edit, Tree, is_present_after }
@@ -141,7 +141,7 @@ proof fn sharers_are_neighbors(all: [List<u8>], field_count: Int, at: Int) {
   if at > 0 and key_of_entry(all[at - 1]) != key {
     between = all[at - 1]
     prove every earlier in 0..at { key_of_entry(all[earlier]) != key } by {
-      layout.keys_decide_order(key, key_of_entry(between), all[earlier], between, field_count)
+      entry_specs.keys_decide_order(key, key_of_entry(between), all[earlier], between, field_count)
     }
   }
 }
@@ -277,7 +277,7 @@ pub fn is_at_holder(entries: Cursor, key: [u8]) -> Bool {
     }
   } by {
     if entries.entry() is some((entry, _)) {
-      layout.holders_come_first(stored, field_count, key, entry)
+      entry_specs.holders_come_first(stored, field_count, key, entry)
     }
   }
 

@@ -2,7 +2,7 @@
 import system
 import ./catch_up { Backlog }
 import ./change { Revision }
-import ./layout { entry_for, id_of, is_an_entry, is_ignored, key_for, key_of_entry }
+import ./entry_specs { entry_for, id_of, is_an_entry, is_ignored, key_for, key_of_entry }
 import ./record { Field, Id }
 import ./sorter { Merge, Runs }
 import ./stays { Record, Stay, past_of, row_of }

@@ -1,5 +1,5 @@
 // What a search asks for.
-import ./layout { entry_for, key_for }
+import ./entry_specs { entry_for, key_for }
 import ./record { Field, Id, Row, refused }
 
 // The field's value is from `low` to `high`, with both included. They differ only for a date.
@@ -83,7 +83,7 @@ pub fn range_in(fields: [Field], conditions: [Condition]) -> Range? {
         }
       }
     } by {
-      layout.key_begins_with(fields, at + 1, row)
+      entry_specs.key_begins_with(fields, at + 1, row)
       entry_is_between(
         prefix,
         condition.low.bytes,

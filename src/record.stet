@@ -1,6 +1,6 @@
 // A person's record: an id, and a row that holds one value for each field.
 import time
-import ./layout { id_of }
+import ./entry_specs { id_of }
 
 pub type Id = Int where it >= 1
 

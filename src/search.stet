@@ -1,7 +1,7 @@
 // Finds the records that meet some conditions, and passes them on in the order of their ids. If
 // there's a day, each record is seen during the stay that covers it.
 import ./damage { IndexDamaged, Spoiled }
-import ./layout { are_by_id, entry_for, id_of }
+import ./entry_specs { are_by_id, entry_for, id_of }
 import ./pages { Pages }
 import ./query { Condition, Range, meets_all }
 import ./record { Field, Id, Row }
@@ -71,7 +71,8 @@ spec fn is_past_all_found(id: Int) -> Bool {
 }
 
 // The range is one from `plan`, for an index that has the entry of each record as it was that
-// day. `layout.seen_row_has_an_entry` shows that it does if it has all of each record's entries.
+// day. `entry_specs.seen_row_has_an_entry` shows that it does if it has all of each record's
+// entries.
 spec fn is_fit_for(
   lookup: Lookup,
   entries: Contents,

@@ -5,7 +5,7 @@ import ./change { Revision }
 import ./damage { Spoiled }
 import ./duplicates
 import ./index { Definition }
-import ./layout { have_keys, id_of, is_ignored, is_key, key_for, key_of_entry }
+import ./entry_specs { have_keys, id_of, is_ignored, is_key, key_for, key_of_entry }
 import ./pages { Pages }
 import ./record { Field, Id, Refused, refused }
 import ./stays { row_of }
