@@ -2,9 +2,10 @@
 // whoever takes the next step finds all that it needs in the store.
 import ./catch_up { Backlog }
 import ./damage { IndexDamaged, Spoiled }
+import ./definitions { Definition }
 import ./duplicates
-import ./index { Build, Definition, Index, Scan, Stage, Status }
-import ./entry_specs { are_by_id, are_entries_of, entry_for, id_of }
+import ./entry_specs { are_by_id, are_entries_of, id_of }
+import ./index { Build, Index, Scan, Status }
 import ./pacer { Pacer }
 import ./pages { Pages }
 import ./record { refused }

@@ -3,7 +3,7 @@
 //
 // The scan's entries are from different moments, so two that share a key are only suspects. Each
 // key that the catch-up file touches is judged again, and so the set is exact once that is empty.
-import ./index { Definition }
+import ./definitions { Definition, key_in }
 import ./entry_specs { have_keys, id_of, is_ignored, is_key, key_of_entry }
 import ./pages { Pages }
 import ./record { Id }
@@ -113,8 +113,8 @@ pub fn note_merged(
     }
 
     neighbor: [u8] = if at > 0 { merged[at - 1].key } else { previous else continue }
-    key = index.key_in(each.key)
-    if key == index.key_in(neighbor) and not definition.ignores(key) {
+    key = key_in(each.key)
+    if key == key_in(neighbor) and not definition.ignores(key) {
       edits.push(Edit { key, value: [] })
     }
   }
@@ -192,7 +192,7 @@ pub fn recheck(
       }
     }
 
-    key = index.key_in(each.key)
+    key = key_in(each.key)
     is_conflict = not definition.ignores(key) and has_two_holders(edit cursor, pages, key)
     edits.push(Edit { key, value: if is_conflict { List<u8>() } else { none } })
   }
@@ -281,7 +281,7 @@ pub fn is_at_holder(entries: Cursor, key: [u8]) -> Bool {
     }
   }
 
-  entries.has_entry() and index.key_in(entries.key()) == key
+  entries.has_entry() and key_in(entries.key()) == key
 }
 
 // Passes on each of the keys, with the ids of the records that share it.

@@ -1,6 +1,6 @@
 // What an index's entries are, in the words that claims use. None of this is compiled, and the code
 // that makes an entry is proved to agree with it.
-import ./index { Definition }
+import ./definitions { Definition }
 import ./record { Field }
 import ./stays { Day, past_of, row_during, row_of, seen_on }
 import ./tree { Contents }

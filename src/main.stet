@@ -6,9 +6,10 @@ import tasks
 import ./build
 import ./change { Change }
 import ./damage { Damaged, IndexDamaged, Spoiled }
+import ./definitions { Definition }
 import ./duplicates
 import ./feed
-import ./index { Build, Definition, Index }
+import ./index { Build, Index }
 import ./made_up
 import ./pacer { Pacer }
 import ./query

@@ -2,8 +2,9 @@
 import random
 import system { FakeDisk }
 import ./build
+import ./definitions { Definition }
 import ./duplicates
-import ./index { Build, Definition }
+import ./index { Build }
 import ./testing/db
 
 with Fs, Disk, FileInfo, FileControl = FakeDisk.new()

@@ -10,7 +10,8 @@ import system { Disk }
 import ./byte_locks
 import ./catch_up { Backlog }
 import ./damage { Damaged, Spoiled }
-import ./index { Definition, Index }
+import ./definitions { Definition }
+import ./index { Index }
 import ./pages { PageSize, Pages }
 import ./record { Id }
 import ./site { Site }

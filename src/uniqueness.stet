@@ -3,8 +3,8 @@
 // In the claims, `stored` is the records' tree, and `revised` is what the batch has done so far.
 import ./change { Revision }
 import ./damage { Spoiled }
+import ./definitions { Definition }
 import ./duplicates
-import ./index { Definition }
 import ./entry_specs { have_keys, id_of, is_ignored, is_key, key_for, key_of_entry }
 import ./pages { Pages }
 import ./record { Field, Id, Refused, refused }

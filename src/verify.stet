@@ -4,12 +4,13 @@ import io
 import xxh
 import ./catch_up { Backlog }
 import ./damage { Damaged, IndexDamaged, Spoiled }
-import ./index { Definition, Index, Stage }
+import ./definitions { Definition, key_in }
+import ./index { Index, Stage }
+import ./record
 import ./sorter { Merge }
 import ./stays
 import ./store { Snapshot }
 import ./tree { Tree }
-import ./record
 
 // The catch-up files of a snapshot, by their numbers. One that has been lost is left out.
 type CatchUpFiles = Map<Size, io.File>
@@ -180,7 +181,7 @@ fn check_duplicates(view: Snapshot, index: Index) {
 fn sum_of_duplicates(view: Snapshot, definition: Definition, entries: Tree) -> u64 {
   var sum = u64(0), key = List<u8>(), holders = 0
   walk(view, entries, (entry, _) => {
-    if index.key_in(entry) != key { (key, holders) = (copy index.key_in(entry), 0) }
+    if key_in(entry) != key { (key, holders) = (copy key_in(entry), 0) }
     holders += 1
     if holders == 2 and not definition.ignores(key) { sum = sum +% xxh.xxh64(key) }
   })

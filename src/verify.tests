@@ -2,7 +2,8 @@ import io
 import system { FakeDisk }
 import ./build
 import ./damage { IndexDamaged }
-import ./index { Build, Definition }
+import ./definitions { Definition }
+import ./index { Build }
 import ./pages { Pages }
 import ./testing/db
 import ./testing/half_built { Point }

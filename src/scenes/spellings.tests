@@ -1,7 +1,7 @@
 // Odd spellings of the store's path, and odd bytes in an index's name.
 import system { FakeDisk }
 import server/scenarios { CommandResult, run_command }
-import ../index { Definition }
+import ../definitions { Definition }
 import ../testing/db
 import ../testing/machine {
   ada, files_in, output_of, refusal, with_files, with_machine, with_registry,

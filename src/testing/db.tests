@@ -3,7 +3,8 @@
 import io
 import ../build { Limits, Progress }
 import ../change
-import ../index { Build, Definition, Index }
+import ../definitions { Definition }
+import ../index { Build, Index }
 import ../pacer { Pacer }
 import ../pages { PageSize }
 import ../site { Site }

@@ -1,6 +1,6 @@
 // A small registry with deep trees, and a unique index, home, that's partway through its build.
 import ../build { Limits }
-import ../index { Definition }
+import ../definitions { Definition }
 import ./db
 
 pub const page_size = 64
