@@ -1,6 +1,7 @@
 import io
 import sim
 import system { FakeDisk }
+import ./index_status { describe }
 import ./pages { Block }
 import ./record { Refused }
 import ./testing/db
@@ -14,7 +15,7 @@ fn start_half_scanned() {
   db.init(page_size: 64)
   for id in [10, 20, 30, 40] { db.put(id, "Elm") }
   db.create_index(Definition { name: "home", fields: [:address] })
-  expect db.step("home", Limits { step_size: 2 }).index.describe()
+  expect describe(db.step("home", Limits { step_size: 2 }).index)
     == "index home on address: scanning, past id 20 of 40; 0 to catch up"
 }
 
@@ -134,9 +135,7 @@ test "the scan and the merge keep to their step size if no records are added" (s
     for done in step_size..9 + step_size by step_size {
       for id in 1..=9 { db.put(id, "Oak {stage} {done}") }
       last = db.step("home", Limits { step_size }, last)
-      if done < 9 {
-        expect (last?.index.describe() else "").contains("{stage} {done} ")
-      }
+      if done < 9 { expect db.status_of("home").contains("{stage} {done} ") }
     }
   }
 }
@@ -153,7 +152,7 @@ test "a step of the scan counts past stays, and doesn't grow because of them" {
   var last: Progress? = none
   for done in 2..12 by 2 {
     last = db.step("home", Limits { step_size: step_size }, last)
-    expect (last?.index.describe() else "").contains("past id {done} ")
+    expect db.status_of("home").contains("past id {done} ")
   }
 }
 
@@ -174,8 +173,7 @@ test "a step of the scan stops at the first record that brings it to its size" (
   for at, count in past_stays[..5] {
     taken += 1 + count
     if taken < step_size { continue }
-    expect db.step("home", Limits { step_size }).index
-      .describe()
+    expect describe(db.step("home", Limits { step_size }).index)
       .contains("past id {10 * (at + 1)} of 60")
     taken = 0
   }
@@ -192,8 +190,8 @@ test "each step of a build changes how it's described" (records: RecordCount, st
   loop {
     progress = db.step("home", Limits { step_size, fan_in: 2 })
     home = progress.index
-    expect home.describe() != before
-    before = home.describe()
+    expect describe(home) != before
+    before = describe(home)
     if home.status is :ready(_) { break }
   }
 }

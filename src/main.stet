@@ -10,6 +10,7 @@ import ./definitions { Definition }
 import ./duplicates
 import ./feed
 import ./index { Build, Index }
+import ./index_status
 import ./made_up
 import ./pacer { Pacer }
 import ./query
@@ -233,7 +234,7 @@ fn build_index(here: Site, name: Str, pace: Pace) {
     }
 
     if progress.index.status is :ready(_) or pace.steps == steps {
-      return print_line(progress.index.describe())
+      return print_line(index_status.describe(progress.index))
     }
 
     pacer = progress.pacer
@@ -267,7 +268,7 @@ fn print_conflicts(view: store.Snapshot, index: Index) -> Size {
 fn print_status(path: Path) {
   view = store.snapshot(site.open_to_read(path))
   print_line(view.catalog.record_count.with_noun("record", "records"))
-  for _, index in view.catalog.indexes { print_line(index.describe()) }
+  for _, index in view.catalog.indexes { print_line(index_status.describe(index)) }
 }
 
 fn generate(last_id: Id, options: Generate) {

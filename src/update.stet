@@ -4,6 +4,7 @@ import ./catch_up { Backlog }
 import ./change { Change, Revision, is_orderly }
 import ./damage { IndexDamaged, Spoiled }
 import ./index { Index }
+import ./index_edits { is_told }
 import ./pages { Pages }
 import ./record { Id, Refused }
 import ./site { Site }
@@ -301,13 +302,13 @@ fn write_index(edit index: Index, edit pages: Pages, folder: io.Folder, revision
   // A ready index gets the right edits in its tree, and any other gets them in its catch-up file.
   claim if succeeds and (old index).status is :ready(_) {
     any Tree.apply(entries, _, edits) returned _ {
-      (old index).is_told(revisions, edits) and index.status is :ready(now) and now == entries
+      is_told(old index, revisions, edits) and index.status is :ready(now) and now == entries
     }
   }
 
   claim if succeeds and (old index).status is :building(_) {
     any Backlog.append(backlog, _, edits) returned _ {
-      (old index).is_told(revisions, edits)
+      is_told(old index, revisions, edits)
         and index.status is :building(now)
         and now.backlog == backlog
     }
@@ -318,7 +319,7 @@ fn write_index(edit index: Index, edit pages: Pages, folder: io.Folder, revision
     index.status is :building(now) and now.stage == was.stage and now.duplicates == was.duplicates
   }
 
-  edits = index.edits_for(revisions)
+  edits = index_edits.edits_for(index, revisions)
   match edit index.status {
     :ready(entries) => entries.apply(edit pages, tree.net_effect(edits))
     :building(build) => build.backlog.append(folder, edits)

@@ -5,6 +5,7 @@ import ../build { Limits, Progress }
 import ../change
 import ../definitions { Definition }
 import ../index { Build, Index }
+import ../index_status
 import ../pacer { Pacer }
 import ../pages { PageSize }
 import ../site { Site }
@@ -59,7 +60,7 @@ pub fn build_of(name: Str) -> Build {
 }
 
 // The index's line in `status`.
-pub fn status_of(name: Str) -> Text { index_named(name).describe() }
+pub fn status_of(name: Str) -> Text { index_status.describe(index_named(name)) }
 
 // The name of the index's catch-up file.
 pub fn catch_up_name(name: Str) -> Text { build_of(name).backlog.file_name() }

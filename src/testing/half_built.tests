@@ -1,6 +1,7 @@
 // A small registry with deep trees, and a unique index, home, that's partway through its build.
 import ../build { Limits }
 import ../definitions { Definition }
+import ../index_status { describe }
 import ./db
 
 pub const page_size = 64
@@ -46,7 +47,7 @@ pub fn make(point: Point) {
 pub fn step_until(progress: Str) {
   expected = "unique index home on address: {progress}"
   var steps = 0
-  while db.step("home", small_steps).index.describe() != expected {
+  while describe(db.step("home", small_steps).index) != expected {
     steps += 1
     expect steps < 20
   }
