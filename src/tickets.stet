@@ -9,8 +9,20 @@ import ./byte_locks
 // Microseconds on the monotonic clock, which is the same for all of the machine's processes.
 pub type Micros = Int
 
-// An empty seat has zeros for both times.
 pub data Ticket { asked: Micros, expires: Micros }
+
+// What an empty seat has.
+const blank = Ticket { asked: 0, expires: 0 }
+
+// Which tickets to heed: those that are still valid at some time, or any that hasn't been removed.
+pub type Heeding = valid_at(Micros) | even_expired
+
+pub fn Ticket.is_heeded(self, heeding: Heeding) -> Bool {
+  match heeding {
+    :valid_at(now) => @expires > now
+    :even_expired => @expires > blank.expires
+  }
+}
 
 const ticket_size = 16
 
@@ -55,21 +67,21 @@ pub fn try_seat(folder: io.Folder, number: Size) -> Seat? {
 // A ticket that has expired may be a dead writer's, so its seat is worth a try. But there's only
 // one such try, since any number of writers may be suspended.
 pub fn take_seat(folder: io.Folder, queue: io.File, now: Micros) -> Seat {
-  var number = first_expired(queue, 0, now), misses = 0
+  var number = first_open(queue, 0, :valid_at(now)), misses = 0
   loop {
     if try_seat(folder, number) is some(seat) { return seat }
 
     // In a burst, many others are trying the same seats, so each skips a few of them at random.
     misses += 1
-    number = first_expired(queue, number + 1 + Random.below(misses), 0)
+    number = first_open(queue, number + 1 + Random.below(misses), :even_expired)
   }
 }
 
-// Returns the first seat from `start` on that has no ticket that's valid at this time.
-fn first_expired(queue: io.File, start: Size, time: Micros) -> Size {
+// Returns the first seat from `start` on that has no ticket to heed.
+fn first_open(queue: io.File, start: Size, heeding: Heeding) -> Size {
   all = read_all(queue)
   var number = start
-  while number < all.seat_count() and all.at(number).expires > time { number += 1 }
+  while number < all.seat_count() and all.at(number).is_heeded(heeding) { number += 1 }
   number
 }
 
@@ -78,4 +90,4 @@ pub fn Seat.write(self, queue: io.File, ticket: Ticket) {
   queue.write_at(@number * ticket_size, times)
 }
 
-pub fn Seat.leave(take self, queue: io.File) { @write(queue, Ticket { asked: 0, expires: 0 }) }
+pub fn Seat.leave(take self, queue: io.File) { @write(queue, blank) }

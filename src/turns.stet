@@ -5,7 +5,7 @@
 // ticket in the file `queue`, and nobody tries the lock while a running writer has an earlier one.
 import clock { Timer }
 import io
-import ./tickets { Micros, Ticket }
+import ./tickets { Heeding, Micros, Ticket }
 
 // A writer that wakes this much too late is taken to be suspended.
 const patience: Micros = 1_000_000
@@ -15,6 +15,11 @@ const short_turn: Micros = 1_000
 
 // The writer at the front of the queue says so if it's kept waiting for this long.
 const long_turn: Micros = 10_000_000
+
+// While the queue stands still, a writer sleeps for a thousandth of how long that has lasted, up to
+// a limit. So sleeping adds little to its wait.
+const pauses_per_standstill = 1000
+const longest_standstill_pause: Micros = 50 * short_turn
 
 // How a waiting writer sleeps. It's a port since simulated processes share a core, and can't block.
 pub port Nap {
@@ -38,6 +43,14 @@ default Nap = BlockingNap {}
 data Place { asked: Micros, seat: Size }
 Place is Ordered
 
+// A writer that wants a turn. It takes a seat only once it knows that it has to wait.
+data Asker { asked: Micros, seat: Size? }
+
+// One that has no seat yet loses any tie.
+fn Asker.is_behind(self, place: Place) -> Bool {
+  if @seat is some(seat) { place < Place { asked: @asked, seat } } else { place.asked <= @asked }
+}
+
 // Returns the lock on the folder.
 pub fn wait(folder: io.Folder) -> io.Lock {
   claim if succeeds { io.Folder.lock(shared: false) returned _ }
@@ -45,23 +58,28 @@ pub fn wait(folder: io.Folder) -> io.Lock {
 
   asked = Clock.monotonic_micros()
   queue = tickets.open(folder)
-  var ahead = count_ahead(folder, queue, Place { asked, seat: Size.largest() }, asked)
+  var ahead = count_ahead(folder, queue, Asker { asked, seat: none }, :valid_at(asked))
   if ahead == 0 and try_lock(folder) is some(lock) { return lock }
 
   seat = tickets.take_seat(folder, queue, asked)
-  place = Place { asked, seat: seat.number }
-  var now = asked, pace = Pace { since: asked }, trusts_all_until = 0
+  var now = asked, standstill = Standstill { ahead, since: asked }, has_warned = false
+  var woke_late_at: Micros? = none
   loop {
-    pause = pace.next_pause(folder, ahead, now)
+    standstill.note(ahead, now)
+    if standstill.is_long_at_front(now) and not has_warned {
+      Log.line("waiting for the lock on {folder.name}, which another process has")
+      has_warned = true
+    }
+
+    pause = standstill.next_pause(now)
     due = now + pause
     seat.write(queue, Ticket { asked, expires: Clock.monotonic_micros() + pause + patience })
     if Nap.sleep(1us * pause) is not :woke { fail queue.error(:canceled) }
 
-    // Whatever held this writer up, such as Ctrl-Z on a script, may have held up those ahead too.
     now = Clock.monotonic_micros()
-    if now - due >= patience / 2 { trusts_all_until = now + patience }
-
-    ahead = count_ahead(folder, queue, place, if now < trusts_all_until { 0 } else { now })
+    if now - due >= patience / 2 { woke_late_at = now }
+    heeding = heeding_at(now, woke_late_at)
+    ahead = count_ahead(folder, queue, Asker { asked, seat: seat.number }, heeding)
     if ahead == 0 and try_lock(folder) is some(lock) {
       seat.leave(queue)
       return lock
@@ -69,50 +87,69 @@ pub fn wait(folder: io.Folder) -> io.Lock {
   }
 }
 
+// Whatever made a writer wake late, such as Ctrl-Z on a script, may have held up those ahead too.
+// So it gives them time to renew their tickets.
+fn heeding_at(now: Micros, woke_late_at: Micros?) -> Heeding {
+  if woke_late_at is some(then) and now < then + patience { :even_expired } else { :valid_at(now) }
+}
+
 fn try_lock(folder: io.Folder) -> io.Lock? {
   folder.lock(0s) catch io.Error { reason: :busy, .. } { none }
 }
 
-// Returns how many writers have an earlier place, and a ticket that's still valid at `now`. It's
-// enough to know that the first is alive, so this may count others that aren't.
-fn count_ahead(folder: io.Folder, queue: io.File, own: Place, now: Micros) -> Size {
+// The ticket's writer didn't ask earlier, or the ticket has expired or been removed.
+spec fn may_pass_over(ticket: Ticket, own: Asker, heeding: Heeding) -> Bool {
+  ticket.asked >= own.asked or match heeding {
+    :valid_at(now) => ticket.expires <= now
+    :even_expired => ticket.expires <= 0
+  }
+}
+
+// Returns how many writers have an earlier place, and a ticket to heed. It's enough to know that
+// the first is alive, so this may count others that aren't.
+fn count_ahead(folder: io.Folder, queue: io.File, own: Asker, heeding: Heeding) -> Size {
   // Nobody who asked earlier is passed over, unless their ticket has expired or been removed.
   claim if succeeds and result == 0 {
-    last tickets.read_all returned all and every seat in 0..all.seat_count() {
-      all.at(seat).asked >= own.asked or all.at(seat).expires <= now
-    }
+    last tickets.read_all returned all
+      and every seat in 0..all.seat_count() { may_pass_over(all.at(seat), own, heeding) }
   }
 
   loop {
     all = tickets.read_all(queue)
-    var count = 0, first = own
+    var count = 0, first: Place? = none
     for seat in 0..all.seat_count() {
-      invariant count > 0 or every earlier in 0..seat {
-        all.at(earlier).asked >= own.asked or all.at(earlier).expires <= now
-      }
+      invariant (count == 0) == (first is none)
+      invariant count > 0
+        or every earlier in 0..seat { may_pass_over(all.at(earlier), own, heeding) }
 
-      Ticket { asked, expires } = all.at(seat)
-      place = Place { asked, seat }
-      if expires > now and place < own { (count, first) = (count + 1, min(first, place)) }
+      ticket = all.at(seat)
+      place = Place { asked: ticket.asked, seat }
+      if ticket.is_heeded(heeding) and own.is_behind(place) {
+        (count, first) = (count + 1, min(first else place, place))
+      }
     }
 
-    if count == 0 { return 0 }
-    abandoned = tickets.try_seat(folder, first.seat) else return count
+    front = first else return 0
+    abandoned = tickets.try_seat(folder, front.seat) else return count
     abandoned.leave(queue)
   }
 }
 
-// How many writers have been ahead of this one, and since when.
-type Pace { ahead: Size = 0, since: Micros, has_warned: Bool = false }
+// How many writers are ahead of this one, and since when that hasn't changed.
+type Standstill { ahead: Size, since: Micros }
+
+fn Standstill.note(edit self, ahead: Size, now: Micros) {
+  if ahead != @ahead { self = Standstill { ahead, since: now } }
+}
+
+fn Standstill.is_long_at_front(self, now: Micros) -> Bool {
+  @ahead == 0 and now - @since >= long_turn
+}
 
 // A writer looks less often the further back it is, so a long queue is hardly more work than a
 // short one. It also slows down while the queue stands still.
-fn Pace.next_pause(edit self, folder: io.Folder, ahead: Size, now: Micros) -> Micros {
-  if ahead != @ahead { (@ahead, @since) = (ahead, now) }
-  if ahead == 0 and now - @since >= long_turn and not @has_warned {
-    Log.line("waiting for the lock on {folder.name}, which another process has")
-    @has_warned = true
-  }
-
-  max(max(ahead, 1) * short_turn, min((now - @since) / 1000, 50 * short_turn))
+fn Standstill.next_pause(self, now: Micros) -> Micros {
+  for_place = max(@ahead, 1) * short_turn
+  for_standstill = min((now - @since) / pauses_per_standstill, longest_standstill_pause)
+  max(for_place, for_standstill)
 }
