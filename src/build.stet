@@ -6,11 +6,11 @@ import ./definitions { Definition }
 import ./duplicates
 import ./entry_specs { are_by_id, are_entries_of, id_of }
 import ./index { Build, Index, Scan, Status }
-import ./pacer { Pacer }
 import ./pages { Pages }
 import ./record { refused }
 import ./site { Site }
 import ./sorter { FanIn, Merge, Runs, StepSize }
+import ./step_sizer { StepSizer }
 import ./store { Snapshot, Turn }
 import ./tree { Contents, Tree, has_same_effect }
 
@@ -18,7 +18,7 @@ pub data Limits { step_size: StepSize, fan_in: FanIn = 256 }
 
 // An index as a step left it. If it's blocked, `blocked_at` is the registry at that moment, so
 // the report has the very records that blocked it, whatever has happened to them since.
-pub data Progress { index: Index, blocked_at: Snapshot?, pacer: Pacer }
+pub data Progress { index: Index, blocked_at: Snapshot?, sizer: StepSizer }
 
 // Declares the index. From this commit on, updates are routed for it. Declaring it again in the
 // same way does nothing.
@@ -86,8 +86,13 @@ pub fn drop(site: Site, name: Str) {
   remove_unused_files(turn)
 }
 
-// Takes the build's next step, if it has one. `pacer` is from the caller's last step.
-pub fn step(site: Site, name: Str, limits: Limits, take pacer: Pacer = Pacer()) -> Progress {
+// Takes the build's next step, if it has one. `sizer` is from the caller's last step.
+pub fn step(
+  site: Site,
+  name: Str,
+  limits: Limits,
+  take sizer: StepSizer = StepSizer(),
+) -> Progress {
   // A step that's reported has been committed.
   claim if succeeds {
     after advance(_, _, _, _) returned status {
@@ -110,9 +115,9 @@ pub fn step(site: Site, name: Str, limits: Limits, take pacer: Pacer = Pacer()) 
   var index = find(turn, name)
   if index.status is :building(build) {
     step_size =
-      pacer.next_size(build, turn.catalog.most_entries(index.definition), limits.step_size)
-    paced = Limits { ..limits, step_size }
-    index.status = advance(edit turn, index.definition, build, paced) catch Spoiled(spoiled) {
+      sizer.next_size(build, turn.catalog.most_entries(index.definition), limits.step_size)
+    sized = Limits { ..limits, step_size }
+    index.status = advance(edit turn, index.definition, build, sized) catch Spoiled(spoiled) {
       fail spoiled.in_index(name)
     }
 
@@ -122,7 +127,7 @@ pub fn step(site: Site, name: Str, limits: Limits, take pacer: Pacer = Pacer()) 
 
   if index.status is :ready(_) { remove_unused_files(turn) }
   is_blocked = index.status is :building(left) and left.is_blocked()
-  Progress { index, blocked_at: if is_blocked { store.snapshot(site.folder) } else { none }, pacer }
+  Progress { index, blocked_at: if is_blocked { store.snapshot(site.folder) } else { none }, sizer }
 }
 
 fn find(turn: Turn, name: Str) -> Index {

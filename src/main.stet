@@ -12,12 +12,12 @@ import ./feed
 import ./index { Build, Index }
 import ./index_status
 import ./made_up
-import ./pacer { Pacer }
 import ./query
 import ./record { Id, Refused, refused }
 import ./search
 import ./site { Moved, Site }
 import ./stays { Record }
+import ./step_sizer { StepSizer }
 import ./store
 import ./update
 import ./verify
@@ -46,7 +46,7 @@ type Command =
 
 type IndexCommand =
   | create(name: Name, fields: FieldNames, Create)  // declare an index on some fields
-  | build(name: Name, Pace)                         // take steps until the index is ready
+  | build(name: Name, BuildOptions)                 // take steps until the index is ready
   | drop(name: Name)                                // remove an index, ready or not
 
 type Name = Text where it.size > 0 and it.bytes.all(byte => byte > ' '), "has to be one word"
@@ -58,7 +58,7 @@ data Create {
   skip_empty: Bool,  // with --unique, ignore a record while any of the fields is empty in it
 } where unique or not skip_empty, "--skip-empty needs --unique"
 
-data Pace {
+data BuildOptions {
   steps: Count?,              // stop after N steps
   step_size: Count = 20_000,  // how many index entries a step handles
   pause: Duration = 0s,       // how long to rest between steps
@@ -139,7 +139,7 @@ fn run(path: Path, command: Command) {
 
       site.open(path).write(here => build.create(here, definition))
     }
-    :index(:build(name, pace)) => site.open(path).write(here => build_index(here, name, pace))
+    :index(:build(name, options)) => site.open(path).write(here => build_index(here, name, options))
     :index(:drop(name)) => site.open(path).write(here => build.drop(here, name))
     :status => print_status(path)
     :verify => {
@@ -219,11 +219,11 @@ fn print_matches(path: Path, texts: [Text], options: Search) {
   })
 }
 
-fn build_index(here: Site, name: Str, pace: Pace) {
-  limits = build.Limits { step_size: pace.step_size }
-  var pacer = Pacer(), steps = 0
+fn build_index(here: Site, name: Str, options: BuildOptions) {
+  limits = build.Limits { step_size: options.step_size }
+  var sizer = StepSizer(), steps = 0
   loop {
-    progress = build.step(here, name, limits, pacer)
+    progress = build.step(here, name, limits, sizer)
     steps += 1
     if progress.blocked_at is some(view) {
       conflicts = print_conflicts(view, progress.index) catch Spoiled(spoiled) {
@@ -233,12 +233,12 @@ fn build_index(here: Site, name: Str, pace: Pace) {
       fail Blocked { conflicts }
     }
 
-    if progress.index.status is :ready(_) or pace.steps == steps {
+    if progress.index.status is :ready(_) or options.steps == steps {
       return print_line(index_status.describe(progress.index))
     }
 
-    pacer = progress.pacer
-    _ = tasks.sleep(pace.pause)
+    sizer = progress.sizer
+    _ = tasks.sleep(options.pause)
   }
 }
 

@@ -6,9 +6,9 @@ import ../change
 import ../definitions { Definition }
 import ../index { Build, Index }
 import ../index_status
-import ../pacer { Pacer }
 import ../pages { PageSize }
 import ../site { Site }
+import ../step_sizer { StepSizer }
 import ../store { Snapshot, Turn }
 import ../update { Outcome }
 import ../verify
@@ -43,7 +43,7 @@ pub fn drop_index(name: Str) { build.drop(open(), name) }
 
 // Takes a step as one `index build` does, after the step that gave `last`.
 pub fn step(name: Str, limits: Limits, last: Progress? = none) -> Progress {
-  build.step(open(), name, limits, last?.pacer else Pacer())
+  build.step(open(), name, limits, last?.sizer else StepSizer())
 }
 
 pub fn finish_build(name: Str, limits: Limits = Limits { step_size: 99 }) {

@@ -3,21 +3,26 @@ import ./catch_up { Backlog }
 import ./index { Build }
 import ./sorter { StepSize }
 
-pub type Pacer {
+pub type StepSizer {
   seen: Backlog? = none,  // the catch-up file as it was at the last step
   entries_left: Int = 0,  // of as many as there could be at the first step, those not yet scanned
   extra: Int = 0,         // how much larger the steps have become
 }
 
-pub fn Pacer.new() -> Pacer { Pacer {} }
+pub fn StepSizer.new() -> StepSizer { StepSizer {} }
 
 // Returns how many entries the build's next step is to take.
-pub fn Pacer.next_size(edit self, build: Build, most_entries: Size, asked: StepSize) -> StepSize {
+pub fn StepSizer.next_size(
+  edit self,
+  build: Build,
+  most_entries: Size,
+  asked: StepSize,
+) -> StepSize {
   var arrivals = 0
   if @seen is some(earlier) and earlier.file_number == build.backlog.file_number {
     arrivals = build.backlog.added - earlier.added
   } else {
-    self = Pacer { entries_left: most_entries }
+    self = StepSizer { entries_left: most_entries }
   }
 
   @seen = build.backlog
