@@ -3,7 +3,6 @@
 import ./catch_up { Backlog }
 import ./damage { IndexDamaged, Spoiled }
 import ./definitions { Definition }
-import ./duplicates
 import ./entry_specs { are_by_id, are_entries_of, id_of }
 import ./index { Build, Index, Scan, Status }
 import ./pages { Pages }
@@ -13,6 +12,7 @@ import ./sorter { FanIn, Merge, Runs, StepSize }
 import ./step_sizer { StepSizer }
 import ./store { Snapshot, Turn }
 import ./tree { Contents, Tree, has_same_effect }
+import ./unique_building
 
 pub data Limits { step_size: StepSize, fan_in: FanIn = 256 }
 
@@ -205,7 +205,7 @@ fn advance(edit turn: Turn, definition: Definition, take build: Build, limits: L
   // switch goes by what that leaves on record.
   claim if succeeds and definition.is_unique and (old build).stage is :merging(merge) {
     any Merge.step(_, _, _) returned merged {
-      any duplicates.note_merged(keys, _, judge, previous, given) returned _ {
+      any unique_building.note_merged(keys, _, judge, previous, given) returned _ {
         judge == definition and previous == merge.last and given == merged and goes_by(result, keys)
       }
     }
@@ -213,7 +213,7 @@ fn advance(edit turn: Turn, definition: Definition, take build: Build, limits: L
 
   claim if succeeds and definition.is_unique and (old build).stage is :catching_up(_) {
     any Tree.apply(entries, _, edits) returned _ {
-      any duplicates.recheck(keys, _, judge, judged, made) returned _ {
+      any unique_building.recheck(keys, _, judge, judged, made) returned _ {
         judge == definition and judged == entries and made == edits and goes_by(result, keys)
       }
     }
@@ -235,7 +235,13 @@ fn advance(edit turn: Turn, definition: Definition, take build: Build, limits: L
       previous = copy merge.last
       merged = merge.step(edit turn.pages, limits.step_size)
       if definition.is_unique {
-        duplicates.note_merged(edit build.duplicates, edit turn.pages, definition, previous, merged)
+        unique_building.note_merged(
+          edit build.duplicates,
+          edit turn.pages,
+          definition,
+          previous,
+          merged,
+        )
       }
 
       if merge.is_done() { build.stage = :catching_up(merge.output) }
@@ -244,7 +250,7 @@ fn advance(edit turn: Turn, definition: Definition, take build: Build, limits: L
       edits = tree.net_effect(build.backlog.take_oldest(turn.folder, limits.step_size))
       entries.apply(edit turn.pages, edits)
       if definition.is_unique {
-        duplicates.recheck(edit build.duplicates, edit turn.pages, definition, entries, edits)
+        unique_building.recheck(edit build.duplicates, edit turn.pages, definition, entries, edits)
       }
     }
   }

@@ -7,7 +7,6 @@ import ./build
 import ./change { Change }
 import ./damage { Damaged, IndexDamaged, Spoiled }
 import ./definitions { Definition }
-import ./duplicates
 import ./feed
 import ./index { Build, Index }
 import ./index_status
@@ -19,6 +18,7 @@ import ./site { Moved, Site }
 import ./stays { Record }
 import ./step_sizer { StepSizer }
 import ./store
+import ./unique_building
 import ./update
 import ./verify
 
@@ -253,7 +253,7 @@ fn print_conflicts(view: store.Snapshot, index: Index) -> Size {
   }
 
   var count = 0
-  io.with_stdout(add => duplicates.for_each(keys, view.pages, entries, (key, ids) => {
+  io.with_stdout(add => unique_building.for_each(keys, view.pages, entries, (key, ids) => {
     add("{ids.size} records have {index.definition.describe_key(key)}\n")
     for id in ids {
       add(record.line(id, stays.row_in(view.indexed_record(edit records, id))))

@@ -3,9 +3,9 @@ import random
 import system { FakeDisk }
 import ./build
 import ./definitions { Definition }
-import ./duplicates
 import ./index { Build }
 import ./testing/db
+import ./unique_building
 
 with Fs, Disk, FileInfo, FileControl = FakeDisk.new()
 
@@ -150,7 +150,7 @@ fn World.build_step(edit self, definition: Definition) -> Bool {
     }) = progress.index.status else { panic("it's blocked too soon") }
 
     var reported = List<List<Int>>()
-    duplicates.for_each(
+    unique_building.for_each(
       keys,
       view.pages,
       entries,

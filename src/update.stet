@@ -11,7 +11,7 @@ import ./site { Site }
 import ./stays { Record, past_of, row_of }
 import ./store { Catalog }
 import ./tree { Contents, Cursor, Edit, Tree }
-import ./uniqueness {
+import ./unique_ready {
   Revised, UniqueKeys, add_no_duplicate, answers_truly, are_for_same_indexes, is_stored_unique,
   stored_row,
 }
@@ -91,7 +91,7 @@ fn judge(catalog: Catalog, pages: Pages, changes: [Change]) -> (Outcome, List<Re
       if is_stored_unique(keys.definition, stored) { keys.is_current(stored, batch.revisions) }
     }
   } by {
-    uniqueness.fresh_is_current(keys, stored, batch.revisions)
+    unique_ready.fresh_is_current(keys, stored, batch.revisions)
   }
 
   for change in changes {
@@ -114,7 +114,7 @@ fn judge(catalog: Catalog, pages: Pages, changes: [Change]) -> (Outcome, List<Re
       }
     }
   } by {
-    uniqueness.current_adds_no_duplicate(keys, stored, batch.revisions, revisions)
+    unique_ready.current_adds_no_duplicate(keys, stored, batch.revisions, revisions)
   }
 
   (outcome, revisions)
@@ -197,10 +197,10 @@ fn Batch.add(edit self, pages: Pages, change: Change) {
   spec was = @revisions
   edit revision = @revisions.get(change.id) else panic("it has just been loaded")
   row = change.row_after(revision.after)
-  uniqueness.move_keys(edit @unique_keys, pages, change.id, revision.after?.row, row)
+  unique_ready.move_keys(edit @unique_keys, pages, change.id, revision.after?.row, row)
   revision.after = change.record_after(revision.after.take(), row)
   prove every stored: Contents {
-    uniqueness.is_one_change(
+    unique_ready.is_one_change(
       stored,
       was,
       @revisions,
@@ -234,7 +234,7 @@ fn Batch.load(edit self, pages: Pages, id: Id) {
       }
     }
   } by {
-    uniqueness.only_rows_matter(keys, stored, old @revisions, @revisions)
+    unique_ready.only_rows_matter(keys, stored, old @revisions, @revisions)
   }
 }
 

@@ -4,21 +4,11 @@
 // The scan's entries are from different moments, so two that share a key are only suspects. Each
 // key that the catch-up file touches is judged again, and so the set is exact once that is empty.
 import ./definitions { Definition, key_in }
-import ./entry_specs { have_keys, id_of, is_ignored, is_key, key_of_entry }
+import ./entry_specs { have_keys, is_ignored, is_key, key_of_entry }
+import ./holders { is_shared }
 import ./pages { Pages }
 import ./record { Id }
-import ./tree { Contents, Cursor, Edit, Tree, is_present_after }
-
-// Two different entries have the key.
-pub spec fn is_shared(entries: Contents, key: [u8]) -> Bool {
-  opaque
-
-  any one, _ in entries {
-    any other, _ in entries {
-      one != other and key_of_entry(one) == key and key_of_entry(other) == key
-    }
-  }
-}
+import ./tree { Contents, Edit, Tree, is_present_after }
 
 spec fn is_duplicate(definition: Definition, entries: Contents, key: [u8]) -> Bool {
   is_shared(entries, key) and not is_ignored(definition, key)
@@ -193,7 +183,7 @@ pub fn recheck(
     }
 
     key = key_in(each.key)
-    is_conflict = not definition.ignores(key) and has_two_holders(edit cursor, pages, key)
+    is_conflict = not definition.ignores(key) and holders.are_several(edit cursor, pages, key)
     edits.push(Edit { key, value: if is_conflict { List<u8>() } else { none } })
   }
 
@@ -237,101 +227,11 @@ pub proof fn rechecking_is_enough(
     == is_duplicate(definition, after, key)
 }
 
-fn has_two_holders(edit entries: Cursor, pages: Pages, key: [u8]) -> Bool {
-  claim entries.tree == old entries.tree
-  claim every stored: Contents {
-    every field_count: Int {
-      if succeeds
-          and entries.tree.holds(stored)
-          and have_keys(stored, field_count)
-          and is_key(key, field_count) {
-        result == is_shared(stored, key)
-      }
-    }
-  }
-
-  entries.seek(pages, key)
-  if not is_at_holder(entries, key) { return false }
-  entries.advance(pages)
-  is_at_holder(entries, key)
-}
-
-spec fn is_at_or_past(cursor: Cursor, key: [u8]) -> Bool {
-  if cursor.entry() is some((entry, _)) { not entry.less(key) } else { true }
-}
-
-// Once a cursor that has sought a key is at no entry with it, there are no more.
-pub fn is_at_holder(entries: Cursor, key: [u8]) -> Bool {
-  claim result == (entries.entry() is some((entry, _)) and key_of_entry(entry) == key)
-  claim every stored: Contents {
-    every field_count: Int {
-      if not result
-          and entries.is_right(stored)
-          and have_keys(stored, field_count)
-          and is_key(key, field_count)
-          and is_at_or_past(entries, key) {
-        every other, _ in stored {
-          key_of_entry(other) != key or not entries.goal.is_reached_by(other)
-        }
-      }
-    }
-  } by {
-    if entries.entry() is some((entry, _)) {
-      entry_specs.holders_come_first(stored, field_count, key, entry)
-    }
-  }
-
-  entries.has_entry() and key_in(entries.key()) == key
-}
-
 // Passes on each of the keys, with the ids of the records that share it.
 pub fn for_each<E>(keys: Tree, pages: Pages, entries: Tree, found: fn([u8], [Id]) fails E) {
   var shared_keys = keys.cursor(pages), cursor = entries.cursor(pages)
   while shared_keys.has_entry() {
-    found(shared_keys.key(), holders(edit cursor, pages, shared_keys.key()))
+    found(shared_keys.key(), holders.list(edit cursor, pages, shared_keys.key()))
     shared_keys.advance(pages)
   }
-}
-
-fn holders(edit entries: Cursor, pages: Pages, key: [u8]) -> List<Id> {
-  // A conflict's report names each record that has an entry under the key, and no other.
-  claim every stored: Contents {
-    every field_count: Int {
-      if succeeds
-          and entries.tree.holds(stored)
-          and have_keys(stored, field_count)
-          and is_key(key, field_count) {
-        (every entry, _ in stored {
-          key_of_entry(entry) != key or any id in result { id == id_of(entry) }
-        })
-          and every id in result {
-            any entry, _ in stored { key_of_entry(entry) == key and id == id_of(entry) }
-          }
-      }
-    }
-  }
-
-  var ids = List<Id>()
-  entries.seek(pages, key)
-  while is_at_holder(entries, key) {
-    invariant every stored: Contents {
-      if entries.tree.holds(stored) {
-        entries.is_right(stored)
-          and is_at_or_past(entries, key)
-          and (every entry, _ in stored {
-            key_of_entry(entry) != key
-              or entries.goal.is_reached_by(entry)
-              or any id in ids { id == id_of(entry) }
-          })
-          and every id in ids {
-            any entry, _ in stored { key_of_entry(entry) == key and id == id_of(entry) }
-          }
-      }
-    }
-
-    ids.push(record.id_in(entries.key()))
-    entries.advance(pages)
-  }
-
-  ids
 }

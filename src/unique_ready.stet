@@ -4,8 +4,8 @@
 import ./change { Revision }
 import ./damage { Spoiled }
 import ./definitions { Definition }
-import ./duplicates
-import ./entry_specs { have_keys, id_of, is_ignored, is_key, key_for, key_of_entry }
+import ./entry_specs { is_ignored, key_for }
+import ./holders
 import ./pages { Pages }
 import ./record { Field, Id, Refused, refused }
 import ./stays { row_of }
@@ -58,7 +58,7 @@ pub spec fn is_unique(definition: Definition, stored: Contents, revised: Revised
 // Each time that this index's tree was asked who has a key, it named the record that does. So no
 // two stored records had that key.
 pub spec fn answers_truly(entries: Tree, fields: [Field], stored: Contents) -> Bool {
-  every stored_holder(cursor, _, key) returned holder {
+  every holders.first(cursor, _, key) returned holder {
     cursor.tree != entries or every id: Id {
       (holder == id) == has_key(fields, stored_row(stored, id), key)
     }
@@ -216,32 +216,9 @@ fn UniqueKeys.expect_free(edit self, pages: Pages, id: Id, row: [u8]) {
 
 fn UniqueKeys.holder(edit self, pages: Pages, key: [u8]) -> Id? {
   if @changed.get(key) is some(holder) { return holder }
-  stored_holder(edit @entries, pages, key) catch Spoiled(spoiled) {
+  holders.first(edit @entries, pages, key) catch Spoiled(spoiled) {
     fail spoiled.in_index(@definition.name)
   }
-}
-
-fn stored_holder(edit entries: Cursor, pages: Pages, key: [u8]) -> Id? {
-  claim entries.tree == old entries.tree
-
-  // It finds an entry with the key if there is one.
-  claim every stored: Contents {
-    every field_count: Int {
-      if succeeds
-          and entries.tree.holds(stored)
-          and have_keys(stored, field_count)
-          and is_key(key, field_count) {
-        if result is some(id) {
-          any entry, _ in stored { key_of_entry(entry) == key and id_of(entry) == id }
-        } else {
-          every entry, _ in stored { key_of_entry(entry) != key }
-        }
-      }
-    }
-  }
-
-  entries.seek(pages, key)
-  if duplicates.is_at_holder(entries, key) { record.id_in(entries.key()) } else { none }
 }
 
 // If `earlier` was current and the new key was free, then this is current after that one change.
