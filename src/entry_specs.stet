@@ -180,6 +180,11 @@ pub spec fn have_keys(entries: Contents, count: Int) -> Bool {
   every entry, _ in entries { is_key(key_of_entry(entry), count) }
 }
 
+// The key is for as many fields as each of the entries is.
+pub spec fn is_key_for(entries: Contents, key: [u8]) -> Bool {
+  any count: Int { have_keys(entries, count) and is_key(key, count) }
+}
+
 // If a row has no zero, its entry has a key of that shape.
 pub proof fn entry_has_key(fields: [Field], id: Int, row: [u8]) {
   require fields.size > 0, id >= 0, not row.has(0)
@@ -214,11 +219,11 @@ pub proof fn keys_decide_order(key: [u8], other_key: [u8], entry: [u8], other: [
   less_before(entry, other, size)
 }
 
-pub proof fn holders_come_first(entries: Contents, count: Int, key: [u8], entry: [u8]) {
-  require have_keys(entries, count), is_key(key, count)
+pub proof fn holders_come_first(entries: Contents, key: [u8], entry: [u8]) {
+  require is_key_for(entries, key)
   require entries.has(entry), not entry.less(key), key_of_entry(entry) != key
   claim every other, _ in entries { key_of_entry(other) != key or other.less(entry) } by {
-    keys_decide_order(key, key_of_entry(entry), other, entry, count)
+    keys_decide_order(key, key_of_entry(entry), other, entry, key.count_of(0))
   }
 }
 

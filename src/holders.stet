@@ -1,6 +1,6 @@
 // Finds the holders of a key, which are the records that have an entry with it in an index's tree.
 import ./definitions { key_in }
-import ./entry_specs { have_keys, id_of, is_key, key_of_entry }
+import ./entry_specs { id_of, is_key_for, key_of_entry }
 import ./pages { Pages }
 import ./record { Id }
 import ./tree { Contents, Cursor }
@@ -24,21 +24,16 @@ spec fn is_at_or_past(cursor: Cursor, key: [u8]) -> Bool {
 fn is_at_holder(entries: Cursor, key: [u8]) -> Bool {
   claim result == (entries.entry() is some((entry, _)) and key_of_entry(entry) == key)
   claim every stored: Contents {
-    every field_count: Int {
-      if not result
-          and entries.is_right(stored)
-          and have_keys(stored, field_count)
-          and is_key(key, field_count)
-          and is_at_or_past(entries, key) {
-        every other, _ in stored {
-          key_of_entry(other) != key or not entries.goal.is_reached_by(other)
-        }
+    if not result
+        and entries.is_right(stored)
+        and is_key_for(stored, key)
+        and is_at_or_past(entries, key) {
+      every other, _ in stored {
+        key_of_entry(other) != key or not entries.goal.is_reached_by(other)
       }
     }
   } by {
-    if entries.entry() is some((entry, _)) {
-      entry_specs.holders_come_first(stored, field_count, key, entry)
-    }
+    if entries.entry() is some((entry, _)) { entry_specs.holders_come_first(stored, key, entry) }
   }
 
   entries.has_entry() and key_in(entries.key()) == key
@@ -49,16 +44,11 @@ pub fn first(edit entries: Cursor, pages: Pages, key: [u8]) -> Id? {
 
   // It finds an entry with the key if there is one.
   claim every stored: Contents {
-    every field_count: Int {
-      if succeeds
-          and entries.tree.holds(stored)
-          and have_keys(stored, field_count)
-          and is_key(key, field_count) {
-        if result is some(id) {
-          any entry, _ in stored { key_of_entry(entry) == key and id_of(entry) == id }
-        } else {
-          every entry, _ in stored { key_of_entry(entry) != key }
-        }
+    if succeeds and entries.tree.holds(stored) and is_key_for(stored, key) {
+      if result is some(id) {
+        any entry, _ in stored { key_of_entry(entry) == key and id_of(entry) == id }
+      } else {
+        every entry, _ in stored { key_of_entry(entry) != key }
       }
     }
   }
@@ -70,13 +60,8 @@ pub fn first(edit entries: Cursor, pages: Pages, key: [u8]) -> Id? {
 pub fn are_several(edit entries: Cursor, pages: Pages, key: [u8]) -> Bool {
   claim entries.tree == old entries.tree
   claim every stored: Contents {
-    every field_count: Int {
-      if succeeds
-          and entries.tree.holds(stored)
-          and have_keys(stored, field_count)
-          and is_key(key, field_count) {
-        result == is_shared(stored, key)
-      }
+    if succeeds and entries.tree.holds(stored) and is_key_for(stored, key) {
+      result == is_shared(stored, key)
     }
   }
 
@@ -89,18 +74,13 @@ pub fn are_several(edit entries: Cursor, pages: Pages, key: [u8]) -> Bool {
 pub fn list(edit entries: Cursor, pages: Pages, key: [u8]) -> List<Id> {
   // A conflict's report names each record that has an entry under the key, and no other.
   claim every stored: Contents {
-    every field_count: Int {
-      if succeeds
-          and entries.tree.holds(stored)
-          and have_keys(stored, field_count)
-          and is_key(key, field_count) {
-        (every entry, _ in stored {
-          key_of_entry(entry) != key or any id in result { id == id_of(entry) }
-        })
-          and every id in result {
-            any entry, _ in stored { key_of_entry(entry) == key and id == id_of(entry) }
-          }
-      }
+    if succeeds and entries.tree.holds(stored) and is_key_for(stored, key) {
+      (every entry, _ in stored {
+        key_of_entry(entry) != key or any id in result { id == id_of(entry) }
+      })
+        and every id in result {
+          any entry, _ in stored { key_of_entry(entry) == key and id == id_of(entry) }
+        }
     }
   }
 

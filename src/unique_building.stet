@@ -4,7 +4,7 @@
 // The scan's entries are from different moments, so two that share a key are only suspects. Each
 // key that the catch-up file touches is judged again, and so the set is exact once that is empty.
 import ./definitions { Definition, key_in }
-import ./entry_specs { have_keys, is_ignored, is_key, key_of_entry }
+import ./entry_specs { is_ignored, is_key, is_key_for, key_of_entry }
 import ./holders { is_shared }
 import ./pages { Pages }
 import ./record { Id }
@@ -23,20 +23,24 @@ spec fn is_duplicate_in(definition: Definition, entries: [List<u8>], key: [u8]) 
   is_shared_in(entries, key) and not is_ignored(definition, key)
 }
 
-spec fn are_sorted_entries(entries: [List<u8>], field_count: Int) -> Bool {
+// They're in order, and their keys are all for the same number of fields.
+spec fn are_sorted_entries(entries: [List<u8>]) -> Bool {
   opaque
 
-  (every entry in entries { is_key(key_of_entry(entry), field_count) })
+  (any count: Int {
+    every entry in entries { is_key(key_of_entry(entry), count) }
+  })
     and every later in 0..entries.size {
       every at in 0..later { entries[at].less(entries[later]) }
     }
 }
 
-// `all` is what a merge has put out so far, which ends with `previous` and then this step's
-// entries.
+// `all` is what a merge has put out so far. It's sorted, and ends with `previous` and then this
+// step's entries.
 spec fn is_output(all: [List<u8>], previous: List<u8>?, merged: [Edit]) -> Bool {
   earlier = all.size - merged.size
-  earlier >= 0
+  are_sorted_entries(all)
+    and earlier >= 0
     and all[..earlier].last() == previous
     and every at, each in merged { all[earlier + at] == each.key }
 }
@@ -53,13 +57,11 @@ spec fn keep_record_exact(
   require 0 <= count <= merged.size
 
   every all: List<List<u8>> {
-    every field_count: Int {
-      earlier = all.size - merged.size
-      if are_sorted_entries(all, field_count) and is_output(all, previous, merged) {
-        every key: List<u8> {
-          is_present_after(edits, key, is_duplicate_in(definition, all[..earlier], key))
-            == is_duplicate_in(definition, all[..earlier + count], key)
-        }
+    earlier = all.size - merged.size
+    if is_output(all, previous, merged) {
+      every key: List<u8> {
+        is_present_after(edits, key, is_duplicate_in(definition, all[..earlier], key))
+          == is_duplicate_in(definition, all[..earlier + count], key)
       }
     }
   }
@@ -93,13 +95,11 @@ pub fn note_merged(
     invariant keep_record_exact(definition, edits, previous, merged, at)
 
     prove every all: List<List<u8>> {
-      every field_count: Int {
-        if are_sorted_entries(all, field_count) and is_output(all, previous, merged) {
-          shares_only_with_neighbor(all, all.size - merged.size + at)
-        }
+      if is_output(all, previous, merged) {
+        shares_only_with_neighbor(all, all.size - merged.size + at)
       }
     } by {
-      sharers_are_neighbors(all, field_count, all.size - merged.size + at)
+      sharers_are_neighbors(all, all.size - merged.size + at)
     }
 
     neighbor: [u8] = if at > 0 { merged[at - 1].key } else { previous else continue }
@@ -123,15 +123,21 @@ spec fn shares_only_with_neighbor(all: [List<u8>], at: Int) -> Bool {
   }
 }
 
-proof fn sharers_are_neighbors(all: [List<u8>], field_count: Int, at: Int) {
-  require are_sorted_entries(all, field_count), 0 <= at < all.size
+proof fn sharers_are_neighbors(all: [List<u8>], at: Int) {
+  require are_sorted_entries(all), 0 <= at < all.size
   claim shares_only_with_neighbor(all, at)
 
   key = key_of_entry(all[at])
   if at > 0 and key_of_entry(all[at - 1]) != key {
     between = all[at - 1]
     prove every earlier in 0..at { key_of_entry(all[earlier]) != key } by {
-      entry_specs.keys_decide_order(key, key_of_entry(between), all[earlier], between, field_count)
+      entry_specs.keys_decide_order(
+        key,
+        key_of_entry(between),
+        all[earlier],
+        between,
+        key.count_of(0),
+      )
     }
   }
 }
@@ -140,8 +146,9 @@ spec fn is_touched(key: [u8], made: [Edit]) -> Bool {
   any each in made { key_of_entry(each.key) == key }
 }
 
-spec fn are_of_entries(made: [Edit], field_count: Int) -> Bool {
-  every each in made { is_key(key_of_entry(each.key), field_count) }
+// The tree has `stored`, whose keys are for as many fields as those of the edits.
+spec fn is_edited_tree(entries: Tree, stored: Contents, made: [Edit]) -> Bool {
+  entries.holds(stored) and every each in made { is_key_for(stored, key_of_entry(each.key)) }
 }
 
 // Judges the keys of the edits again, now that they have been made in `entries`.
@@ -157,13 +164,7 @@ pub fn recheck(
   claim if succeeds {
     any Tree.apply(applied, _, edits) returned _ {
       applied == keys and every stored: Contents {
-        every field_count: Int {
-          if entries.holds(stored)
-              and have_keys(stored, field_count)
-              and are_of_entries(made, field_count) {
-            judge_again(definition, edits, made, stored)
-          }
-        }
+        if is_edited_tree(entries, stored, made) { judge_again(definition, edits, made, stored) }
       }
     }
   }
@@ -173,12 +174,8 @@ pub fn recheck(
   var cursor = entries.cursor(pages), edits = List<Edit>()
   for at, each in made {
     invariant every stored: Contents {
-      every field_count: Int {
-        if entries.holds(stored)
-            and have_keys(stored, field_count)
-            and are_of_entries(made, field_count) {
-          judge_again(definition, edits, made[..at], stored)
-        }
+      if is_edited_tree(entries, stored, made) {
+        judge_again(definition, edits, made[..at], stored)
       }
     }
 
