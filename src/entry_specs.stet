@@ -17,6 +17,10 @@ pub spec fn is_ignored(definition: Definition, key: [u8]) -> Bool {
   definition.skips_empty and has_empty_value(key)
 }
 
+pub spec fn is_row_ignored(definition: Definition, row: [u8]) -> Bool {
+  is_ignored(definition, key_for(definition.fields, row))
+}
+
 // An empty value leaves its zero at the start of the key, or just after another.
 spec fn has_empty_value(key: [u8]) -> Bool {
   any at in 0..key.size { key[at] == 0 and (at == 0 or key[at - 1] == 0) }
@@ -26,7 +30,7 @@ spec fn has_empty_value(key: [u8]) -> Bool {
 // characters at all.
 pub proof fn ignores_just_empty_fields(definition: Definition, row: [u8]) {
   require not row.has(0)
-  claim is_ignored(definition, key_for(definition.fields, row))
+  claim is_row_ignored(definition, row)
     == (definition.skips_empty
       and any field in definition.fields { field.value_of(row).is_empty() })
 

@@ -1,5 +1,5 @@
 // The keys that several records share, while a unique index is being built. One that the index
-// ignores is left out.
+// ignores is left out. Once the index is ready, unique_ready.stet keeps duplicates out.
 //
 // The scan's entries are from different moments, so two that share a key are only suspects. Each
 // key that the catch-up file touches is judged again, and so the set is exact once that is empty.

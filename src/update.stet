@@ -11,9 +11,9 @@ import ./site { Site }
 import ./stays { Record, past_of, row_of }
 import ./store { Catalog }
 import ./tree { Contents, Cursor, Edit, Tree }
-import ./unique_ready {
-  Revised, UniqueKeys, add_no_duplicate, answers_truly, are_for_same_indexes, is_stored_unique,
-  stored_row,
+import ./unique_ready { UniqueKeys, are_for_same_indexes }
+import ./unique_specs {
+  Revised, add_no_duplicate, answers_truly, is_one_change, is_unique, nothing_revised, stored_row,
 }
 
 // The first `saved` changes are durable. If there's a refusal, it's of the one after them.
@@ -69,7 +69,7 @@ spec fn are_fit_to_write(revisions: [Revision], catalog: Catalog) -> Bool {
         and every _, index in catalog.indexes {
           if index.definition.is_unique
               and index.status is :ready(entries)
-              and is_stored_unique(index.definition, stored)
+              and is_unique(index.definition, stored, nothing_revised())
               and answers_truly(entries, index.definition.fields, stored) {
             add_no_duplicate(revisions, index.definition, stored)
           }
@@ -88,7 +88,9 @@ fn judge(catalog: Catalog, pages: Pages, changes: [Change]) -> (Outcome, List<Re
   spec fresh = batch
   prove every stored: Contents {
     every keys in batch.unique_keys {
-      if is_stored_unique(keys.definition, stored) { keys.is_current(stored, batch.revisions) }
+      if is_unique(keys.definition, stored, nothing_revised()) {
+        keys.is_current(stored, batch.revisions)
+      }
     }
   } by {
     unique_ready.fresh_is_current(keys, stored, batch.revisions)
@@ -200,7 +202,7 @@ fn Batch.add(edit self, pages: Pages, change: Change) {
   unique_ready.move_keys(edit @unique_keys, pages, change.id, revision.after?.row, row)
   revision.after = change.record_after(revision.after.take(), row)
   prove every stored: Contents {
-    unique_ready.is_one_change(
+    is_one_change(
       stored,
       was,
       @revisions,
