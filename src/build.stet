@@ -1,6 +1,7 @@
 // Builds an index, a step to a turn. Each step is one commit, so updates come in between, and
 // whoever takes the next step finds all that it needs in the store.
 import ./catch_up { Backlog }
+import ./conflicts { Conflicts }
 import ./damage { IndexDamaged, Spoiled }
 import ./definitions { Definition }
 import ./entry_specs { are_by_id, are_entries_of, id_of }
@@ -10,15 +11,14 @@ import ./record { refused }
 import ./site { Site }
 import ./sorter { FanIn, Merge, Runs, StepSize }
 import ./step_sizer { StepSizer }
-import ./store { Snapshot, Turn }
+import ./store { Turn }
 import ./tree { Contents, Tree, has_same_effect }
 import ./unique_building
 
 pub data Limits { step_size: StepSize, fan_in: FanIn = 256 }
 
-// An index as a step left it. If it's blocked, `blocked_at` is the registry at that moment, so
-// the report has the very records that blocked it, whatever has happened to them since.
-pub data Progress { index: Index, blocked_at: Snapshot?, sizer: StepSizer }
+// An index as a step left it, with its conflicts if it's blocked.
+pub data Progress { index: Index, conflicts: Conflicts?, sizer: StepSizer }
 
 // Declares the index. From this commit on, updates are routed for it. Declaring it again in the
 // same way does nothing.
@@ -126,8 +126,7 @@ pub fn step(
   }
 
   if index.status is :ready(_) { remove_unused_files(turn) }
-  is_blocked = index.status is :building(left) and left.is_blocked()
-  Progress { index, blocked_at: if is_blocked { store.snapshot(site.folder) } else { none }, sizer }
+  Progress { index, conflicts: conflicts.find(site.folder, index), sizer }
 }
 
 fn find(turn: Turn, name: Str) -> Index {

@@ -5,10 +5,10 @@ import system { Disk }
 import tasks
 import ./build
 import ./change { Change }
+import ./conflicts { Blocked }
 import ./damage { Damaged, IndexDamaged, Spoiled }
 import ./definitions { Definition }
 import ./feed
-import ./index { Build, Index }
 import ./index_status
 import ./made_up
 import ./query
@@ -18,7 +18,6 @@ import ./site { Moved, Site }
 import ./stays { Record }
 import ./step_sizer { StepSizer }
 import ./store
-import ./unique_building
 import ./update
 import ./verify
 
@@ -78,9 +77,6 @@ data Generate {
   changes: Size?,  // print N random changes to those records instead
   seed: Int = 1,   // the same seed gives the same lines
 }
-
-// A unique index can't be switched on, since records share this many of its keys.
-data Blocked { conflicts: Size }
 
 Search is cli.Cli { on as "--on DATE" }
 Options is cli.Cli { store as "-s --store DIR", command as "COMMAND" }
@@ -225,14 +221,7 @@ fn build_index(here: Site, name: Str, options: BuildOptions) {
   loop {
     progress = build.step(here, name, limits, sizer)
     steps += 1
-    if progress.blocked_at is some(view) {
-      conflicts = print_conflicts(view, progress.index) catch Spoiled(spoiled) {
-        fail spoiled.in_index(name)
-      }
-
-      fail Blocked { conflicts }
-    }
-
+    if progress.conflicts is some(found) { fail Blocked { conflicts: found.print() } }
     if progress.index.status is :ready(_) or options.steps == steps {
       return print_line(index_status.describe(progress.index))
     }
@@ -240,29 +229,6 @@ fn build_index(here: Site, name: Str, options: BuildOptions) {
     sizer = progress.sizer
     _ = tasks.sleep(options.pause)
   }
-}
-
-// Returns how many keys are shared.
-fn print_conflicts(view: store.Snapshot, index: Index) -> Size {
-  :building(Build { stage: :catching_up(entries), duplicates: keys, .. }) = index.status else {
-    panic("only an index that has caught up is blocked")
-  }
-
-  var records = view.catalog.records.cursor(view.pages) catch Spoiled(spoiled) {
-    fail spoiled.in_records()
-  }
-
-  var count = 0
-  io.with_stdout(add => unique_building.for_each(keys, view.pages, entries, (key, ids) => {
-    add("{ids.size} records have {index.definition.describe_key(key)}\n")
-    for id in ids {
-      add(record.line(id, stays.row_in(view.indexed_record(edit records, id))))
-    }
-
-    count += 1
-  }))
-
-  count
 }
 
 fn print_status(path: Path) {

@@ -3,9 +3,7 @@ import random
 import system { FakeDisk }
 import ./build
 import ./definitions { Definition }
-import ./index { Build }
 import ./testing/db
-import ./unique_building
 
 with Fs, Disk, FileInfo, FileControl = FakeDisk.new()
 
@@ -142,20 +140,9 @@ fn World.build_step(edit self, definition: Definition) -> Bool {
   limits = build.Limits { step_size: 1 + @rng.below(4), fan_in: 2 }
   progress = db.step(definition.name, limits)
   expected = if definition.is_unique { conflicts_in(@model, definition) } else { [] }
-  if progress.blocked_at is some(view) {
-    :building(Build {
-      stage: :catching_up(entries),
-      duplicates: keys,
-      ..,
-    }) = progress.index.status else { panic("it's blocked too soon") }
-
+  if progress.conflicts is some(found) {
     var reported = List<List<Int>>()
-    unique_building.for_each(
-      keys,
-      view.pages,
-      entries,
-      (_, group) => reported.push(group.map(id => Int(id))),
-    )
+    found.for_each((_, group) => reported.push(group.map(id => Int(id))))
     expect expected.size > 0 and reported.sorted() == expected
     if @rng.below(2) == 0 {
       id = @pick(@pick(expected))

@@ -7,7 +7,6 @@ import ./definitions { Definition, key_in }
 import ./entry_specs { is_ignored, is_key, is_key_for, key_of_entry }
 import ./holders { is_shared }
 import ./pages { Pages }
-import ./record { Id }
 import ./tree { Contents, Edit, Tree, is_present_after }
 
 spec fn is_duplicate(definition: Definition, entries: Contents, key: [u8]) -> Bool {
@@ -222,13 +221,4 @@ pub proof fn rechecking_is_enough(
   require judge_again(definition, edits, made, after)
   claim is_present_after(edits, key, is_duplicate(definition, before, key))
     == is_duplicate(definition, after, key)
-}
-
-// Passes on each of the keys, with the ids of the records that share it.
-pub fn for_each<E>(keys: Tree, pages: Pages, entries: Tree, found: fn([u8], [Id]) fails E) {
-  var shared_keys = keys.cursor(pages), cursor = entries.cursor(pages)
-  while shared_keys.has_entry() {
-    found(shared_keys.key(), holders.list(edit cursor, pages, shared_keys.key()))
-    shared_keys.advance(pages)
-  }
 }
