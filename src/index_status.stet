@@ -1,12 +1,10 @@
 // The line that `status` and `index build` print for an index.
-import system
+import ./arguments
 import ./index { Index, Stage }
 
 pub fn describe(index: Index) -> Text {
   definition = index.definition
-
-  // The name has an argument's escapes. An older program may have saved one that isn't UTF-8.
-  name = system.raw_name_bytes(definition.name).into_text() else definition.name
+  name = arguments.name_to_show(definition.name)
   fields = definition.fields.map(field => "{field.name}").join(", ")
   kind = if definition.is_unique { "unique index" } else { "index" }
   skipping = if definition.skips_empty { " (skips empty values)" } else { "" }

@@ -3,6 +3,7 @@ import cli
 import io
 import system { Disk }
 import tasks
+import ./arguments { as_typed }
 import ./build
 import ./change { Change }
 import ./conflicts { Blocked }
@@ -124,11 +125,9 @@ fn run(path: Path, command: Command) {
     :history(id) => print_bytes(read_record(path, id).history())
     :search(conditions, options) => print_matches(path, conditions, options)
     :index(:create(name, field_names, options)) => {
-      _ = as_typed(name)  // It's saved as an argument, since that's how build and drop look it up.
-      fields = field_names.map(each => record.parse_field(each))
       definition = Definition {
-        name,
-        fields,
+        name: arguments.name_to_save(name),
+        fields: field_names.map(each => record.parse_field(each)),
         is_unique: options.unique,
         skips_empty: options.skip_empty,
       }
@@ -144,12 +143,6 @@ fn run(path: Path, command: Command) {
     }
     :generate(last_id, options) => generate(last_id, options)
   }
-}
-
-// An argument comes with some bytes escaped, which would make it differ from the same value in a
-// line for apply.
-fn as_typed(argument: Str) -> Text {
-  system.raw_name_bytes(argument).into_text() else fail refused("an argument isn't UTF-8")
 }
 
 fn change_one(path: Path, id: Id, verb: Str, values: [Text]) {
