@@ -2,25 +2,11 @@
 import cli
 import io
 import system { Disk }
-import tasks
-import ./arguments { as_typed }
-import ./build
-import ./change { Change }
+import ./commands
 import ./conflicts { Blocked }
-import ./damage { Damaged, IndexDamaged, Spoiled }
-import ./definitions { Definition }
-import ./feed
-import ./index_status
-import ./made_up
-import ./query
-import ./record { Id, Refused, refused }
-import ./search
+import ./damage { Damaged, IndexDamaged }
+import ./record { Id, Refused }
 import ./site { Moved, Site }
-import ./stays { Record }
-import ./step_sizer { StepSizer }
-import ./store
-import ./update
-import ./verify
 
 // Keeps a population registry, and builds indexes while it stays open.
 data Options {
@@ -114,135 +100,30 @@ fn run(path: Path, command: Command) {
   ]
 
   match command {
-    :init => site.make(path).write(here => store.create(here))
-    :put(id, values) => change_one(path, id, "put", values)
-    :set(id, assignments) => change_one(path, id, "set", assignments)
-    :delete(id) => change_one(path, id, "delete", [])
-    :move(id, address, date) => change_one(path, id, "move", [address, date])
-    :unmove(id, date) => change_one(path, id, "unmove", [date])
-    :apply(options) => apply_input(path, options.batch)
-    :get(id) => print_bytes(record.line(id, read_record(path, id).row))
-    :history(id) => print_bytes(read_record(path, id).history())
-    :search(conditions, options) => print_matches(path, conditions, options)
-    :index(:create(name, field_names, options)) => {
-      definition = Definition {
-        name: arguments.name_to_save(name),
-        fields: field_names.map(each => record.parse_field(each)),
-        is_unique: options.unique,
-        skips_empty: options.skip_empty,
-      }
-
-      site.open(path).write(here => build.create(here, definition))
+    :init => commands.init(path)
+    :put(id, values) => commands.change_one(path, id, "put", values)
+    :set(id, assignments) => commands.change_one(path, id, "set", assignments)
+    :delete(id) => commands.change_one(path, id, "delete", [])
+    :move(id, address, date) => commands.change_one(path, id, "move", [address, date])
+    :unmove(id, date) => commands.change_one(path, id, "unmove", [date])
+    :apply(options) => commands.apply_input(path, options.batch)
+    :get(id) => commands.print_record(path, id)
+    :history(id) => commands.print_history(path, id)
+    :search(conditions, Search { on, scan, explain }) => {
+      commands.print_matches(path, conditions, on, must_scan: scan, explains: explain)
     }
-    :index(:build(name, options)) => site.open(path).write(here => build_index(here, name, options))
-    :index(:drop(name)) => site.open(path).write(here => build.drop(here, name))
-    :status => print_status(path)
-    :verify => {
-      verify.check(site.open_to_read(path))
-      print_line("ok")
+    :index(:create(name, fields, Create { unique, skip_empty })) => {
+      commands.create_index(path, name, fields, is_unique: unique, skips_empty: skip_empty)
     }
-    :generate(last_id, options) => generate(last_id, options)
-  }
-}
-
-fn change_one(path: Path, id: Id, verb: Str, values: [Text]) {
-  texts = values.map(value => as_typed(value))
-  action = change.parse_action(verb, texts.map(text => text[..]))
-  site.open(path).write(here => {
-    if update.apply(here, [Change { id, action }]).refusal is some(refusal) { fail refusal }
-  })
-}
-
-fn apply_input(path: Path, batch_size: feed.BatchSize) {
-  var input = io.stdin()
-  opened = site.open(path) catch Refused(_) {
-    // There's no registry yet, and none is needed until there's some input.
-    if input.fill(1) == 0 { return }
-    site.open(path)
-  }
-
-  opened.write(here => feed.apply_input(here, edit input, batch_size))
-}
-
-fn read_record(path: Path, id: Id) -> Record {
-  view = store.snapshot(site.open_to_read(path))
-  {
-    var cursor = view.catalog.records.cursor(view.pages)
-    if not cursor.find(view.pages, record.key_of(id)) { fail refused("there's no record {id}") }
-    stays.decode(cursor.value())
-  } catch Spoiled(spoiled) {
-    fail spoiled.in_records()
-  }
-}
-
-fn print_matches(path: Path, texts: [Text], options: Search) {
-  // A search never queues for a turn.
-  claim never uses io.lock
-  claim never uses io.Folder.lock
-
-  // An index is searched in the snapshot, and for the conditions and the day, that it was chosen
-  // for.
-  claim before search.by_index(view, lookup, conditions, day, _) {
-    any search.plan(catalog, planned_for, planned_day) returned chosen {
-      identical(catalog, view.catalog)
-        and planned_for == conditions
-        and planned_day == day
-        and chosen == lookup
+    :index(:build(name, BuildOptions { steps, step_size, pause })) => {
+      commands.build_index(path, name, step_size, steps, pause)
     }
-  }
-
-  conditions = texts.map(text => query.parse_condition(as_typed(text)))
-  day = options.on.map(text => stays.parse_day(text))
-  view = store.snapshot(site.open_to_read(path))
-  plan = if options.scan { none } else { search.plan(view.catalog, conditions, day) }
-  if options.explain {
-    io.print_error(
-      if plan is some(lookup) { "by index {lookup.index_name}" } else { "by a full scan" }
-    )
-  }
-
-  io.with_stdout(add => if plan is some(lookup) {
-    search.by_index(view, lookup, conditions, day, (id, row) => add(record.line(id, row)))
-  } else {
-    search.full_scan(view, conditions, day, (id, row) => add(record.line(id, row)))
-  })
-}
-
-fn build_index(here: Site, name: Str, options: BuildOptions) {
-  limits = build.Limits { step_size: options.step_size }
-  var sizer = StepSizer(), steps = 0
-  loop {
-    progress = build.step(here, name, limits, sizer)
-    steps += 1
-    if progress.conflicts is some(found) { fail Blocked { conflicts: found.print() } }
-    if progress.index.status is :ready(_) or options.steps == steps {
-      return print_line(index_status.describe(progress.index))
-    }
-
-    sizer = progress.sizer
-    _ = tasks.sleep(options.pause)
+    :index(:drop(name)) => commands.drop_index(path, name)
+    :status => commands.print_status(path)
+    :verify => commands.check(path)
+    :generate(last_id, options) => commands.generate(last_id, options.changes, options.seed)
   }
 }
-
-fn print_status(path: Path) {
-  view = store.snapshot(site.open_to_read(path))
-  print_line(view.catalog.record_count.with_noun("record", "records"))
-  for _, index in view.catalog.indexes { print_line(index_status.describe(index)) }
-}
-
-fn generate(last_id: Id, options: Generate) {
-  var generator = made_up.Generator(options.seed)
-  io.with_stdout(add => if options.changes is some(count) {
-    for _ in 0..count { add(generator.change(last_id)) }
-  } else {
-    for id in 1..=last_id { add(generator.put(id)) }
-  })
-}
-
-// Unlike `Console.print`, this fails if the line is lost.
-fn print_line(text: Str) { print_bytes("{text}\n") }
-
-fn print_bytes(bytes: [u8]) { io.with_stdout(add => add(bytes)) }
 
 fn report(exit_code: u8, message: Str) -> u8 {
   io.report(exit_code, "registry: {system.unquoted_line(message)}")

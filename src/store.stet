@@ -16,6 +16,7 @@ import ./pages { PageSize, Pages }
 import ./record { Id }
 import ./site { Site }
 import ./space { Extent, Space }
+import ./stays { Record }
 import ./tree { Contents, Cursor, Tree }
 import ./turns
 
@@ -92,6 +93,16 @@ pub fn snapshot(folder: io.Folder) -> Snapshot {
   byte_locks.set(file, earliest, state.generation, :unlock)
   byte_locks.set(file, state.generation + 1, byte_locks.limit, :unlock)
   Snapshot { catalog: state.catalog, pages: pages_of(file, state) }
+}
+
+// Returns none if there's no such record.
+pub fn Snapshot.record(self, id: Id) -> Record? {
+  {
+    var cursor = @catalog.records.cursor(@pages)
+    if cursor.find(@pages, record.key_of(id)) { stays.decode(cursor.value()) } else { none }
+  } catch Spoiled(spoiled) {
+    fail spoiled.in_records()
+  }
 }
 
 // Returns a record that an index has an entry for, as it's stored. Only that index can be
