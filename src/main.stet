@@ -68,36 +68,46 @@ data Generate {
 Search is cli.Cli { on as "--on DATE" }
 Options is cli.Cli { store as "-s --store DIR", command as "COMMAND" }
 
+// A path can come to lead to another registry at any moment, so a command reaches its files only
+// through the folder that it has opened (rule 10 in NOTES.md). A call earns a place on this list if
+// it takes no path, and works on a folder or a file that's already open. Only the first group may
+// use the path.
+claim never uses files except [
+  // These open the folder, or check that the path still leads to it.
+  site.make,
+  site.open,
+  site.open_to_read,
+  Site.expect_in_place,
+
+  // These work on that folder, and can't leave it.
+  io.Folder.exists,
+  io.Folder.list_names,
+  io.Folder.lock,
+  io.Folder.open,
+  io.Folder.open_to_write,
+  io.Folder.read,
+  io.Folder.remove,
+  io.Folder.save,
+  io.Folder.sync,
+
+  // These work on a file that's open.
+  io.File.into_reader,
+  io.File.reader,
+  io.File.read_exact,
+  io.File.size,
+  io.File.sync,
+  io.File.write_at,
+  io.Reader.fill,
+  Disk.is_locked,
+  Disk.lock,
+  Disk.truncate_and_reopen,
+]
+
 fn run(path: Path, command: Command) {
-  // A command opens one registry, and reaches its files only through that open folder.
+  // A command opens at most one registry.
   claim site.make.calls.size + site.open_to_read.calls.size <= 1
   claim site.open never called or (site.make never called and site.open_to_read never called)
   claim before site.open(_) { site.open never returned _ }
-  claim never uses files except [
-    site.make,
-    site.open,
-    site.open_to_read,
-    Site.expect_in_place,
-    io.Folder.exists,
-    io.Folder.list_names,
-    io.Folder.lock,
-    io.Folder.open,
-    io.Folder.open_to_write,
-    io.Folder.read,
-    io.Folder.remove,
-    io.Folder.save,
-    io.Folder.sync,
-    io.File.into_reader,
-    io.File.reader,
-    io.File.read_exact,
-    io.File.size,
-    io.File.sync,
-    io.File.write_at,
-    io.Reader.fill,
-    Disk.is_locked,
-    Disk.lock,
-    Disk.truncate_and_reopen,
-  ]
 
   match command {
     :init => commands.init(path)
