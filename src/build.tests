@@ -151,7 +151,7 @@ test "a step of the scan counts past stays, and doesn't grow because of them" {
   step_size = each(5, 8)
   var last: Progress? = none
   for done in 2..12 by 2 {
-    last = db.step("home", Limits { step_size: step_size }, last)
+    last = db.step("home", Limits { step_size }, last)
     expect db.status_of("home").contains("past id {done} ")
   }
 }

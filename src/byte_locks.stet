@@ -13,7 +13,7 @@ pub fn set(file: io.File, start: Int, end: Int, mode: system.Lock) {
 }
 
 // Whether others have locked any number in the range.
-pub fn is_any_held(file: io.File, start: Int, end: Int) -> Bool {
+fn is_any_held(file: io.File, start: Int, end: Int) -> Bool {
   if start >= end { return false }
   match Disk.is_locked(file.handle, start, end - start) {
     :unlocked => false

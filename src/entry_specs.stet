@@ -180,7 +180,7 @@ pub spec fn is_key(key: [u8], count: Int) -> Bool {
   key.count_of(0) == count and key.last() == 0
 }
 
-pub spec fn have_keys(entries: Contents, count: Int) -> Bool {
+spec fn have_keys(entries: Contents, count: Int) -> Bool {
   every entry, _ in entries { is_key(key_of_entry(entry), count) }
 }
 

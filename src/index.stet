@@ -27,7 +27,7 @@ pub data Scan { passed: Position = 0, last: Position }
 pub fn Scan.will_meet(self, id: Id) -> Bool { @passed < id <= @last }
 
 // The index has exactly the entries of the records as they are now.
-pub fn Build.has_caught_up(self) -> Bool { @stage is :catching_up(_) and @backlog.waiting() == 0 }
+fn Build.has_caught_up(self) -> Bool { @stage is :catching_up(_) and @backlog.waiting() == 0 }
 
 pub fn Build.is_blocked(self) -> Bool { @has_caught_up() and @duplicates.root is not none }
 

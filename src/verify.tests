@@ -19,7 +19,6 @@ fn make_registry() {
   db.put(1, "Elm St")
   db.create_index(Definition { name: "home", fields: [:address] })
   for _ in 0..3 { _ = db.step("home", build.Limits { step_size: 9 }) }
-
   db.check()
 }
 

@@ -88,10 +88,7 @@ test "verify finds a file of pages that has lost only free pages" with scenarios
     pages = read_file_bytes("registry.db/pages") else panic("there's a file of pages")
     write_file("registry.db/pages", pages[..4096])
     expect output_of("search") == "1\t{ada}\n"
-    expect run_command("verify") == CommandResult {
-      exit_code: 4,
-      stderr: "registry: the registry is damaged: the file of pages is cut short\n",
-    }
+    expect run_command("verify") == registry_damage("the file of pages is cut short")
   })
 }
 
@@ -145,6 +142,8 @@ test "a damaged index is named, and damaged records aren't blamed on it" with sc
   })
 }
 
+// This one spells out the file's name, to pin it: it has the number of the commit that created the
+// index.
 test "a spoiled catch-up file is blamed on its index" with scenarios {
   with_machine(() => {
     rows = [

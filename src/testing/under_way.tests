@@ -4,6 +4,7 @@ import ./db
 import ./machine { output_of }
 
 // How far start_build's index has come. Each is one step of two entries after the one before.
+// `most_caught_up` is how many catch-up entries those steps have had room for.
 pub table Milestone | stage: Str                   | most_caught_up: Int {
   declared          | "scanning, past id 0 of 3"   | 0
   half_scanned      | "scanning, past id 2 of 3"   | 0
