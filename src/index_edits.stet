@@ -84,6 +84,7 @@ fn edits_between(before: [List<u8>], after: [List<u8>]) -> List<Edit> {
 
   var edits = List<Edit>()
   for at, key in before {
+    // The edits so far only remove entries that have gone, and remove each of those.
     invariant every each in edits {
       before.has(each.key) and not after.has(each.key) and each.value is none
     }
